@@ -1,0 +1,13 @@
+# Notes
+
+## Open questions about the spec
+- **How few is "a few hops"?** The spec gives no number. An array has the shallowest index that holds it, so the count follows from the fragment size, which the caller chooses. No length is refused for being too deep.
+- **What's in bytes that were never written?** The spec doesn't say. They're zero, so that an array never shows what an earlier one held. That makes allocating and growing take time in proportion to the new bytes.
+
+## Rules that must always hold
+1. A request succeeds whenever enough fragments are free or awaiting release, wherever they lie. One that's refused changes nothing.
+2. An array costs exactly what I calculated from its length beforehand, and I get all of that back when I free it.
+3. My bytes are what I last wrote, whatever happens to other arrays, and I never see another array's.
+4. Resizing keeps the bytes that survive.
+5. An array has the shallowest index that holds it, however it came to its length.
+6. Freeing or shrinking never stalls my program, however long the array was.
