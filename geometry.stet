@@ -1,0 +1,88 @@
+// The shape of an array, which depends only on its length and the size of a fragment.
+//
+// An array's bytes fill its leaves in order. If there's more than one leaf, a level of index
+// fragments points to them, and so on until a level has just one fragment, the root. Every fragment
+// of a level is full, apart from the last.
+
+// An index fragment is a row of slots, each of which holds a fragment's number in four bytes.
+pub const slot_size = 4
+
+// A power of two lets an array be indexed by shifts. The lower limit gives an index fragment four
+// slots, and the upper one keeps the address of any fragment within an Int.
+pub type FragmentSize = Int where 16 <= it <= 1 << 30 and it.is_power_of_two()
+
+type Shift = Int where 4 <= it <= 30
+
+// How a region is cut up. It answers questions about arrays before there's a pool to hold them.
+pub type Geometry { shift: Shift }
+
+pub Geometry is Equal
+
+pub fn Geometry.new(fragment_size: FragmentSize) -> Geometry {
+  claim result.fragment_size() == fragment_size
+
+  Geometry { shift: fragment_size.trailing_zeros() }
+}
+
+pub fn Geometry.fragment_size(self) -> Int { 1 << @shift }
+
+// How many fragments one index fragment can point to.
+pub fn Geometry.fanout(self) -> Int {
+  claim result * slot_size == @fragment_size()
+
+  1 << @fanout_shift()
+}
+
+fn Geometry.fanout_shift(self) -> Int { @shift - 2 }
+
+// The exact number of fragments that an array of this many bytes takes, including its index.
+pub fn Geometry.cost(self, length: Size) -> Size {
+  claim result == tree_size(length.ceil_div(@fragment_size()), @fanout())
+  claim result * @fragment_size() >= length
+
+  if length == 0 { return 0 }
+  var last = (length - 1) >> @shift
+  var total = last + 1
+  while last > 0 {
+    invariant last >= 0
+    invariant total - (last + 1) + tree_size(last + 1, @fanout())
+      == tree_size(length.ceil_div(@fragment_size()), @fanout())
+
+    prove (last >> @fanout_shift()) + 1 == (last + 1).ceil_div(@fanout())
+    last >>= @fanout_shift()
+    total += last + 1
+  }
+
+  total
+}
+
+// How many index fragments lie between an array of this many bytes and any one of them.
+pub fn Geometry.depth(self, length: Size) -> Size {
+  claim length <= @capacity(result)
+  claim result == 0 or length > @capacity(result - 1)
+
+  if length == 0 { return 0 }
+  var last = (length - 1) >> @shift, depth = 0
+  while last > 0 {
+    invariant depth >= 0 and last >= 0 and @capacity(depth) > 0
+    invariant last * @capacity(depth) < length <= (last + 1) * @capacity(depth)
+    invariant depth == 0 or length > @capacity(depth - 1)
+
+    last >>= @fanout_shift()
+    depth += 1
+  }
+
+  depth
+}
+
+// The fragments in a level of this width, and in all the levels that it needs above it.
+pub spec fn tree_size(width: Int, fanout: Int) -> Int {
+  decreases max(width, 0)
+
+  if width <= 1 or fanout < 2 { width } else { width + tree_size(width.ceil_div(fanout), fanout) }
+}
+
+// The most bytes that an index of this depth can hold.
+pub spec fn Geometry.capacity(self, depth: Int) -> Int {
+  if depth <= 0 { @fragment_size() } else { @capacity(depth - 1) * @fanout() }
+}

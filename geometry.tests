@@ -1,0 +1,25 @@
+fn cost_and_depth(fragment_size: FragmentSize, length: Size) -> (Int, Int) {
+  geometry = Geometry(fragment_size)
+  (geometry.cost(length), geometry.depth(length))
+}
+
+// These were worked out by hand, on each side of the lengths at which the index gains a level.
+test cost_and_depth {
+  64, 0                  => (0, 0)
+  64, 1                  => (1, 0)
+  64, 64                 => (1, 0)
+  64, 65                 => (3, 1)
+  64, 1024               => (17, 1)
+  64, 1025               => (20, 2)
+  64, 16_384             => (273, 2)
+  64, 16_385             => (277, 3)
+  16, 257                => (25, 3)
+  4096, 1 << 32          => (1_049_601, 2)
+  16, 1 << 56            => (6_004_799_503_160_661, 26)
+  1 << 30, (1 << 30) + 1 => (3, 1)
+}
+
+test "a fragment's size is a power of two from 16 bytes to a gibibyte" {
+  expect FragmentSize.of(each(-16, 0, 8, 17, 48, 1 << 31)) is none
+  expect FragmentSize.of(each(16, 32, 4096, 1 << 30)) is not none
+}
