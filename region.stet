@@ -1,0 +1,42 @@
+// The memory that a pool manages, seen as a row of numbered fragments.
+
+import ./geometry { Geometry, slot_size }
+
+pub type Fragment = distinct u32
+
+// Marks an empty slot or the end of a list. Each of its bytes is 0xff.
+pub const no_fragment = Fragment(0xffff_ffff)
+
+// Every other u32 can be a fragment's number.
+pub const max_fragments = 0xffff_ffff
+
+pub unique type Region { pub bytes: List<u8>, pub readonly geometry: Geometry }
+
+pub fn Region.new(take bytes: List<u8>, geometry: Geometry) -> Region { Region { bytes, geometry } }
+
+pub fn Region.fragment_count(self) -> Size { @bytes.size >> @geometry.shift }
+
+// Where a fragment starts in the region's bytes.
+pub fn Region.address(self, fragment: Fragment) -> Int { Int(fragment) << @geometry.shift }
+
+pub fn Region.slot(self, node: Fragment, slot: Size) -> Fragment {
+  Fragment(@bytes.load_le32(@slot_address(node, slot)))
+}
+
+// Returns no_fragment for a slot past the last, as it does for one that's empty.
+pub fn Region.child(self, node: Fragment, slot: Size) -> Fragment {
+  if slot < @geometry.fanout() { @slot(node, slot) } else { no_fragment }
+}
+
+pub fn Region.set_slot(edit self, node: Fragment, slot: Size, child: Fragment) {
+  @bytes.store_le32(@slot_address(node, slot), u32(child))
+}
+
+// Empties every slot from `first` on.
+pub fn Region.clear_slots(edit self, node: Fragment, first: Size) {
+  @bytes[@slot_address(node, first)..@slot_address(node, @geometry.fanout())].fill(0xff)
+}
+
+fn Region.slot_address(self, node: Fragment, slot: Size) -> Int {
+  @address(node) + slot * slot_size
+}

@@ -1,0 +1,114 @@
+// The fragments that belong to no array. Some are free, and the others are in discarded trees that
+// await release. The lists of both are linked through the fragments themselves, so the stock needs
+// no memory of its own, and can never be full.
+//
+// A discarded tree is taken apart one fragment at a time. An index fragment that's waiting gives up
+// its first child, to make room in slot 0 for a link. So does that child, and so on down to a leaf,
+// which is released. Discarding a tree and releasing one more of its fragments are thus the same
+// short walk, however large the tree is.
+
+import ./region { Fragment, Region, no_fragment }
+
+// A region has fewer than 4^16 fragments, and an index fragment has at least four slots.
+const max_height = 16
+
+// The waiting index fragments of one height, where a leaf's height is 0. Only the head has been
+// partly taken apart, and its remaining children start at `next_slot`. The others' start at slot 1.
+type Queue { head: Fragment = no_fragment, next_slot: Size = 1 }
+
+pub type Stock {
+  // How many fragments are in the free list or have never been used.
+  pub readonly free: Size,
+  free_list: Fragment = no_fragment,
+  // The fragments from here on have never been used, so a new stock needn't visit them.
+  first_unused: u32 = 0,
+  // Queue i is for height i + 1, and bit i of `occupied` says whether it has anything in it.
+  queues: [Queue; max_height] = [Queue {}; max_height],
+  occupied: u32 = 0,
+}
+
+pub fn Stock.new(fragment_count: Size) -> Stock { Stock { free: fragment_count } }
+
+// Hands out any fragment, even one that was awaiting release. The stock mustn't be empty.
+pub inline fn Stock.withdraw(edit self, edit region: Region) -> Fragment {
+  fragment = @free_list
+  if fragment != no_fragment {
+    @free_list = region.slot(fragment, 0)
+    @free -= 1
+    return fragment
+  }
+
+  if @occupied != 0 { return @detach_next(edit region) }
+  @free -= 1
+  @first_unused += 1
+  Fragment(@first_unused - 1)
+}
+
+// Accepts a whole tree. One leaf becomes free at once, and the rest awaits release.
+pub fn Stock.discard(edit self, edit region: Region, root: Fragment, height: Size) {
+  leaf = @detach_first_leaf(edit region, root, height)
+  @add_free(edit region, leaf)
+}
+
+// Makes up to `limit` of the waiting fragments free.
+pub fn Stock.release(edit self, edit region: Region, limit: Size) {
+  for _ in 0..limit {
+    if @occupied == 0 { return }
+    fragment = @detach_next(edit region)
+    @add_free(edit region, fragment)
+  }
+}
+
+fn Stock.add_free(edit self, edit region: Region, fragment: Fragment) {
+  region.set_slot(fragment, 0, @free_list)
+  @free_list = fragment
+  @free += 1
+}
+
+// Takes one fragment out of the waiting trees. Working on the lowest queue first yields a tree's
+// leaves in order, so that those which were adjacent tend to be so again in their next array.
+inline fn Stock.detach_next(edit self, edit region: Region) -> Fragment {
+  level = @occupied.trailing_zeros()
+  edit queue = @queues[level]
+  node = queue.head
+  child = region.child(node, queue.next_slot)
+  if child != no_fragment {
+    queue.next_slot += 1
+    return @detach_first_leaf(edit region, child, level)
+  }
+
+  queue = Queue { head: region.slot(node, 0) }
+  if queue.head == no_fragment { @occupied &= ~(u32(1) << level) }
+  node
+}
+
+// Returns a tree's first leaf, and leaves the rest of the tree waiting.
+inline fn Stock.detach_first_leaf(
+  edit self,
+  edit region: Region,
+  root: Fragment,
+  height: Size,
+) -> Fragment {
+  var node = root
+  for level in reverse 0..height {
+    first_child = region.slot(node, 0)
+    @discard_headless(edit region, node, level + 1)
+    node = first_child
+  }
+
+  node
+}
+
+// Accepts an index fragment and all its children but the first, which stays with the caller.
+pub fn Stock.discard_headless(edit self, edit region: Region, node: Fragment, height: Size) {
+  edit queue = @queues[height - 1]
+  if queue.head == no_fragment {
+    region.set_slot(node, 0, no_fragment)
+    queue.head = node
+    @occupied |= u32(1) << (height - 1)
+  } else {
+    // It goes second, because `next_slot` belongs to the present head.
+    region.set_slot(node, 0, region.slot(queue.head, 0))
+    region.set_slot(queue.head, 0, node)
+  }
+}
