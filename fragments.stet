@@ -4,6 +4,113 @@
 pub module
 
 import ./geometry
+import ./region { Region, max_fragments }
+import ./stock { Stock }
+import ./tree { Tree }
 
 pub type FragmentSize = geometry.FragmentSize
 pub type Geometry = geometry.Geometry
+
+// How many waiting fragments each successful allocation, resize or free makes free.
+pub const releases_per_call = 4
+
+// A region of memory, and the record of which of its fragments are in use.
+pub unique type Pool {
+  region: Region,
+  stock: Stock,
+  id: u32,
+  // How many fragments are free or awaiting release. A request can use any of them.
+  pub readonly available: Size,
+}
+
+// Owns some of a pool's fragments. It can't be copied or dropped, so the compiler refuses a program
+// that leaks one, frees it twice or uses it after freeing it.
+pub unique type Array { pub readonly size: Size, tree: Tree, pool_id: u32 } must finish
+
+// A request needed more fragments than were available. Nothing was changed.
+pub data OutOfFragments { needed: Size, available: Size }
+
+OutOfFragments is Shown {
+  fn text(self) -> Text { "needed {@needed} fragments, with {@available} available" }
+}
+
+// Cuts a region into fragments, without reading or writing it. Any bytes after the last whole
+// fragment go unused. Give each of a program's pools a different id, so that passing an array to
+// the wrong one panics before it can do any damage.
+pub fn Pool.new(take region: List<u8>, geometry: Geometry, id: u32) -> Pool {
+  require region.size / geometry.fragment_size() <= max_fragments
+
+  claim result.available == (old region.size) / geometry.fragment_size()
+  claim result.geometry() == geometry
+
+  memory = Region(region, geometry)
+  count = memory.fragment_count()
+  Pool { region: memory, stock: Stock(count), id, available: count }
+}
+
+pub fn Pool.geometry(self) -> Geometry { @region.geometry }
+
+// The exact number of fragments that an array of this many bytes takes, including its index.
+pub fn Pool.cost(self, length: Size) -> Size { @region.geometry.cost(length) }
+
+// How many of the available fragments are in discarded trees that haven't been taken apart yet.
+pub fn Pool.awaiting_release(self) -> Size { @available - @stock.free }
+
+// Makes an array of this many zeros.
+pub fn Pool.allocate(edit self, length: Size) -> Array fails OutOfFragments {
+  claim fails == (@cost(length) > old @available)
+  claim if fails { identical(self, old self) }
+  claim if succeeds {
+    result.size == length and @available == old @available - @cost(length)
+  }
+
+  @charge(@cost(length))
+  var tree = Tree()
+  if length > 0 { tree.grow(edit @region, edit @stock, 0, length) }
+  @release(releases_per_call)
+  Array { size: length, tree, pool_id: @id }
+}
+
+// Makes all of an array's fragments available at once, though later calls do most of the work.
+pub fn Pool.free(edit self, take array: Array) {
+  require @owns(array)
+
+  claim @available == old @available + @cost(old array.size)
+
+  Array { size, tree, pool_id: _ } = take array
+  @available += @cost(size)
+  tree.discard(edit @region, edit @stock)
+  @release(releases_per_call)
+}
+
+// Makes up to `limit` waiting fragments free. No request depends on this, but a program can call it
+// while it's idle.
+pub fn Pool.release(edit self, limit: Size) {
+  claim @available == old @available
+
+  @stock.release(edit @region, limit)
+}
+
+fn Pool.charge(edit self, needed: Size) fails OutOfFragments {
+  if needed > @available { fail OutOfFragments { needed, available: @available } }
+  @available -= needed
+}
+
+// Whether an array came from a pool with this one's id.
+pub fn Pool.owns(self, array: Array) -> Bool { array.pool_id == @id }
+
+// How many index fragments are read on the way to any one of the array's bytes.
+pub fn Array.depth(self) -> Size { @tree.depth }
+
+pub inline fn Pool.get(self, array: Array, at: Int) -> u8 {
+  require @owns(array), 0 <= at < array.size
+
+  @region.bytes[array.tree.address(@region, at)]
+}
+
+pub inline fn Pool.set(edit self, array: Array, at: Int, byte: u8) {
+  require @owns(array), 0 <= at < array.size
+
+  address = array.tree.address(@region, at)
+  @region.bytes[address] = byte
+}

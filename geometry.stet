@@ -33,7 +33,20 @@ pub fn Geometry.fanout(self) -> Int {
   1 << @fanout_shift()
 }
 
-fn Geometry.fanout_shift(self) -> Int { @shift - 2 }
+internal fn Geometry.fanout_shift(self) -> Int { @shift - 2 }
+
+// How many leaves an array of this many bytes has.
+internal fn Geometry.leaf_count(self, length: Size) -> Size {
+  (length + @fragment_size() - 1) >> @shift
+}
+
+// Which slot leads toward a leaf, in the index fragment that's this high above it.
+internal fn Geometry.slot_toward(self, leaf: Size, height: Size) -> Size {
+  (leaf >> ((height - 1) * @fanout_shift())) & (@fanout() - 1)
+}
+
+// Where a byte lies within its fragment.
+internal fn Geometry.offset(self, at: Size) -> Size { at & (@fragment_size() - 1) }
 
 // The exact number of fragments that an array of this many bytes takes, including its index.
 pub fn Geometry.cost(self, length: Size) -> Size {

@@ -1,0 +1,91 @@
+// The region starts as rubbish, as a real one may.
+fn pool_of(fragment_count: Size, fragment_size: FragmentSize = 16) -> Pool {
+  Pool(List.filled(fragment_count * fragment_size, u8(0xa5)), Geometry(fragment_size), id: 1)
+}
+
+fn Pool.must_allocate(edit self, length: Size) -> Array {
+  @allocate(length) catch e { panic("{e}") }
+}
+
+// Returns the reason if an allocation is refused, and otherwise undoes it.
+fn Pool.refusal(edit self, length: Size) -> OutOfFragments? {
+  array = @allocate(length) catch e { return e }
+  @free(array)
+  none
+}
+
+// Bytes that are never zero, and that don't repeat from one fragment to the next.
+fn pattern(size: Size) -> List<u8> { List.filled_by(size, at => u8(at % 251 + 1)) }
+
+fn zeros(size: Size) -> List<u8> { List.filled(size, u8(0)) }
+
+fn Pool.patterned(edit self, length: Size) -> Array {
+  array = @must_allocate(length)
+  for at, byte in pattern(length) { @set(array, at, byte) }
+  array
+}
+
+fn Pool.contents(self, array: Array) -> List<u8> {
+  List.filled_by(array.size, at => @get(array, at))
+}
+
+test "an array of any length fits in a pool of exactly its cost, again and again" {
+  length = each(0..1100)
+  var pool = pool_of(Geometry(16).cost(length))
+  for _ in 0..2 {
+    array = pool.patterned(length)
+    expect pool.available == 0 and array.depth() == Geometry(16).depth(length)
+    expect pool.contents(array) == pattern(length)
+    pool.free(array)
+  }
+}
+
+test "a request that's one fragment short is refused" {
+  var pool = pool_of(19, 64)
+  expect pool.refusal(1025) == OutOfFragments { needed: 20, available: 19 }
+  expect pool.refusal(1 << 56) is some(refusal) and refusal.available == 19
+  expect pool.refusal(1024) is none
+}
+
+test "bytes after the last whole fragment go unused" {
+  expect Pool(zeros(15), Geometry(16), id: 1).available == 0
+  expect Pool(zeros(47), Geometry(16), id: 1).available == 2
+}
+
+test "a long array is built from free fragments of which no two are adjacent" {
+  var pool = pool_of(170), small = List<Array>(), kept = List<Array>()
+  for _ in 0..170 { small.push(pool.patterned(16)) }
+  for number, array in take small {
+    if number % 2 == 0 { pool.free(array) } else { kept.push(array) }
+  }
+
+  long = pool.patterned(1024)
+  expect pool.available == 0 and pool.contents(long) == pattern(1024)
+  pool.free(long)
+  for array in take kept {
+    expect pool.contents(array) == pattern(16)
+    pool.free(array)
+  }
+}
+
+test "a new array shows nothing of the one that had its fragments" {
+  var pool = pool_of(85)
+  pool.free(pool.patterned(1024))
+  array = pool.must_allocate(each(1, 16, 17, 1000, 1024))
+  expect pool.contents(array) == zeros(array.size)
+  pool.free(array)
+}
+
+test "a large free is dismantled a little at a time by later calls" {
+  var pool = pool_of(341)
+  pool.free(pool.must_allocate(4096))
+  expect pool.available == 341 and pool.awaiting_release() == 340 - releases_per_call
+  array = pool.must_allocate(1)
+  expect pool.awaiting_release() == 340 - 2 * releases_per_call
+  pool.free(array)
+  expect pool.awaiting_release() == 340 - 3 * releases_per_call
+  pool.release(100)
+  expect pool.awaiting_release() == 240 - 3 * releases_per_call
+  pool.release(1000)
+  expect pool.available == 341 and pool.awaiting_release() == 0
+}

@@ -1,0 +1,90 @@
+// The fragments of one array, in the shape that geometry.stet describes. An index fragment's slots
+// after its last child are always empty, which is how the stock knows where to stop.
+
+import ./region { Fragment, Region, no_fragment }
+import ./stock { Stock }
+
+pub type Tree { root: Fragment = no_fragment, pub readonly depth: u8 = 0 }
+
+pub fn Tree.new() -> Tree { Tree {} }
+
+// Where one of the array's bytes lies in the region.
+pub inline fn Tree.address(self, region: Region, at: Size) -> Int {
+  geometry = region.geometry
+  region.address(@ancestor(region, at >> geometry.shift, 0)) + geometry.offset(at)
+}
+
+// The fragment that's this high on the path from the root to a leaf.
+inline fn Tree.ancestor(self, region: Region, leaf: Size, height: Size) -> Fragment {
+  var node = @root
+  for below in reverse height..Int(@depth) {
+    node = region.slot(node, region.geometry.slot_toward(leaf, below + 1))
+  }
+
+  node
+}
+
+// Adds zeros to the end of the array. The stock has to hold the difference between the two costs,
+// and no more than that is ever withdrawn.
+pub fn Tree.grow(edit self, edit region: Region, edit stock: Stock, old_size: Size, size: Size) {
+  require old_size < size
+
+  geometry = region.geometry
+  if old_size == 0 { @root = new_leaf(edit region, edit stock, size) }
+
+  depth = geometry.depth(size)
+  while @depth < depth {
+    parent = new_index(edit region, edit stock)
+    region.set_slot(parent, 0, @root)
+    @root = parent
+    @depth += 1
+  }
+
+  leaf_count = geometry.leaf_count(size)
+  var leaf = max(geometry.leaf_count(old_size), 1)
+  while leaf < leaf_count {
+    parent = @make_parent(edit region, edit stock, leaf)
+    first_slot = geometry.slot_toward(leaf, 1)
+    for slot in first_slot..min(geometry.fanout(), first_slot + leaf_count - leaf) {
+      child = new_leaf(edit region, edit stock, size - (leaf << geometry.shift))
+      region.set_slot(parent, slot, child)
+      leaf += 1
+    }
+  }
+}
+
+// Returns the index fragment that will point to a new leaf, and adds any that are missing above it.
+fn Tree.make_parent(self, edit region: Region, edit stock: Stock, leaf: Size) -> Fragment {
+  var node = @root
+  for below in reverse 1..Int(@depth) {
+    slot = region.geometry.slot_toward(leaf, below + 1)
+    var child = region.slot(node, slot)
+    if child == no_fragment {
+      child = new_index(edit region, edit stock)
+      region.set_slot(node, slot, child)
+    }
+
+    node = child
+  }
+
+  node
+}
+
+// Only the part of the leaf that the array reaches is zeroed.
+inline fn new_leaf(edit region: Region, edit stock: Stock, bytes_left: Size) -> Fragment {
+  leaf = stock.withdraw(edit region)
+  start = region.address(leaf)
+  region.bytes[start..start + min(bytes_left, region.geometry.fragment_size())].fill(0)
+  leaf
+}
+
+fn new_index(edit region: Region, edit stock: Stock) -> Fragment {
+  node = stock.withdraw(edit region)
+  region.clear_slots(node, 0)
+  node
+}
+
+// Gives all of the array's fragments to the stock.
+pub fn Tree.discard(self, edit region: Region, edit stock: Stock) {
+  if @root != no_fragment { stock.discard(edit region, @root, @depth) }
+}
