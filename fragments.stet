@@ -27,7 +27,8 @@ pub unique type Pool {
 // that leaks one, frees it twice or uses it after freeing it.
 pub unique type Array { pub readonly size: Size, tree: Tree, pool_id: u32 } must finish
 
-// A request needed more fragments than were available. Nothing was changed.
+// A request needed more fragments than were available, and changed nothing. For a resize, `needed`
+// leaves out those that the array already has.
 pub data OutOfFragments { needed: Size, available: Size }
 
 OutOfFragments is Shown {
@@ -69,6 +70,34 @@ pub fn Pool.allocate(edit self, length: Size) -> Array fails OutOfFragments {
   if length > 0 { tree.grow(edit @region, edit @stock, 0, length) }
   @release(releases_per_call)
   Array { size: length, tree, pool_id: @id }
+}
+
+// Changes an array's length in place. The bytes that it keeps aren't moved, and any new ones are
+// zeros. Growing needs only the difference between the two costs, and shrinking can't fail.
+pub fn Pool.resize(edit self, edit array: Array, length: Size) fails OutOfFragments {
+  require @owns(array)
+
+  spec extra = (old @cost(length)) - (old @cost(array.size))
+
+  claim fails == (extra > old @available)
+  claim if length <= old array.size { succeeds }
+  claim if fails { identical(self, old self) and identical(array, old array) }
+  claim if succeeds {
+    array.size == length and @available == old @available - extra
+  }
+
+  proof geometry.cost_never_falls(@geometry(), min(length, array.size), max(length, array.size))
+
+  if length > array.size {
+    @charge(@cost(length) - @cost(array.size))
+    array.tree.grow(edit @region, edit @stock, array.size, length)
+  } else if length < array.size {
+    @available += @cost(array.size) - @cost(length)
+    array.tree.shrink(edit @region, edit @stock, length)
+  }
+
+  array.size = length
+  @release(releases_per_call)
 }
 
 // Makes all of an array's fragments available at once, though later calls do most of the work.

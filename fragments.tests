@@ -7,6 +7,10 @@ fn Pool.must_allocate(edit self, length: Size) -> Array {
   @allocate(length) catch e { panic("{e}") }
 }
 
+fn Pool.must_resize(edit self, edit array: Array, length: Size) {
+  @resize(edit array, length) catch e { panic("{e}") }
+}
+
 // Returns the reason if an allocation is refused, and otherwise undoes it.
 fn Pool.refusal(edit self, length: Size) -> OutOfFragments? {
   array = @allocate(length) catch e { return e }
@@ -88,4 +92,46 @@ test "a large free is dismantled a little at a time by later calls" {
   expect pool.awaiting_release() == 240 - 3 * releases_per_call
   pool.release(1000)
   expect pool.available == 341 and pool.awaiting_release() == 0
+}
+
+// With fragments of 16 bytes, these are on and beside the edges of leaves, index fragments and
+// levels.
+const edge_lengths = [0, 1, 15, 16, 17, 33, 63, 64, 65, 128, 129, 256, 257, 321, 1024, 1025, 1400]
+
+test "resizing keeps the surviving bytes, and needs no spare fragments" {
+  (before, after) = (each(edge_lengths), each(edge_lengths))
+  var pool = pool_of(Geometry(16).cost(max(before, after)))
+  total = pool.available
+  kept = min(before, after)
+  var array = pool.patterned(before)
+  pool.must_resize(edit array, after)
+  expect pool.contents(array) == pattern(kept) + zeros(after - kept)
+  expect pool.available == total - pool.cost(after) and array.depth() == Geometry(16).depth(after)
+
+  // What was cut off mustn't come back.
+  pool.must_resize(edit array, before)
+  expect pool.contents(array) == pattern(kept) + zeros(before - kept)
+  pool.free(array)
+  pool.release(total)
+  expect pool.available == total and pool.awaiting_release() == 0
+}
+
+test "an array that can't grow stays as it was" {
+  var pool = pool_of(7)
+  var array = pool.patterned(64)
+  expect pool.resize(edit array, 65) fails OutOfFragments { needed: 3, available: 2 }
+  expect pool.available == 2 and pool.contents(array) == pattern(64)
+  pool.free(array)
+}
+
+test "what's cut off a long array awaits release, and can be used at once" {
+  var pool = pool_of(341)
+  var array = pool.patterned(4096)
+  pool.must_resize(edit array, 1025)
+  expect pool.available == 251 and pool.awaiting_release() > 240
+  other = pool.patterned(3008)
+  expect pool.available == 0
+  expect pool.contents(array) == pattern(1025) and pool.contents(other) == pattern(3008)
+  pool.free(array)
+  pool.free(other)
 }

@@ -99,3 +99,24 @@ pub spec fn tree_size(width: Int, fanout: Int) -> Int {
 pub spec fn Geometry.capacity(self, depth: Int) -> Int {
   if depth <= 0 { @fragment_size() } else { @capacity(depth - 1) * @fanout() }
 }
+
+// A longer array never costs less.
+pub proof fn cost_never_falls(geometry: Geometry, shorter: Size, longer: Size) {
+  require shorter <= longer
+
+  claim geometry.cost(shorter) <= geometry.cost(longer)
+
+  size = geometry.fragment_size()
+  tree_size_never_falls(shorter.ceil_div(size), longer.ceil_div(size), geometry.fanout())
+}
+
+proof fn tree_size_never_falls(narrower: Int, wider: Int, fanout: Int) {
+  require 0 <= narrower <= wider, fanout >= 2
+  decreases wider
+
+  claim 0 <= tree_size(narrower, fanout) <= tree_size(wider, fanout)
+
+  if wider > 1 {
+    tree_size_never_falls(narrower.ceil_div(fanout), wider.ceil_div(fanout), fanout)
+  }
+}

@@ -37,6 +37,14 @@ pub fn Region.clear_slots(edit self, node: Fragment, first: Size) {
   @bytes[@slot_address(node, first)..@slot_address(node, @geometry.fanout())].fill(0xff)
 }
 
+// Moves a node's slots from `first` on into another node, where they start at slot 0.
+pub fn Region.move_slots(edit self, node: Fragment, first: Size, to: Fragment) {
+  count = @geometry.fanout() - first
+  @bytes.copy_items(@slot_address(node, first), @address(to), count * slot_size)
+  @clear_slots(to, count)
+  @clear_slots(node, first)
+}
+
 fn Region.slot_address(self, node: Fragment, slot: Size) -> Int {
   @address(node) + slot * slot_size
 }

@@ -50,6 +50,28 @@ pub fn Stock.discard(edit self, edit region: Region, root: Fragment, height: Siz
   @add_free(edit region, leaf)
 }
 
+// Accepts the children of an index fragment from slot `first` on, and empties those slots.
+pub fn Stock.discard_children(
+  edit self,
+  edit region: Region,
+  node: Fragment,
+  height: Size,
+  first: Size,
+) {
+  child = region.child(node, first)
+  if child == no_fragment { return }
+
+  leaf = @detach_first_leaf(edit region, child, height - 1)
+  if region.child(node, first + 1) == no_fragment {
+    region.set_slot(node, first, no_fragment)
+    @add_free(edit region, leaf)
+  } else {
+    // The leaf becomes the parent of the other children, so that none of them has to be visited.
+    region.move_slots(node, first, to: leaf)
+    @discard_headless(edit region, leaf, height)
+  }
+}
+
 // Makes up to `limit` of the waiting fragments free.
 pub fn Stock.release(edit self, edit region: Region, limit: Size) {
   for _ in 0..limit {

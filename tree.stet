@@ -30,7 +30,14 @@ pub fn Tree.grow(edit self, edit region: Region, edit stock: Stock, old_size: Si
   require old_size < size
 
   geometry = region.geometry
-  if old_size == 0 { @root = new_leaf(edit region, edit stock, size) }
+  if old_size == 0 {
+    @root = new_leaf(edit region, edit stock, size)
+  } else if geometry.offset(old_size) > 0 {
+    // The rest of the last leaf may hold another array's bytes, or ones that were cut off.
+    start = @address(region, old_size)
+    room = geometry.fragment_size() - geometry.offset(old_size)
+    region.bytes[start..start + min(room, size - old_size)].fill(0)
+  }
 
   depth = geometry.depth(size)
   while @depth < depth {
@@ -82,6 +89,33 @@ fn new_index(edit region: Region, edit stock: Stock) -> Fragment {
   node = stock.withdraw(edit region)
   region.clear_slots(node, 0)
   node
+}
+
+// Cuts the array down to this size. It only walks the path to the new last leaf, and gives the
+// stock whatever lies to the right of that.
+pub fn Tree.shrink(edit self, edit region: Region, edit stock: Stock, size: Size) {
+  if size == 0 {
+    @discard(edit region, edit stock)
+    self = Tree {}
+    return
+  }
+
+  geometry = region.geometry
+  depth = geometry.depth(size)
+  while @depth > depth {
+    first_child = region.slot(@root, 0)
+    stock.discard_headless(edit region, @root, @depth)
+    @root = first_child
+    @depth -= 1
+  }
+
+  last_leaf = geometry.leaf_count(size) - 1
+  var node = @root
+  for below in reverse 0..depth {
+    slot = geometry.slot_toward(last_leaf, below + 1)
+    stock.discard_children(edit region, node, below + 1, first: slot + 1)
+    node = region.slot(node, slot)
+  }
 }
 
 // Gives all of the array's fragments to the stock.
