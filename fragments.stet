@@ -6,7 +6,7 @@ pub module
 import ./geometry
 import ./region { Region, max_fragments }
 import ./stock { Stock }
-import ./tree { Tree }
+import ./tree { Tree, Walk }
 
 pub type FragmentSize = geometry.FragmentSize
 pub type Geometry = geometry.Geometry
@@ -142,4 +142,62 @@ pub inline fn Pool.set(edit self, array: Array, at: Int, byte: u8) {
 
   address = array.tree.address(@region, at)
   @region.bytes[address] = byte
+}
+
+// Fills `out` with the array's bytes from position `at` on.
+pub fn Pool.read(self, array: Array, at: Int, edit out: [u8]) {
+  require @owns(array), 0 <= at <= array.size - out.size
+
+  var done = 0
+  for run in @runs(array, at, at + out.size) {
+    out[done..done + run.size].copy_from(run)
+    done += run.size
+  }
+}
+
+// Overwrites the array's bytes from position `at` on. It never changes the array's length.
+pub fn Pool.write(edit self, array: Array, at: Int, bytes: [u8]) {
+  require @owns(array), 0 <= at <= array.size - bytes.size
+
+  var done = 0
+  @edit_runs(array, start: at, end: at + bytes.size, visit: (edit run) => {
+    run.copy_from(bytes[done..done + run.size])
+    done += run.size
+  })
+}
+
+// Borrows the pool, which can't be changed while this or one of its runs is in use.
+pub type Runs { region: read Region, walk: Walk }
+
+pub Runs is Iterator {
+  inline fn next(edit self) -> [u8]? {
+    span = try @walk.next(@region)
+    @region.bytes[span.start..span.end]
+  }
+}
+
+// Goes through the array's bytes, or those from `start` to `end`, in order and without copying. No
+// run is empty, and one only gives way to the next at a multiple of the fragment size.
+pub fn Pool.runs(self, array: Array, start: Int = 0, end: Int? = none) -> Runs {
+  from self
+
+  Runs { region: @region, walk: @walk(array, start, end else array.size) }
+}
+
+// Lets `visit` change each of those runs in place. It stops at the first call that fails.
+pub fn Pool.edit_runs<E>(
+  edit self,
+  array: Array,
+  visit: fn(edit [u8]) fails E,
+  start: Int = 0,
+  end: Int? = none,
+) fails E {
+  var walk = @walk(array, start, end else array.size)
+  while walk.next(@region) is some(span) { visit(edit @region.bytes[span.start..span.end]) }
+}
+
+fn Pool.walk(self, array: Array, start: Int, end: Int) -> Walk {
+  require @owns(array), 0 <= start <= end <= array.size
+
+  array.tree.walk(start, end)
 }

@@ -135,3 +135,75 @@ test "what's cut off a long array awaits release, and can be used at once" {
   pool.free(array)
   pool.free(other)
 }
+
+// Returns an array that has every other free fragment, and another that has those in between.
+fn Pool.interleaved(edit self, length: Size) -> (Array, Array) {
+  var array = @must_allocate(0), other = @must_allocate(0)
+  for size in 1..=length {
+    @must_resize(edit array, size)
+    @must_resize(edit other, size)
+  }
+
+  (array, other)
+}
+
+test "any range can be written, read and iterated, whether or not its leaves are adjacent" {
+  (start, end) = (each(edge_lengths), each(edge_lengths))
+  if start > end { return }
+
+  var pool = pool_of(400)
+  (scattered, bystander) = pool.interleaved(1400)
+  arrays: List<Array> = [scattered, pool.must_allocate(1400)]
+  bytes = pattern(end - start)
+  for array in take arrays {
+    pool.write(array, start, bytes)
+    expect pool.contents(array) == zeros(start) + bytes + zeros(1400 - end)
+
+    var out = zeros(bytes.size)
+    pool.read(array, start, edit out)
+    expect out == bytes
+
+    var seen = List<u8>()
+    for run in pool.runs(array, start, end) {
+      expect run.size > 0 and (seen.is_empty() or (start + seen.size) % 16 == 0)
+      seen.extend(run)
+    }
+
+    expect seen == bytes
+    pool.free(array)
+  }
+
+  expect pool.contents(bystander) == zeros(1400)
+  pool.free(bystander)
+}
+
+test "adjacent leaves under one parent make one run" {
+  var pool = pool_of(30)
+  array = pool.must_allocate(200)
+  expect pool.runs(array).map(run => run.size) == [16, 48, 64, 64, 8]
+  pool.free(array)
+}
+
+test "an empty array has no runs, and a short one has one" {
+  var pool = pool_of(1)
+  empty = pool.must_allocate(0)
+  short = pool.patterned(5)
+  expect pool.runs(empty).count() == 0
+  expect pool.runs(short, start: 2).map(run => run.list()) == [[3, 4, 5]]
+  pool.free(empty)
+  pool.free(short)
+}
+
+data Stopped {}
+
+test "editing runs stops at the visitor's first failure" {
+  var pool = pool_of(30)
+  array = pool.must_allocate(200)
+  expect pool.edit_runs(array, (edit run) => {
+    run.fill(7)
+    fail Stopped {}
+  }) fails Stopped {}
+
+  expect pool.contents(array) == List.filled(16, u8(7)) + zeros(184)
+  pool.free(array)
+}

@@ -122,3 +122,38 @@ pub fn Tree.shrink(edit self, edit region: Region, edit stock: Stock, size: Size
 pub fn Tree.discard(self, edit region: Region, edit stock: Stock) {
   if @root != no_fragment { stock.discard(edit region, @root, @depth) }
 }
+
+// A stretch of the region's bytes.
+pub data Span { start: Int, end: Int }
+
+// A walk over part of an array. It only goes back to the root when it leaves an index fragment.
+pub type Walk { tree: Tree, at: Size, end: Size, parent: Fragment = no_fragment }
+
+pub fn Tree.walk(self, start: Size, end: Size) -> Walk { Walk { tree: self, at: start, end } }
+
+// Returns where the next run lies. Leaves that are adjacent in the region make one run if they have
+// the same parent.
+pub inline fn Walk.next(edit self, region: Region) -> Span? {
+  if @at >= @end { return none }
+
+  geometry = region.geometry
+  var first = @tree.root, run_end = @end
+  if @tree.depth > 0 {
+    leaf = @at >> geometry.shift
+    slot = geometry.slot_toward(leaf, 1)
+    if slot == 0 or @parent == no_fragment { @parent = @tree.ancestor(region, leaf, 1) }
+    first = region.slot(@parent, slot)
+    limit = min(geometry.fanout() - slot, geometry.leaf_count(@end) - leaf)
+    var count = 1
+    while count < limit and Int(region.slot(@parent, slot + count)) == Int(first) + count {
+      count += 1
+    }
+
+    run_end = min(@end, (leaf + count) << geometry.shift)
+  }
+
+  start = region.address(first) + geometry.offset(@at)
+  size = run_end - @at
+  @at = run_end
+  Span { start, end: start + size }
+}
