@@ -1,3 +1,7 @@
+import random
+import ./model { Model }
+import ./region { Fragment, no_fragment }
+
 // The region starts as rubbish, as a real one may.
 fn pool_of(fragment_count: Size, fragment_size: FragmentSize = 16) -> Pool {
   Pool(List.filled(fragment_count * fragment_size, u8(0xa5)), Geometry(fragment_size), id: 1)
@@ -206,4 +210,139 @@ test "editing runs stops at the visitor's first failure" {
 
   expect pool.contents(array) == List.filled(16, u8(7)) + zeros(184)
   pool.free(array)
+}
+
+// Lists a tree's fragments by following its slots, and expects those after a node's last child to
+// be empty.
+fn collect(region: Region, node: Fragment, height: Int, edit found: List<Int>) {
+  found.push(Int(node))
+  if height == 0 { return }
+
+  slots = List.filled_by(region.geometry.fanout(), slot => region.slot(node, slot))
+  count = slots.find(no_fragment) else slots.size
+  expect count > 0 and slots[count..].all(child => child == no_fragment)
+  for child in slots[..count] { collect(region, child, height - 1, edit found) }
+}
+
+// Expects every fragment to be in exactly one array or else in the stock, by emptying a copy of
+// that.
+fn Pool.audit(self, arrays: [Array], model: Model) {
+  var found = List<Int>()
+  for array in arrays {
+    before = found.size
+    if array.tree.root != no_fragment {
+      collect(@region, array.tree.root, array.depth(), edit found)
+    }
+
+    expect found.size - before == model.cost(array.size)
+    expect array.depth() == model.depth(array.size)
+  }
+
+  var region = Region(copy @region.bytes, @geometry()), stock = copy @stock
+  for _ in 0..@available { found.push(Int(stock.withdraw(edit region))) }
+  stock.release(edit region, 1)
+  expect stock.free == 0
+  expect found.sorted() == List.filled_by(model.fragment_count, number => number)
+}
+
+// The first number of a step that has an array picks one of those that exist.
+type Step =
+  | allocate(Length)
+  | resize(u8, Length)
+  | free(u8)
+  | write(u8, Length, Length)
+  | release(u8)
+
+type Length = Int where 0 <= it <= 6000
+
+fn Pool.take_step(edit self, edit arrays: List<Array>, edit model: Model, step: Step) {
+  match step {
+    :allocate(length) => {
+      fits = model.allocate(length)
+      array = @allocate(length) catch e {
+        expect not fits
+        expect e == OutOfFragments { needed: model.cost(length), available: model.available() }
+        return
+      }
+
+      arrays.push(array)
+      expect fits
+    }
+    :resize(pick, length) => if arrays.size > 0 {
+      which = pick % arrays.size
+      if model.resize(which, length) {
+        @must_resize(edit arrays[which], length)
+      } else {
+        expect @resize(edit arrays[which], length) fails OutOfFragments { .. }
+      }
+    }
+    :free(pick) => if arrays.size > 0 {
+      which = pick % arrays.size
+      @free(arrays.swap_remove(which))
+      _ = model.arrays.swap_remove(which)
+    }
+    :write(pick, from, size) => if arrays.size > 0 {
+      which = pick % arrays.size
+      at = from % (arrays[which].size + 1)
+      bytes = random.new(from + size).bytes(min(size, arrays[which].size - at))
+      @write(arrays[which], at, bytes)
+      model.arrays[which][at..at + bytes.size].copy_from(bytes)
+    }
+    :release(limit) => {
+      waiting = @awaiting_release()
+      @release(limit)
+      expect @awaiting_release() == max(waiting - limit, 0)
+    }
+  }
+}
+
+fn compare_with_model(fragment_size: FragmentSize, fragment_count: Size, steps: [Step]) {
+  var pool = pool_of(fragment_count, fragment_size), arrays = List<Array>()
+  var model = Model { fragment_size, fragment_count }
+  for step in steps {
+    pool.take_step(edit arrays, edit model, step)
+    expect pool.available == model.available()
+    pool.audit(arrays, model)
+    for which, expected in model.arrays {
+      var out = zeros(arrays[which].size)
+      pool.read(arrays[which], 0, edit out)
+      expect out == expected
+    }
+  }
+
+  for array in take arrays { pool.free(array) }
+  model.arrays.clear()
+  pool.audit([], model)
+}
+
+test "a pool agrees with plain lists" (steps: List<Step>) {
+  compare_with_model(each(16, 64), 600, steps)
+}
+
+// Generated lists are too short to leave a pool nearly full and well shuffled.
+test "a pool agrees with plain lists through a long, crowded life" {
+  set_time_limit(120s)
+
+  fragment_size = each(16, 32, 64, 256)
+  var rng = random.new(fragment_size)
+  steps = List.filled_by(3000, _ => {
+    pick = u8(rng.below(256))
+    length = rng.below(1 + (6000 >> rng.below(8)))
+    match rng.below(10) {
+      0..=1 => Step.allocate(length)
+      2..=4 => :resize(pick, length)
+      5..=6 => :free(pick)
+      7..=8 => :write(pick, rng.below(6000), rng.below(6000))
+      else => :release(pick % 16)
+    }
+  })
+
+  compare_with_model(fragment_size, 12_000 / fragment_size, steps)
+}
+
+test "cost and depth agree with the plain version" (length: u32, doublings: u8) {
+  fragment_size = 16 << (doublings % 13)
+  model = Model { fragment_size, fragment_count: 0 }
+  expect Geometry(fragment_size).cost(length) == model.cost(length)
+  expect Geometry(fragment_size).depth(length) == model.depth(length)
 }

@@ -4,7 +4,7 @@
 import ./region { Fragment, Region, no_fragment }
 import ./stock { Stock }
 
-pub type Tree { root: Fragment = no_fragment, pub readonly depth: u8 = 0 }
+pub type Tree { pub readonly root: Fragment = no_fragment, pub readonly depth: u8 = 0 }
 
 pub fn Tree.new() -> Tree { Tree {} }
 
