@@ -66,8 +66,7 @@ pub fn Pool.allocate(edit self, length: Size) -> Array fails OutOfFragments {
   }
 
   @charge(@cost(length))
-  var tree = Tree()
-  if length > 0 { tree.grow(edit @region, edit @stock, 0, length) }
+  tree = Tree(edit @region, edit @stock, length)
   @release(releases_per_call)
   Array { size: length, tree, pool_id: @id }
 }
@@ -114,10 +113,10 @@ pub fn Pool.free(edit self, take array: Array) {
 
 // Makes up to `limit` waiting fragments free. No request depends on this, but a program can call it
 // while it's idle.
-pub fn Pool.release(edit self, limit: Size) {
+pub inline fn Pool.release(edit self, limit: Size) {
   claim @available == old @available
 
-  @stock.release(edit @region, limit)
+  if @awaiting_release() > 0 { @stock.release(edit @region, limit) }
 }
 
 fn Pool.charge(edit self, needed: Size) fails OutOfFragments {

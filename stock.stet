@@ -19,7 +19,11 @@ type Queue { head: Fragment = no_fragment, next_slot: Size = 1 }
 pub type Stock {
   // How many fragments are in the free list or have never been used.
   pub readonly free: Size,
+  // A fragment in this list has a link in slot 0, and more free fragments in its other slots, so
+  // that most are listed without being touched. Only the head has vacant slots, which are 1 to
+  // `room`.
   free_list: Fragment = no_fragment,
+  room: Size = 0,
   // The fragments from here on have never been used, so a new stock needn't visit them.
   first_unused: u32 = 0,
   // Queue i is for height i + 1, and bit i of `occupied` says whether it has anything in it.
@@ -31,13 +35,7 @@ pub fn Stock.new(fragment_count: Size) -> Stock { Stock { free: fragment_count }
 
 // Hands out any fragment, even one that was awaiting release. The stock mustn't be empty.
 pub inline fn Stock.withdraw(edit self, edit region: Region) -> Fragment {
-  fragment = @free_list
-  if fragment != no_fragment {
-    @free_list = region.slot(fragment, 0)
-    @free -= 1
-    return fragment
-  }
-
+  if @free_list != no_fragment { return @remove_free(region) }
   if @occupied != 0 { return @detach_next(edit region) }
   @free -= 1
   @first_unused += 1
@@ -45,7 +43,7 @@ pub inline fn Stock.withdraw(edit self, edit region: Region) -> Fragment {
 }
 
 // Accepts a whole tree. One leaf becomes free at once, and the rest awaits release.
-pub fn Stock.discard(edit self, edit region: Region, root: Fragment, height: Size) {
+pub inline fn Stock.discard(edit self, edit region: Region, root: Fragment, height: Size) {
   leaf = @detach_first_leaf(edit region, root, height)
   @add_free(edit region, leaf)
 }
@@ -81,10 +79,29 @@ pub fn Stock.release(edit self, edit region: Region, limit: Size) {
   }
 }
 
-fn Stock.add_free(edit self, edit region: Region, fragment: Fragment) {
-  region.set_slot(fragment, 0, @free_list)
-  @free_list = fragment
+inline fn Stock.add_free(edit self, edit region: Region, fragment: Fragment) {
   @free += 1
+  if @room > 0 {
+    region.set_slot(@free_list, @room, fragment)
+    @room -= 1
+  } else {
+    region.set_slot(fragment, 0, @free_list)
+    @free_list = fragment
+    @room = region.geometry.fanout() - 1
+  }
+}
+
+inline fn Stock.remove_free(edit self, region: Region) -> Fragment {
+  head = @free_list
+  @free -= 1
+  if @room < region.geometry.fanout() - 1 {
+    @room += 1
+    return region.slot(head, @room)
+  }
+
+  @free_list = region.slot(head, 0)
+  @room = 0
+  head
 }
 
 // Takes one fragment out of the waiting trees. Working on the lowest queue first yields a tree's

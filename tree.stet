@@ -6,7 +6,17 @@ import ./stock { Stock }
 
 pub type Tree { pub readonly root: Fragment = no_fragment, pub readonly depth: u8 = 0 }
 
-pub fn Tree.new() -> Tree { Tree {} }
+// Makes an array of zeros. The stock has to hold its cost.
+pub inline fn Tree.new(edit region: Region, edit stock: Stock, size: Size) -> Tree {
+  if size == 0 { return Tree {} }
+  if size <= region.geometry.fragment_size() {
+    return Tree { root: new_leaf(edit region, edit stock, size) }
+  }
+
+  var tree = Tree {}
+  tree.grow(edit region, edit stock, 0, size)
+  tree
+}
 
 // Where one of the array's bytes lies in the region.
 pub inline fn Tree.address(self, region: Region, at: Size) -> Int {
@@ -119,7 +129,7 @@ pub fn Tree.shrink(edit self, edit region: Region, edit stock: Stock, size: Size
 }
 
 // Gives all of the array's fragments to the stock.
-pub fn Tree.discard(self, edit region: Region, edit stock: Stock) {
+pub inline fn Tree.discard(self, edit region: Region, edit stock: Stock) {
   if @root != no_fragment { stock.discard(edit region, @root, @depth) }
 }
 
