@@ -3,6 +3,7 @@
 
 pub module
 
+import cost
 import ./geometry
 import ./region { Region, max_fragments }
 import ./stock { Stock }
@@ -43,6 +44,7 @@ pub fn Pool.new(take region: List<u8>, geometry: Geometry, id: u32) -> Pool {
 
   claim result.available == (old region.size) / geometry.fragment_size()
   claim result.geometry() == geometry
+  claim never allocates
 
   memory = Region(region, geometry)
   count = memory.fragment_count()
@@ -65,6 +67,8 @@ pub fn Pool.allocate(edit self, length: Size) -> Array fails OutOfFragments {
     result.size == length and @available == old @available - @cost(length)
   }
 
+  claim never allocates
+
   @charge(@cost(length))
   tree = Tree(edit @region, edit @stock, length)
   @release(releases_per_call)
@@ -85,6 +89,9 @@ pub fn Pool.resize(edit self, edit array: Array, length: Size) fails OutOfFragme
     array.size == length and @available == old @available - extra
   }
 
+  claim if length <= old array.size { cost.steps() <= 700 + 2 * @geometry().fragment_size() }
+  claim never allocates
+
   proof geometry.cost_never_falls(@geometry(), min(length, array.size), max(length, array.size))
 
   if length > array.size {
@@ -104,6 +111,8 @@ pub fn Pool.free(edit self, take array: Array) {
   require @owns(array)
 
   claim @available == old @available + @cost(old array.size)
+  claim cost.steps() <= 200
+  claim never allocates
 
   Array { size, tree, pool_id: _ } = take array
   @available += @cost(size)
@@ -115,6 +124,8 @@ pub fn Pool.free(edit self, take array: Array) {
 // while it's idle.
 pub inline fn Pool.release(edit self, limit: Size) {
   claim @available == old @available
+  claim cost.steps() <= 20 * limit
+  claim never allocates
 
   if @awaiting_release() > 0 { @stock.release(edit @region, limit) }
 }
@@ -133,11 +144,15 @@ pub fn Array.depth(self) -> Size { @tree.depth }
 pub inline fn Pool.get(self, array: Array, at: Int) -> u8 {
   require @owns(array), 0 <= at < array.size
 
+  claim never allocates
+
   @region.bytes[array.tree.address(@region, at)]
 }
 
 pub inline fn Pool.set(edit self, array: Array, at: Int, byte: u8) {
   require @owns(array), 0 <= at < array.size
+
+  claim never allocates
 
   address = array.tree.address(@region, at)
   @region.bytes[address] = byte
@@ -146,6 +161,8 @@ pub inline fn Pool.set(edit self, array: Array, at: Int, byte: u8) {
 // Fills `out` with the array's bytes from position `at` on.
 pub fn Pool.read(self, array: Array, at: Int, edit out: [u8]) {
   require @owns(array), 0 <= at <= array.size - out.size
+
+  claim never allocates
 
   var done = 0
   for run in @runs(array, at, at + out.size) {
@@ -157,6 +174,8 @@ pub fn Pool.read(self, array: Array, at: Int, edit out: [u8]) {
 // Overwrites the array's bytes from position `at` on. It never changes the array's length.
 pub fn Pool.write(edit self, array: Array, at: Int, bytes: [u8]) {
   require @owns(array), 0 <= at <= array.size - bytes.size
+
+  claim never allocates
 
   var done = 0
   @edit_runs(array, start: at, end: at + bytes.size, visit: (edit run) => {
@@ -170,6 +189,8 @@ pub type Runs { region: read Region, walk: Walk }
 
 pub Runs is Iterator {
   inline fn next(edit self) -> [u8]? {
+    claim never allocates
+
     span = try @walk.next(@region)
     @region.bytes[span.start..span.end]
   }
@@ -179,6 +200,8 @@ pub Runs is Iterator {
 // run is empty, and one only gives way to the next at a multiple of the fragment size.
 pub fn Pool.runs(self, array: Array, start: Int = 0, end: Int? = none) -> Runs {
   from self
+
+  claim never allocates
 
   Runs { region: @region, walk: @walk(array, start, end else array.size) }
 }

@@ -7,10 +7,13 @@
 // which is released. Discarding a tree and releasing one more of its fragments are thus the same
 // short walk, however large the tree is.
 
+import cost
 import ./region { Fragment, Region, no_fragment }
 
 // A region has fewer than 4^16 fragments, and an index fragment has at least four slots.
 const max_height = 16
+
+pub type Height = u8 where it <= max_height
 
 // The waiting index fragments of one height, where a leaf's height is 0. Only the head has been
 // partly taken apart, and its remaining children start at `next_slot`. The others' start at slot 1.
@@ -56,6 +59,8 @@ pub fn Stock.discard_children(
   height: Size,
   first: Size,
 ) {
+  claim cost.steps() <= height + 3 + region.geometry.fragment_size() / 8
+
   child = region.child(node, first)
   if child == no_fragment { return }
 

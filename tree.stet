@@ -1,10 +1,11 @@
 // The fragments of one array, in the shape that geometry.stet describes. An index fragment's slots
 // after its last child are always empty, which is how the stock knows where to stop.
 
+import cost
 import ./region { Fragment, Region, no_fragment }
-import ./stock { Stock }
+import ./stock { Height, Stock }
 
-pub type Tree { pub readonly root: Fragment = no_fragment, pub readonly depth: u8 = 0 }
+pub type Tree { pub readonly root: Fragment = no_fragment, pub readonly depth: Height = 0 }
 
 // Makes an array of zeros. The stock has to hold its cost.
 pub inline fn Tree.new(edit region: Region, edit stock: Stock, size: Size) -> Tree {
@@ -104,6 +105,8 @@ fn new_index(edit region: Region, edit stock: Stock) -> Fragment {
 // Cuts the array down to this size. It only walks the path to the new last leaf, and gives the
 // stock whatever lies to the right of that.
 pub fn Tree.shrink(edit self, edit region: Region, edit stock: Stock, size: Size) {
+  claim cost.steps() <= 450 + 2 * region.geometry.fragment_size()
+
   if size == 0 {
     @discard(edit region, edit stock)
     self = Tree {}
@@ -121,7 +124,7 @@ pub fn Tree.shrink(edit self, edit region: Region, edit stock: Stock, size: Size
 
   last_leaf = geometry.leaf_count(size) - 1
   var node = @root
-  for below in reverse 0..depth {
+  for below in reverse 0..Int(@depth) {
     slot = geometry.slot_toward(last_leaf, below + 1)
     stock.discard_children(edit region, node, below + 1, first: slot + 1)
     node = region.slot(node, slot)
