@@ -1,4 +1,6 @@
 import random
+import sim
+import tasks
 import ./model { Model }
 import ./region { Fragment, no_fragment }
 
@@ -346,3 +348,43 @@ test "cost and depth agree with the plain version" (length: u32, doublings: u8) 
   expect Geometry(fragment_size).cost(length) == model.cost(length)
   expect Geometry(fragment_size).depth(length) == model.depth(length)
 }
+
+type Misuse =
+  | get_past_end
+  | set_before_start
+  | read_past_end
+  | write_past_end
+  | runs_past_end
+  | runs_backward
+  | get_from_other_pool
+  | resize_in_other_pool
+  | free_in_other_pool
+
+// The array ends partway through a fragment, so most of these would otherwise go unnoticed.
+fn commit(misuse: Misuse?) {
+  var pool = pool_of(8), other = Pool(zeros(128), Geometry(16), id: 2), buffer = zeros(2)
+  var array = pool.must_allocate(5)
+  match misuse {
+    none => {}
+    some(:get_past_end) => _ = pool.get(array, 5)
+    some(:set_before_start) => pool.set(array, -1, 0)
+    some(:read_past_end) => pool.read(array, 4, edit buffer)
+    some(:write_past_end) => pool.write(array, 4, buffer)
+    some(:runs_past_end) => _ = pool.runs(array, 0, 6).count()
+    some(:runs_backward) => _ = pool.runs(array, 3, 2).count()
+    some(:get_from_other_pool) => _ = other.get(array, 0)
+    some(:resize_in_other_pool) => other.must_resize(edit array, 6)
+    some(:free_in_other_pool) => return other.free(array)
+  }
+
+  pool.free(array)
+}
+
+test "a position outside the array, or an array from another pool, panics" {
+  misuse = each(Misuse.all)
+  sim.allow_panics(1)
+  expect tasks.isolated(() => commit(none)) succeeds
+  expect tasks.isolated(() => commit(misuse)) fails tasks.StopReport { .. }
+}
+
+expect "{OutOfFragments { needed: 3, available: 2 }}" == "needed 3 fragments, with 2 available"
