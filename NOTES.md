@@ -11,3 +11,9 @@
 4. Resizing keeps the bytes that survive.
 5. An array has the shallowest index that holds it, however it came to its length.
 6. Freeing or shrinking never stalls my program, however long the array was.
+
+## Other rules
+- An empty array costs no fragments, so allocating one succeeds even in a full pool.
+- A refused request doesn't dismantle anything, and nor does reading or writing.
+- Freed bytes aren't wiped until they become part of another array.
+- Runs break only at multiples of the fragment size. Adjacent fragments make one run if the same index fragment points to them, so the breaks depend on the pool's history.
