@@ -92,6 +92,7 @@ pub fn Pool.resize(edit self, edit array: Array, length: Size) fails OutOfFragme
   claim if length <= old array.size { cost.steps() <= 700 + 2 * @geometry().fragment_size() }
   claim never allocates
 
+  // This is why neither difference below is negative.
   proof geometry.cost_never_falls(@geometry(), min(length, array.size), max(length, array.size))
 
   if length > array.size {

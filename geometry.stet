@@ -57,7 +57,6 @@ pub fn Geometry.cost(self, length: Size) -> Size {
   var last = (length - 1) >> @shift
   var total = last + 1
   while last > 0 {
-    invariant last >= 0
     invariant total - (last + 1) + tree_size(last + 1, @fanout())
       == tree_size(length.ceil_div(@fragment_size()), @fanout())
 
@@ -79,7 +78,6 @@ pub fn Geometry.depth(self, length: Size) -> Size {
   while last > 0 {
     invariant depth >= 0 and last >= 0 and @capacity(depth) > 0
     invariant last * @capacity(depth) < length <= (last + 1) * @capacity(depth)
-    invariant depth == 0 or length > @capacity(depth - 1)
 
     last >>= @fanout_shift()
     depth += 1
