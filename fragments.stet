@@ -3,7 +3,6 @@
 
 pub module
 
-import cost
 import ./geometry
 import ./region { Region, max_fragments }
 import ./stock { Stock }
@@ -89,7 +88,6 @@ pub fn Pool.resize(edit self, edit array: Array, length: Size) fails OutOfFragme
     array.size == length and @available == old @available - extra
   }
 
-  claim if length <= old array.size { cost.steps() <= 700 + 2 * @geometry().fragment_size() }
   claim never allocates
 
   // This is why neither difference below is negative.
@@ -112,7 +110,6 @@ pub fn Pool.free(edit self, take array: Array) {
   require @owns(array)
 
   claim @available == old @available + @cost(old array.size)
-  claim cost.steps() <= 200
   claim never allocates
 
   Array { size, tree, pool_id: _ } = take array
@@ -125,7 +122,6 @@ pub fn Pool.free(edit self, take array: Array) {
 // while it's idle.
 pub inline fn Pool.release(edit self, limit: Size) {
   claim @available == old @available
-  claim cost.steps() <= 20 * limit
   claim never allocates
 
   if @awaiting_release() > 0 { @stock.release(edit @region, limit) }

@@ -142,6 +142,32 @@ test "what's cut off a long array awaits release, and can be used at once" {
   pool.free(other)
 }
 
+test "freeing or shrinking an array of 21,845 fragments changes only a few for each level" {
+  var pool = pool_of(21_845)
+  var array = pool.must_allocate(1 << 18)
+  depth = array.depth()
+  before = copy pool.region.bytes
+  if each(none, some(0), some(1), some(4097), some(100_001)) is some(length) {
+    pool.must_resize(edit array, length)
+    pool.expect_little_work(before, depth)
+    pool.free(array)
+  } else {
+    pool.free(array)
+    pool.expect_little_work(before, depth)
+  }
+}
+
+fn Pool.expect_little_work(self, before: [u8], depth: Size) {
+  var changed = 0
+  for at in 0..before.size by 16 {
+    if before[at..at + 16] != @region.bytes[at..at + 16] { changed += 1 }
+  }
+
+  // Each level has one cut, which walks down to a leaf, and so does each release.
+  expect changed <= depth * (depth + releases_per_call)
+  expect @available - @awaiting_release() <= depth + releases_per_call
+}
+
 // Returns an array that has every other free fragment, and another that has those in between.
 fn Pool.interleaved(edit self, length: Size) -> (Array, Array) {
   var array = @must_allocate(0), other = @must_allocate(0)

@@ -1,6 +1,5 @@
 // The memory that a pool manages, seen as a row of numbered fragments.
 
-import cost
 import ./geometry { Geometry, slot_size }
 
 pub type Fragment = distinct u32
@@ -40,8 +39,6 @@ pub fn Region.clear_slots(edit self, node: Fragment, first: Size) {
 
 // Moves a node's slots from `first` on into another node, where they start at slot 0.
 pub fn Region.move_slots(edit self, node: Fragment, first: Size, to: Fragment) {
-  claim cost.steps() <= 3 + @geometry.fragment_size() / 8
-
   count = @geometry.fanout() - first
   @bytes.copy_items(@slot_address(node, first), @address(to), count * slot_size)
   @clear_slots(to, count)

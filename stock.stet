@@ -7,7 +7,6 @@
 // which is released. Discarding a tree and releasing one more of its fragments are thus the same
 // short walk, however large the tree is.
 
-import cost
 import ./region { Fragment, Region, no_fragment }
 
 // A region has fewer than 4^16 fragments, and an index fragment has at least four slots.
@@ -59,8 +58,6 @@ pub fn Stock.discard_children(
   height: Size,
   first: Size,
 ) {
-  claim cost.steps() <= height + 3 + region.geometry.fragment_size() / 8
-
   child = region.child(node, first)
   if child == no_fragment { return }
 

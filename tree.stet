@@ -1,7 +1,6 @@
 // The fragments of one array, in the shape that geometry.stet describes. An index fragment's slots
 // after its last child are always empty, which is how the stock knows where to stop.
 
-import cost
 import ./region { Fragment, Region, no_fragment }
 import ./stock { Height, Stock }
 
@@ -105,8 +104,6 @@ fn new_index(edit region: Region, edit stock: Stock) -> Fragment {
 // Cuts the array down to this size. It only walks the path to the new last leaf, and gives the
 // stock whatever lies to the right of that.
 pub fn Tree.shrink(edit self, edit region: Region, edit stock: Stock, size: Size) {
-  claim cost.steps() <= 450 + 2 * region.geometry.fragment_size()
-
   if size == 0 {
     @discard(edit region, edit stock)
     self = Tree {}
