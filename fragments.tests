@@ -307,7 +307,7 @@ fn Pool.take_step(edit self, edit arrays: List<Array>, edit model: Model, step: 
     :free(pick) => if arrays.size > 0 {
       which = pick % arrays.size
       @free(arrays.swap_remove(which))
-      _ = model.arrays.swap_remove(which)
+      model.free(which)
     }
     :write(pick, from, size) => if arrays.size > 0 {
       which = pick % arrays.size
@@ -319,6 +319,7 @@ fn Pool.take_step(edit self, edit arrays: List<Array>, edit model: Model, step: 
     :release(limit) => {
       waiting = @awaiting_release()
       @release(limit)
+      model.release(limit)
       expect @awaiting_release() == max(waiting - limit, 0)
     }
   }
@@ -329,7 +330,7 @@ fn compare_with_model(fragment_size: FragmentSize, fragment_count: Size, steps: 
   var model = Model { fragment_size, fragment_count }
   for step in steps {
     pool.take_step(edit arrays, edit model, step)
-    expect pool.available == model.available()
+    expect pool.available == model.available() and pool.awaiting_release() == model.awaiting
     pool.audit(arrays, model)
     for which, expected in model.arrays {
       var out = zeros(arrays[which].size)
