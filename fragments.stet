@@ -21,6 +21,11 @@ pub unique type Pool {
   id: u32,
   // How many fragments are free or awaiting release. A request can use any of them.
   pub readonly available: Size,
+  // How many of those await release. This falls at a steady rate, wherever the fragments lie. The
+  // stock works in batches, so it may be ahead of this count, but it's never behind.
+  awaiting: Size = 0,
+  // The least that `available` has been. A request counts against these last of all.
+  never_needed: Size,
 }
 
 // Owns some of a pool's fragments. It can't be copied or dropped, so the compiler refuses a program
@@ -41,13 +46,13 @@ OutOfFragments is Shown {
 pub fn Pool.new(take region: List<u8>, geometry: Geometry, id: u32) -> Pool {
   require region.size / geometry.fragment_size() <= max_fragments
 
-  claim result.available == (old region.size) / geometry.fragment_size()
-  claim result.geometry() == geometry
+  tested claim result.available == (old region.size) / geometry.fragment_size()
+  tested claim result.geometry() == geometry
   claim never allocates
 
   memory = Region(region, geometry)
   count = memory.fragment_count()
-  Pool { region: memory, stock: Stock(count), id, available: count }
+  Pool { region: memory, stock: Stock(count), id, available: count, never_needed: count }
 }
 
 pub fn Pool.geometry(self) -> Geometry { @region.geometry }
@@ -55,14 +60,14 @@ pub fn Pool.geometry(self) -> Geometry { @region.geometry }
 // The exact number of fragments that an array of this many bytes takes, including its index.
 pub fn Pool.cost(self, length: Size) -> Size { @region.geometry.cost(length) }
 
-// How many of the available fragments are in discarded trees that haven't been taken apart yet.
-pub fn Pool.awaiting_release(self) -> Size { @available - @stock.free }
+// How many of the available fragments were freed or cut off, and haven't been released yet.
+pub fn Pool.awaiting_release(self) -> Size { @awaiting }
 
 // Makes an array of this many zeros.
 pub fn Pool.allocate(edit self, length: Size) -> Array fails OutOfFragments {
-  claim fails == (@cost(length) > old @available)
-  claim if fails { identical(self, old self) }
-  claim if succeeds {
+  tested claim fails == (@cost(length) > old @available)
+  tested claim if fails { identical(self, old self) }
+  tested claim if succeeds {
     result.size == length and @available == old @available - @cost(length)
   }
 
@@ -81,10 +86,10 @@ pub fn Pool.resize(edit self, edit array: Array, length: Size) fails OutOfFragme
 
   spec extra = (old @cost(length)) - (old @cost(array.size))
 
-  claim fails == (extra > old @available)
-  claim if length <= old array.size { succeeds }
-  claim if fails { identical(self, old self) and identical(array, old array) }
-  claim if succeeds {
+  tested claim fails == (extra > old @available)
+  tested claim if length <= old array.size { succeeds }
+  tested claim if fails { identical(self, old self) and identical(array, old array) }
+  tested claim if succeeds {
     array.size == length and @available == old @available - extra
   }
 
@@ -97,8 +102,9 @@ pub fn Pool.resize(edit self, edit array: Array, length: Size) fails OutOfFragme
     @charge(@cost(length) - @cost(array.size))
     array.tree.grow(edit @region, edit @stock, array.size, length)
   } else if length < array.size {
-    @available += @cost(array.size) - @cost(length)
+    free_before = @stock.free
     array.tree.shrink(edit @region, edit @stock, length)
+    @refund(@cost(array.size) - @cost(length), released: @stock.free - free_before)
   }
 
   array.size = length
@@ -109,11 +115,11 @@ pub fn Pool.resize(edit self, edit array: Array, length: Size) fails OutOfFragme
 pub fn Pool.free(edit self, take array: Array) {
   require @owns(array)
 
-  claim @available == old @available + @cost(old array.size)
+  tested claim @available == old @available + @cost(old array.size)
   claim never allocates
 
   Array { size, tree, pool_id: _ } = take array
-  @available += @cost(size)
+  @refund(@cost(size), released: min(size, 1))
   tree.discard(edit @region, edit @stock)
   @release(releases_per_call)
 }
@@ -121,15 +127,26 @@ pub fn Pool.free(edit self, take array: Array) {
 // Makes up to `limit` waiting fragments free. No request depends on this, but a program can call it
 // while it's idle.
 pub inline fn Pool.release(edit self, limit: Size) {
-  claim @available == old @available
+  tested claim @available == old @available
   claim never allocates
 
-  if @awaiting_release() > 0 { @stock.release(edit @region, limit) }
+  @awaiting = max(@awaiting - limit, 0)
+  if @stock.free < @available - @awaiting {
+    @stock.release(edit @region, @available - @awaiting - @stock.free)
+  }
 }
 
 fn Pool.charge(edit self, needed: Size) fails OutOfFragments {
   if needed > @available { fail OutOfFragments { needed, available: @available } }
   @available -= needed
+  @never_needed = min(@never_needed, @available)
+  @awaiting = min(@awaiting, @available - @never_needed)
+}
+
+// Makes fragments available again. Those that weren't released at once await release.
+fn Pool.refund(edit self, count: Size, released: Size) {
+  @available += count
+  @awaiting += count - released
 }
 
 // Whether an array came from a pool with this one's id.

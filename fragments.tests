@@ -166,6 +166,7 @@ fn Pool.expect_little_work(self, before: [u8], depth: Size) {
   // Each level has one cut, which walks down to a leaf, and so does each release.
   expect changed <= depth * (depth + releases_per_call)
   expect @available - @awaiting_release() <= depth + releases_per_call
+  expect @stock.free <= depth + releases_per_call + @geometry().fanout()
 }
 
 // Returns an array that has every other free fragment, and another that has those in between.
@@ -266,6 +267,7 @@ fn Pool.audit(self, arrays: [Array], model: Model) {
     expect array.depth() == model.depth(array.size)
   }
 
+  expect @available - @stock.free <= @awaiting_release()
   var region = Region(copy @region.bytes, @geometry()), stock = copy @stock
   for _ in 0..@available { found.push(Int(stock.withdraw(edit region))) }
   stock.release(edit region, 1)

@@ -19,6 +19,9 @@ pub fn Region.fragment_count(self) -> Size { @bytes.size >> @geometry.shift }
 // Where a fragment starts in the region's bytes.
 pub fn Region.address(self, fragment: Fragment) -> Int { Int(fragment) << @geometry.shift }
 
+// Starts loading a fragment's first bytes into the cache. It accepts no_fragment.
+pub fn Region.prefetch(self, fragment: Fragment) { @bytes.prefetch(@address(fragment)) }
+
 pub fn Region.slot(self, node: Fragment, slot: Size) -> Fragment {
   Fragment(@bytes.load_le32(@slot_address(node, slot)))
 }

@@ -5,7 +5,8 @@
 // A discarded tree is taken apart one fragment at a time. An index fragment that's waiting gives up
 // its first child, to make room in slot 0 for a link. So does that child, and so on down to a leaf,
 // which is released. Discarding a tree and releasing one more of its fragments are thus the same
-// short walk, however large the tree is.
+// short walk, however large the tree is. A full twig, which is an index fragment whose children are
+// leaves, is released with all of them in one step.
 
 import ./region { Fragment, Region, no_fragment }
 
@@ -21,9 +22,9 @@ type Queue { head: Fragment = no_fragment, next_slot: Size = 1 }
 pub type Stock {
   // How many fragments are in the free list or have never been used.
   pub readonly free: Size,
-  // A fragment in this list has a link in slot 0, and more free fragments in its other slots, so
-  // that most are listed without being touched. Only the head has vacant slots, which are 1 to
-  // `room`.
+  // A fragment in this list is a batch. It has a link in slot 0, and more free fragments in its
+  // other slots, so that most are listed without being touched. Only the head has vacant slots,
+  // which are 1 to `room`.
   free_list: Fragment = no_fragment,
   room: Size = 0,
   // The fragments from here on have never been used, so a new stock needn't visit them.
@@ -37,11 +38,17 @@ pub fn Stock.new(fragment_count: Size) -> Stock { Stock { free: fragment_count }
 
 // Hands out any fragment, even one that was awaiting release. The stock mustn't be empty.
 pub inline fn Stock.withdraw(edit self, edit region: Region) -> Fragment {
-  if @free_list != no_fragment { return @remove_free(region) }
-  if @occupied != 0 { return @detach_next(edit region) }
-  @free -= 1
-  @first_unused += 1
-  Fragment(@first_unused - 1)
+  if @free_list == no_fragment {
+    if @occupied == 0 {
+      @free -= 1
+      @first_unused += 1
+      return Fragment(@first_unused - 1)
+    }
+
+    @release_next(edit region)
+  }
+
+  @remove_free(region)
 }
 
 // Accepts a whole tree. One leaf becomes free at once, and the rest awaits release.
@@ -72,12 +79,33 @@ pub fn Stock.discard_children(
   }
 }
 
-// Makes up to `limit` of the waiting fragments free.
-pub fn Stock.release(edit self, edit region: Region, limit: Size) {
-  for _ in 0..limit {
-    if @occupied == 0 { return }
+// Makes at least this many of the waiting fragments free, or all of them if there are fewer.
+pub fn Stock.release(edit self, edit region: Region, count: Size) {
+  goal = @free + count
+  while @free < goal and @occupied != 0 { @release_next(edit region) }
+}
+
+// Makes one waiting fragment free, or a whole twig and its leaves.
+fn Stock.release_next(edit self, edit region: Region) {
+  edit queue = @queues[0]
+  twig = queue.head
+  last_slot = region.geometry.fanout() - 1
+  if twig == no_fragment or queue.next_slot > 1 or region.slot(twig, last_slot) == no_fragment {
     fragment = @detach_next(edit region)
-    @add_free(edit region, fragment)
+    return @add_free(edit region, fragment)
+  }
+
+  // A full twig that has lost its first leaf is laid out just like a full batch.
+  queue.head = region.slot(twig, 0)
+  if queue.head == no_fragment { @occupied &= ~u32(1) }
+  @free += last_slot + 1
+  if @free_list == no_fragment {
+    region.set_slot(twig, 0, no_fragment)
+    @free_list = twig
+  } else {
+    // It goes second, because `room` belongs to the present head.
+    region.set_slot(twig, 0, region.slot(@free_list, 0))
+    region.set_slot(@free_list, 0, twig)
   }
 }
 
@@ -103,6 +131,7 @@ inline fn Stock.remove_free(edit self, region: Region) -> Fragment {
 
   @free_list = region.slot(head, 0)
   @room = 0
+  region.prefetch(@free_list)
   head
 }
 
@@ -115,6 +144,7 @@ inline fn Stock.detach_next(edit self, edit region: Region) -> Fragment {
   child = region.child(node, queue.next_slot)
   if child != no_fragment {
     queue.next_slot += 1
+    if level > 0 { region.prefetch(region.child(node, queue.next_slot)) }
     return @detach_first_leaf(edit region, child, level)
   }
 

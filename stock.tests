@@ -37,14 +37,14 @@ test "a new stock hands out every fragment once" {
   stock.expect_every_fragment_once(edit region)
 }
 
-test "a discarded tree is released only as fast as it's asked to be" {
+test "a discarded tree is released only as fast as it's asked to be, to within a twig" {
   var region = small_region(), stock = Stock(fragment_count)
   root = stock.tree_of(edit region, [4, 4, 4, 4])
   expect stock.free == 3
   stock.discard(edit region, root, 2)
   expect stock.free == 4
   stock.release(edit region, 7)
-  expect stock.free == 11
+  expect stock.free == 13
   stock.release(edit region, 100)
   expect stock.free == fragment_count
   stock.expect_every_fragment_once(edit region)
