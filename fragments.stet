@@ -73,8 +73,9 @@ pub fn Pool.allocate(edit self, length: Size) -> Array fails OutOfFragments {
 
   claim never allocates
 
-  @charge(@cost(length))
-  tree = Tree(edit @region, edit @stock, length)
+  cost = @cost(length)
+  @charge(cost)
+  tree = Tree(edit @region, edit @stock, length, cost)
   @release(releases_per_call)
   Array { size: length, tree, pool_id: @id }
 }
@@ -152,7 +153,7 @@ fn Pool.refund(edit self, count: Size, released: Size) {
 // Whether an array came from a pool with this one's id.
 pub fn Pool.owns(self, array: Array) -> Bool { array.pool_id == @id }
 
-// How many index fragments are read on the way to any one of the array's bytes.
+// How many index fragments lie between the array and any one of its bytes.
 pub fn Array.depth(self) -> Size { @tree.depth }
 
 pub inline fn Pool.get(self, array: Array, at: Int) -> u8 {
@@ -169,6 +170,7 @@ pub inline fn Pool.set(edit self, array: Array, at: Int, byte: u8) {
   claim never allocates
 
   address = array.tree.address(@region, at)
+  @region.bytes.prefetch(address)
   @region.bytes[address] = byte
 }
 
@@ -177,6 +179,11 @@ pub fn Pool.read(self, array: Array, at: Int, edit out: [u8]) {
   require @owns(array), 0 <= at <= array.size - out.size
 
   claim never allocates
+
+  if array.tree.is_contiguous {
+    start = array.tree.address(@region, at)
+    return out.copy_from(@region.bytes[start..start + out.size])
+  }
 
   var done = 0
   for run in @runs(array, at, at + out.size) {
@@ -190,6 +197,12 @@ pub fn Pool.write(edit self, array: Array, at: Int, bytes: [u8]) {
   require @owns(array), 0 <= at <= array.size - bytes.size
 
   claim never allocates
+
+  if array.tree.is_contiguous {
+    start = array.tree.address(@region, at)
+    @region.bytes.prefetch(start)
+    return @region.bytes[start..start + bytes.size].copy_from(bytes)
+  }
 
   var done = 0
   @edit_runs(array, start: at, end: at + bytes.size, visit: (edit run) => {

@@ -184,9 +184,9 @@ test "any range can be written, read and iterated, whether or not its leaves are
   (start, end) = (each(edge_lengths), each(edge_lengths))
   if start > end { return }
 
-  var pool = pool_of(400)
+  var pool = pool_of(500)
   (scattered, bystander) = pool.interleaved(1400)
-  arrays: List<Array> = [scattered, pool.must_allocate(1400)]
+  arrays: List<Array> = [scattered, pool.grown(1400), pool.must_allocate(1400)]
   bytes = pattern(end - start)
   for array in take arrays {
     pool.write(array, start, bytes)
@@ -210,9 +210,23 @@ test "any range can be written, read and iterated, whether or not its leaves are
   pool.free(bystander)
 }
 
-test "adjacent leaves under one parent make one run" {
+// Returns an array that was grown to this length, so that its index lies among its leaves.
+fn Pool.grown(edit self, length: Size) -> Array {
+  var array = @must_allocate(0)
+  @must_resize(edit array, length)
+  array
+}
+
+test "an array that's allocated from unused fragments is one run" {
   var pool = pool_of(30)
   array = pool.must_allocate(200)
+  expect pool.runs(array).map(run => run.size) == [200]
+  pool.free(array)
+}
+
+test "adjacent leaves under one parent make one run" {
+  var pool = pool_of(30)
+  array = pool.grown(200)
   expect pool.runs(array).map(run => run.size) == [16, 48, 64, 64, 8]
   pool.free(array)
 }
@@ -231,7 +245,7 @@ data Stopped {}
 
 test "editing runs stops at the visitor's first failure" {
   var pool = pool_of(30)
-  array = pool.must_allocate(200)
+  array = pool.grown(200)
   expect pool.edit_runs(array, (edit run) => {
     run.fill(7)
     fail Stopped {}

@@ -51,6 +51,16 @@ pub inline fn Stock.withdraw(edit self, edit region: Region) -> Fragment {
   @remove_free(region)
 }
 
+// Hands out this many consecutive fragments, if there are enough that have never been used, and
+// returns the first.
+pub fn Stock.withdraw_unused(edit self, region: Region, count: Size) -> Fragment? {
+  first = @first_unused
+  if count > region.fragment_count() - first { return none }
+  @free -= count
+  @first_unused += u32(count)
+  Fragment(first)
+}
+
 // Accepts a whole tree. One leaf becomes free at once, and the rest awaits release.
 pub inline fn Stock.discard(edit self, edit region: Region, root: Fragment, height: Size) {
   leaf = @detach_first_leaf(edit region, root, height)

@@ -4,13 +4,25 @@
 import ./region { Fragment, Region, no_fragment }
 import ./stock { Height, Stock }
 
-pub type Tree { pub readonly root: Fragment = no_fragment, pub readonly depth: Height = 0 }
+pub type Tree {
+  pub readonly root: Fragment = no_fragment,
+  pub readonly depth: Height = 0,
+  // Whether the fragments are consecutive, level by level from the root. If so, a byte can be found
+  // from the first leaf without reading the index.
+  pub readonly is_contiguous: Bool = false,
+  first_leaf: Fragment = no_fragment,
+}
 
 // Makes an array of zeros. The stock has to hold its cost.
-pub inline fn Tree.new(edit region: Region, edit stock: Stock, size: Size) -> Tree {
+pub inline fn Tree.new(edit region: Region, edit stock: Stock, size: Size, cost: Size) -> Tree {
   if size == 0 { return Tree {} }
-  if size <= region.geometry.fragment_size() {
-    return Tree { root: new_leaf(edit region, edit stock, size) }
+  if cost == 1 {
+    leaf = new_leaf(edit region, edit stock, size)
+    return Tree { root: leaf, is_contiguous: true, first_leaf: leaf }
+  }
+
+  if stock.withdraw_unused(region, cost) is some(root) {
+    return contiguous_tree(edit region, root, size)
   }
 
   var tree = Tree {}
@@ -18,8 +30,33 @@ pub inline fn Tree.new(edit region: Region, edit stock: Stock, size: Size) -> Tr
   tree
 }
 
+// Makes an array of zeros from the fragments that start at `root`.
+fn contiguous_tree(edit region: Region, root: Fragment, size: Size) -> Tree {
+  geometry = region.geometry
+  depth = geometry.depth(size)
+  last_leaf = geometry.leaf_count(size) - 1
+  var level = root, width = 1
+  for below in reverse 0..depth {
+    // A level's fragments are adjacent, so their slots can be filled as one row.
+    next_level = Int(level) + width
+    slot_count = width * geometry.fanout()
+    width = (last_leaf >> (below * geometry.fanout_shift())) + 1
+    for slot in 0..slot_count {
+      child = if slot < width { Fragment(u32(next_level + slot)) } else { no_fragment }
+      region.set_slot(level, slot, child)
+    }
+
+    level = Fragment(u32(next_level))
+  }
+
+  start = region.address(level)
+  region.bytes[start..start + size].fill(0)
+  Tree { root, depth: u8(depth), is_contiguous: true, first_leaf: level }
+}
+
 // Where one of the array's bytes lies in the region.
 pub inline fn Tree.address(self, region: Region, at: Size) -> Int {
+  if @is_contiguous { return region.address(@first_leaf) + at }
   geometry = region.geometry
   region.address(@ancestor(region, at >> geometry.shift, 0)) + geometry.offset(at)
 }
@@ -48,6 +85,8 @@ pub fn Tree.grow(edit self, edit region: Region, edit stock: Stock, old_size: Si
     room = geometry.fragment_size() - geometry.offset(old_size)
     region.bytes[start..start + min(room, size - old_size)].fill(0)
   }
+
+  if geometry.leaf_count(size) > geometry.leaf_count(old_size) { @is_contiguous = false }
 
   depth = geometry.depth(size)
   while @depth < depth {
@@ -112,6 +151,7 @@ pub fn Tree.shrink(edit self, edit region: Region, edit stock: Stock, size: Size
 
   geometry = region.geometry
   depth = geometry.depth(size)
+  @is_contiguous = false
   while @depth > depth {
     first_child = region.slot(@root, 0)
     stock.discard_headless(edit region, @root, @depth)
@@ -142,13 +182,15 @@ pub type Walk { tree: Tree, at: Size, end: Size, parent: Fragment = no_fragment 
 pub fn Tree.walk(self, start: Size, end: Size) -> Walk { Walk { tree: self, at: start, end } }
 
 // Returns where the next run lies. Leaves that are adjacent in the region make one run if they have
-// the same parent.
+// the same parent, or if the whole tree is contiguous.
 pub inline fn Walk.next(edit self, region: Region) -> Span? {
   if @at >= @end { return none }
 
   geometry = region.geometry
   var first = @tree.root, run_end = @end
-  if @tree.depth > 0 {
+  if @tree.is_contiguous {
+    first = Fragment(u32(Int(@tree.first_leaf) + (@at >> geometry.shift)))
+  } else if @tree.depth > 0 {
     leaf = @at >> geometry.shift
     slot = geometry.slot_toward(leaf, 1)
     if slot == 0 or @parent == no_fragment { @parent = @tree.ancestor(region, leaf, 1) }
