@@ -120,8 +120,9 @@ pub fn Pool.free(edit self, take array: Array) {
   claim never allocates
 
   Array { size, tree, pool_id: _ } = take array
-  @refund(@cost(size), released: min(size, 1))
-  tree.discard(edit @region, edit @stock)
+  cost = @cost(size)
+  @refund(cost, released: min(cost, 1))
+  tree.discard(edit @region, edit @stock, cost)
   @release(releases_per_call)
 }
 

@@ -224,6 +224,22 @@ test "an array that's allocated from unused fragments is one run" {
   pool.free(array)
 }
 
+test "a short array is used again whole, or else broken up for any request" {
+  var pool = pool_of(18)
+  pool.free(pool.patterned(200))
+  again = pool.must_allocate(193)
+  expect pool.runs(again).map(run => run.list()) == [zeros(193)]
+  pool.free(again)
+
+  var short = List<Array>()
+  for _ in 0..6 { short.push(pool.patterned(32)) }
+  expect pool.available == 0
+  for array in take short {
+    expect pool.contents(array) == pattern(32)
+    pool.free(array)
+  }
+}
+
 test "adjacent leaves under one parent make one run" {
   var pool = pool_of(30)
   array = pool.grown(200)

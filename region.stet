@@ -4,6 +4,9 @@ import ./geometry { Geometry, slot_size }
 
 pub type Fragment = distinct u32
 
+// The fragment that lies this many after it.
+pub fn Fragment.plus(self, count: Size) -> Fragment { Fragment(u32(Int(self) + count)) }
+
 // Marks an empty slot or the end of a list. Each of its bytes is 0xff.
 pub const no_fragment = Fragment(0xffff_ffff)
 

@@ -13,6 +13,9 @@ import ./region { Fragment, Region, no_fragment }
 // A region has fewer than 4^16 fragments, and an index fragment has at least four slots.
 const max_height = 16
 
+// The highest cost of a tree that's shelved, which leaves a bit for each shelf in a u64.
+pub const max_shelved = 63
+
 pub type Height = u8 where it <= max_height
 
 // The waiting index fragments of one height, where a leaf's height is 0. Only the head has been
@@ -20,7 +23,7 @@ pub type Height = u8 where it <= max_height
 type Queue { head: Fragment = no_fragment, next_slot: Size = 1 }
 
 pub type Stock {
-  // How many fragments are in the free list or have never been used.
+  // How many fragments are in the free list, are on a shelf or have never been used.
   pub readonly free: Size,
   // A fragment in this list is a batch. It has a link in slot 0, and more free fragments in its
   // other slots, so that most are listed without being touched. Only the head has vacant slots,
@@ -29,6 +32,10 @@ pub type Stock {
   room: Size = 0,
   // The fragments from here on have never been used, so a new stock needn't visit them.
   first_unused: u32 = 0,
+  // Shelf i lists contiguous trees that cost i, by a link in each one's first leaf. If it has any,
+  // bit i of `shelves_used` is set.
+  shelves: [Fragment; max_shelved + 1] = [no_fragment; max_shelved + 1],
+  shelves_used: u64 = 0,
   // Queue i is for height i + 1, and bit i of `occupied` says whether it has anything in it.
   queues: [Queue; max_height] = [Queue {}; max_height],
   occupied: u32 = 0,
@@ -38,17 +45,42 @@ pub fn Stock.new(fragment_count: Size) -> Stock { Stock { free: fragment_count }
 
 // Hands out any fragment, even one that was awaiting release. The stock mustn't be empty.
 pub inline fn Stock.withdraw(edit self, edit region: Region) -> Fragment {
-  if @free_list == no_fragment {
-    if @occupied == 0 {
-      @free -= 1
-      @first_unused += 1
-      return Fragment(@first_unused - 1)
+  if @free_list == no_fragment { @refill(edit region) }
+  @remove_free(region)
+}
+
+// Puts something in the free list. Shelved trees go last, since one that's broken up stays so.
+fn Stock.refill(edit self, edit region: Region) {
+  if @occupied != 0 { return @release_next(edit region) }
+  if @withdraw_unused(region, 1) is some(fragment) { return @add_free(edit region, fragment) }
+
+  loop {
+    cost = @shelves_used.bit_width() - 1
+    if @unshelve(region, cost) is some(first) {
+      for number in reverse 0..cost { @add_free(edit region, first.plus(number)) }
+      return
     }
 
-    @release_next(edit region)
+    @shelves_used &= ~(u64(1) << cost)
   }
+}
 
-  @remove_free(region)
+// Keeps a short, contiguous tree whole, for the next array of the same cost.
+pub inline fn Stock.shelve(edit self, edit region: Region, first_leaf: Fragment, cost: Size) {
+  region.set_slot(first_leaf, 0, @shelves[cost])
+  @shelves[cost] = first_leaf
+  @shelves_used |= u64(1) << cost
+  @free += cost
+}
+
+// Hands out a contiguous tree of this cost, if one was shelved, and returns its first leaf.
+pub inline fn Stock.unshelve(edit self, region: Region, cost: Size) -> Fragment? {
+  if cost > max_shelved or @shelves[cost] == no_fragment { return none }
+  first_leaf = @shelves[cost]
+  @shelves[cost] = region.slot(first_leaf, 0)
+  region.prefetch(@shelves[cost])
+  @free -= cost
+  first_leaf
 }
 
 // Hands out this many consecutive fragments, if there are enough that have never been used, and

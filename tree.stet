@@ -2,13 +2,13 @@
 // after its last child are always empty, which is how the stock knows where to stop.
 
 import ./region { Fragment, Region, no_fragment }
-import ./stock { Height, Stock }
+import ./stock { Height, Stock, max_shelved }
 
 pub type Tree {
   pub readonly root: Fragment = no_fragment,
   pub readonly depth: Height = 0,
-  // Whether the fragments are consecutive, level by level from the root. If so, a byte can be found
-  // from the first leaf without reading the index.
+  // Whether the fragments are consecutive, level by level from the leaves up. If so, a byte can be
+  // found from the first leaf without reading the index.
   pub readonly is_contiguous: Bool = false,
   first_leaf: Fragment = no_fragment,
 }
@@ -21,37 +21,36 @@ pub inline fn Tree.new(edit region: Region, edit stock: Stock, size: Size, cost:
     return Tree { root: leaf, is_contiguous: true, first_leaf: leaf }
   }
 
-  if stock.withdraw_unused(region, cost) is some(root) {
-    return contiguous_tree(edit region, root, size)
-  }
-
-  var tree = Tree {}
-  tree.grow(edit region, edit stock, 0, size)
-  tree
-}
-
-// Makes an array of zeros from the fragments that start at `root`.
-fn contiguous_tree(edit region: Region, root: Fragment, size: Size) -> Tree {
   geometry = region.geometry
-  depth = geometry.depth(size)
-  last_leaf = geometry.leaf_count(size) - 1
-  var level = root, width = 1
-  for below in reverse 0..depth {
-    // A level's fragments are adjacent, so their slots can be filled as one row.
-    next_level = Int(level) + width
-    slot_count = width * geometry.fanout()
-    width = (last_leaf >> (below * geometry.fanout_shift())) + 1
-    for slot in 0..slot_count {
-      child = if slot < width { Fragment(u32(next_level + slot)) } else { no_fragment }
-      region.set_slot(level, slot, child)
+  first_leaf = stock.unshelve(region, cost) else {
+    first = stock.withdraw_unused(region, cost) else {
+      var tree = Tree {}
+      tree.grow(edit region, edit stock, 0, size)
+      return tree
     }
 
-    level = Fragment(u32(next_level))
+    write_contiguous_index(edit region, first, geometry.leaf_count(size))
+    first
   }
 
-  start = region.address(level)
+  start = region.address(first_leaf)
   region.bytes[start..start + size].fill(0)
-  Tree { root, depth: u8(depth), is_contiguous: true, first_leaf: level }
+  root = first_leaf.plus(cost - 1)
+  Tree { root, depth: u8(geometry.depth(size)), is_contiguous: true, first_leaf }
+}
+
+// Builds an index over consecutive leaves, in the fragments that follow them.
+fn write_contiguous_index(edit region: Region, first_leaf: Fragment, leaf_count: Size) {
+  fanout = region.geometry.fanout()
+  var children = first_leaf, child_count = leaf_count
+  while child_count > 1 {
+    // A level's fragments are adjacent, so their slots can be filled as one row.
+    level = children.plus(child_count)
+    width = child_count.ceil_div(fanout)
+    for slot in 0..child_count { region.set_slot(level, slot, children.plus(slot)) }
+    region.clear_slots(level.plus(width - 1), child_count - (width - 1) * fanout)
+    (children, child_count) = (level, width)
+  }
 }
 
 // Where one of the array's bytes lies in the region.
@@ -144,7 +143,7 @@ fn new_index(edit region: Region, edit stock: Stock) -> Fragment {
 // stock whatever lies to the right of that.
 pub fn Tree.shrink(edit self, edit region: Region, edit stock: Stock, size: Size) {
   if size == 0 {
-    @discard(edit region, edit stock)
+    stock.discard(edit region, @root, @depth)
     self = Tree {}
     return
   }
@@ -169,8 +168,12 @@ pub fn Tree.shrink(edit self, edit region: Region, edit stock: Stock, size: Size
 }
 
 // Gives all of the array's fragments to the stock.
-pub inline fn Tree.discard(self, edit region: Region, edit stock: Stock) {
-  if @root != no_fragment { stock.discard(edit region, @root, @depth) }
+pub inline fn Tree.discard(self, edit region: Region, edit stock: Stock, cost: Size) {
+  if @is_contiguous and 1 < cost <= max_shelved {
+    stock.shelve(edit region, @first_leaf, cost)
+  } else if cost > 0 {
+    stock.discard(edit region, @root, @depth)
+  }
 }
 
 // A stretch of the region's bytes.
@@ -189,7 +192,7 @@ pub inline fn Walk.next(edit self, region: Region) -> Span? {
   geometry = region.geometry
   var first = @tree.root, run_end = @end
   if @tree.is_contiguous {
-    first = Fragment(u32(Int(@tree.first_leaf) + (@at >> geometry.shift)))
+    first = @tree.first_leaf.plus(@at >> geometry.shift)
   } else if @tree.depth > 0 {
     leaf = @at >> geometry.shift
     slot = geometry.slot_toward(leaf, 1)
