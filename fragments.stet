@@ -96,16 +96,16 @@ pub fn Pool.resize(edit self, edit array: Array, length: Size) fails OutOfFragme
 
   claim never allocates
 
-  // This is why neither difference below is negative.
+  // This is why shrinking never needs more fragments.
   proof geometry.cost_never_falls(@geometry(), min(length, array.size), max(length, array.size))
 
   if length > array.size {
-    @charge(@cost(length) - @cost(array.size))
+    @charge(@geometry().extra_cost(array.size, length))
     array.tree.grow(edit @region, edit @stock, array.size, length)
   } else if length < array.size {
     free_before = @stock.free
-    array.tree.shrink(edit @region, edit @stock, length)
-    @refund(@cost(array.size) - @cost(length), released: @stock.free - free_before)
+    array.tree.shrink(edit @region, edit @stock, array.size, length)
+    @refund(@geometry().extra_cost(length, array.size), released: @stock.free - free_before)
   }
 
   array.size = length
@@ -162,7 +162,7 @@ pub inline fn Pool.get(self, array: Array, at: Int) -> u8 {
 
   claim never allocates
 
-  @region.bytes[array.tree.address(@region, at)]
+  @region.bytes[array.tree.address(@region, array.size, at)]
 }
 
 pub inline fn Pool.set(edit self, array: Array, at: Int, byte: u8) {
@@ -170,7 +170,7 @@ pub inline fn Pool.set(edit self, array: Array, at: Int, byte: u8) {
 
   claim never allocates
 
-  address = array.tree.address(@region, at)
+  address = array.tree.address(@region, array.size, at)
   @region.bytes.prefetch(address)
   @region.bytes[address] = byte
 }
@@ -182,7 +182,7 @@ pub fn Pool.read(self, array: Array, at: Int, edit out: [u8]) {
   claim never allocates
 
   if array.tree.is_contiguous {
-    start = array.tree.address(@region, at)
+    start = array.tree.address(@region, array.size, at)
     return out.copy_from(@region.bytes[start..start + out.size])
   }
 
@@ -200,7 +200,7 @@ pub fn Pool.write(edit self, array: Array, at: Int, bytes: [u8]) {
   claim never allocates
 
   if array.tree.is_contiguous {
-    start = array.tree.address(@region, at)
+    start = array.tree.address(@region, array.size, at)
     @region.bytes.prefetch(start)
     return @region.bytes[start..start + bytes.size].copy_from(bytes)
   }
@@ -249,5 +249,5 @@ pub fn Pool.edit_runs<E>(
 fn Pool.walk(self, array: Array, start: Int, end: Int) -> Walk {
   require @owns(array), 0 <= start <= end <= array.size
 
-  array.tree.walk(start, end)
+  array.tree.walk(array.size, start, end)
 }

@@ -122,6 +122,25 @@ test "resizing keeps the surviving bytes, and needs no spare fragments" {
   expect pool.available == total and pool.awaiting_release() == 0
 }
 
+test "bytes that are added a few at a time are zeros, wherever the array was cut" {
+  var pool = pool_of(200, each(16, 32, 64, 128, 256))
+  var array = pool.patterned(each(5, 1400))
+  kept = min(array.size, each(1, 63, 64, 65, 200, 1399))
+  pool.must_resize(edit array, kept)
+  step = each(1, 37, 64, 300)
+  while array.size < 2000 {
+    end = array.size
+    pool.must_resize(edit array, end + step)
+    var added = pattern(step)
+    pool.read(array, end, edit added)
+    expect added == zeros(step)
+    pool.write(array, end, pattern(end + step)[end..])
+  }
+
+  expect pool.contents(array) == pattern(array.size)
+  pool.free(array)
+}
+
 test "an array that can't grow stays as it was" {
   var pool = pool_of(7)
   var array = pool.patterned(64)

@@ -45,6 +45,11 @@ internal fn Geometry.slot_toward(self, leaf: Size, height: Size) -> Size {
   (leaf >> ((height - 1) * @fanout_shift())) & (@fanout() - 1)
 }
 
+// Whether two bytes lie under the same twig, which is an index fragment that points to leaves.
+internal fn Geometry.share_twig(self, at: Size, other: Size) -> Bool {
+  (at ^ other) >> (@shift + @fanout_shift()) == 0
+}
+
 // Where a byte lies within its fragment.
 internal fn Geometry.offset(self, at: Size) -> Size { at & (@fragment_size() - 1) }
 
@@ -63,6 +68,24 @@ pub fn Geometry.cost(self, length: Size) -> Size {
     prove (last >> @fanout_shift()) + 1 == (last + 1).ceil_div(@fanout())
     last >>= @fanout_shift()
     total += last + 1
+  }
+
+  total
+}
+
+// How many more fragments the longer of two arrays takes. It only visits the levels that differ.
+internal inline fn Geometry.extra_cost(self, shorter: Size, longer: Size) -> Size {
+  require shorter <= longer
+
+  tested claim result == @cost(longer) - @cost(shorter)
+
+  if shorter == 0 { return @cost(longer) }
+  var narrow = (shorter - 1) >> @shift, wide = (longer - 1) >> @shift, total = 0
+  while narrow < wide {
+    // If this level had the shorter array's root, the longer one needs a new level above it.
+    total += wide - narrow + Int(narrow == 0)
+    narrow >>= @fanout_shift()
+    wide >>= @fanout_shift()
   }
 
   total

@@ -13,6 +13,10 @@ pub const no_fragment = Fragment(0xffff_ffff)
 // Every other u32 can be a fragment's number.
 pub const max_fragments = 0xffff_ffff
 
+// The usual size of a cache line. Bytes are zeroed a line at a time, or a fragment at a time if
+// that's smaller.
+pub const line_size = 64
+
 pub unique type Region { pub bytes: List<u8>, pub readonly geometry: Geometry }
 
 pub fn Region.new(take bytes: List<u8>, geometry: Geometry) -> Region { Region { bytes, geometry } }
@@ -24,6 +28,15 @@ pub fn Region.address(self, fragment: Fragment) -> Int { Int(fragment) << @geome
 
 // Starts loading a fragment's first bytes into the cache. It accepts no_fragment.
 pub fn Region.prefetch(self, fragment: Fragment) { @bytes.prefetch(@address(fragment)) }
+
+// Zeroes this many bytes from the start of a line, and the rest of the last line that they reach.
+pub inline fn Region.zero_lines(edit self, start: Int, count: Size) {
+  if @geometry.fragment_size() < line_size {
+    @bytes[start..start + (@geometry.leaf_count(count) << @geometry.shift)].fill(0)
+  } else {
+    for at in start..start + count by line_size { @bytes[at..at + line_size].fill(0) }
+  }
+}
 
 pub fn Region.slot(self, node: Fragment, slot: Size) -> Fragment {
   Fragment(@bytes.load_le32(@slot_address(node, slot)))

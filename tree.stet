@@ -1,16 +1,20 @@
 // The fragments of one array, in the shape that geometry.stet describes. An index fragment's slots
-// after its last child are always empty, which is how the stock knows where to stop.
+// after its last child are always empty, which is how the stock knows where to stop. The bytes
+// after the array's end are zeros as far as the next whole line, so a small addition needn't clear
+// any.
 
-import ./region { Fragment, Region, no_fragment }
+import ./region { Fragment, Region, line_size, no_fragment }
 import ./stock { Height, Stock, max_shelved }
 
 pub type Tree {
   pub readonly root: Fragment = no_fragment,
   pub readonly depth: Height = 0,
-  // Whether the fragments are consecutive, level by level from the leaves up. If so, a byte can be
-  // found from the first leaf without reading the index.
-  pub readonly is_contiguous: Bool = false,
-  first_leaf: Fragment = no_fragment,
+  // Whether the fragments are consecutive, level by level from the leaves up. A tree with no index
+  // always is.
+  pub readonly is_contiguous: Bool = true,
+  // A contiguous tree's first leaf, from which any byte can be found without reading the index. Any
+  // other tree's last twig, which saves the walk from the root when its end is in use.
+  shortcut: Fragment = Fragment(0),
 }
 
 // Makes an array of zeros. The stock has to hold its cost.
@@ -18,14 +22,14 @@ pub inline fn Tree.new(edit region: Region, edit stock: Stock, size: Size, cost:
   if size == 0 { return Tree {} }
   if cost == 1 {
     leaf = new_leaf(edit region, edit stock, size)
-    return Tree { root: leaf, is_contiguous: true, first_leaf: leaf }
+    return Tree { root: leaf, shortcut: leaf }
   }
 
   geometry = region.geometry
   first_leaf = stock.unshelve(region, cost) else {
     first = stock.withdraw_unused(region, cost) else {
       var tree = Tree {}
-      tree.grow(edit region, edit stock, 0, size)
+      tree.add_leaves(edit region, edit stock, 0, size)
       return tree
     }
 
@@ -33,10 +37,9 @@ pub inline fn Tree.new(edit region: Region, edit stock: Stock, size: Size, cost:
     first
   }
 
-  start = region.address(first_leaf)
-  region.bytes[start..start + size].fill(0)
+  region.zero_lines(region.address(first_leaf), size)
   root = first_leaf.plus(cost - 1)
-  Tree { root, depth: u8(geometry.depth(size)), is_contiguous: true, first_leaf }
+  Tree { root, depth: u8(geometry.depth(size)), shortcut: first_leaf }
 }
 
 // Builds an index over consecutive leaves, in the fragments that follow them.
@@ -53,18 +56,23 @@ fn write_contiguous_index(edit region: Region, first_leaf: Fragment, leaf_count:
   }
 }
 
-// Where one of the array's bytes lies in the region.
-pub inline fn Tree.address(self, region: Region, at: Size) -> Int {
-  if @is_contiguous { return region.address(@first_leaf) + at }
+// Where a byte lies in the region, in an array of this size.
+pub inline fn Tree.address(self, region: Region, size: Size, at: Size) -> Int {
+  if @is_contiguous { return region.address(@shortcut) + at }
   geometry = region.geometry
-  region.address(@ancestor(region, at >> geometry.shift, 0)) + geometry.offset(at)
+  leaf = region.slot(@twig(region, size, at), geometry.slot_toward(at >> geometry.shift, 1))
+  region.address(leaf) + geometry.offset(at)
 }
 
-// The fragment that's this high on the path from the root to a leaf.
-inline fn Tree.ancestor(self, region: Region, leaf: Size, height: Size) -> Fragment {
+// The twig above a byte, in an array of this size that isn't contiguous.
+inline fn Tree.twig(self, region: Region, size: Size, at: Size) -> Fragment {
+  geometry = region.geometry
+  if geometry.share_twig(at, size - 1) { return @shortcut }
+
+  leaf = at >> geometry.shift
   var node = @root
-  for below in reverse height..Int(@depth) {
-    node = region.slot(node, region.geometry.slot_toward(leaf, below + 1))
+  for below in reverse 1..Int(@depth) {
+    node = region.slot(node, geometry.slot_toward(leaf, below + 1))
   }
 
   node
@@ -72,22 +80,45 @@ inline fn Tree.ancestor(self, region: Region, leaf: Size, height: Size) -> Fragm
 
 // Adds zeros to the end of the array. The stock has to hold the difference between the two costs,
 // and no more than that is ever withdrawn.
-pub fn Tree.grow(edit self, edit region: Region, edit stock: Stock, old_size: Size, size: Size) {
+pub inline fn Tree.grow(
+  edit self,
+  edit region: Region,
+  edit stock: Stock,
+  old_size: Size,
+  size: Size,
+) {
   require old_size < size
 
+  // The rest of the last leaf may hold another array's bytes, or ones that were cut off.
   geometry = region.geometry
-  if old_size == 0 {
-    @root = new_leaf(edit region, edit stock, size)
-  } else if geometry.offset(old_size) > 0 {
-    // The rest of the last leaf may hold another array's bytes, or ones that were cut off.
-    start = @address(region, old_size)
-    room = geometry.fragment_size() - geometry.offset(old_size)
-    region.bytes[start..start + min(room, size - old_size)].fill(0)
+  leaf_count = geometry.leaf_count(old_size)
+  leaf_end = leaf_count << geometry.shift
+  line_end = old_size.round_up(line_size)
+  if line_end < min(size, leaf_end) {
+    region.zero_lines(@address(region, old_size, line_end), min(size, leaf_end) - line_end)
   }
 
-  if geometry.leaf_count(size) > geometry.leaf_count(old_size) { @is_contiguous = false }
+  if size <= leaf_end { return }
+
+  slot = geometry.slot_toward(leaf_count, 1)
+  if size - leaf_end <= geometry.fragment_size() and slot > 0 and not @is_contiguous {
+    leaf = new_leaf(edit region, edit stock, size - leaf_end)
+    region.set_slot(@shortcut, slot, leaf)
+  } else {
+    @add_leaves(edit region, edit stock, leaf_count, size)
+  }
+}
+
+// Adds all the leaves and index fragments that an array of this size lacks.
+fn Tree.add_leaves(edit self, edit region: Region, edit stock: Stock, old_count: Size, size: Size) {
+  geometry = region.geometry
+  if old_count == 0 {
+    @root = new_leaf(edit region, edit stock, size)
+    @shortcut = @root
+  }
 
   depth = geometry.depth(size)
+  @is_contiguous = depth == 0
   while @depth < depth {
     parent = new_index(edit region, edit stock)
     region.set_slot(parent, 0, @root)
@@ -96,13 +127,13 @@ pub fn Tree.grow(edit self, edit region: Region, edit stock: Stock, old_size: Si
   }
 
   leaf_count = geometry.leaf_count(size)
-  var leaf = max(geometry.leaf_count(old_size), 1)
+  var leaf = max(old_count, 1)
   while leaf < leaf_count {
-    parent = @make_parent(edit region, edit stock, leaf)
+    @shortcut = @make_parent(edit region, edit stock, leaf)
     first_slot = geometry.slot_toward(leaf, 1)
     for slot in first_slot..min(geometry.fanout(), first_slot + leaf_count - leaf) {
       child = new_leaf(edit region, edit stock, size - (leaf << geometry.shift))
-      region.set_slot(parent, slot, child)
+      region.set_slot(@shortcut, slot, child)
       leaf += 1
     }
   }
@@ -128,8 +159,7 @@ fn Tree.make_parent(self, edit region: Region, edit stock: Stock, leaf: Size) ->
 // Only the part of the leaf that the array reaches is zeroed.
 inline fn new_leaf(edit region: Region, edit stock: Stock, bytes_left: Size) -> Fragment {
   leaf = stock.withdraw(edit region)
-  start = region.address(leaf)
-  region.bytes[start..start + min(bytes_left, region.geometry.fragment_size())].fill(0)
+  region.zero_lines(region.address(leaf), min(bytes_left, region.geometry.fragment_size()))
   leaf
 }
 
@@ -139,9 +169,8 @@ fn new_index(edit region: Region, edit stock: Stock) -> Fragment {
   node
 }
 
-// Cuts the array down to this size. It only walks the path to the new last leaf, and gives the
-// stock whatever lies to the right of that.
-pub fn Tree.shrink(edit self, edit region: Region, edit stock: Stock, size: Size) {
+// Cuts the array down to this size.
+pub fn Tree.shrink(edit self, edit region: Region, edit stock: Stock, old_size: Size, size: Size) {
   if size == 0 {
     stock.discard(edit region, @root, @depth)
     self = Tree {}
@@ -149,8 +178,19 @@ pub fn Tree.shrink(edit self, edit region: Region, edit stock: Stock, size: Size
   }
 
   geometry = region.geometry
+  if geometry.leaf_count(size) < geometry.leaf_count(old_size) {
+    @remove_leaves(edit region, edit stock, size)
+  }
+
+  end = @address(region, size, size - 1) + 1
+  region.bytes[end..end.round_up(min(line_size, geometry.fragment_size()))].fill(0)
+}
+
+// It only walks the path to the new last leaf, and gives the stock whatever lies to the right of
+// that.
+fn Tree.remove_leaves(edit self, edit region: Region, edit stock: Stock, size: Size) {
+  geometry = region.geometry
   depth = geometry.depth(size)
-  @is_contiguous = false
   while @depth > depth {
     first_child = region.slot(@root, 0)
     stock.discard_headless(edit region, @root, @depth)
@@ -158,11 +198,14 @@ pub fn Tree.shrink(edit self, edit region: Region, edit stock: Stock, size: Size
     @depth -= 1
   }
 
+  @is_contiguous = depth == 0
+  @shortcut = @root
   last_leaf = geometry.leaf_count(size) - 1
   var node = @root
-  for below in reverse 0..Int(@depth) {
+  for below in reverse 0..depth {
     slot = geometry.slot_toward(last_leaf, below + 1)
     stock.discard_children(edit region, node, below + 1, first: slot + 1)
+    @shortcut = node
     node = region.slot(node, slot)
   }
 }
@@ -170,7 +213,7 @@ pub fn Tree.shrink(edit self, edit region: Region, edit stock: Stock, size: Size
 // Gives all of the array's fragments to the stock.
 pub inline fn Tree.discard(self, edit region: Region, edit stock: Stock, cost: Size) {
   if @is_contiguous and 1 < cost <= max_shelved {
-    stock.shelve(edit region, @first_leaf, cost)
+    stock.shelve(edit region, @shortcut, cost)
   } else if cost > 0 {
     stock.discard(edit region, @root, @depth)
   }
@@ -180,9 +223,11 @@ pub inline fn Tree.discard(self, edit region: Region, edit stock: Stock, cost: S
 pub data Span { start: Int, end: Int }
 
 // A walk over part of an array. It only goes back to the root when it leaves an index fragment.
-pub type Walk { tree: Tree, at: Size, end: Size, parent: Fragment = no_fragment }
+pub type Walk { tree: Tree, size: Size, at: Size, end: Size, parent: Fragment = no_fragment }
 
-pub fn Tree.walk(self, start: Size, end: Size) -> Walk { Walk { tree: self, at: start, end } }
+pub fn Tree.walk(self, size: Size, start: Size, end: Size) -> Walk {
+  Walk { tree: self, size, at: start, end }
+}
 
 // Returns where the next run lies. Leaves that are adjacent in the region make one run if they have
 // the same parent, or if the whole tree is contiguous.
@@ -192,11 +237,11 @@ pub inline fn Walk.next(edit self, region: Region) -> Span? {
   geometry = region.geometry
   var first = @tree.root, run_end = @end
   if @tree.is_contiguous {
-    first = @tree.first_leaf.plus(@at >> geometry.shift)
-  } else if @tree.depth > 0 {
+    first = @tree.shortcut.plus(@at >> geometry.shift)
+  } else {
     leaf = @at >> geometry.shift
     slot = geometry.slot_toward(leaf, 1)
-    if slot == 0 or @parent == no_fragment { @parent = @tree.ancestor(region, leaf, 1) }
+    if slot == 0 or @parent == no_fragment { @parent = @tree.twig(region, @size, @at) }
     first = region.slot(@parent, slot)
     limit = min(geometry.fanout() - slot, geometry.leaf_count(@end) - leaf)
     var count = 1
