@@ -176,40 +176,21 @@ pub inline fn Pool.set(edit self, array: Array, at: Int, byte: u8) {
 }
 
 // Fills `out` with the array's bytes from position `at` on.
-pub fn Pool.read(self, array: Array, at: Int, edit out: [u8]) {
+pub inline fn Pool.read(self, array: Array, at: Int, edit out: [u8]) {
   require @owns(array), 0 <= at <= array.size - out.size
 
   claim never allocates
 
-  if array.tree.is_contiguous {
-    start = array.tree.address(@region, array.size, at)
-    return out.copy_from(@region.bytes[start..start + out.size])
-  }
-
-  var done = 0
-  for run in @runs(array, at, at + out.size) {
-    out[done..done + run.size].copy_from(run)
-    done += run.size
-  }
+  array.tree.read(@region, array.size, at, edit out)
 }
 
 // Overwrites the array's bytes from position `at` on. It never changes the array's length.
-pub fn Pool.write(edit self, array: Array, at: Int, bytes: [u8]) {
+pub inline fn Pool.write(edit self, array: Array, at: Int, bytes: [u8]) {
   require @owns(array), 0 <= at <= array.size - bytes.size
 
   claim never allocates
 
-  if array.tree.is_contiguous {
-    start = array.tree.address(@region, array.size, at)
-    @region.bytes.prefetch(start)
-    return @region.bytes[start..start + bytes.size].copy_from(bytes)
-  }
-
-  var done = 0
-  @edit_runs(array, start: at, end: at + bytes.size, visit: (edit run) => {
-    run.copy_from(bytes[done..done + run.size])
-    done += run.size
-  })
+  array.tree.write(edit @region, array.size, at, bytes)
 }
 
 // Borrows the pool, which can't be changed while this or one of its runs is in use.

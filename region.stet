@@ -67,3 +67,20 @@ pub fn Region.move_slots(edit self, node: Fragment, first: Size, to: Fragment) {
 fn Region.slot_address(self, node: Fragment, slot: Size) -> Int {
   @address(node) + slot * slot_size
 }
+
+// The same as `copy_from`, with fewer branches for short ranges whose sizes vary.
+pub inline fn copy_bytes(edit to: [u8], from: [u8]) {
+  require to.size == from.size
+
+  if from.size == line_size {
+    to[..line_size].copy_from(from[..line_size])
+  } else if 8 <= from.size <= 32 {
+    last = from.size - 8
+    for word in 0..4 {
+      at = min(word * 8, last)
+      to.store_le64(at, from.load_le64(at))
+    }
+  } else {
+    to.copy_from(from)
+  }
+}

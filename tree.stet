@@ -3,7 +3,7 @@
 // after the array's end are zeros as far as the next whole line, so a small addition needn't clear
 // any.
 
-import ./region { Fragment, Region, line_size, no_fragment }
+import ./region { Fragment, Region, copy_bytes, line_size, no_fragment }
 import ./stock { Height, Stock, max_shelved }
 
 pub type Tree {
@@ -11,7 +11,7 @@ pub type Tree {
   pub readonly depth: Height = 0,
   // Whether the fragments are consecutive, level by level from the leaves up. A tree with no index
   // always is.
-  pub readonly is_contiguous: Bool = true,
+  is_contiguous: Bool = true,
   // A contiguous tree's first leaf, from which any byte can be found without reading the index. Any
   // other tree's last twig, which saves the walk from the root when its end is in use.
   shortcut: Fragment = Fragment(0),
@@ -76,6 +76,55 @@ inline fn Tree.twig(self, region: Region, size: Size, at: Size) -> Fragment {
   }
 
   node
+}
+
+// Fills `out` from position `at` on, in an array of this size.
+pub inline fn Tree.read(self, region: Region, size: Size, at: Size, edit out: [u8]) {
+  if not @is_contiguous { return @read_scattered(region, size, at, edit out) }
+  start = @address(region, size, at)
+  region.bytes.prefetch(start)
+  copy_bytes(edit out, region.bytes[start..start + out.size])
+}
+
+// Overwrites the bytes from position `at` on, in an array of this size.
+pub inline fn Tree.write(self, edit region: Region, size: Size, at: Size, bytes: [u8]) {
+  if not @is_contiguous { return @write_scattered(edit region, size, at, bytes) }
+  start = @address(region, size, at)
+  region.bytes.prefetch(start)
+  copy_bytes(edit region.bytes[start..start + bytes.size], bytes)
+}
+
+// It goes leaf by leaf, even where leaves are adjacent. Then no branch depends on what's in the
+// index, and the processor can wait for many leaves at once.
+simd fn Tree.read_scattered(self, region: Region, size: Size, at: Size, edit out: [u8]) {
+  geometry = region.geometry
+  var done = 0, offset = geometry.offset(at)
+  while done < out.size {
+    twig = @twig(region, size, at + done)
+    for slot in geometry.slot_toward((at + done) >> geometry.shift, 1)..geometry.fanout() {
+      start = region.address(region.slot(twig, slot)) + offset
+      count = min(geometry.fragment_size() - offset, out.size - done)
+      copy_bytes(edit out[done..done + count], region.bytes[start..start + count])
+      (done, offset) = (done + count, 0)
+      if done == out.size { return }
+    }
+  }
+}
+
+simd fn Tree.write_scattered(self, edit region: Region, size: Size, at: Size, bytes: [u8]) {
+  geometry = region.geometry
+  var done = 0, offset = geometry.offset(at)
+  while done < bytes.size {
+    twig = @twig(region, size, at + done)
+    for slot in geometry.slot_toward((at + done) >> geometry.shift, 1)..geometry.fanout() {
+      start = region.address(region.slot(twig, slot)) + offset
+      count = min(geometry.fragment_size() - offset, bytes.size - done)
+      region.bytes.prefetch(start)
+      copy_bytes(edit region.bytes[start..start + count], bytes[done..done + count])
+      (done, offset) = (done + count, 0)
+      if done == bytes.size { return }
+    }
+  }
 }
 
 // Adds zeros to the end of the array. The stock has to hold the difference between the two costs,
