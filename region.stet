@@ -34,7 +34,10 @@ pub inline fn Region.zero_lines(edit self, start: Int, count: Size) {
   if @geometry.fragment_size() < line_size {
     @bytes[start..start + (@geometry.leaf_count(count) << @geometry.shift)].fill(0)
   } else {
-    for at in start..start + count by line_size { @bytes[at..at + line_size].fill(0) }
+    for at in start..start + count by line_size {
+      @bytes.prefetch(at)
+      @bytes[at..at + line_size].fill(0)
+    }
   }
 }
 
@@ -56,10 +59,21 @@ pub fn Region.clear_slots(edit self, node: Fragment, first: Size) {
   @bytes[@slot_address(node, first)..@slot_address(node, @geometry.fanout())].fill(0xff)
 }
 
+pub fn Region.copy_slots(
+  edit self,
+  node: Fragment,
+  first: Size,
+  count: Size,
+  to: Fragment,
+  at: Size,
+) {
+  @bytes.copy_items(@slot_address(node, first), @slot_address(to, at), count * slot_size)
+}
+
 // Moves a node's slots from `first` on into another node, where they start at slot 0.
 pub fn Region.move_slots(edit self, node: Fragment, first: Size, to: Fragment) {
   count = @geometry.fanout() - first
-  @bytes.copy_items(@slot_address(node, first), @address(to), count * slot_size)
+  @copy_slots(node, first, count, to, at: 0)
   @clear_slots(to, count)
   @clear_slots(node, first)
 }

@@ -45,14 +45,41 @@ pub fn Stock.new(fragment_count: Size) -> Stock { Stock { free: fragment_count }
 
 // Hands out any fragment, even one that was awaiting release. The stock mustn't be empty.
 pub inline fn Stock.withdraw(edit self, edit region: Region) -> Fragment {
-  if @free_list == no_fragment { @refill(edit region) }
+  if @free_list == no_fragment {
+    if @occupied == 0 and @withdraw_unused(region, 1) is some(fragment) { return fragment }
+    @refill(edit region)
+  }
+
   @remove_free(region)
+}
+
+// Hands out a fragment for each of a node's slots from `first` up to `end`.
+pub inline fn Stock.withdraw_into(
+  edit self,
+  edit region: Region,
+  node: Fragment,
+  first: Size,
+  end: Size,
+) {
+  var slot = first
+  while slot < end {
+    count = min(end - slot, region.geometry.fanout() - 1 - @room)
+    if count > 0 and @free_list != no_fragment {
+      region.copy_slots(@free_list, @room + 1, count, to: node, at: slot)
+      @room += count
+      @free -= count
+      slot += count
+    } else {
+      fragment = @withdraw(edit region)
+      region.set_slot(node, slot, fragment)
+      slot += 1
+    }
+  }
 }
 
 // Puts something in the free list. Shelved trees go last, since one that's broken up stays so.
 fn Stock.refill(edit self, edit region: Region) {
   if @occupied != 0 { return @release_next(edit region) }
-  if @withdraw_unused(region, 1) is some(fragment) { return @add_free(edit region, fragment) }
 
   loop {
     cost = @shelves_used.bit_width() - 1
@@ -97,6 +124,23 @@ pub fn Stock.withdraw_unused(edit self, region: Region, count: Size) -> Fragment
 pub inline fn Stock.discard(edit self, edit region: Region, root: Fragment, height: Size) {
   leaf = @detach_first_leaf(edit region, root, height)
   @add_free(edit region, leaf)
+}
+
+// Accepts a short tree, and makes all of it free while it's likely to be in the cache.
+pub fn Stock.discard_short(
+  edit self,
+  edit region: Region,
+  root: Fragment,
+  height: Size,
+  cost: Size,
+) {
+  if height == 1 {
+    for slot in reverse 0..cost - 1 { @add_free(edit region, region.slot(root, slot)) }
+    @add_free(edit region, root)
+  } else {
+    @discard(edit region, root, height)
+    @release(edit region, cost - 1)
+  }
 }
 
 // Accepts the children of an index fragment from slot `first` on, and empties those slots.

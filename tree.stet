@@ -159,7 +159,13 @@ pub inline fn Tree.grow(
 }
 
 // Adds all the leaves and index fragments that an array of this size lacks.
-fn Tree.add_leaves(edit self, edit region: Region, edit stock: Stock, old_count: Size, size: Size) {
+simd fn Tree.add_leaves(
+  edit self,
+  edit region: Region,
+  edit stock: Stock,
+  old_count: Size,
+  size: Size,
+) {
   geometry = region.geometry
   if old_count == 0 {
     @root = new_leaf(edit region, edit stock, size)
@@ -178,13 +184,16 @@ fn Tree.add_leaves(edit self, edit region: Region, edit stock: Stock, old_count:
   leaf_count = geometry.leaf_count(size)
   var leaf = max(old_count, 1)
   while leaf < leaf_count {
-    @shortcut = @make_parent(edit region, edit stock, leaf)
+    twig = @make_parent(edit region, edit stock, leaf)
     first_slot = geometry.slot_toward(leaf, 1)
-    for slot in first_slot..min(geometry.fanout(), first_slot + leaf_count - leaf) {
-      child = new_leaf(edit region, edit stock, size - (leaf << geometry.shift))
-      region.set_slot(@shortcut, slot, child)
+    end_slot = min(geometry.fanout(), first_slot + leaf_count - leaf)
+    stock.withdraw_into(edit region, twig, first_slot, end_slot)
+    for slot in first_slot..end_slot {
+      zero_leaf(edit region, region.slot(twig, slot), size - (leaf << geometry.shift))
       leaf += 1
     }
+
+    @shortcut = twig
   }
 }
 
@@ -205,11 +214,15 @@ fn Tree.make_parent(self, edit region: Region, edit stock: Stock, leaf: Size) ->
   node
 }
 
-// Only the part of the leaf that the array reaches is zeroed.
 inline fn new_leaf(edit region: Region, edit stock: Stock, bytes_left: Size) -> Fragment {
   leaf = stock.withdraw(edit region)
-  region.zero_lines(region.address(leaf), min(bytes_left, region.geometry.fragment_size()))
+  zero_leaf(edit region, leaf, bytes_left)
   leaf
+}
+
+// Only the lines that the array reaches are zeroed.
+inline fn zero_leaf(edit region: Region, leaf: Fragment, bytes_left: Size) {
+  region.zero_lines(region.address(leaf), min(bytes_left, region.geometry.fragment_size()))
 }
 
 fn new_index(edit region: Region, edit stock: Stock) -> Fragment {
@@ -261,10 +274,13 @@ fn Tree.remove_leaves(edit self, edit region: Region, edit stock: Stock, size: S
 
 // Gives all of the array's fragments to the stock.
 pub inline fn Tree.discard(self, edit region: Region, edit stock: Stock, cost: Size) {
-  if @is_contiguous and 1 < cost <= max_shelved {
-    stock.shelve(edit region, @shortcut, cost)
-  } else if cost > 0 {
+  if cost == 0 { return }
+  if cost == 1 or cost > max_shelved {
     stock.discard(edit region, @root, @depth)
+  } else if @is_contiguous {
+    stock.shelve(edit region, @shortcut, cost)
+  } else {
+    stock.discard_short(edit region, @root, @depth, cost)
   }
 }
 
