@@ -45,7 +45,9 @@ internal fn Geometry.slot_toward(self, leaf: Size, height: Size) -> Size {
   (leaf >> ((height - 1) * @fanout_shift())) & (@fanout() - 1)
 }
 
-// Whether two bytes lie under the same twig, which is an index fragment that points to leaves.
+// How many bytes lie under a full twig, which is an index fragment that points to leaves.
+internal fn Geometry.twig_reach(self) -> Int { 1 << (@shift + @fanout_shift()) }
+
 internal fn Geometry.share_twig(self, at: Size, other: Size) -> Bool {
   (at ^ other) >> (@shift + @fanout_shift()) == 0
 }

@@ -29,6 +29,13 @@ pub fn Region.address(self, fragment: Fragment) -> Int { Int(fragment) << @geome
 // Starts loading a fragment's first bytes into the cache. It accepts no_fragment.
 pub fn Region.prefetch(self, fragment: Fragment) { @bytes.prefetch(@address(fragment)) }
 
+// Prefetches a twig's leaves from slot `first` up to `end`, unless they're longer than a line.
+// Those keep the memory busy without help.
+pub inline fn Region.prefetch_leaves(self, twig: Fragment, first: Size, end: Size) {
+  if @geometry.fragment_size() > line_size { return }
+  for slot in first..end { @prefetch(@slot(twig, slot)) }
+}
+
 // Zeroes this many bytes from the start of a line, and the rest of the last line that they reach.
 pub inline fn Region.zero_lines(edit self, start: Int, count: Size) {
   if @geometry.fragment_size() < line_size {

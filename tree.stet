@@ -101,12 +101,18 @@ simd fn Tree.read_scattered(self, region: Region, size: Size, at: Size, edit out
   var done = 0, offset = geometry.offset(at)
   while done < out.size {
     twig = @twig(region, size, at + done)
-    for slot in geometry.slot_toward((at + done) >> geometry.shift, 1)..geometry.fanout() {
+    if done + geometry.twig_reach() < out.size {
+      region.prefetch(@twig(region, size, at + done + geometry.twig_reach()))
+    }
+
+    first = geometry.slot_toward((at + done) >> geometry.shift, 1)
+    end = min(geometry.fanout(), first + geometry.leaf_count(offset + out.size - done))
+    region.prefetch_leaves(twig, first, end)
+    for slot in first..end {
       start = region.address(region.slot(twig, slot)) + offset
       count = min(geometry.fragment_size() - offset, out.size - done)
       copy_bytes(edit out[done..done + count], region.bytes[start..start + count])
       (done, offset) = (done + count, 0)
-      if done == out.size { return }
     }
   }
 }
@@ -188,6 +194,7 @@ simd fn Tree.add_leaves(
     first_slot = geometry.slot_toward(leaf, 1)
     end_slot = min(geometry.fanout(), first_slot + leaf_count - leaf)
     stock.withdraw_into(edit region, twig, first_slot, end_slot)
+    region.prefetch_leaves(twig, first_slot, end_slot)
     for slot in first_slot..end_slot {
       zero_leaf(edit region, region.slot(twig, slot), size - (leaf << geometry.shift))
       leaf += 1
@@ -287,30 +294,43 @@ pub inline fn Tree.discard(self, edit region: Region, edit stock: Stock, cost: S
 // A stretch of the region's bytes.
 pub data Span { start: Int, end: Int }
 
-// A walk over part of an array. It only goes back to the root when it leaves an index fragment.
-pub type Walk { tree: Tree, size: Size, at: Size, end: Size, parent: Fragment = no_fragment }
+// How many bytes ahead of itself a walk prefetches, and the most that it prefetches of one leaf.
+const lookahead = 1024
+const prefetched_per_leaf = 256
+
+// A walk over part of an array. It only goes back to the root when it leaves a twig.
+pub type Walk {
+  tree: Tree,
+  size: Size,
+  at: Size,
+  end: Size,
+  twig: Fragment = no_fragment,
+  // This is no_fragment if the walk ends in `twig`.
+  next_twig: Fragment = no_fragment,
+}
 
 pub fn Tree.walk(self, size: Size, start: Size, end: Size) -> Walk {
   Walk { tree: self, size, at: start, end }
 }
 
 // Returns where the next run lies. Leaves that are adjacent in the region make one run if they have
-// the same parent, or if the whole tree is contiguous.
+// the same twig, or if the whole tree is contiguous.
 pub inline fn Walk.next(edit self, region: Region) -> Span? {
   if @at >= @end { return none }
 
   geometry = region.geometry
-  var first = @tree.root, run_end = @end
+  leaf = @at >> geometry.shift
+  var first = @tree.shortcut, run_end = @end
   if @tree.is_contiguous {
-    first = @tree.shortcut.plus(@at >> geometry.shift)
+    first = first.plus(leaf)
   } else {
-    leaf = @at >> geometry.shift
     slot = geometry.slot_toward(leaf, 1)
-    if slot == 0 or @parent == no_fragment { @parent = @tree.twig(region, @size, @at) }
-    first = region.slot(@parent, slot)
+    if slot == 0 or @twig == no_fragment { @enter_twig(region) }
+    @prefetch_ahead(region, slot)
+    first = region.slot(@twig, slot)
     limit = min(geometry.fanout() - slot, geometry.leaf_count(@end) - leaf)
     var count = 1
-    while count < limit and Int(region.slot(@parent, slot + count)) == Int(first) + count {
+    while count < limit and Int(region.slot(@twig, slot + count)) == Int(first) + count {
       count += 1
     }
 
@@ -321,4 +341,25 @@ pub inline fn Walk.next(edit self, region: Region) -> Span? {
   size = run_end - @at
   @at = run_end
   Span { start, end: start + size }
+}
+
+inline fn Walk.enter_twig(edit self, region: Region) {
+  reach = region.geometry.twig_reach()
+  next = (@at | (reach - 1)) + 1
+  @twig = if @next_twig == no_fragment { @tree.twig(region, @size, @at) } else { @next_twig }
+  @next_twig = if next < @end { @tree.twig(region, @size, next) } else { no_fragment }
+  if next + reach < @end { region.prefetch(@tree.twig(region, @size, next + reach)) }
+}
+
+// The processor can't guess where a scattered array goes next.
+inline fn Walk.prefetch_ahead(self, region: Region, slot: Size) {
+  geometry = region.geometry
+  ahead = slot + min(geometry.leaf_count(lookahead), geometry.fanout())
+  twig = if ahead < geometry.fanout() { @twig } else { @next_twig }
+  if twig == no_fragment { return }
+
+  start = region.address(region.slot(twig, geometry.slot_toward(ahead, 1)))
+  for offset in 0..min(geometry.fragment_size(), prefetched_per_leaf) by line_size {
+    region.bytes.prefetch(start + offset)
+  }
 }
