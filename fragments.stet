@@ -162,7 +162,7 @@ pub inline fn Pool.get(self, array: Array, at: Int) -> u8 {
 
   claim never allocates
 
-  @region.bytes[array.tree.address(@region, array.size, at)]
+  @region.bytes[array.tree.address(@region, at)]
 }
 
 pub inline fn Pool.set(edit self, array: Array, at: Int, byte: u8) {
@@ -170,7 +170,7 @@ pub inline fn Pool.set(edit self, array: Array, at: Int, byte: u8) {
 
   claim never allocates
 
-  address = array.tree.address(@region, array.size, at)
+  address = array.tree.address(@region, at)
   @region.bytes.prefetch(address)
   @region.bytes[address] = byte
 }

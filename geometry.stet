@@ -48,10 +48,6 @@ internal fn Geometry.slot_toward(self, leaf: Size, height: Size) -> Size {
 // How many bytes lie under a full twig, which is an index fragment that points to leaves.
 internal fn Geometry.twig_reach(self) -> Int { 1 << (@shift + @fanout_shift()) }
 
-internal fn Geometry.share_twig(self, at: Size, other: Size) -> Bool {
-  (at ^ other) >> (@shift + @fanout_shift()) == 0
-}
-
 // Where a byte lies within its fragment.
 internal fn Geometry.offset(self, at: Size) -> Size { at & (@fragment_size() - 1) }
 

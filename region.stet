@@ -40,12 +40,16 @@ pub inline fn Region.prefetch_leaves(self, twig: Fragment, first: Size, end: Siz
 pub inline fn Region.zero_lines(edit self, start: Int, count: Size) {
   if @geometry.fragment_size() < line_size {
     @bytes[start..start + (@geometry.leaf_count(count) << @geometry.shift)].fill(0)
+  } else if count <= line_size {
+    @zero_line(start)
   } else {
-    for at in start..start + count by line_size {
-      @bytes.prefetch(at)
-      @bytes[at..at + line_size].fill(0)
-    }
+    for at in start..start + count by line_size { @zero_line(at) }
   }
+}
+
+inline fn Region.zero_line(edit self, start: Int) {
+  @bytes.prefetch(start)
+  @bytes[start..start + line_size].fill(0)
 }
 
 pub fn Region.slot(self, node: Fragment, slot: Size) -> Fragment {

@@ -1,6 +1,7 @@
 // The fragments that belong to no array. Some are free, and the others are in discarded trees that
 // await release. The lists of both are linked through the fragments themselves, so the stock needs
-// no memory of its own, and can never be full.
+// no memory of its own, and can never be full. Free fragments that made up a short, contiguous tree
+// stay together on a shelf, with their index intact, until something needs them.
 //
 // A discarded tree is taken apart one fragment at a time. An index fragment that's waiting gives up
 // its first child, to make room in slot 0 for a link. So does that child, and so on down to a leaf,
@@ -8,6 +9,7 @@
 // short walk, however large the tree is. A full twig, which is an index fragment whose children are
 // leaves, is released with all of them in one step.
 
+import hint
 import ./region { Fragment, Region, no_fragment }
 
 // A region has fewer than 4^16 fragments, and an index fragment has at least four slots.
@@ -20,7 +22,7 @@ pub type Height = u8 where it <= max_height
 
 // The waiting index fragments of one height, where a leaf's height is 0. Only the head has been
 // partly taken apart, and its remaining children start at `next_slot`. The others' start at slot 1.
-type Queue { head: Fragment = no_fragment, next_slot: Size = 1 }
+type Queue { head: Fragment = no_fragment, next_slot: u32 = 1 }
 
 pub type Stock {
   // How many fragments are in the free list, are on a shelf or have never been used.
@@ -79,6 +81,8 @@ pub inline fn Stock.withdraw_into(
 
 // Puts something in the free list. Shelved trees go last, since one that's broken up stays so.
 fn Stock.refill(edit self, edit region: Region) {
+  hint.no_inline()
+
   if @occupied != 0 { return @release_next(edit region) }
 
   loop {
@@ -121,7 +125,7 @@ pub fn Stock.withdraw_unused(edit self, region: Region, count: Size) -> Fragment
 }
 
 // Accepts a whole tree. One leaf becomes free at once, and the rest awaits release.
-pub inline fn Stock.discard(edit self, edit region: Region, root: Fragment, height: Size) {
+pub fn Stock.discard(edit self, edit region: Region, root: Fragment, height: Size) {
   leaf = @detach_first_leaf(edit region, root, height)
   @add_free(edit region, leaf)
 }
@@ -167,6 +171,8 @@ pub fn Stock.discard_children(
 
 // Makes at least this many of the waiting fragments free, or all of them if there are fewer.
 pub fn Stock.release(edit self, edit region: Region, count: Size) {
+  hint.no_inline()
+
   goal = @free + count
   while @free < goal and @occupied != 0 { @release_next(edit region) }
 }
@@ -195,7 +201,8 @@ fn Stock.release_next(edit self, edit region: Region) {
   }
 }
 
-inline fn Stock.add_free(edit self, edit region: Region, fragment: Fragment) {
+// Accepts a single fragment, which is free at once.
+pub inline fn Stock.add_free(edit self, edit region: Region, fragment: Fragment) {
   @free += 1
   if @room > 0 {
     region.set_slot(@free_list, @room, fragment)

@@ -3,6 +3,7 @@
 // after the array's end are zeros as far as the next whole line, so a small addition needn't clear
 // any.
 
+import hint
 import ./region { Fragment, Region, copy_bytes, line_size, no_fragment }
 import ./stock { Height, Stock, max_shelved }
 
@@ -25,21 +26,37 @@ pub inline fn Tree.new(edit region: Region, edit stock: Stock, size: Size, cost:
     return Tree { root: leaf, shortcut: leaf }
   }
 
-  geometry = region.geometry
-  first_leaf = stock.unshelve(region, cost) else {
-    first = stock.withdraw_unused(region, cost) else {
-      var tree = Tree {}
-      tree.add_leaves(edit region, edit stock, 0, size)
-      return tree
-    }
-
-    write_contiguous_index(edit region, first, geometry.leaf_count(size))
-    first
+  if stock.unshelve(region, cost) is some(first_leaf) {
+    return contiguous_tree(edit region, first_leaf, size, cost)
   }
 
+  build_tree(edit region, edit stock, size, cost)
+}
+
+// Makes an array of zeros with a new index. It's contiguous if there are enough unused fragments.
+fn build_tree(edit region: Region, edit stock: Stock, size: Size, cost: Size) -> Tree {
+  hint.no_inline()
+
+  if stock.withdraw_unused(region, cost) is some(first_leaf) {
+    write_contiguous_index(edit region, first_leaf, region.geometry.leaf_count(size))
+    return contiguous_tree(edit region, first_leaf, size, cost)
+  }
+
+  var tree = Tree {}
+  tree.add_leaves(edit region, edit stock, 0, size)
+  tree
+}
+
+// Makes an array of zeros from consecutive fragments that already have their index.
+inline fn contiguous_tree(
+  edit region: Region,
+  first_leaf: Fragment,
+  size: Size,
+  cost: Size,
+) -> Tree {
   region.zero_lines(region.address(first_leaf), size)
-  root = first_leaf.plus(cost - 1)
-  Tree { root, depth: u8(geometry.depth(size)), shortcut: first_leaf }
+  depth = u8(region.geometry.depth(size))
+  Tree { root: first_leaf.plus(cost - 1), depth, shortcut: first_leaf }
 }
 
 // Builds an index over consecutive leaves, in the fragments that follow them.
@@ -56,23 +73,32 @@ fn write_contiguous_index(edit region: Region, first_leaf: Fragment, leaf_count:
   }
 }
 
-// Where a byte lies in the region, in an array of this size.
-pub inline fn Tree.address(self, region: Region, size: Size, at: Size) -> Int {
+// Where one of the array's bytes lies in the region.
+pub inline fn Tree.address(self, region: Region, at: Size) -> Int {
   if @is_contiguous { return region.address(@shortcut) + at }
   geometry = region.geometry
-  leaf = region.slot(@twig(region, size, at), geometry.slot_toward(at >> geometry.shift, 1))
+  region.address(@ancestor(region, at >> geometry.shift, 0)) + geometry.offset(at)
+}
+
+// The same, in fewer hops, for a byte in the last leaf.
+inline fn Tree.address_in_last_leaf(self, region: Region, at: Size) -> Int {
+  if @is_contiguous { return region.address(@shortcut) + at }
+  geometry = region.geometry
+  leaf = region.slot(@shortcut, geometry.slot_toward(at >> geometry.shift, 1))
   region.address(leaf) + geometry.offset(at)
 }
 
 // The twig above a byte, in an array of this size that isn't contiguous.
 inline fn Tree.twig(self, region: Region, size: Size, at: Size) -> Fragment {
-  geometry = region.geometry
-  if geometry.share_twig(at, size - 1) { return @shortcut }
+  if (at ^ (size - 1)) < region.geometry.twig_reach() { return @shortcut }
+  @ancestor(region, at >> region.geometry.shift, 1)
+}
 
-  leaf = at >> geometry.shift
+// The fragment that's this high on the path from the root to a leaf.
+inline fn Tree.ancestor(self, region: Region, leaf: Size, height: Size) -> Fragment {
   var node = @root
-  for below in reverse 1..Int(@depth) {
-    node = region.slot(node, geometry.slot_toward(leaf, below + 1))
+  for below in reverse height..Int(@depth) {
+    node = region.slot(node, region.geometry.slot_toward(leaf, below + 1))
   }
 
   node
@@ -81,7 +107,7 @@ inline fn Tree.twig(self, region: Region, size: Size, at: Size) -> Fragment {
 // Fills `out` from position `at` on, in an array of this size.
 pub inline fn Tree.read(self, region: Region, size: Size, at: Size, edit out: [u8]) {
   if not @is_contiguous { return @read_scattered(region, size, at, edit out) }
-  start = @address(region, size, at)
+  start = @address(region, at)
   region.bytes.prefetch(start)
   copy_bytes(edit out, region.bytes[start..start + out.size])
 }
@@ -89,14 +115,14 @@ pub inline fn Tree.read(self, region: Region, size: Size, at: Size, edit out: [u
 // Overwrites the bytes from position `at` on, in an array of this size.
 pub inline fn Tree.write(self, edit region: Region, size: Size, at: Size, bytes: [u8]) {
   if not @is_contiguous { return @write_scattered(edit region, size, at, bytes) }
-  start = @address(region, size, at)
+  start = @address(region, at)
   region.bytes.prefetch(start)
   copy_bytes(edit region.bytes[start..start + bytes.size], bytes)
 }
 
 // It goes leaf by leaf, even where leaves are adjacent. Then no branch depends on what's in the
 // index, and the processor can wait for many leaves at once.
-simd fn Tree.read_scattered(self, region: Region, size: Size, at: Size, edit out: [u8]) {
+fn Tree.read_scattered(self, region: Region, size: Size, at: Size, edit out: [u8]) {
   geometry = region.geometry
   var done = 0, offset = geometry.offset(at)
   while done < out.size {
@@ -117,7 +143,7 @@ simd fn Tree.read_scattered(self, region: Region, size: Size, at: Size, edit out
   }
 }
 
-simd fn Tree.write_scattered(self, edit region: Region, size: Size, at: Size, bytes: [u8]) {
+fn Tree.write_scattered(self, edit region: Region, size: Size, at: Size, bytes: [u8]) {
   geometry = region.geometry
   var done = 0, offset = geometry.offset(at)
   while done < bytes.size {
@@ -150,7 +176,7 @@ pub inline fn Tree.grow(
   leaf_end = leaf_count << geometry.shift
   line_end = old_size.round_up(line_size)
   if line_end < min(size, leaf_end) {
-    region.zero_lines(@address(region, old_size, line_end), min(size, leaf_end) - line_end)
+    region.zero_lines(@address_in_last_leaf(region, line_end), min(size, leaf_end) - line_end)
   }
 
   if size <= leaf_end { return }
@@ -165,13 +191,7 @@ pub inline fn Tree.grow(
 }
 
 // Adds all the leaves and index fragments that an array of this size lacks.
-simd fn Tree.add_leaves(
-  edit self,
-  edit region: Region,
-  edit stock: Stock,
-  old_count: Size,
-  size: Size,
-) {
+fn Tree.add_leaves(edit self, edit region: Region, edit stock: Stock, old_count: Size, size: Size) {
   geometry = region.geometry
   if old_count == 0 {
     @root = new_leaf(edit region, edit stock, size)
@@ -251,7 +271,7 @@ pub fn Tree.shrink(edit self, edit region: Region, edit stock: Stock, old_size: 
     @remove_leaves(edit region, edit stock, size)
   }
 
-  end = @address(region, size, size - 1) + 1
+  end = @address_in_last_leaf(region, size - 1) + 1
   region.bytes[end..end.round_up(min(line_size, geometry.fragment_size()))].fill(0)
 }
 
@@ -281,13 +301,14 @@ fn Tree.remove_leaves(edit self, edit region: Region, edit stock: Stock, size: S
 
 // Gives all of the array's fragments to the stock.
 pub inline fn Tree.discard(self, edit region: Region, edit stock: Stock, cost: Size) {
-  if cost == 0 { return }
-  if cost == 1 or cost > max_shelved {
+  if cost == 1 {
+    stock.add_free(edit region, @root)
+  } else if cost > max_shelved {
     stock.discard(edit region, @root, @depth)
-  } else if @is_contiguous {
-    stock.shelve(edit region, @shortcut, cost)
-  } else {
+  } else if not @is_contiguous {
     stock.discard_short(edit region, @root, @depth, cost)
+  } else if cost > 0 {
+    stock.shelve(edit region, @shortcut, cost)
   }
 }
 
