@@ -302,6 +302,20 @@ fn collect(region: Region, node: Fragment, height: Int, edit found: List<Int>) {
   for child in slots[..count] { collect(region, child, height - 1, edit found) }
 }
 
+// A contiguous array is used without its index, which still has to lead to the same leaves.
+fn Pool.expect_index_to_agree(self, array: Array) {
+  geometry = @geometry()
+  for at in 0..array.size by geometry.fragment_size() {
+    var node = array.tree.root
+    for below in reverse 0..array.depth() {
+      reach = geometry.fragment_size() * geometry.fanout().pow(below)
+      node = @region.slot(node, at / reach % geometry.fanout())
+    }
+
+    expect array.tree.address(@region, at) == @region.address(node)
+  }
+}
+
 // Expects every fragment to be in exactly one array or else in the stock, by emptying a copy of
 // that.
 fn Pool.audit(self, arrays: [Array], model: Model) {
@@ -314,6 +328,7 @@ fn Pool.audit(self, arrays: [Array], model: Model) {
 
     expect found.size - before == model.cost(array.size)
     expect array.depth() == model.depth(array.size)
+    @expect_index_to_agree(array)
   }
 
   expect @available - @stock.free <= @awaiting_release()
@@ -328,8 +343,10 @@ fn Pool.audit(self, arrays: [Array], model: Model) {
 type Step =
   | allocate(Length)
   | resize(u8, Length)
+  | extend(u8, u8)
   | free(u8)
   | write(u8, Length, Length)
+  | inspect(u8, Length, Length)
   | release(u8)
 
 type Length = Int where 0 <= it <= 6000
@@ -355,6 +372,10 @@ fn Pool.take_step(edit self, edit arrays: List<Array>, edit model: Model, step: 
         expect @resize(edit arrays[which], length) fails OutOfFragments { .. }
       }
     }
+    :extend(pick, count) => if arrays.size > 0 {
+      size = arrays[pick % arrays.size].size
+      @take_step(edit arrays, edit model, :resize(pick, min(size + count, 6000)))
+    }
     :free(pick) => if arrays.size > 0 {
       which = pick % arrays.size
       @free(arrays.swap_remove(which))
@@ -367,6 +388,12 @@ fn Pool.take_step(edit self, edit arrays: List<Array>, edit model: Model, step: 
       @write(arrays[which], at, bytes)
       model.arrays[which][at..at + bytes.size].copy_from(bytes)
     }
+    :inspect(pick, from, size) => if arrays.size > 0 {
+      which = pick % arrays.size
+      at = from % (arrays[which].size + 1)
+      end = min(at + size, arrays[which].size)
+      @expect_range(arrays[which], at, model.arrays[which][at..end])
+    }
     :release(limit) => {
       waiting = @awaiting_release()
       @release(limit)
@@ -374,6 +401,19 @@ fn Pool.take_step(edit self, edit arrays: List<Array>, edit model: Model, step: 
       expect @awaiting_release() == max(waiting - limit, 0)
     }
   }
+}
+
+// Looks at a range in each of the ways that a caller can.
+fn Pool.expect_range(self, array: Array, start: Size, expected: [u8]) {
+  var out = zeros(expected.size), seen = List<u8>()
+  @read(array, start, edit out)
+  for run in @runs(array, start, start + expected.size) {
+    expect run.size > 0 and run[0] == @get(array, start + seen.size)
+    expect seen.is_empty() or (start + seen.size) % @geometry().fragment_size() == 0
+    seen.extend(run)
+  }
+
+  expect out == expected and seen == expected
 }
 
 fn compare_with_model(fragment_size: FragmentSize, fragment_count: Size, steps: [Step]) {
@@ -418,6 +458,24 @@ test "a pool agrees with plain lists through a long, crowded life" {
   })
 
   compare_with_model(fragment_size, 12_000 / fragment_size, steps)
+}
+
+// Arrays of a few lengths come and go, so that shelved trees are used again, and broken up.
+test "a pool agrees with plain lists as messages are replaced and logs grow" {
+  set_time_limit(120s)
+
+  fragment_size = each(16, 64, 128, 256)
+  var rng = random.new(fragment_size), steps = List<Step>()
+  for round in 0..500 {
+    if round > 40 and rng.below(8) > 0 { steps.push(:free(u8(rng.below(256)))) }
+    steps.push(:allocate(if round % 100 == 99 { 6000 } else { 20 + rng.below(3 * fragment_size) }))
+    steps.push(:write(u8(rng.below(256)), 0, 6000))
+    steps.push(:inspect(u8(rng.below(256)), rng.below(6000), rng.below(6000 >> rng.below(9))))
+    steps.push(:extend(u8(rng.below(2)), u8(8 + rng.below(57))))
+    if round % 150 == 149 { steps.push(:resize(0, rng.below(300))) }
+  }
+
+  compare_with_model(fragment_size, 250 + 8000 / fragment_size, steps)
 }
 
 test "cost and depth agree with the plain version" (length: u32, doublings: u8) {

@@ -23,3 +23,9 @@ test "a fragment's size is a power of two from 16 bytes to a gibibyte" {
   expect FragmentSize.of(each(-16, 0, 8, 17, 48, 1 << 31)) is none
   expect FragmentSize.of(each(16, 32, 4096, 1 << 30)) is not none
 }
+
+test "the extra cost of a longer array is the difference between the two" (one: u32, other: u16) {
+  geometry = Geometry(each(16, 64, 256, 4096))
+  (shorter, longer) = (min(Int(one), Int(other)), max(Int(one), Int(other)))
+  expect geometry.extra_cost(shorter, longer) == geometry.cost(longer) - geometry.cost(shorter)
+}
