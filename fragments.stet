@@ -46,8 +46,8 @@ OutOfFragments is Shown {
 pub fn Pool.new(take region: List<u8>, geometry: Geometry, id: u32) -> Pool {
   require region.size / geometry.fragment_size() <= max_fragments
 
-  tested claim result.available == (old region.size) / geometry.fragment_size()
-  tested claim result.geometry() == geometry
+  claim result.available == (old region.size) / geometry.fragment_size()
+  claim result.geometry() == geometry
   claim never allocates
 
   memory = Region(region, geometry)
@@ -65,9 +65,9 @@ pub fn Pool.awaiting_release(self) -> Size { @awaiting }
 
 // Makes an array of this many zeros.
 pub fn Pool.allocate(edit self, length: Size) -> Array fails OutOfFragments {
-  tested claim fails == (@cost(length) > old @available)
-  tested claim if fails { identical(self, old self) }
-  tested claim if succeeds {
+  claim fails == (@cost(length) > old @available)
+  claim if fails { identical(self, old self) }
+  claim if succeeds {
     result.size == length and @available == old @available - @cost(length)
   }
 
@@ -87,10 +87,10 @@ pub fn Pool.resize(edit self, edit array: Array, length: Size) fails OutOfFragme
 
   spec extra = (old @cost(length)) - (old @cost(array.size))
 
-  tested claim fails == (extra > old @available)
-  tested claim if length <= old array.size { succeeds }
-  tested claim if fails { identical(self, old self) and identical(array, old array) }
-  tested claim if succeeds {
+  claim fails == (extra > old @available)
+  claim if length <= old array.size { succeeds }
+  claim if fails { identical(self, old self) and identical(array, old array) }
+  claim if succeeds {
     array.size == length and @available == old @available - extra
   }
 
@@ -116,7 +116,7 @@ pub fn Pool.resize(edit self, edit array: Array, length: Size) fails OutOfFragme
 pub fn Pool.free(edit self, take array: Array) {
   require @owns(array)
 
-  tested claim @available == old @available + @cost(old array.size)
+  claim @available == old @available + @cost(old array.size)
   claim never allocates
 
   Array { size, tree, pool_id: _ } = take array
@@ -129,7 +129,7 @@ pub fn Pool.free(edit self, take array: Array) {
 // Makes up to `limit` waiting fragments free. No request depends on this, but a program can call it
 // while it's idle.
 pub inline fn Pool.release(edit self, limit: Size) {
-  tested claim @available == old @available
+  claim @available == old @available
   claim never allocates
 
   @awaiting = max(@awaiting - limit, 0)

@@ -75,11 +75,18 @@ pub fn Geometry.cost(self, length: Size) -> Size {
 internal inline fn Geometry.extra_cost(self, shorter: Size, longer: Size) -> Size {
   require shorter <= longer
 
-  tested claim result == @cost(longer) - @cost(shorter)
+  claim result == @cost(longer) - @cost(shorter)
 
   if shorter == 0 { return @cost(longer) }
   var narrow = (shorter - 1) >> @shift, wide = (longer - 1) >> @shift, total = 0
   while narrow < wide {
+    invariant 0 <= narrow <= wide
+    invariant total + tree_size(wide + 1, @fanout()) - tree_size(narrow + 1, @fanout())
+      == @cost(longer) - @cost(shorter)
+
+    prove (narrow >> @fanout_shift()) + 1 == (narrow + 1).ceil_div(@fanout())
+    prove (wide >> @fanout_shift()) + 1 == (wide + 1).ceil_div(@fanout())
+
     // If this level had the shorter array's root, the longer one needs a new level above it.
     total += wide - narrow + Int(narrow == 0)
     narrow >>= @fanout_shift()
