@@ -181,7 +181,7 @@ pub inline fn Pool.read(self, array: Array, at: Int, edit out: [u8]) {
 
   claim never allocates
 
-  array.tree.read(@region, array.size, at, edit out)
+  array.tree.read(@region, at, edit out)
 }
 
 // Overwrites the array's bytes from position `at` on. It never changes the array's length.
@@ -190,7 +190,7 @@ pub inline fn Pool.write(edit self, array: Array, at: Int, bytes: [u8]) {
 
   claim never allocates
 
-  array.tree.write(edit @region, array.size, at, bytes)
+  array.tree.write(edit @region, at, bytes)
 }
 
 // Borrows the pool, which can't be changed while this or one of its runs is in use.
@@ -230,5 +230,5 @@ pub fn Pool.edit_runs<E>(
 fn Pool.walk(self, array: Array, start: Int, end: Int) -> Walk {
   require @owns(array), 0 <= start <= end <= array.size
 
-  array.tree.walk(array.size, start, end)
+  array.tree.walk(start, end)
 }

@@ -306,7 +306,7 @@ fn collect(region: Region, node: Fragment, height: Int, edit found: List<Int>) {
 fn Pool.expect_index_to_agree(self, array: Array) {
   geometry = @geometry()
   for at in 0..array.size by geometry.fragment_size() {
-    var node = array.tree.root
+    var node = array.tree.root(@cost(array.size))
     for below in reverse 0..array.depth() {
       reach = geometry.fragment_size() * geometry.fanout().pow(below)
       node = @region.slot(node, at / reach % geometry.fanout())
@@ -322,8 +322,8 @@ fn Pool.audit(self, arrays: [Array], model: Model) {
   var found = List<Int>()
   for array in arrays {
     before = found.size
-    if array.tree.root != no_fragment {
-      collect(@region, array.tree.root, array.depth(), edit found)
+    if array.size > 0 {
+      collect(@region, array.tree.root(@cost(array.size)), array.depth(), edit found)
     }
 
     expect found.size - before == model.cost(array.size)

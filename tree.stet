@@ -7,15 +7,15 @@ import hint
 import ./region { Fragment, Region, copy_bytes, line_size, no_fragment }
 import ./stock { Height, Stock, max_shelved }
 
+// Every Array holds one of these, so it's kept to six bytes.
 pub type Tree {
-  pub readonly root: Fragment = no_fragment,
+  // A contiguous tree's first leaf, from which any byte can be found without reading the index, and
+  // any other tree's root.
+  anchor: Fragment = Fragment(0),
   pub readonly depth: Height = 0,
   // Whether the fragments are consecutive, level by level from the leaves up. A tree with no index
   // always is.
   is_contiguous: Bool = true,
-  // A contiguous tree's first leaf, from which any byte can be found without reading the index. Any
-  // other tree's last twig, which saves the walk from the root when its end is in use.
-  shortcut: Fragment = Fragment(0),
 }
 
 // Makes an array of zeros. The stock has to hold its cost.
@@ -23,11 +23,11 @@ pub inline fn Tree.new(edit region: Region, edit stock: Stock, size: Size, cost:
   if size == 0 { return Tree {} }
   if cost == 1 {
     leaf = new_leaf(edit region, edit stock, size)
-    return Tree { root: leaf, shortcut: leaf }
+    return Tree { anchor: leaf }
   }
 
   if stock.unshelve(region, cost) is some(first_leaf) {
-    return contiguous_tree(edit region, first_leaf, size, cost)
+    return contiguous_tree(edit region, first_leaf, size)
   }
 
   build_tree(edit region, edit stock, size, cost)
@@ -39,7 +39,7 @@ fn build_tree(edit region: Region, edit stock: Stock, size: Size, cost: Size) ->
 
   if stock.withdraw_unused(region, cost) is some(first_leaf) {
     write_contiguous_index(edit region, first_leaf, region.geometry.leaf_count(size))
-    return contiguous_tree(edit region, first_leaf, size, cost)
+    return contiguous_tree(edit region, first_leaf, size)
   }
 
   var tree = Tree {}
@@ -48,15 +48,10 @@ fn build_tree(edit region: Region, edit stock: Stock, size: Size, cost: Size) ->
 }
 
 // Makes an array of zeros from consecutive fragments that already have their index.
-inline fn contiguous_tree(
-  edit region: Region,
-  first_leaf: Fragment,
-  size: Size,
-  cost: Size,
-) -> Tree {
+inline fn contiguous_tree(edit region: Region, first_leaf: Fragment, size: Size) -> Tree {
   region.zero_lines(region.address(first_leaf), size)
   depth = u8(region.geometry.depth(size))
-  Tree { root: first_leaf.plus(cost - 1), depth, shortcut: first_leaf }
+  Tree { anchor: first_leaf, depth }
 }
 
 // Builds an index over consecutive leaves, in the fragments that follow them.
@@ -75,28 +70,24 @@ fn write_contiguous_index(edit region: Region, first_leaf: Fragment, leaf_count:
 
 // Where one of the array's bytes lies in the region.
 pub inline fn Tree.address(self, region: Region, at: Size) -> Int {
-  if @is_contiguous { return region.address(@shortcut) + at }
+  if @is_contiguous { return region.address(@anchor) + at }
   geometry = region.geometry
   region.address(@ancestor(region, at >> geometry.shift, 0)) + geometry.offset(at)
 }
 
-// The same, in fewer hops, for a byte in the last leaf.
-inline fn Tree.address_in_last_leaf(self, region: Region, at: Size) -> Int {
-  if @is_contiguous { return region.address(@shortcut) + at }
-  geometry = region.geometry
-  leaf = region.slot(@shortcut, geometry.slot_toward(at >> geometry.shift, 1))
-  region.address(leaf) + geometry.offset(at)
+// The root of a tree of this cost, which isn't empty.
+pub fn Tree.root(self, cost: Size) -> Fragment {
+  if @is_contiguous { @anchor.plus(cost - 1) } else { @anchor }
 }
 
-// The twig above a byte, in an array of this size that isn't contiguous.
-inline fn Tree.twig(self, region: Region, size: Size, at: Size) -> Fragment {
-  if (at ^ (size - 1)) < region.geometry.twig_reach() { return @shortcut }
+// The twig above a byte, in a tree that isn't contiguous.
+inline fn Tree.twig(self, region: Region, at: Size) -> Fragment {
   @ancestor(region, at >> region.geometry.shift, 1)
 }
 
-// The fragment that's this high on the path from the root to a leaf.
+// The fragment that's this high on the path from the root to a leaf, in such a tree.
 inline fn Tree.ancestor(self, region: Region, leaf: Size, height: Size) -> Fragment {
-  var node = @root
+  var node = @anchor
   for below in reverse height..Int(@depth) {
     node = region.slot(node, region.geometry.slot_toward(leaf, below + 1))
   }
@@ -104,17 +95,17 @@ inline fn Tree.ancestor(self, region: Region, leaf: Size, height: Size) -> Fragm
   node
 }
 
-// Fills `out` from position `at` on, in an array of this size.
-pub inline fn Tree.read(self, region: Region, size: Size, at: Size, edit out: [u8]) {
-  if not @is_contiguous { return @read_scattered(region, size, at, edit out) }
+// Fills `out` from position `at` on.
+pub inline fn Tree.read(self, region: Region, at: Size, edit out: [u8]) {
+  if not @is_contiguous { return @read_scattered(region, at, edit out) }
   start = @address(region, at)
   region.bytes.prefetch(start)
   copy_bytes(edit out, region.bytes[start..start + out.size])
 }
 
-// Overwrites the bytes from position `at` on, in an array of this size.
-pub inline fn Tree.write(self, edit region: Region, size: Size, at: Size, bytes: [u8]) {
-  if not @is_contiguous { return @write_scattered(edit region, size, at, bytes) }
+// Overwrites the bytes from position `at` on.
+pub inline fn Tree.write(self, edit region: Region, at: Size, bytes: [u8]) {
+  if not @is_contiguous { return @write_scattered(edit region, at, bytes) }
   start = @address(region, at)
   region.bytes.prefetch(start)
   copy_bytes(edit region.bytes[start..start + bytes.size], bytes)
@@ -122,13 +113,13 @@ pub inline fn Tree.write(self, edit region: Region, size: Size, at: Size, bytes:
 
 // It goes leaf by leaf, even where leaves are adjacent. Then no branch depends on what's in the
 // index, and the processor can wait for many leaves at once.
-fn Tree.read_scattered(self, region: Region, size: Size, at: Size, edit out: [u8]) {
+fn Tree.read_scattered(self, region: Region, at: Size, edit out: [u8]) {
   geometry = region.geometry
   var done = 0, offset = geometry.offset(at)
   while done < out.size {
-    twig = @twig(region, size, at + done)
+    twig = @twig(region, at + done)
     if done + geometry.twig_reach() < out.size {
-      region.prefetch(@twig(region, size, at + done + geometry.twig_reach()))
+      region.prefetch(@twig(region, at + done + geometry.twig_reach()))
     }
 
     first = geometry.slot_toward((at + done) >> geometry.shift, 1)
@@ -143,11 +134,11 @@ fn Tree.read_scattered(self, region: Region, size: Size, at: Size, edit out: [u8
   }
 }
 
-fn Tree.write_scattered(self, edit region: Region, size: Size, at: Size, bytes: [u8]) {
+fn Tree.write_scattered(self, edit region: Region, at: Size, bytes: [u8]) {
   geometry = region.geometry
   var done = 0, offset = geometry.offset(at)
   while done < bytes.size {
-    twig = @twig(region, size, at + done)
+    twig = @twig(region, at + done)
     for slot in geometry.slot_toward((at + done) >> geometry.shift, 1)..geometry.fanout() {
       start = region.address(region.slot(twig, slot)) + offset
       count = min(geometry.fragment_size() - offset, bytes.size - done)
@@ -176,7 +167,7 @@ pub inline fn Tree.grow(
   leaf_end = leaf_count << geometry.shift
   line_end = old_size.round_up(line_size)
   if line_end < min(size, leaf_end) {
-    region.zero_lines(@address_in_last_leaf(region, line_end), min(size, leaf_end) - line_end)
+    region.zero_lines(@address(region, line_end), min(size, leaf_end) - line_end)
   }
 
   if size <= leaf_end { return }
@@ -184,31 +175,33 @@ pub inline fn Tree.grow(
   slot = geometry.slot_toward(leaf_count, 1)
   if size - leaf_end <= geometry.fragment_size() and slot > 0 and not @is_contiguous {
     leaf = new_leaf(edit region, edit stock, size - leaf_end)
-    region.set_slot(@shortcut, slot, leaf)
+    twig = @twig(region, leaf_end)
+    region.set_slot(twig, slot, leaf)
   } else {
-    @add_leaves(edit region, edit stock, leaf_count, size)
+    @add_leaves(edit region, edit stock, old_size, size)
   }
 }
 
 // Adds all the leaves and index fragments that an array of this size lacks.
-fn Tree.add_leaves(edit self, edit region: Region, edit stock: Stock, old_count: Size, size: Size) {
+fn Tree.add_leaves(edit self, edit region: Region, edit stock: Stock, old_size: Size, size: Size) {
   geometry = region.geometry
-  if old_count == 0 {
-    @root = new_leaf(edit region, edit stock, size)
-    @shortcut = @root
+  @anchor = if old_size == 0 {
+    new_leaf(edit region, edit stock, size)
+  } else {
+    @root(geometry.cost(old_size))
   }
 
   depth = geometry.depth(size)
   @is_contiguous = depth == 0
   while @depth < depth {
     parent = new_index(edit region, edit stock)
-    region.set_slot(parent, 0, @root)
-    @root = parent
+    region.set_slot(parent, 0, @anchor)
+    @anchor = parent
     @depth += 1
   }
 
   leaf_count = geometry.leaf_count(size)
-  var leaf = max(old_count, 1)
+  var leaf = max(geometry.leaf_count(old_size), 1)
   while leaf < leaf_count {
     twig = @make_parent(edit region, edit stock, leaf)
     first_slot = geometry.slot_toward(leaf, 1)
@@ -219,14 +212,12 @@ fn Tree.add_leaves(edit self, edit region: Region, edit stock: Stock, old_count:
       zero_leaf(edit region, region.slot(twig, slot), size - (leaf << geometry.shift))
       leaf += 1
     }
-
-    @shortcut = twig
   }
 }
 
 // Returns the index fragment that will point to a new leaf, and adds any that are missing above it.
 fn Tree.make_parent(self, edit region: Region, edit stock: Stock, leaf: Size) -> Fragment {
-  var node = @root
+  var node = @anchor
   for below in reverse 1..Int(@depth) {
     slot = region.geometry.slot_toward(leaf, below + 1)
     var child = region.slot(node, slot)
@@ -261,40 +252,45 @@ fn new_index(edit region: Region, edit stock: Stock) -> Fragment {
 // Cuts the array down to this size.
 pub fn Tree.shrink(edit self, edit region: Region, edit stock: Stock, old_size: Size, size: Size) {
   if size == 0 {
-    stock.discard(edit region, @root, @depth)
+    stock.discard(edit region, @root(region.geometry.cost(old_size)), @depth)
     self = Tree {}
     return
   }
 
   geometry = region.geometry
   if geometry.leaf_count(size) < geometry.leaf_count(old_size) {
-    @remove_leaves(edit region, edit stock, size)
+    @remove_leaves(edit region, edit stock, old_size, size)
   }
 
-  end = @address_in_last_leaf(region, size - 1) + 1
+  end = @address(region, size - 1) + 1
   region.bytes[end..end.round_up(min(line_size, geometry.fragment_size()))].fill(0)
 }
 
 // It only walks the path to the new last leaf, and gives the stock whatever lies to the right of
 // that.
-fn Tree.remove_leaves(edit self, edit region: Region, edit stock: Stock, size: Size) {
+fn Tree.remove_leaves(
+  edit self,
+  edit region: Region,
+  edit stock: Stock,
+  old_size: Size,
+  size: Size,
+) {
   geometry = region.geometry
+  @anchor = @root(geometry.cost(old_size))
   depth = geometry.depth(size)
   while @depth > depth {
-    first_child = region.slot(@root, 0)
-    stock.discard_headless(edit region, @root, @depth)
-    @root = first_child
+    first_child = region.slot(@anchor, 0)
+    stock.discard_headless(edit region, @anchor, @depth)
+    @anchor = first_child
     @depth -= 1
   }
 
   @is_contiguous = depth == 0
-  @shortcut = @root
   last_leaf = geometry.leaf_count(size) - 1
-  var node = @root
+  var node = @anchor
   for below in reverse 0..depth {
     slot = geometry.slot_toward(last_leaf, below + 1)
     stock.discard_children(edit region, node, below + 1, first: slot + 1)
-    @shortcut = node
     node = region.slot(node, slot)
   }
 }
@@ -302,13 +298,13 @@ fn Tree.remove_leaves(edit self, edit region: Region, edit stock: Stock, size: S
 // Gives all of the array's fragments to the stock.
 pub inline fn Tree.discard(self, edit region: Region, edit stock: Stock, cost: Size) {
   if cost == 1 {
-    stock.add_free(edit region, @root)
+    stock.add_free(edit region, @anchor)
   } else if cost > max_shelved {
-    stock.discard(edit region, @root, @depth)
+    stock.discard(edit region, @root(cost), @depth)
   } else if not @is_contiguous {
-    stock.discard_short(edit region, @root, @depth, cost)
+    stock.discard_short(edit region, @anchor, @depth, cost)
   } else if cost > 0 {
-    stock.shelve(edit region, @shortcut, cost)
+    stock.shelve(edit region, @anchor, cost)
   }
 }
 
@@ -322,7 +318,6 @@ const prefetched_per_leaf = 256
 // A walk over part of an array. It only goes back to the root when it leaves a twig.
 pub type Walk {
   tree: Tree,
-  size: Size,
   at: Size,
   end: Size,
   twig: Fragment = no_fragment,
@@ -330,9 +325,7 @@ pub type Walk {
   next_twig: Fragment = no_fragment,
 }
 
-pub fn Tree.walk(self, size: Size, start: Size, end: Size) -> Walk {
-  Walk { tree: self, size, at: start, end }
-}
+pub fn Tree.walk(self, start: Size, end: Size) -> Walk { Walk { tree: self, at: start, end } }
 
 // Returns where the next run lies. Leaves that are adjacent in the region make one run if they have
 // the same twig, or if the whole tree is contiguous.
@@ -341,7 +334,7 @@ pub inline fn Walk.next(edit self, region: Region) -> Span? {
 
   geometry = region.geometry
   leaf = @at >> geometry.shift
-  var first = @tree.shortcut, run_end = @end
+  var first = @tree.anchor, run_end = @end
   if @tree.is_contiguous {
     first = first.plus(leaf)
   } else {
@@ -367,9 +360,9 @@ pub inline fn Walk.next(edit self, region: Region) -> Span? {
 inline fn Walk.enter_twig(edit self, region: Region) {
   reach = region.geometry.twig_reach()
   next = (@at | (reach - 1)) + 1
-  @twig = if @next_twig == no_fragment { @tree.twig(region, @size, @at) } else { @next_twig }
-  @next_twig = if next < @end { @tree.twig(region, @size, next) } else { no_fragment }
-  if next + reach < @end { region.prefetch(@tree.twig(region, @size, next + reach)) }
+  @twig = if @next_twig == no_fragment { @tree.twig(region, @at) } else { @next_twig }
+  @next_twig = if next < @end { @tree.twig(region, next) } else { no_fragment }
+  if next + reach < @end { region.prefetch(@tree.twig(region, next + reach)) }
 }
 
 // The processor can't guess where a scattered array goes next.
