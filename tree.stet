@@ -87,9 +87,11 @@ inline fn Tree.twig(self, region: Region, at: Size) -> Fragment {
 
 // The fragment that's this high on the path from the root to a leaf, in such a tree.
 inline fn Tree.ancestor(self, region: Region, leaf: Size, height: Size) -> Fragment {
-  var node = @anchor
-  for below in reverse height..Int(@depth) {
-    node = region.slot(node, region.geometry.slot_toward(leaf, below + 1))
+  geometry = region.geometry
+  var node = @anchor, shift = Int(@depth) * geometry.fanout_shift()
+  while shift > height * geometry.fanout_shift() {
+    shift -= geometry.fanout_shift()
+    node = region.slot(node, (leaf >> shift) & (geometry.fanout() - 1))
   }
 
   node
