@@ -15,5 +15,6 @@
 ## Other rules
 - An empty array costs no fragments, so allocating one succeeds even in a full pool.
 - A refused request doesn't dismantle anything, and nor does reading or writing.
+- `awaiting_release()` depends only on the calls and their lengths, and never on where the fragments lie.
 - Freed bytes aren't wiped until they become part of another array.
-- Runs break only at multiples of the fragment size. Adjacent fragments make one run if the same index fragment points to them, so the breaks depend on the pool's history.
+- Runs break only at multiples of the fragment size. Adjacent fragments make one run if the same index fragment points to them, or if the whole array was allocated in consecutive fragments, so the breaks depend on the pool's history.

@@ -11,7 +11,7 @@ import ./tree { Tree, Walk }
 pub type FragmentSize = geometry.FragmentSize
 pub type Geometry = geometry.Geometry
 
-// How many waiting fragments each successful allocation, resize or free makes free.
+// How many waiting fragments each successful allocation, resize or free releases.
 pub const releases_per_call = 4
 
 // A region of memory, and the record of which of its fragments are in use.
@@ -126,7 +126,7 @@ pub fn Pool.free(edit self, take array: Array) {
   @release(releases_per_call)
 }
 
-// Makes up to `limit` waiting fragments free. No request depends on this, but a program can call it
+// Releases up to `limit` waiting fragments. No request depends on this, but a program can call it
 // while it's idle.
 pub inline fn Pool.release(edit self, limit: Size) {
   claim @available == old @available
