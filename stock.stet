@@ -9,7 +9,6 @@
 // short walk, however large the tree is. A full twig, which is an index fragment whose children are
 // leaves, is released with all of them in one step.
 
-import hint
 import ./region { Fragment, Region, no_fragment }
 
 // A region has fewer than 4^16 fragments, and an index fragment has at least four slots.
@@ -81,8 +80,6 @@ pub inline fn Stock.withdraw_into(
 
 // Puts something in the free list. Shelved trees go last, since one that's broken up stays so.
 fn Stock.refill(edit self, edit region: Region) {
-  hint.no_inline()
-
   if @occupied != 0 { return @release_next(edit region) }
 
   loop {
@@ -171,8 +168,6 @@ pub fn Stock.discard_children(
 
 // Makes at least this many of the waiting fragments free, or all of them if there are fewer.
 pub fn Stock.release(edit self, edit region: Region, count: Size) {
-  hint.no_inline()
-
   goal = @free + count
   while @free < goal and @occupied != 0 { @release_next(edit region) }
 }

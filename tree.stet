@@ -3,7 +3,6 @@
 // after the array's end are zeros as far as the next whole line, so a small addition needn't clear
 // any.
 
-import hint
 import ./region { Fragment, Region, copy_bytes, line_size, no_fragment }
 import ./stock { Height, Stock, max_shelved }
 
@@ -35,8 +34,6 @@ pub inline fn Tree.new(edit region: Region, edit stock: Stock, size: Size, cost:
 
 // Makes an array of zeros with a new index. It's contiguous if there are enough unused fragments.
 fn build_tree(edit region: Region, edit stock: Stock, size: Size, cost: Size) -> Tree {
-  hint.no_inline()
-
   if stock.withdraw_unused(region, cost) is some(first_leaf) {
     write_contiguous_index(edit region, first_leaf, region.geometry.leaf_count(size))
     return contiguous_tree(edit region, first_leaf, size)
