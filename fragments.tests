@@ -3,6 +3,7 @@ import sim
 import tasks
 import ./model { Model }
 import ./region { Fragment, no_fragment }
+import ./stock { max_shelved }
 
 // The region starts as rubbish, as a real one may.
 fn pool_of(fragment_count: Size, fragment_size: FragmentSize = 16) -> Pool {
@@ -98,6 +99,32 @@ test "a large free is dismantled a little at a time by later calls" {
   expect pool.awaiting_release() == 240 - 3 * releases_per_call
   pool.release(1000)
   expect pool.available == 341 and pool.awaiting_release() == 0
+}
+
+// How many fragments are really still in discarded trees, whatever `awaiting_release` says.
+fn Pool.left_to_dismantle(self) -> Int { @available - @stock.free }
+
+// The pool is full at first, so the longer requests run out of free fragments.
+test "a request that follows a huge free dismantles little more than it needs" {
+  geometry = Geometry(each(16, 64, 256))
+  huge = 5000 * geometry.fragment_size()
+  var pool = pool_of(geometry.cost(huge), geometry.fragment_size())
+  pool.free(if each(false, true) { pool.grown(huge) } else { pool.must_allocate(huge) })
+  spare = releases_per_call + geometry.fanout()
+  expect pool.available - pool.left_to_dismantle() <= spare
+
+  length = each(1, 2, 70, 300) * geometry.fragment_size()
+  var before = pool.left_to_dismantle(), array = pool.must_allocate(length)
+  expect before - pool.left_to_dismantle() <= pool.cost(length) + spare
+
+  before = pool.left_to_dismantle()
+  pool.must_resize(edit array, 2 * length)
+  expect before - pool.left_to_dismantle() <= pool.cost(2 * length) - pool.cost(length) + spare
+
+  before = pool.left_to_dismantle()
+  pool.release(100)
+  expect before - pool.left_to_dismantle() <= 100 + geometry.fanout()
+  pool.free(array)
 }
 
 // With fragments of 16 bytes, these are on and beside the edges of leaves, index fragments and
@@ -331,7 +358,7 @@ fn Pool.audit(self, arrays: [Array], model: Model) {
     @expect_index_to_agree(array)
   }
 
-  expect @available - @stock.free <= @awaiting_release()
+  expect @left_to_dismantle() <= @awaiting_release()
   var region = Region(copy @region.bytes, @geometry()), stock = copy @stock
   for _ in 0..@available { found.push(Int(stock.withdraw(edit region))) }
   stock.release(edit region, 1)
@@ -416,11 +443,25 @@ fn Pool.expect_range(self, array: Array, start: Size, expected: [u8]) {
   expect out == expected and seen == expected
 }
 
+// How many more fragments a step may leave free than it found, apart from the rest of a twig. A
+// shrink releases one for each level, and a short array is released whole.
+fn most_released(step: Step) -> Int {
+  match step {
+    :allocate(_) | :extend(_, _) => releases_per_call
+    :resize(_, _) => Geometry(16).depth(6000) + releases_per_call
+    :free(_) => max_shelved + releases_per_call
+    :write(_, _, _) | :inspect(_, _, _) => 0
+    :release(limit) => limit
+  }
+}
+
 fn compare_with_model(fragment_size: FragmentSize, fragment_count: Size, steps: [Step]) {
   var pool = pool_of(fragment_count, fragment_size), arrays = List<Array>()
   var model = Model { fragment_size, fragment_count }
   for step in steps {
+    free_before = pool.stock.free
     pool.take_step(edit arrays, edit model, step)
+    expect pool.stock.free - free_before < most_released(step) + fragment_size / 4
     expect pool.available == model.available() and pool.awaiting_release() == model.awaiting
     pool.audit(arrays, model)
     for which, expected in model.arrays {
