@@ -188,25 +188,64 @@ test "what's cut off a long array awaits release, and can be used at once" {
   pool.free(other)
 }
 
-test "freeing or shrinking an array of 21,845 fragments changes only a few for each level" {
-  var pool = pool_of(21_845)
-  var array = pool.must_allocate(1 << 18)
-  depth = array.depth()
-  before = copy pool.region.bytes
-  if each(none, some(0), some(1), some(4097), some(100_001)) is some(length) {
-    pool.must_resize(edit array, length)
-    pool.expect_little_work(before, depth)
-    pool.free(array)
-  } else {
-    pool.free(array)
-    pool.expect_little_work(before, depth)
+// Frees an array, or else shrinks it to this length and abandons it.
+fn Pool.cut(edit self, take array: Array, length: Size?) {
+  kept = length else return @free(array)
+  var rest = array
+  @must_resize(edit rest, kept)
+  Array { .. } = take rest
+}
+
+// Returns a full pool, and its one array of 16,384 leaves.
+fn pool_with_long_array(fragment_size: FragmentSize, is_grown: Bool) -> (Pool, Array) {
+  length = fragment_size << 14
+  var pool = pool_of(Geometry(fragment_size).cost(length), fragment_size)
+  array = if is_grown { pool.grown(length) } else { pool.must_allocate(length) }
+  (pool, array)
+}
+
+// The fragments from an array's root down to the leaf that has one of its bytes.
+fn Pool.path_to(self, array: Array, at: Size) -> List<Int> {
+  geometry = @geometry()
+  var node = array.tree.root(@cost(array.size)), path: List<Int> = [Int(node)]
+  for below in reverse 0..array.depth() {
+    reach = geometry.fragment_size() * geometry.fanout().pow(below)
+    node = @region.slot(node, at / reach % geometry.fanout())
+    path.push(Int(node))
   }
+
+  path
+}
+
+// The call is made twice. The second time, every fragment that the first left alone is filled with
+// the number of one that doesn't exist, so a walk that only read them would panic.
+test "freeing or shrinking a long array visits only a few fragments for each level" {
+  (size, is_grown) = (each(16, 64, 256), each(false, true))
+  length = each(none, some(0), some(1), some(256 * size + 1), some(6250 * size + 1))
+  var (pool, array) = pool_with_long_array(size, is_grown)
+  (depth, before) = (array.depth(), copy pool.region.bytes)
+  path = pool.path_to(array, max((length else 0) - 1, 0))
+  pool.cut(array, length)
+  pool.expect_little_work(before, depth)
+
+  var (spoiled, twin) = pool_with_long_array(size, is_grown)
+  var expected = copy pool.region.bytes
+  for at in 0..before.size by size {
+    if before[at..at + size] == expected[at..at + size] and not path.has(at / size) {
+      spoiled.region.bytes[at..at + size].fill(0xee)
+      expected[at..at + size].fill(0xee)
+    }
+  }
+
+  spoiled.cut(twin, length)
+  expect spoiled.region.bytes == expected
 }
 
 fn Pool.expect_little_work(self, before: [u8], depth: Size) {
+  size = @geometry().fragment_size()
   var changed = 0
-  for at in 0..before.size by 16 {
-    if before[at..at + 16] != @region.bytes[at..at + 16] { changed += 1 }
+  for at in 0..before.size by size {
+    if before[at..at + size] != @region.bytes[at..at + size] { changed += 1 }
   }
 
   // Each level has one cut, which walks down to a leaf, and so does each release.
