@@ -223,6 +223,8 @@ pub fn Pool.edit_runs<E>(
   start: Int = 0,
   end: Int? = none,
 ) fails E {
+  claim never allocates
+
   var walk = @walk(array, start, end else array.size)
   while walk.next(@region) is some(span) { visit(edit @region.bytes[span.start..span.end]) }
 }

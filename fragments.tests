@@ -265,7 +265,7 @@ fn Pool.interleaved(edit self, length: Size) -> (Array, Array) {
   (array, other)
 }
 
-test "any range can be written, read and iterated, whether or not its leaves are adjacent" {
+test "any range can be written, read, iterated and edited, whether or not its leaves are adjacent" {
   (start, end) = (each(edge_lengths), each(edge_lengths))
   if start > end { return }
 
@@ -288,6 +288,16 @@ test "any range can be written, read and iterated, whether or not its leaves are
     }
 
     expect seen == bytes
+
+    // Each byte of the range is visited once, and in order.
+    var visited = List<u8>()
+    pool.edit_runs(array, (edit run) => {
+      visited.extend(run)
+      for edit byte in run { byte = ~byte }
+    }, start, end)
+
+    expect visited == bytes
+    expect pool.contents(array) == zeros(start) + bytes.map(byte => ~byte) + zeros(1400 - end)
     pool.free(array)
   }
 
@@ -565,42 +575,84 @@ test "cost and depth agree with the plain version" (length: u32, doublings: u8) 
   expect Geometry(fragment_size).depth(length) == model.depth(length)
 }
 
-type Misuse =
-  | get_past_end
-  | set_before_start
-  | read_past_end
-  | write_past_end
-  | runs_past_end
-  | runs_backward
-  | get_from_other_pool
-  | resize_in_other_pool
-  | free_in_other_pool
+type Call = get | set | read | write | runs | edit_runs
 
-// The array ends partway through a fragment, so most of these would otherwise go unnoticed.
-fn commit(misuse: Misuse?) {
-  var pool = pool_of(8), other = Pool(zeros(128), Geometry(16), id: 2), buffer = zeros(2)
-  var array = pool.must_allocate(5)
-  match misuse {
-    none => {}
-    some(:get_past_end) => _ = pool.get(array, 5)
-    some(:set_before_start) => pool.set(array, -1, 0)
-    some(:read_past_end) => pool.read(array, 4, edit buffer)
-    some(:write_past_end) => pool.write(array, 4, buffer)
-    some(:runs_past_end) => _ = pool.runs(array, 0, 6).count()
-    some(:runs_backward) => _ = pool.runs(array, 3, 2).count()
-    some(:get_from_other_pool) => _ = other.get(array, 0)
-    some(:resize_in_other_pool) => other.must_resize(edit array, 6)
-    some(:free_in_other_pool) => return other.free(array)
+// Makes a call on the two bytes from `at` on, or on just one of them.
+fn Pool.use(edit self, array: Array, call: Call, at: Int) {
+  var buffer = zeros(2)
+  one = if at < 0 { at } else { at + 1 }
+  match call {
+    :get => _ = @get(array, one)
+    :set => @set(array, one, 0)
+    :read => @read(array, at, edit buffer)
+    :write => @write(array, at, buffer)
+    :runs => _ = @runs(array, at, at + 2).count()
+    :edit_runs => @edit_runs(array, (edit run) => run.fill(0), at, at + 2)
   }
-
-  pool.free(array)
 }
 
-test "a position outside the array, or an array from another pool, panics" {
-  misuse = each(Misuse.all)
+// Runs some work with an array of five bytes. That starts and ends among the pool's other bytes, so
+// nothing but the pool's own checks would notice a misuse.
+fn panics(work: concurrent fn(edit Pool, take Array)) -> Bool {
+  tasks.isolated(() => {
+    var pool = pool_of(8)
+    first = pool.must_allocate(16)
+    array = pool.must_allocate(5)
+    work(edit pool, array)
+    pool.free(first)
+    false
+  }) catch tasks.StopReport(_) {
+    true
+  }
+}
+
+test "a position outside the array panics" {
+  (call, at) = (each(Call.all), each(-1..5))
   sim.allow_panics(1)
-  expect tasks.isolated(() => commit(none)) succeeds
-  expect tasks.isolated(() => commit(misuse)) fails tasks.StopReport { .. }
+  expect panics((edit pool, take array) => {
+    pool.use(array, call, at)
+    pool.free(array)
+  }) == (at == -1 or at == 4)
+}
+
+test "a range that runs backward panics" {
+  is_editing = each(false, true)
+  sim.allow_panics(1)
+  expect panics((edit pool, take array) => {
+    if is_editing {
+      pool.edit_runs(array, (edit run) => run.fill(0), 3, 2)
+    } else {
+      _ = pool.runs(array, 3, 2).count()
+    }
+
+    pool.free(array)
+  })
+}
+
+// A pool that has an array just where the one in `panics` does.
+fn twin_pool(id: u32) -> Pool {
+  var twin = Pool(List.filled(128, u8(0xa5)), Geometry(16), id)
+  for length in [16, 5] { Array { .. } = twin.must_allocate(length) }
+  twin
+}
+
+test "using another pool's array panics" {
+  (call, id) = (each(Call.all), u32(2))
+  sim.allow_panics(1)
+  expect panics((edit pool, take array) => {
+    var twin = twin_pool(id)
+    twin.use(array, call, 0)
+    pool.free(array)
+  })
+}
+
+test "resizing or freeing another pool's array panics" {
+  (length, id) = (each(none, some(0), some(5), some(6)), u32(2))
+  sim.allow_panics(1)
+  expect panics((edit _, take array) => {
+    var twin = twin_pool(id)
+    twin.cut(array, length)
+  })
 }
 
 expect "{OutOfFragments { needed: 3, available: 2 }}" == "needed 3 fragments, with 2 available"
