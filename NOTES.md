@@ -3,6 +3,7 @@
 ## Open questions about the spec
 - **How few is "a few hops"?** The spec gives no number. An array has the shallowest index that holds it, so the count follows from the fragment size, which the caller chooses. No length is refused for being too deep.
 - **What's in bytes that were never written?** The spec doesn't say. They're zero, so that an array never shows what an earlier one held. That makes allocating and growing take time in proportion to the new bytes.
+- **May making a pool ask the host for a random number?** Nothing else can tell apart two pools that were made from the same arguments, so `Pool(…)` does, and a program has to grant it `Random`. `Pool.with_mark` is for a device that can't, and leaves it to the caller to make each mark different.
 
 ## Rules that must always hold
 1. A request succeeds whenever enough fragments are free or awaiting release, wherever they lie. One that's refused changes nothing.

@@ -18,7 +18,9 @@ pub const releases_per_call = 4
 pub unique type Pool {
   region: Region,
   stock: Stock,
-  id: u32,
+  // Each of the pool's arrays has this too. It's the pool's id followed by a random number, since
+  // nothing but chance can tell apart two pools that were made from the same arguments.
+  mark: u64,
   // How many fragments are free or awaiting release. A request can use any of them.
   pub readonly available: Size,
   // How many of those await release. This falls at a steady rate, wherever the fragments lie. The
@@ -30,7 +32,7 @@ pub unique type Pool {
 
 // Owns some of a pool's fragments. It can't be copied or dropped, so the compiler refuses a program
 // that leaks one, frees it twice or uses it after freeing it.
-pub unique type Array { pub readonly size: Size, tree: Tree, pool_id: u32 } must finish
+pub unique type Array { pub readonly size: Size, tree: Tree, mark: u64 } must finish
 
 // A request needed more fragments than were available, and changed nothing. For a resize, `needed`
 // leaves out those that the array already has.
@@ -41,9 +43,20 @@ OutOfFragments is Shown {
 }
 
 // Cuts a region into fragments, without reading or writing it. Any bytes after the last whole
-// fragment go unused. Give each of a program's pools a different id, so that passing an array to
-// the wrong one panics before it can do any damage.
-pub fn Pool.new(take region: List<u8>, geometry: Geometry, id: u32) -> Pool {
+// fragment go unused. Passing an array to the wrong pool panics before it can do any damage. That's
+// certain if their ids differ, and otherwise fails for one pair of pools in 2^32.
+pub fn Pool.new(take region: List<u8>, geometry: Geometry, id: u32) -> Pool uses Random.below {
+  require region.size / geometry.fragment_size() <= max_fragments
+
+  claim result.available == (old region.size) / geometry.fragment_size()
+  claim result.geometry() == geometry
+
+  Pool.with_mark(region, geometry, (u64(id) << 32) | u64(Random.below(1 << 32)))
+}
+
+// The same, for a device that has no random numbers or no heap.
+pub fn Pool.with_mark(take region: List<u8>, geometry: Geometry, mark: u64) -> Pool {
+  weakens "Two pools with the same mark accept each other's arrays, which corrupts them."
   require region.size / geometry.fragment_size() <= max_fragments
 
   claim result.available == (old region.size) / geometry.fragment_size()
@@ -52,7 +65,7 @@ pub fn Pool.new(take region: List<u8>, geometry: Geometry, id: u32) -> Pool {
 
   memory = Region(region, geometry)
   count = memory.fragment_count()
-  Pool { region: memory, stock: Stock(count), id, available: count, never_needed: count }
+  Pool { region: memory, stock: Stock(count), mark, available: count, never_needed: count }
 }
 
 pub fn Pool.geometry(self) -> Geometry { @region.geometry }
@@ -77,7 +90,7 @@ pub fn Pool.allocate(edit self, length: Size) -> Array fails OutOfFragments {
   @charge(cost)
   tree = Tree(edit @region, edit @stock, length, cost)
   @release(releases_per_call)
-  Array { size: length, tree, pool_id: @id }
+  Array { size: length, tree, mark: @mark }
 }
 
 // Changes an array's length in place. The bytes that it keeps aren't moved, and any new ones are
@@ -119,7 +132,7 @@ pub fn Pool.free(edit self, take array: Array) {
   claim @available == old @available + @cost(old array.size)
   claim never allocates
 
-  Array { size, tree, pool_id: _ } = take array
+  Array { size, tree, mark: _ } = take array
   cost = @cost(size)
   @refund(cost, released: min(cost, 1))
   tree.discard(edit @region, edit @stock, cost)
@@ -151,8 +164,8 @@ fn Pool.refund(edit self, count: Size, released: Size) {
   @awaiting += count - released
 }
 
-// Whether an array came from a pool with this one's id.
-pub fn Pool.owns(self, array: Array) -> Bool { array.pool_id == @id }
+// Whether an array came from this pool.
+pub fn Pool.owns(self, array: Array) -> Bool { array.mark == @mark }
 
 // How many index fragments lie between the array and any one of its bytes.
 pub fn Array.depth(self) -> Size { @tree.depth }
@@ -223,8 +236,6 @@ pub fn Pool.edit_runs<E>(
   start: Int = 0,
   end: Int? = none,
 ) fails E {
-  claim never allocates
-
   var walk = @walk(array, start, end else array.size)
   while walk.next(@region) is some(span) { visit(edit @region.bytes[span.start..span.end]) }
 }

@@ -636,8 +636,8 @@ fn twin_pool(id: u32) -> Pool {
   twin
 }
 
-test "using another pool's array panics" {
-  (call, id) = (each(Call.all), u32(2))
+test "using another pool's array panics, even if they have the same id" {
+  (call, id) = (each(Call.all), each(u32(1), 2))
   sim.allow_panics(1)
   expect panics((edit pool, take array) => {
     var twin = twin_pool(id)
@@ -646,13 +646,23 @@ test "using another pool's array panics" {
   })
 }
 
-test "resizing or freeing another pool's array panics" {
-  (length, id) = (each(none, some(0), some(5), some(6)), u32(2))
+test "resizing or freeing another pool's array panics, even if they have the same id" {
+  (length, id) = (each(none, some(0), some(5), some(6)), each(u32(1), 2))
   sim.allow_panics(1)
   expect panics((edit _, take array) => {
     var twin = twin_pool(id)
     twin.cut(array, length)
   })
+}
+
+test "pools with different ids tell their arrays apart, whatever numbers they draw" {
+  number = each(0, 1, (1 << 32) - 1)
+  Random.below.answer_next(number)
+  Random.below.answer_next(each(number, 0))
+  var pool = pool_of(1), other = Pool(zeros(16), Geometry(16), id: each(u32(0), 3, 0x8000_0001))
+  array = pool.must_allocate(1)
+  expect pool.owns(array) and not other.owns(array)
+  pool.free(array)
 }
 
 expect "{OutOfFragments { needed: 3, available: 2 }}" == "needed 3 fragments, with 2 available"

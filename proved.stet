@@ -2,7 +2,7 @@
 
 import ./fragments { Array, Pool }
 
-// A generic function's claims are only checked where it's called.
+// `edit_runs` never uses the heap, unless its visitor does.
 pub fn fill(edit pool: Pool, array: Array, byte: u8, start: Int, end: Int) {
   claim never allocates
 
