@@ -1,5 +1,7 @@
 // The memory that a pool manages, seen as a row of numbered fragments.
 
+part proofs/region
+
 import ./geometry { Geometry, slot_size }
 
 pub type Fragment = distinct u32
@@ -21,7 +23,11 @@ pub unique type Region { pub bytes: List<u8>, pub readonly geometry: Geometry }
 
 pub fn Region.new(take bytes: List<u8>, geometry: Geometry) -> Region { Region { bytes, geometry } }
 
-pub fn Region.fragment_count(self) -> Size { @bytes.size >> @geometry.shift }
+pub fn Region.fragment_count(self) -> Size {
+  claim result == @count()
+
+  @bytes.size >> @geometry.shift
+}
 
 // Where a fragment starts in the region's bytes.
 pub fn Region.address(self, fragment: Fragment) -> Int { Int(fragment) << @geometry.shift }
@@ -38,6 +44,12 @@ pub inline fn Region.prefetch_leaves(self, twig: Fragment, first: Size, end: Siz
 
 // Zeroes this many bytes from the start of a line, and the rest of the last line that they reach.
 pub inline fn Region.zero_lines(edit self, start: Int, count: Size) {
+  spec end = start + count.round_up(line_of(old @geometry))
+
+  claim if count > 0 {
+    @differs_between(old self, start, end) and every at in start..end { @bytes.get(at) == 0 }
+  }
+
   if @geometry.fragment_size() < line_size {
     @bytes[start..start + (@geometry.leaf_count(count) << @geometry.shift)].fill(0)
   } else if count <= line_size {
@@ -53,6 +65,9 @@ inline fn Region.zero_line(edit self, start: Int) {
 }
 
 pub fn Region.slot(self, node: Fragment, slot: Size) -> Fragment {
+  claim if @has(Int(node)) and slot < @geometry.fanout() { Int(result) == @word(Int(node), slot) }
+
+  proof if @has(Int(node)) and slot < @geometry.fanout() { words_are_bytes(self, Int(node), slot) }
   Fragment(@bytes.load_le32(@slot_address(node, slot)))
 }
 
@@ -62,12 +77,35 @@ pub fn Region.child(self, node: Fragment, slot: Size) -> Fragment {
 }
 
 pub fn Region.set_slot(edit self, node: Fragment, slot: Size, child: Fragment) {
+  spec fits = (old self).has(Int(node)) and slot < (old @geometry).fanout()
+
+  claim if fits {
+    @differs_in_slots(old self, Int(node), slot, slot + 1) and @word(Int(node), slot) == Int(child)
+  }
+
   @bytes.store_le32(@slot_address(node, slot), u32(child))
+  proof if fits {
+    other_slots_stay(self, old self, Int(node), slot, slot + 1)
+    words_are_bytes(self, Int(node), slot)
+  }
 }
 
 // Empties every slot from `first` on.
 pub fn Region.clear_slots(edit self, node: Fragment, first: Size) {
+  spec fits = (old self).has(Int(node)) and first <= (old @geometry).fanout()
+
+  claim if fits {
+    @differs_in_slots(old self, Int(node), first, @geometry.fanout())
+      and every slot in first..@geometry.fanout() { @word(Int(node), slot) == empty_slot }
+  }
+
   @bytes[@slot_address(node, first)..@slot_address(node, @geometry.fanout())].fill(0xff)
+  proof if fits {
+    other_slots_stay(self, old self, Int(node), first, @geometry.fanout())
+    prove every slot in first..@geometry.fanout() { @word(Int(node), slot) == empty_slot } by {
+      words_are_bytes(self, Int(node), slot)
+    }
+  }
 }
 
 pub fn Region.copy_slots(
@@ -78,11 +116,37 @@ pub fn Region.copy_slots(
   to: Fragment,
   at: Size,
 ) {
+  spec fits = (old self).has(Int(node))
+    and (old self).has(Int(to))
+    and max(first, at) + count <= (old @geometry).fanout()
+
+  claim if fits {
+    @differs_in_slots(old self, Int(to), at, at + count) and every slot in at..at + count {
+      @word(Int(to), slot) == (old self).word(Int(node), first + slot - at)
+    }
+  }
+
   @bytes.copy_items(@slot_address(node, first), @slot_address(to, at), count * slot_size)
+  proof if fits {
+    other_slots_stay(self, old self, Int(to), at, at + count)
+    prove every slot in at..at + count {
+      @word(Int(to), slot) == (old self).word(Int(node), first + slot - at)
+    } by {
+      words_are_bytes(self, Int(to), slot)
+      words_are_bytes(old self, Int(node), first + slot - at)
+    }
+  }
 }
 
 // Moves a node's slots from `first` on into another node, where they start at slot 0.
 pub fn Region.move_slots(edit self, node: Fragment, first: Size, to: Fragment) {
+  claim if (old self).has(Int(node))
+      and (old self).has(Int(to))
+      and node != to
+      and first <= @geometry.fanout() {
+    @has_moved_slots(old self, Int(node), first, Int(to))
+  }
+
   count = @geometry.fanout() - first
   @copy_slots(node, first, count, to, at: 0)
   @clear_slots(to, count)
@@ -96,6 +160,8 @@ fn Region.slot_address(self, node: Fragment, slot: Size) -> Int {
 // The same as `copy_from`, with fewer branches for short ranges whose sizes vary.
 pub inline fn copy_bytes(edit to: [u8], from: [u8]) {
   require to.size == from.size
+
+  claim to == from
 
   if from.size == line_size {
     to[..line_size].copy_from(from[..line_size])
