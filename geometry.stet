@@ -4,6 +4,8 @@
 // fragments points to them, and so on until a level has just one fragment, the root. Every fragment
 // of a level is full, apart from the last.
 
+part proofs/geometry
+
 // An index fragment is a row of slots, each of which holds a fragment's number in four bytes.
 pub const slot_size = 4
 

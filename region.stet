@@ -19,7 +19,13 @@ pub const max_fragments = 0xffff_ffff
 // that's smaller.
 pub const line_size = 64
 
-pub unique type Region { pub bytes: List<u8>, pub readonly geometry: Geometry }
+pub unique type Region {
+  pub bytes: List<u8>,
+  pub readonly geometry: Geometry,
+  // The pool sets this for each call, if it's valid and really holds the array that it was given.
+  // Proofs about the stock and the trees suppose it.
+  pub is_intact: ProofOnly<Bool> = proof_only(true),
+}
 
 pub fn Region.new(take bytes: List<u8>, geometry: Geometry) -> Region { Region { bytes, geometry } }
 

@@ -9,7 +9,12 @@
 // short walk, however large the tree is. A full twig, which is an index fragment whose children are
 // leaves, is released with all of them in one step.
 
-import ./region { Fragment, Region, no_fragment }
+part proofs/stock
+
+import ./geometry { tree_size }
+import ./proofs/layout { suits_consecutive }
+import ./proofs/ledger as steps { Ledger, Role, chain_count, first_shelf }
+import ./region { Fragment, Region, empty_slot, no_fragment }
 
 // A region has fewer than 4^16 fragments, and an index fragment has at least four slots.
 const max_height = 16
@@ -40,12 +45,27 @@ pub type Stock {
   // Queue i is for height i + 1, and bit i of `occupied` says whether it has anything in it.
   queues: [Queue; max_height] = [Queue {}; max_height],
   occupied: u32 = 0,
+  pub readonly ledger: ProofOnly<Ledger>,
 }
 
-pub fn Stock.new(fragment_count: Size) -> Stock { Stock { free: fragment_count } }
+pub fn Stock.new(fragment_count: Size) -> Stock {
+  claim result.size() == fragment_count and result.free == fragment_count
+  claim every region: Region {
+    if region.count() == fragment_count <= empty_slot { result.is_valid(region) }
+  }
+
+  Stock { free: fragment_count, ledger: proof_only(Ledger(fragment_count)) }
+}
 
 // Hands out any fragment, even one that was awaiting release. The stock mustn't be empty.
 pub inline fn Stock.withdraw(edit self, edit region: Region) -> Fragment {
+  proved require if region.is_intact { @is_valid(region) and @size() > 0 }
+  claim if region.is_intact {
+    @follows(old self, region, old region)
+      and @size() == (old self).size() - 1
+      and @lacks_just(old self, Int(result), Int(result) + 1)
+  }
+
   if @free_list == no_fragment {
     if @occupied == 0 and @withdraw_unused(region, 1) is some(fragment) { return fragment }
     @refill(edit region)
@@ -62,49 +82,166 @@ pub inline fn Stock.withdraw_into(
   first: Size,
   end: Size,
 ) {
+  proved require if region.is_intact {
+    @is_valid(region)
+      and region.has(Int(node))
+      and not @has(Int(node))
+      and first <= end <= region.geometry.fanout()
+      and @size() >= end - first
+  }
+
+  claim if region.is_intact {
+    @has_filled(old self, region, old region, Int(node), first, end)
+  }
+
   var slot = first
   while slot < end {
+    invariant if region.is_intact {
+      first <= slot <= end and @has_filled(old self, region, old region, Int(node), first, slot)
+    }
+
+    spec before = self
+    spec was = region
     count = min(end - slot, region.geometry.fanout() - 1 - @room)
     if count > 0 and @free_list != no_fragment {
       region.copy_slots(@free_list, @room + 1, count, to: node, at: slot)
       @room += count
       @free -= count
+      @ledger = proof_only(@ledger.unlisted(Int(@free_list), count))
+      proof if region.is_intact {
+        filling_from_a_batch(self, before, region, was, Int(node), slot, count)
+      }
+
       slot += count
     } else {
       fragment = @withdraw(edit region)
+      spec withdrawn = region
       region.set_slot(node, slot, fragment)
+      proof if region.is_intact {
+        stays_valid(self, withdrawn, region)
+        prove @has_filled(before, region, was, Int(node), slot, slot + 1)
+      }
+
       slot += 1
+    }
+
+    proof if region.is_intact {
+      fillings_add_up(
+        old self,
+        before,
+        self,
+        old region,
+        was,
+        region,
+        Int(node),
+        first,
+        first + (old self).size() - before.size(),
+        slot,
+      )
     }
   }
 }
 
 // Puts something in the free list. Shelved trees go last, since one that's broken up stays so.
 fn Stock.refill(edit self, edit region: Region) {
+  proved require if region.is_intact {
+    @is_valid(region)
+      and @size() > 0
+      and @free_list == no_fragment
+      and (@occupied != 0 or @first_unused == region.count())
+  }
+
+  claim if region.is_intact {
+    @is_rearranged(old self, region, old region) and @free_list != no_fragment
+  }
+
   if @occupied != 0 { return @release_next(edit region) }
 
   loop {
+    invariant if region.is_intact {
+      @is_rearranged(old self, region, old region)
+        and @free_list == no_fragment
+        and @occupied == 0
+        and @first_unused == region.count()
+    }
+
+    decreases @shelves_used
+
+    proof if region.is_intact { something_is_shelved(self, region) }
     cost = @shelves_used.bit_width() - 1
+    spec before = self
     if @unshelve(region, cost) is some(first) {
-      for number in reverse 0..cost { @add_free(edit region, first.plus(number)) }
+      for number in reverse 0..cost {
+        invariant if region.is_intact {
+          @follows(old self, region, old region)
+            and @lacks_just(old self, Int(first), Int(first) + number)
+            and @size() == (old self).size() - number
+            and (number == cost or @free_list != no_fragment)
+        }
+
+        @add_free(edit region, first.plus(number))
+      }
+
       return
     }
 
+    proof clearing_a_bit(@shelves_used, cost)
     @shelves_used &= ~(u64(1) << cost)
   }
 }
 
 // Keeps a short, contiguous tree whole, for the next array of the same cost.
-pub inline fn Stock.shelve(edit self, edit region: Region, first_leaf: Fragment, cost: Size) {
+pub inline fn Stock.shelve(
+  edit self,
+  edit region: Region,
+  first_leaf: Fragment,
+  cost: Size,
+  leaves: ProofOnly<Int>,
+) {
+  proved require if region.is_intact {
+    @is_valid(region)
+      and 1 <= cost <= max_shelved
+      and Int(first_leaf) + cost <= region.count()
+      and is_whole(region, Int(first_leaf), cost, leaves)
+      and every one in Int(first_leaf)..Int(first_leaf) + cost { not @has(one) }
+  }
+
+  claim if region.is_intact {
+    @follows(old self, region, old region)
+      and (old self).lacks_just(self, Int(first_leaf), Int(first_leaf) + cost)
+  }
+
   region.set_slot(first_leaf, 0, @shelves[cost])
+  proof if region.is_intact {
+    steps.shelving(@ledger, old region, region, Int(first_leaf), cost, leaves)
+  }
+
+  @ledger = proof_only(@ledger.shelved(Int(first_leaf), cost, leaves))
   @shelves[cost] = first_leaf
+  proof setting_a_bit(@shelves_used, cost)
   @shelves_used |= u64(1) << cost
   @free += cost
 }
 
 // Hands out a contiguous tree of this cost, if one was shelved, and returns its first leaf.
 pub inline fn Stock.unshelve(edit self, region: Region, cost: Size) -> Fragment? {
+  proved require if region.is_intact { @is_valid(region) }
+  claim if result is none {
+    identical(self, old self) and (cost > max_shelved or @shelves[cost] == no_fragment)
+  }
+
+  claim if region.is_intact and result is some(first) {
+    @is_valid(region)
+      and @lacks_just(old self, Int(first), Int(first) + cost)
+      and @size() == (old self).size() - cost
+      and cost >= 1
+      and is_whole(region, Int(first), cost, (old self).ledger.role(Int(first)).leaves)
+  }
+
   if cost > max_shelved or @shelves[cost] == no_fragment { return none }
   first_leaf = @shelves[cost]
+  proof if region.is_intact { steps.unshelving(@ledger, region, cost) }
+  @ledger = proof_only(@ledger.unshelved(cost))
   @shelves[cost] = region.slot(first_leaf, 0)
   region.prefetch(@shelves[cost])
   @free -= cost
@@ -114,15 +251,40 @@ pub inline fn Stock.unshelve(edit self, region: Region, cost: Size) -> Fragment?
 // Hands out this many consecutive fragments, if there are enough that have never been used, and
 // returns the first.
 pub fn Stock.withdraw_unused(edit self, region: Region, count: Size) -> Fragment? {
+  proved require if region.is_intact { @is_valid(region) }
+  claim if result is none {
+    identical(self, old self) and count > region.count() - @first_unused
+  }
+
+  claim if region.is_intact and result is some(first) {
+    @is_valid(region)
+      and @lacks_just(old self, Int(first), Int(first) + count)
+      and @size() == (old self).size() - count
+  }
+
   first = @first_unused
   if count > region.fragment_count() - first { return none }
+  proof if region.is_intact { steps.using(@ledger, region, first, first + count) }
+  @ledger = proof_only(@ledger.with_range(first, first + count, Role {}))
   @free -= count
   @first_unused += u32(count)
   Fragment(first)
 }
 
+// Only a proof sees this. It counts part of an array as the stock's, before one of the calls below
+// puts it in the queues.
+pub inline fn Stock.adopt(edit self, piece: ProofOnly<Ledger>) {
+  claim identical(self, Stock { ..old self, ledger: proof_only((old @ledger).merged(piece)) })
+
+  @ledger = proof_only(@ledger.merged(piece))
+}
+
 // Accepts a whole tree. One leaf becomes free at once, and the rest awaits release.
 pub fn Stock.discard(edit self, edit region: Region, root: Fragment, height: Size) {
+  proved require if region.is_intact { @is_ready_for(region, Int(root), height, first: 0) }
+  claim if region.is_intact { @has_accepted(old self, region, old region, Int(root)) }
+  claim @free == old @free + 1
+
   leaf = @detach_first_leaf(edit region, root, height)
   @add_free(edit region, leaf)
 }
@@ -135,8 +297,30 @@ pub fn Stock.discard_short(
   height: Size,
   cost: Size,
 ) {
+  proved require if region.is_intact {
+    @is_ready_for(region, Int(root), height, first: 0)
+      and cost >= 1
+      and (height != 1 or @ledger.role(Int(root)).end == cost - 1)
+  }
+
+  claim if region.is_intact { @has_accepted(old self, region, old region, Int(root)) }
+
   if height == 1 {
-    for slot in reverse 0..cost - 1 { @add_free(edit region, region.slot(root, slot)) }
+    @give_back_twig(region, root)
+    spec given = self
+    for slot in reverse 0..cost - 1 {
+      invariant if region.is_intact {
+        @follows(given, region, old region) and every one in 0..region.count() {
+          @has(one)
+            == (given.has(one)
+              or ((old @ledger).is_child(one, Int(root))
+                and (old @ledger).role(one).position >= slot))
+        }
+      }
+
+      @add_free(edit region, region.slot(root, slot))
+    }
+
     @add_free(edit region, root)
   } else {
     @discard(edit region, root, height)
@@ -152,28 +336,70 @@ pub fn Stock.discard_children(
   height: Size,
   first: Size,
 ) {
-  child = region.child(node, first)
-  if child == no_fragment { return }
+  proved require if region.is_intact {
+    height >= 1 and @is_ready_for(region, Int(node), height, first)
+  }
 
+  claim if region.is_intact {
+    @follows(old self, region, old region)
+      and @lacks_just(old self, Int(node), Int(node) + 1)
+      and every slot in 0..region.geometry.fanout() {
+        region.word(Int(node), slot)
+          == if slot < first { (old region).word(Int(node), slot) } else { empty_slot }
+      }
+  }
+
+  claim if region.is_intact {
+    old @free <= @free <= old @free + (old self).ledger.role(Int(node)).end - first
+  }
+
+  child = region.child(node, first)
+  if child == no_fragment { return @give_back(region, node) }
+
+  @split(region, node, child)
   leaf = @detach_first_leaf(edit region, child, height - 1)
+  spec was = region
   if region.child(node, first + 1) == no_fragment {
+    @give_back(region, node)
     region.set_slot(node, first, no_fragment)
+    proof if region.is_intact { stays_valid(self, was, region) }
     @add_free(edit region, leaf)
   } else {
     // The leaf becomes the parent of the other children, so that none of them has to be visited.
     region.move_slots(node, first, to: leaf)
+    proof if region.is_intact { steps.moving(@ledger, was, region, Int(node), Int(leaf)) }
+    @ledger = proof_only(@ledger.moved(Int(node), Int(leaf)))
     @discard_headless(edit region, leaf, height)
   }
 }
 
 // Makes at least this many of the waiting fragments free, or all of them if there are fewer.
 pub fn Stock.release(edit self, edit region: Region, count: Size) {
+  proved require if region.is_intact { @is_valid(region) }
+  claim if region.is_intact {
+    @is_rearranged(old self, region, old region) and @free >= min(old @free + count, @size())
+  }
+
   goal = @free + count
-  while @free < goal and @occupied != 0 { @release_next(edit region) }
+  while @free < goal and @occupied != 0 {
+    invariant if region.is_intact { @is_rearranged(old self, region, old region) }
+    decreases goal - @free
+
+    @release_next(edit region)
+  }
+
+  proof if region.is_intact and @occupied == 0 { all_is_free(self, region) }
 }
 
 // Makes one waiting fragment free, or a whole twig and its leaves.
 fn Stock.release_next(edit self, edit region: Region) {
+  proved require if region.is_intact { @is_valid(region) and @occupied != 0 }
+  claim if region.is_intact {
+    @is_rearranged(old self, region, old region) and @free_list != no_fragment
+  }
+
+  claim old @free < @free <= old @free + region.geometry.fanout()
+
   edit queue = @queues[0]
   twig = queue.head
   last_slot = region.geometry.fanout() - 1
@@ -194,29 +420,64 @@ fn Stock.release_next(edit self, edit region: Region) {
     region.set_slot(twig, 0, region.slot(@free_list, 0))
     region.set_slot(@free_list, 0, twig)
   }
+
+  proof if region.is_intact { steps.releasing_a_twig(@ledger, old region, region) }
+  @ledger = proof_only(@ledger.released_twig())
 }
 
 // Accepts a single fragment, which is free at once.
 pub inline fn Stock.add_free(edit self, edit region: Region, fragment: Fragment) {
+  proved require if region.is_intact {
+    @agrees(region) and region.has(Int(fragment)) and not @has(Int(fragment))
+  }
+
+  claim if region.is_intact {
+    @agrees(region)
+      and @ledger.spares(old @ledger, region, old region, Int(fragment), Int(fragment))
+      and @ledger.role(Int(fragment)).hold != :nothing
+      and @size() == (old self).size() + 1
+      and @free_list != no_fragment
+  }
+
+  claim @free == old @free + 1
+
   @free += 1
   if @room > 0 {
     region.set_slot(@free_list, @room, fragment)
+    proof if region.is_intact { steps.listing(@ledger, old region, region, Int(fragment)) }
+    @ledger = proof_only(@ledger.listed(Int(@free_list), Int(fragment)))
     @room -= 1
   } else {
     region.set_slot(fragment, 0, @free_list)
+    proof if region.is_intact {
+      steps.starting_a_batch(@ledger, old region, region, Int(fragment))
+    }
+
+    @ledger = proof_only(@ledger.with_batch(Int(fragment), region.geometry.fanout()))
     @free_list = fragment
     @room = region.geometry.fanout() - 1
   }
 }
 
 inline fn Stock.remove_free(edit self, region: Region) -> Fragment {
+  proved require if region.is_intact { @is_valid(region) and @free_list != no_fragment }
+  claim if region.is_intact {
+    @is_valid(region)
+      and @lacks_just(old self, Int(result), Int(result) + 1)
+      and @size() == (old self).size() - 1
+  }
+
   head = @free_list
   @free -= 1
   if @room < region.geometry.fanout() - 1 {
     @room += 1
+    proof if region.is_intact { steps.splitting(@ledger, region, Int(head)) }
+    @ledger = proof_only(@ledger.split(Int(head), region.word(Int(head), @room)))
     return region.slot(head, @room)
   }
 
+  proof if region.is_intact { steps.popping(@ledger, region, 0, Role {}) }
+  @ledger = proof_only(@ledger.popped(0, Role {}))
   @free_list = region.slot(head, 0)
   @room = 0
   region.prefetch(@free_list)
@@ -226,18 +487,35 @@ inline fn Stock.remove_free(edit self, region: Region) -> Fragment {
 // Takes one fragment out of the waiting trees. Working on the lowest queue first yields a tree's
 // leaves in order, so that those which were adjacent tend to be so again in their next array.
 inline fn Stock.detach_next(edit self, edit region: Region) -> Fragment {
+  proved require if region.is_intact { @is_valid(region) and @occupied != 0 }
+  claim if region.is_intact {
+    @follows(old self, region, old region)
+      and @lacks_just(old self, Int(result), Int(result) + 1)
+      and @size() == (old self).size() - 1
+  }
+
   level = @occupied.trailing_zeros()
+  proof if region.is_intact { the_lowest_bit_is_set(@occupied) }
   edit queue = @queues[level]
   node = queue.head
+  proof if region.is_intact {
+    prove Int(node) == @ledger.head(level + 1) and region.has(Int(node))
+    prove @ledger.is_held(region, Int(node)) and @ledger.holds_its_own(region, Int(node))
+  }
+
   child = region.child(node, queue.next_slot)
   if child != no_fragment {
     queue.next_slot += 1
     if level > 0 { region.prefetch(region.child(node, queue.next_slot)) }
+    proof if region.is_intact { steps.splitting(@ledger, region, Int(node)) }
+    @ledger = proof_only(@ledger.split(Int(node), Int(child)))
     return @detach_first_leaf(edit region, child, level)
   }
 
   queue = Queue { head: region.slot(node, 0) }
   if queue.head == no_fragment { @occupied &= ~(u32(1) << level) }
+  proof if region.is_intact { steps.popping(@ledger, region, level + 1, Role {}) }
+  @ledger = proof_only(@ledger.popped(level + 1, Role {}))
   node
 }
 
@@ -248,9 +526,22 @@ inline fn Stock.detach_first_leaf(
   root: Fragment,
   height: Size,
 ) -> Fragment {
+  proved require if region.is_intact {
+    @agrees(region) and @ledger.is_root(region, Int(root), height, first: 0)
+  }
+
+  claim if region.is_intact {
+    @has_descended(old self, region, old region, Int(root), Int(result), 0)
+  }
+
   var node = root
   for level in reverse 0..height {
+    invariant if region.is_intact {
+      @has_descended(old self, region, old region, Int(root), Int(node), level)
+    }
+
     first_child = region.slot(node, 0)
+    @split(region, node, first_child)
     @discard_headless(edit region, node, level + 1)
     node = first_child
   }
@@ -260,6 +551,18 @@ inline fn Stock.detach_first_leaf(
 
 // Accepts an index fragment and all its children but the first, which stays with the caller.
 pub fn Stock.discard_headless(edit self, edit region: Region, node: Fragment, height: Size) {
+  proved require if region.is_intact {
+    height >= 1 and @agrees(region) and @ledger.is_root(region, Int(node), height, first: 1)
+  }
+
+  claim if region.is_intact {
+    @agrees(region)
+      and @ledger.spares(old @ledger, region, old region, Int(node), Int(node))
+      and @ledger.role(Int(node)).hold != :nothing
+      and @size() == (old self).size()
+      and @ledger.role(Int(node)).height == height
+  }
+
   edit queue = @queues[height - 1]
   if queue.head == no_fragment {
     region.set_slot(node, 0, no_fragment)
@@ -270,4 +573,10 @@ pub fn Stock.discard_headless(edit self, edit region: Region, node: Fragment, he
     region.set_slot(node, 0, region.slot(queue.head, 0))
     region.set_slot(queue.head, 0, node)
   }
+
+  proof if region.is_intact {
+    steps.joining(@ledger, old region, region, height, Int(node))
+  }
+
+  @ledger = proof_only(@ledger.joined(height, Int(node)))
 }

@@ -303,7 +303,7 @@ pub inline fn Tree.discard(self, edit region: Region, edit stock: Stock, cost: S
   } else if not @is_contiguous {
     stock.discard_short(edit region, @anchor, @depth, cost)
   } else if cost > 0 {
-    stock.shelve(edit region, @anchor, cost)
+    stock.shelve(edit region, @anchor, cost, proof_only(0))
   }
 }
 

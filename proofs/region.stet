@@ -26,7 +26,7 @@ pub spec fn Region.page(self, fragment: Int) -> [u8] {
   if 0 <= start and start + size <= @bytes.size { @bytes[start..start + size] } else { [] }
 }
 
-pub spec fn word(page: [u8], slot: Int) -> Int {
+pub spec fn slot_in(page: [u8], slot: Int) -> Int {
   opaque
 
   claim 0 <= result <= empty_slot
@@ -39,7 +39,7 @@ pub spec fn word(page: [u8], slot: Int) -> Int {
     + 0x100_0000 * Int(page[at + 3])
 }
 
-pub spec fn Region.word(self, node: Int, slot: Int) -> Int { word(@page(node), slot) }
+pub spec fn Region.word(self, node: Int, slot: Int) -> Int { slot_in(@page(node), slot) }
 
 pub spec fn Region.is_cut_like(self, other: Region) -> Bool {
   @geometry.shift == other.geometry.shift
@@ -105,7 +105,7 @@ proof fn words_are_bytes(region: Region, node: Int, slot: Int) {
       + 0x100_0000 * Int(region.bytes[at + 3])
 
   page_lies_within(region, node)
-  unfold word(region.page(node), slot)
+  unfold slot_in(region.page(node), slot)
 }
 
 // Only a node's slots from `first` up to `end` have changed.
