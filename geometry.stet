@@ -39,11 +39,16 @@ internal fn Geometry.fanout_shift(self) -> Int { @shift - 2 }
 
 // How many leaves an array of this many bytes has.
 internal fn Geometry.leaf_count(self, length: Size) -> Size {
+  claim result == @leaves(length)
+
   (length + @fragment_size() - 1) >> @shift
 }
 
 // Which slot leads toward a leaf, in the index fragment that's this high above it.
 internal fn Geometry.slot_toward(self, leaf: Size, height: Size) -> Size {
+  claim height == 0 or result == @above(leaf, height - 1) % @fanout()
+
+  proof if height > 0 { above_is_a_shift(self, leaf, height - 1) }
   (leaf >> ((height - 1) * @fanout_shift())) & (@fanout() - 1)
 }
 
@@ -102,12 +107,14 @@ internal inline fn Geometry.extra_cost(self, shorter: Size, longer: Size) -> Siz
 pub fn Geometry.depth(self, length: Size) -> Size {
   claim length <= @capacity(result)
   claim result == 0 or length > @capacity(result - 1)
+  claim length == 0 or @is_depth(@leaves(length), result)
 
   if length == 0 { return 0 }
   var last = (length - 1) >> @shift, depth = 0
   while last > 0 {
     invariant depth >= 0 and last >= 0 and @capacity(depth) > 0
     invariant last * @capacity(depth) < length <= (last + 1) * @capacity(depth)
+    invariant last + 1 == @level_width(@leaves(length), depth)
 
     last >>= @fanout_shift()
     depth += 1

@@ -3,7 +3,11 @@
 // after the array's end are zeros as far as the next whole line, so a small addition needn't clear
 // any.
 
-import ./region { Fragment, Region, copy_bytes, line_size, no_fragment }
+part proofs/tree
+
+import ./geometry as shape { Geometry, tree_size }
+import ./proofs/layout as layouts { Layout, consecutive, level_limit }
+import ./region { Fragment, Region, copy_bytes, empty_slot, line_of, line_size, no_fragment }
 import ./stock { Height, Stock, max_shelved }
 
 // Every Array holds one of these, so it's kept to six bytes.
@@ -15,6 +19,7 @@ pub type Tree {
   // Whether the fragments are consecutive, level by level from the leaves up. A tree with no index
   // always is.
   is_contiguous: Bool = true,
+  pub readonly layout: ProofOnly<Layout> = proof_only(Layout {}),
 }
 
 // Makes an array of zeros. The stock has to hold its cost.
@@ -67,6 +72,13 @@ fn write_contiguous_index(edit region: Region, first_leaf: Fragment, leaf_count:
 
 // Where one of the array's bytes lies in the region.
 pub inline fn Tree.address(self, region: Region, at: Size) -> Int {
+  claim if @reaches(region, at + 1) { result == @layout.address(region.geometry, at) }
+
+  proof if @reaches(region, at + 1) {
+    layouts.byte_lies_at_its_address(@layout, region, at)
+    if @is_contiguous { contiguous_run(self, region, at, 1) }
+  }
+
   if @is_contiguous { return region.address(@anchor) + at }
   geometry = region.geometry
   region.address(@ancestor(region, at >> geometry.shift, 0)) + geometry.offset(at)
@@ -79,14 +91,44 @@ pub fn Tree.root(self, cost: Size) -> Fragment {
 
 // The twig above a byte, in a tree that isn't contiguous.
 inline fn Tree.twig(self, region: Region, at: Size) -> Fragment {
+  claim if @reaches(region, at + 1) and not @is_contiguous {
+    Int(result) == @layout.node(1, twig_index(region.geometry, at)) and region.has(Int(result))
+  }
+
+  proof if @reaches(region, at + 1) { layouts.byte_lies_at_its_address(@layout, region, at) }
   @ancestor(region, at >> region.geometry.shift, 1)
 }
 
 // The fragment that's this high on the path from the root to a leaf, in such a tree.
 inline fn Tree.ancestor(self, region: Region, leaf: Size, height: Size) -> Fragment {
+  spec has_path =
+    @is_in(region) and not @is_contiguous and leaf < @layout.width(0) and height <= @depth
+
+  claim if has_path {
+    Int(result) == @layout.node(height, region.geometry.above(leaf, height))
+      and region.has(Int(result))
+  }
+
   geometry = region.geometry
   var node = @anchor, shift = Int(@depth) * geometry.fanout_shift()
+  spec var level = Int(@depth)
+  proof if has_path { path_exists(self, region, leaf, level) }
   while shift > height * geometry.fanout_shift() {
+    invariant shift == level * geometry.fanout_shift() and level <= @depth
+    invariant if has_path {
+      level >= height
+        and Int(node) == @layout.node(level, geometry.above(leaf, level))
+        and region.has(Int(node))
+    }
+
+    proof if has_path {
+      path_exists(self, region, leaf, level)
+      path_exists(self, region, leaf, level - 1)
+      shape.above_is_a_shift(geometry, leaf, level - 1)
+      layouts.slot_is_child(@layout, region, level, geometry.above(leaf, level - 1))
+    }
+
+    spec level -= 1
     shift -= geometry.fanout_shift()
     node = region.slot(node, (leaf >> shift) & (geometry.fanout() - 1))
   }
@@ -96,26 +138,50 @@ inline fn Tree.ancestor(self, region: Region, leaf: Size, height: Size) -> Fragm
 
 // Fills `out` from position `at` on.
 pub inline fn Tree.read(self, region: Region, at: Size, edit out: [u8]) {
+  claim if @reaches(region, at + out.size) { @has_bytes(region, at, out) }
+
   if not @is_contiguous { return @read_scattered(region, at, edit out) }
   start = @address(region, at)
+  proof if @reaches(region, at + out.size) {
+    contiguous_run(self, region, at, out.size)
+    layouts.reading_a_run(@layout, region, at, out.size, start)
+  }
+
   region.bytes.prefetch(start)
   copy_bytes(edit out, region.bytes[start..start + out.size])
 }
 
 // Overwrites the bytes from position `at` on.
 pub inline fn Tree.write(self, edit region: Region, at: Size, bytes: [u8]) {
+  spec fits = @reaches(old region, at + bytes.size)
+
+  claim if fits { @has_written(region, old region, at, bytes) }
+
   if not @is_contiguous { return @write_scattered(edit region, at, bytes) }
   start = @address(region, at)
   region.bytes.prefetch(start)
+  proof if fits { contiguous_run(self, region, at, bytes.size) }
   copy_bytes(edit region.bytes[start..start + bytes.size], bytes)
+  proof if fits {
+    layouts.writing_a_run(@layout, old region, region, at, bytes.size, start)
+  }
 }
 
 // It goes leaf by leaf, even where leaves are adjacent. Then no branch depends on what's in the
 // index, and the processor can wait for many leaves at once.
 fn Tree.read_scattered(self, region: Region, at: Size, edit out: [u8]) {
+  spec fits = @reaches(region, at + old out.size) and not @is_contiguous
+
+  claim if fits { @has_bytes(region, at, out) }
+
   geometry = region.geometry
   var done = 0, offset = geometry.offset(at)
   while done < out.size {
+    invariant 0 <= done <= out.size
+      and (done == out.size or offset == (at + done) % geometry.fragment_size())
+    invariant if fits { @has_bytes(region, at, out[..done]) }
+    decreases out.size - done
+
     twig = @twig(region, at + done)
     if done + geometry.twig_reach() < out.size {
       region.prefetch(@twig(region, at + done + geometry.twig_reach()))
@@ -124,9 +190,26 @@ fn Tree.read_scattered(self, region: Region, at: Size, edit out: [u8]) {
     first = geometry.slot_toward((at + done) >> geometry.shift, 1)
     end = min(geometry.fanout(), first + geometry.leaf_count(offset + out.size - done))
     region.prefetch_leaves(twig, first, end)
+    spec (begun, index) = (done, twig_index(geometry, at + done))
     for slot in first..end {
-      start = region.address(region.slot(twig, slot)) + offset
+      invariant begun + Int(slot > first) <= done <= out.size
+        and 0 <= offset < geometry.fragment_size()
+      invariant if done == out.size {
+        slot >= end
+      } else {
+        at + done == (index * geometry.fanout() + slot) * geometry.fragment_size() + offset
+          and (end - slot - 1) * geometry.fragment_size() < offset + out.size - done
+      }
+
+      invariant if fits { @has_bytes(region, at, out[..done]) }
+
       count = min(geometry.fragment_size() - offset, out.size - done)
+      proof if fits { leaf_run(self, region, index, slot, offset, count) }
+      start = region.address(region.slot(twig, slot)) + offset
+      proof if fits {
+        layouts.reading_a_run(@layout, region, at + done, count, start)
+      }
+
       copy_bytes(edit out[done..done + count], region.bytes[start..start + count])
       (done, offset) = (done + count, 0)
     }
@@ -134,15 +217,36 @@ fn Tree.read_scattered(self, region: Region, at: Size, edit out: [u8]) {
 }
 
 fn Tree.write_scattered(self, edit region: Region, at: Size, bytes: [u8]) {
+  spec fits = @reaches(old region, at + bytes.size) and not @is_contiguous
+
+  claim if fits { @has_written(region, old region, at, bytes) }
+
   geometry = region.geometry
   var done = 0, offset = geometry.offset(at)
   while done < bytes.size {
+    invariant 0 <= done <= bytes.size and offset == (at + done) % geometry.fragment_size()
+    invariant if fits { @has_written(region, old region, at, bytes[..done]) }
+    decreases bytes.size - done
+
     twig = @twig(region, at + done)
-    for slot in geometry.slot_toward((at + done) >> geometry.shift, 1)..geometry.fanout() {
-      start = region.address(region.slot(twig, slot)) + offset
+    first = geometry.slot_toward((at + done) >> geometry.shift, 1)
+    spec (begun, index) = (done, twig_index(geometry, at + done))
+    for slot in first..geometry.fanout() {
+      invariant begun + Int(slot > first) <= done < bytes.size
+        and 0 <= offset < geometry.fragment_size()
+      invariant at + done == (index * geometry.fanout() + slot) * geometry.fragment_size() + offset
+      invariant if fits { @has_written(region, old region, at, bytes[..done]) }
+
       count = min(geometry.fragment_size() - offset, bytes.size - done)
+      proof if fits { leaf_run(self, region, index, slot, offset, count) }
+      start = region.address(region.slot(twig, slot)) + offset
       region.bytes.prefetch(start)
+      spec was = region
       copy_bytes(edit region.bytes[start..start + count], bytes[done..done + count])
+      proof if fits {
+        writing_on(self, old region, was, region, at, bytes, done, count, start)
+      }
+
       (done, offset) = (done + count, 0)
       if done == bytes.size { return }
     }
@@ -316,9 +420,9 @@ const prefetched_per_leaf = 256
 
 // A walk over part of an array. It only goes back to the root when it leaves a twig.
 pub type Walk {
-  tree: Tree,
-  at: Size,
-  end: Size,
+  pub readonly tree: Tree,
+  pub readonly at: Size,
+  pub readonly end: Size,
   twig: Fragment = no_fragment,
   // This is no_fragment if the walk ends in `twig`.
   next_twig: Fragment = no_fragment,
@@ -329,25 +433,67 @@ pub fn Tree.walk(self, start: Size, end: Size) -> Walk { Walk { tree: self, at: 
 // Returns where the next run lies. Leaves that are adjacent in the region make one run if they have
 // the same twig, or if the whole tree is contiguous.
 pub inline fn Walk.next(edit self, region: Region) -> Span? {
+  spec is_ready = (old self).is_in(region)
+
+  claim (result is none) == (old @at >= @end)
+  claim if result is some(span) {
+    old @at < @at <= @end
+      and span.end - span.start == @at - old @at
+      and (@at == @end or @at % region.geometry.fragment_size() == 0)
+  } else {
+    @at == old @at
+  }
+
+  claim if is_ready { @is_in(region) }
+  claim if is_ready and result is some(span) {
+    @tree.layout.is_run(region, old @at, @at - old @at, span.start)
+  }
+
   if @at >= @end { return none }
 
   geometry = region.geometry
   leaf = @at >> geometry.shift
   var first = @tree.anchor, run_end = @end
   if @tree.is_contiguous {
+    proof if is_ready { contiguous_run(@tree, region, @at, @end - @at) }
     first = first.plus(leaf)
   } else {
     slot = geometry.slot_toward(leaf, 1)
+    spec index = twig_index(geometry, @at)
+    proof if is_ready and @twig != no_fragment { crossing_a_leaf(geometry, @at) }
     if slot == 0 or @twig == no_fragment { @enter_twig(region) }
+    proof if is_ready {
+      prove @is_in_twig(region, index) and leaf == index * geometry.fanout() + slot
+      layouts.slots_are_children(@tree.layout, region, 1, index)
+    }
+
     @prefetch_ahead(region, slot)
     first = region.slot(@twig, slot)
     limit = min(geometry.fanout() - slot, geometry.leaf_count(@end) - leaf)
     var count = 1
     while count < limit and Int(region.slot(@twig, slot + count)) == Int(first) + count {
+      invariant 1 <= count <= limit
+      invariant if is_ready {
+        every other in leaf..leaf + count {
+          @tree.layout.node(0, other) == Int(first) + other - leaf
+        }
+      }
+
       count += 1
     }
 
     run_end = min(@end, (leaf + count) << geometry.shift)
+    proof if is_ready {
+      layouts.adjacent_leaves_make_a_run(
+        @tree.layout,
+        region,
+        leaf,
+        count,
+        geometry.offset(@at),
+        run_end - @at,
+      )
+      prove run_end == @end or twig_index(geometry, run_end - 1) == index
+    }
   }
 
   start = region.address(first) + geometry.offset(@at)
@@ -357,6 +503,17 @@ pub inline fn Walk.next(edit self, region: Region) -> Span? {
 }
 
 inline fn Walk.enter_twig(edit self, region: Region) {
+  spec index = twig_index(region.geometry, old @at)
+  spec is_ready = (old @tree).reaches(region, old @end)
+    and old @at < old @end
+    and not (old @tree).is_contiguous
+    and (old @next_twig == no_fragment
+      or (region.has(Int(old @next_twig))
+        and Int(old @next_twig) == (old @tree).layout.node(1, index)))
+
+  claim if is_ready { @is_in_twig(region, index) }
+
+  proof next_twig_starts(region.geometry, @at)
   reach = region.geometry.twig_reach()
   next = (@at | (reach - 1)) + 1
   @twig = if @next_twig == no_fragment { @tree.twig(region, @at) } else { @next_twig }

@@ -21,3 +21,135 @@ pub spec fn Geometry.level_start(self, leaves: Int, height: Int) -> Int {
     @level_start(leaves, height - 1) + @level_width(leaves, height - 1)
   }
 }
+
+// Which fragment of a level lies above a leaf.
+pub spec fn Geometry.above(self, leaf: Int, height: Int) -> Int {
+  claim if leaf >= 0 { 0 <= result <= leaf } else { result < 0 }
+
+  if height <= 0 { leaf } else { @above(leaf, height - 1).floor_div(@fanout()) }
+}
+
+// How many leaves hold this many bytes.
+pub spec fn Geometry.leaves(self, size: Int) -> Int {
+  claim (result - 1) * @fragment_size() < size <= result * @fragment_size()
+  claim size < 0 or 0 <= result <= size
+
+  size.ceil_div(@fragment_size())
+}
+
+// Whether the root lies this high above some leaves.
+pub spec fn Geometry.is_depth(self, leaves: Int, depth: Int) -> Bool {
+  leaves >= 1 and depth >= 0 and @level_width(leaves, depth) == 1
+}
+
+pub proof fn above_is_a_shift(geometry: Geometry, leaf: Int, height: Int) {
+  require leaf >= 0, height >= 0
+  decreases height
+
+  claim geometry.above(leaf, height) == leaf >> (height * geometry.fanout_shift())
+
+  if height > 0 { above_is_a_shift(geometry, leaf, height - 1) }
+}
+
+// Leaves that are in order at one height are in order higher up.
+pub proof fn above_keeps_order(geometry: Geometry, left: Int, right: Int, from: Int, height: Int) {
+  require 0 <= from <= height, geometry.above(left, from) <= geometry.above(right, from)
+  decreases height
+
+  claim geometry.above(left, height) <= geometry.above(right, height)
+
+  if height > from { above_keeps_order(geometry, left, right, from, height - 1) }
+}
+
+pub proof fn neighbors_stay_close(geometry: Geometry, leaf: Int, height: Int) {
+  decreases max(height, 0)
+
+  claim 0 <= geometry.above(leaf, height) - geometry.above(leaf - 1, height) <= 1
+
+  if height > 0 { neighbors_stay_close(geometry, leaf, height - 1) }
+}
+
+// Each level up to the root ends above the last leaf, and there are none beyond.
+pub proof fn width_at(geometry: Geometry, leaves: Int, height: Int) {
+  require leaves >= 1, height >= 0
+  decreases height
+
+  claim geometry.level_width(leaves, height)
+    == if height == 0 or geometry.above(leaves - 1, height - 1) > 0 {
+      geometry.above(leaves - 1, height) + 1
+    } else {
+      0
+    }
+
+  if height > 0 { width_at(geometry, leaves, height - 1) }
+}
+
+pub proof fn width_by_depth(geometry: Geometry, leaves: Int, depth: Int, height: Int) {
+  require geometry.is_depth(leaves, depth), height >= 0
+
+  claim geometry.level_width(leaves, height)
+    == if height <= depth { geometry.above(leaves - 1, height) + 1 } else { 0 }
+  claim (geometry.above(leaves - 1, height) == 0) == (height >= depth)
+
+  width_at(geometry, leaves, depth)
+  width_at(geometry, leaves, height)
+  if height >= depth { above_keeps_order(geometry, leaves - 1, 0, depth, height) }
+  if height > depth {
+    above_keeps_order(geometry, leaves - 1, 0, depth, height - 1)
+  }
+
+  if height < depth and geometry.above(leaves - 1, height) == 0 {
+    above_keeps_order(geometry, leaves - 1, 0, height, depth - 1)
+  }
+}
+
+// A region has fewer than 2^32 fragments, which limits a tree's depth and the shifts that index it.
+pub proof fn depth_is_small(geometry: Geometry, leaves: Int, depth: Int) {
+  require geometry.is_depth(leaves, depth), leaves <= 1 << 32
+
+  claim depth <= 16 and (depth - 1) * geometry.fanout_shift() < 32
+
+  if depth > 0 {
+    width_by_depth(geometry, leaves, depth, depth - 1)
+    above_is_a_shift(geometry, leaves - 1, depth - 1)
+    prove (depth - 1) * geometry.fanout_shift() < 32
+  }
+}
+
+pub proof fn width_never_falls(geometry: Geometry, fewer: Int, more: Int, height: Int) {
+  require 0 <= fewer <= more
+  decreases max(height, 0)
+
+  claim geometry.level_width(fewer, height) <= geometry.level_width(more, height)
+
+  if height > 0 { width_never_falls(geometry, fewer, more, height - 1) }
+}
+
+pub proof fn levels_add_up(geometry: Geometry, leaves: Int, height: Int) {
+  require leaves >= 0, height >= 0
+  decreases height
+
+  claim geometry.level_start(leaves, height)
+      + tree_size(geometry.level_width(leaves, height), geometry.fanout())
+    == tree_size(leaves, geometry.fanout())
+
+  if height > 0 { levels_add_up(geometry, leaves, height - 1) }
+}
+
+pub proof fn levels_are_in_order(geometry: Geometry, leaves: Int, lower: Int, higher: Int) {
+  require leaves >= 0, 0 <= lower <= higher
+  decreases higher
+
+  claim geometry.level_start(leaves, lower) <= geometry.level_start(leaves, higher)
+
+  if lower < higher { levels_are_in_order(geometry, leaves, lower, higher - 1) }
+}
+
+// Each leaf adds to the cost, so no two numbers of leaves cost the same.
+pub proof fn tree_size_rises(fewer: Int, more: Int, fanout: Int) {
+  require 0 <= fewer <= more, fanout >= 2
+
+  claim tree_size(more, fanout) - tree_size(fewer, fanout) >= more - fewer
+
+  tree_size_never_falls(fewer.ceil_div(fanout), more.ceil_div(fanout), fanout)
+}

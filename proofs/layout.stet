@@ -1,7 +1,7 @@
 // Which fragments make up a tree. Only proofs keep this, and they show that the index agrees.
 
 import ../geometry { Geometry, tree_size }
-import ../region { Region, empty_slot, slot_in }
+import ../region { Region, empty_slot, page_lies_within, slot_in }
 import ./counting { count_grows, how_many }
 
 // No tree is as many levels tall as this.
@@ -119,4 +119,249 @@ pub spec fn suits_consecutive(
   layout = consecutive(geometry, first, leaves)
   height = layout.height_of(fragment)
   height <= 0 or layout.is_index(page, geometry.fanout(), height, layout.index_of(fragment))
+}
+
+// Where a byte of the tree's leaves lies in the region.
+pub spec fn Layout.address(self, geometry: Geometry, at: Int) -> Int {
+  size = geometry.fragment_size()
+  @node(0, at / size) * size + at % size
+}
+
+// The byte at a position in the tree's leaves.
+pub spec fn Layout.byte(self, region: Region, at: Int) -> u8 {
+  opaque
+  size = region.geometry.fragment_size()
+  region.page(@node(0, at / size)).get(at % size) else 0
+}
+
+// How many bytes its leaves have.
+pub spec fn Layout.capacity(self, geometry: Geometry) -> Int {
+  @width(0) * geometry.fragment_size()
+}
+
+// These bytes of the tree lie together in the region, from `start` on.
+pub spec fn Layout.is_run(self, region: Region, at: Int, count: Int, start: Int) -> Bool {
+  0 <= at
+    and 0 <= count
+    and at + count <= @capacity(region.geometry)
+    and 0 <= start
+    and start + count <= region.bytes.size
+    and every position in at..at + count {
+      @address(region.geometry, position) == start + position - at
+    }
+}
+
+// The region still holds the tree, and only these bytes of it have changed.
+pub spec fn Layout.is_rewritten(self, region: Region, was: Region, start: Int, end: Int) -> Bool {
+  @is_in(region)
+    and region.is_cut_like(was)
+    and (every one in 0..region.count() { @has(one) or region.page(one) == was.page(one) })
+    and every at in 0..@capacity(region.geometry) {
+      start <= at < end or @byte(region, at) == @byte(was, at)
+    }
+}
+
+pub proof fn byte_lies_at_its_address(layout: Layout, region: Region, at: Int) {
+  spec size = region.geometry.fragment_size()
+
+  require layout.is_in(region), 0 <= at < layout.capacity(region.geometry)
+
+  claim 0 <= at / size < layout.width(0) and region.has(layout.node(0, at / size))
+  claim 0 <= layout.address(region.geometry, at) < region.bytes.size
+  claim layout.byte(region, at) == region.bytes[layout.address(region.geometry, at)]
+
+  prove at / size < layout.width(0)
+  page_lies_within(region, layout.node(0, at / size))
+  unfold layout.byte(region, at)
+}
+
+// Bytes in leaves that are adjacent in the region make a run.
+pub proof fn adjacent_leaves_make_a_run(
+  layout: Layout,
+  region: Region,
+  leaf: Int,
+  leaves: Int,
+  offset: Int,
+  count: Int,
+) {
+  spec size = region.geometry.fragment_size()
+  spec first = layout.node(0, leaf)
+
+  require layout.is_in(region), 0 <= leaf, 1 <= leaves, leaf + leaves <= layout.width(0)
+  require every other in leaf..leaf + leaves { layout.node(0, other) == first + other - leaf }
+  require 0 <= offset, 0 <= count, offset + count <= leaves * size
+
+  claim layout.is_run(region, leaf * size + offset, count, first * size + offset)
+
+  page_lies_within(region, first)
+  page_lies_within(region, layout.node(0, leaf + leaves - 1))
+  prove every at in leaf * size + offset..leaf * size + offset + count {
+    layout.address(region.geometry, at) == first * size + at - leaf * size
+  } by {
+    prove leaf <= at / size < leaf + leaves
+    prove layout.node(0, at / size) == first + at / size - leaf
+  }
+}
+
+pub proof fn reading_a_run(layout: Layout, region: Region, at: Int, count: Int, start: Int) {
+  require layout.is_in(region), layout.is_run(region, at, count, start)
+
+  claim every position in at..at + count {
+    layout.byte(region, position) == region.bytes[start + position - at]
+  } by {
+    byte_lies_at_its_address(layout, region, position)
+  }
+}
+
+// An address in a run belongs to one byte of the tree, and so to one of its leaves.
+proof fn owner_of_an_address(
+  layout: Layout,
+  region: Region,
+  at: Int,
+  count: Int,
+  start: Int,
+  fragment: Int,
+  offset: Int,
+) {
+  spec size = region.geometry.fragment_size()
+  spec address = fragment * size + offset
+
+  require layout.is_in(region), layout.is_run(region, at, count, start)
+  require 0 <= offset < size, start <= address < start + count
+
+  claim layout.height_of(fragment) == 0
+    and layout.index_of(fragment) * size + offset == at + address - start
+
+  position = at + address - start
+  byte_lies_at_its_address(layout, region, position)
+  prove layout.address(region.geometry, position) == address
+  prove layout.node(0, position / size) == fragment
+}
+
+proof fn page_is_missed(
+  layout: Layout,
+  was: Region,
+  region: Region,
+  at: Int,
+  count: Int,
+  start: Int,
+  fragment: Int,
+) {
+  spec size = was.geometry.fragment_size()
+
+  require layout.is_in(was), layout.is_run(was, at, count, start), was.has(fragment)
+  require region.differs_between(was, start, start + count), layout.height_of(fragment) != 0
+
+  claim region.page(fragment) == was.page(fragment)
+
+  page_lies_within(was, fragment)
+  page_lies_within(region, fragment)
+  prove every address in fragment * size..fragment * size + size {
+    region.bytes[address] == was.bytes[address]
+  } by {
+    if start <= address < start + count {
+      owner_of_an_address(layout, was, at, count, start, fragment, address - fragment * size)
+    }
+  }
+}
+
+pub proof fn writing_a_run(
+  layout: Layout,
+  was: Region,
+  region: Region,
+  at: Int,
+  count: Int,
+  start: Int,
+) {
+  spec size = was.geometry.fragment_size()
+
+  require layout.is_in(was), layout.is_run(was, at, count, start)
+  require region.differs_between(was, start, start + count)
+
+  claim layout.is_rewritten(region, was, at, at + count)
+  claim every position in at..at + count {
+    layout.byte(region, position) == region.bytes[start + position - at]
+  }
+
+  prove region.is_cut_like(was)
+  prove every one in 0..was.count() {
+    layout.height_of(one) == 0 or region.page(one) == was.page(one)
+  } by {
+    page_is_missed(layout, was, region, at, count, start, one)
+  }
+
+  index_stays(layout, was, region)
+  reading_a_run(layout, region, at, count, start)
+  prove every position in 0..layout.capacity(was.geometry) {
+    at <= position < at + count or layout.byte(region, position) == layout.byte(was, position)
+  } by {
+    byte_lies_at_its_address(layout, was, position)
+    byte_lies_at_its_address(layout, region, position)
+    if start <= layout.address(was.geometry, position) < start + count {
+      owner_of_an_address(
+        layout,
+        was,
+        at,
+        count,
+        start,
+        layout.node(0, position / size),
+        position % size,
+      )
+    }
+  }
+}
+
+pub proof fn index_stays(layout: Layout, was: Region, region: Region) {
+  require layout.is_in(was), region.is_cut_like(was)
+  require every one in 0..was.count() {
+    layout.height_of(one) <= 0 or region.page(one) == was.page(one)
+  }
+
+  claim layout.is_in(region)
+}
+
+// Two trees that start with the same leaves start with the same bytes.
+pub proof fn bytes_stay(layout: Layout, region: Region, before: Layout, was: Region, leaves: Int) {
+  spec size = region.geometry.fragment_size()
+
+  require region.is_cut_like(was)
+  require every leaf in 0..leaves {
+    region.page(layout.node(0, leaf)) == was.page(before.node(0, leaf))
+  }
+
+  claim every at in 0..leaves * size { layout.byte(region, at) == before.byte(was, at) } by {
+    prove 0 <= at / size < leaves
+    unfold layout.byte(region, at)
+    unfold before.byte(was, at)
+  }
+}
+
+// What a slot of the index holds.
+pub proof fn slot_is_child(layout: Layout, region: Region, height: Int, child: Int) {
+  spec fanout = region.geometry.fanout()
+
+  require layout.is_in(region), height >= 1, child >= 0, child / fanout < layout.width(height)
+
+  claim region.has(layout.node(height, child / fanout))
+  claim region.word(layout.node(height, child / fanout), child % fanout)
+    == layout.node(height - 1, child)
+
+  prove layout.is_index(
+    region.page(layout.node(height, child / fanout)),
+    fanout,
+    height,
+    child / fanout,
+  )
+}
+
+pub proof fn slots_are_children(layout: Layout, region: Region, height: Int, index: Int) {
+  require layout.is_in(region), height >= 1, 0 <= index < layout.width(height)
+
+  claim region.has(layout.node(height, index))
+  claim layout.is_index(
+    region.page(layout.node(height, index)),
+    region.geometry.fanout(),
+    height,
+    index,
+  )
 }
