@@ -3,12 +3,16 @@
 // after the array's end are zeros as far as the next whole line, so a small addition needn't clear
 // any.
 
-part proofs/tree
+part proofs/growth, proofs/tree
 
 import ./geometry as shape { Geometry, tree_size }
+import ./proofs/counting { is_distinct }
 import ./proofs/layout as layouts { Layout, consecutive, level_limit }
-import ./region { Fragment, Region, copy_bytes, empty_slot, line_of, line_size, no_fragment }
-import ./stock { Height, Stock, max_shelved }
+import ./region {
+  Fragment, Region, copy_bytes, empty_slot, line_of, line_size, no_fragment, other_pages_stay,
+  page_lies_within,
+}
+import ./stock { Height, Stock, max_shelved, stays_valid }
 
 // Every Array holds one of these, so it's kept to six bytes.
 pub type Tree {
@@ -86,6 +90,8 @@ pub inline fn Tree.address(self, region: Region, at: Size) -> Int {
 
 // The root of a tree of this cost, which isn't empty.
 pub fn Tree.root(self, cost: Size) -> Fragment {
+  claim Int(result) == Int(@anchor) + if @is_contiguous { cost - 1 } else { 0 }
+
   if @is_contiguous { @anchor.plus(cost - 1) } else { @anchor }
 }
 
@@ -264,6 +270,19 @@ pub inline fn Tree.grow(
 ) {
   require old_size < size
 
+  spec start = (old self).scene(old region, old stock)
+
+  proved require if region.is_intact {
+    @is_valid(region, old_size) and start.has_room_for(region.geometry.leaves(size))
+  }
+
+  claim if region.is_intact {
+    @is_valid(region, size)
+      and @scene(region, stock).follows(start)
+      and @scene(region, stock).has_same_bytes(start, old_size)
+      and @has_zeros(region, old_size, size)
+  }
+
   // The rest of the last leaf may hold another array's bytes, or ones that were cut off.
   geometry = region.geometry
   leaf_count = geometry.leaf_count(old_size)
@@ -273,60 +292,205 @@ pub inline fn Tree.grow(
     region.zero_lines(@address(region, line_end), min(size, leaf_end) - line_end)
   }
 
+  proof if region.is_intact { zeroing_the_last_leaf(self, start, region, old_size, size) }
   if size <= leaf_end { return }
 
+  spec before = @scene(region, stock)
   slot = geometry.slot_toward(leaf_count, 1)
   if size - leaf_end <= geometry.fragment_size() and slot > 0 and not @is_contiguous {
+    proof if region.is_intact { one_more_leaf(self, before, size) }
     leaf = new_leaf(edit region, edit stock, size - leaf_end)
-    twig = @twig(region, leaf_end)
+    spec middle = region
+    proof if region.is_intact { stays_in(self, before, stock, region) }
+    twig = @twig(region, leaf_end - 1)
     region.set_slot(twig, slot, leaf)
+    @layout = proof_only(@layout.extended(0, [Int(leaf)]))
+    proof if region.is_intact {
+      grafting_one(
+        before,
+        middle,
+        @scene(region, stock),
+        0,
+        Int(leaf),
+        leaf_count / geometry.fanout(),
+      )
+      prove region.page(Int(leaf)) == middle.page(Int(leaf))
+      grown(before, @scene(region, stock), size)
+      prove @is_in(region)
+    }
   } else {
     @add_leaves(edit region, edit stock, old_size, size)
   }
+
+  proof padding_fits(geometry, size)
 }
 
 // Adds all the leaves and index fragments that an array of this size lacks.
 fn Tree.add_leaves(edit self, edit region: Region, edit stock: Stock, old_size: Size, size: Size) {
-  geometry = region.geometry
-  @anchor = if old_size == 0 {
-    new_leaf(edit region, edit stock, size)
-  } else {
-    @root(geometry.cost(old_size))
+  spec start = (old self).scene(old region, old stock)
+  spec leaves = (old region).geometry.leaves(size)
+  spec old_end = start.layout.capacity((old region).geometry)
+
+  proved require if region.is_intact {
+    @is_in(region)
+      and @layout.width(0) == region.geometry.leaves(old_size) < leaves
+      and start.has_room_for(leaves)
   }
 
+  claim if region.is_intact {
+    @is_in(region)
+      and @layout.width(0) == leaves
+      and @scene(region, stock).follows(start)
+      and @scene(region, stock).has_same_bytes(start, old_end)
+      and @has_zeros(region, old_end, padded(region.geometry, size))
+  }
+
+  geometry = region.geometry
   depth = geometry.depth(size)
+  var leaf = max(geometry.leaf_count(old_size), 1)
+  proof if region.is_intact { shape.levels_above(geometry, leaves, depth, leaf - 1) }
+  if old_size == 0 {
+    proof if region.is_intact { stock_has_enough(start, leaves, 0) }
+    @anchor = new_leaf(edit region, edit stock, size)
+    @layout = proof_only(@layout.extended(0, [Int(@anchor)]))
+    proof if region.is_intact {
+      grafting_one(start, region, @scene(region, stock), 0, Int(@anchor), 0)
+    }
+  } else {
+    proof if region.is_intact {
+      if @is_contiguous { root_comes_last(self, region) }
+      shape.levels_above(geometry, leaf, @depth, leaf - 1)
+      shape.depth_never_falls(geometry, leaf, @depth, leaves, depth)
+    }
+
+    @anchor = @root(geometry.cost(old_size))
+  }
+
   @is_contiguous = depth == 0
   while @depth < depth {
+    invariant if region.is_intact {
+      @scene(region, stock).is_growing(start, size, leaf)
+        and @is_rooted(geometry, leaf)
+        and @depth <= depth
+    }
+
+    spec before = @scene(region, stock)
+    proof if region.is_intact { stock_has_enough(before, leaves, @depth + 1) }
     parent = new_index(edit region, edit stock)
+    spec middle = region
     region.set_slot(parent, 0, @anchor)
     @anchor = parent
     @depth += 1
+    @layout = proof_only(@layout.extended(@depth, [Int(parent)]))
+    proof if region.is_intact {
+      grafting_one(before, middle, @scene(region, stock), @depth, Int(parent), 0)
+      growing_on(start, before, @scene(region, stock), size, leaf)
+    }
   }
 
   leaf_count = geometry.leaf_count(size)
-  var leaf = max(geometry.leaf_count(old_size), 1)
   while leaf < leaf_count {
-    twig = @make_parent(edit region, edit stock, leaf)
+    invariant if region.is_intact {
+      @scene(region, stock).is_growing(start, size, leaf)
+        and @is_rooted(geometry, leaf)
+        and start.layout.width(0) <= leaf <= leaves
+    }
+
+    decreases leaf_count - leaf
+
+    spec before = @scene(region, stock)
+    twig = @make_parent(edit region, edit stock, leaf, proof_only(leaves))
     first_slot = geometry.slot_toward(leaf, 1)
     end_slot = min(geometry.fanout(), first_slot + leaf_count - leaf)
+    spec middle = @scene(region, stock)
+    spec first_leaf = leaf
+    proof if region.is_intact {
+      growing_on(start, before, middle, size, leaf)
+      shape.levels_above(geometry, leaves, depth, leaf)
+      stock_has_enough(middle, leaves, 0)
+      prove middle.layout.is_within(region.count())
+      prove stock.is_valid(region) and region.has(Int(twig)) and not stock.has(Int(twig))
+      prove first_slot < end_slot and stock.size() >= end_slot - first_slot
+    }
+
     stock.withdraw_into(edit region, twig, first_slot, end_slot)
+    @layout = proof_only(@layout.extended(0, region.children(Int(twig), first_slot, end_slot)))
+    proof if region.is_intact {
+      grafting_leaves(middle, @scene(region, stock), Int(twig), first_slot, end_slot)
+      growing_on(start, middle, @scene(region, stock), size, leaf)
+      sharing_a_twig(geometry, leaf, leaf + end_slot - first_slot - 1)
+      prove @is_rooted(geometry, leaf + end_slot - first_slot)
+    }
+
     region.prefetch_leaves(twig, first_slot, end_slot)
     for slot in first_slot..end_slot {
+      invariant leaf == first_leaf + slot - first_slot
+      invariant if region.is_intact { @scene(region, stock).is_growing(start, size, leaf) }
+
+      spec dirty = @scene(region, stock)
+      proof if region.is_intact {
+        layouts.slots_are_children(@layout, region, 1, first_leaf / geometry.fanout())
+        prove region.word(Int(twig), slot) == @layout.node(0, leaf)
+          and region.has(@layout.node(0, leaf))
+        prove leaf * geometry.fragment_size() < size
+      }
+
       zero_leaf(edit region, region.slot(twig, slot), size - (leaf << geometry.shift))
+      proof if region.is_intact { blanking(start, dirty, region, size, leaf) }
       leaf += 1
     }
   }
+
+  proof if region.is_intact { grown(start, @scene(region, stock), size) }
 }
 
 // Returns the index fragment that will point to a new leaf, and adds any that are missing above it.
-fn Tree.make_parent(self, edit region: Region, edit stock: Stock, leaf: Size) -> Fragment {
+// The tree is on its way to having `leaves`.
+fn Tree.make_parent(
+  edit self,
+  edit region: Region,
+  edit stock: Stock,
+  leaf: Size,
+  leaves: ProofOnly<Int>,
+) -> Fragment {
+  spec start = (old self).scene(old region, old stock)
+
+  proved require if region.is_intact {
+    start.has_room_for(leaves)
+      and @is_rooted(region.geometry, leaf)
+      and leaf < leaves
+      and region.geometry.is_depth(leaves, @depth)
+  }
+
+  claim if region.is_intact { @has_path(start, region, stock, leaf, 1, Int(result)) }
+
+  proof if region.is_intact { shape.levels_above(region.geometry, leaves, @depth, leaf) }
   var node = @anchor
   for below in reverse 1..Int(@depth) {
+    invariant if region.is_intact { @has_path(start, region, stock, leaf, below, Int(node)) }
+
+    spec before = @scene(region, stock)
+    spec index = region.geometry.above(leaf, below)
+    proof if region.is_intact { next_on_the_path(before, leaves, @depth, leaf, below) }
     slot = region.geometry.slot_toward(leaf, below + 1)
     var child = region.slot(node, slot)
     if child == no_fragment {
       child = new_index(edit region, edit stock)
+      spec middle = region
       region.set_slot(node, slot, child)
+      @layout = proof_only(@layout.extended(below, [Int(child)]))
+      proof if region.is_intact {
+        prove region.page(Int(child)) == middle.page(Int(child))
+        grafting_one(
+          before,
+          middle,
+          @scene(region, stock),
+          below,
+          Int(child),
+          index / region.geometry.fanout(),
+        )
+        prove @scene(region, stock).keeps(start, leaf)
+      }
     }
 
     node = child
@@ -336,19 +500,46 @@ fn Tree.make_parent(self, edit region: Region, edit stock: Stock, leaf: Size) ->
 }
 
 inline fn new_leaf(edit region: Region, edit stock: Stock, bytes_left: Size) -> Fragment {
+  proved require if region.is_intact {
+    stock.is_valid(region) and stock.size() > 0 and bytes_left > 0
+  }
+
+  claim if region.is_intact {
+    has_withdrawn(stock, old stock, region, old region, Int(result))
+      and is_blank(region.geometry, region.page(Int(result)), bytes_left)
+  }
+
   leaf = stock.withdraw(edit region)
+  spec was = region
   zero_leaf(edit region, leaf, bytes_left)
+  proof if region.is_intact { stays_valid(stock, was, region) }
   leaf
 }
 
 // Only the lines that the array reaches are zeroed.
 inline fn zero_leaf(edit region: Region, leaf: Fragment, bytes_left: Size) {
+  spec fits = (old region).has(Int(leaf)) and bytes_left > 0
+
+  claim if fits {
+    region.differs_in(old region, Int(leaf))
+      and is_blank(region.geometry, region.page(Int(leaf)), bytes_left)
+  }
+
   region.zero_lines(region.address(leaf), min(bytes_left, region.geometry.fragment_size()))
+  proof if fits { zeroing_a_leaf(old region, region, Int(leaf), bytes_left) }
 }
 
 fn new_index(edit region: Region, edit stock: Stock) -> Fragment {
+  proved require if region.is_intact { stock.is_valid(region) and stock.size() > 0 }
+  claim if region.is_intact {
+    has_withdrawn(stock, old stock, region, old region, Int(result))
+      and every slot in 0..region.geometry.fanout() { region.word(Int(result), slot) == empty_slot }
+  }
+
   node = stock.withdraw(edit region)
+  spec was = region
   region.clear_slots(node, 0)
+  proof if region.is_intact { stays_valid(stock, was, region) }
   node
 }
 

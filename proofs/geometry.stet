@@ -153,3 +153,48 @@ pub proof fn tree_size_rises(fewer: Int, more: Int, fanout: Int) {
 
   tree_size_never_falls(fewer.ceil_div(fanout), more.ceil_div(fanout), fanout)
 }
+
+pub proof fn top_is_empty(geometry: Geometry, leaves: Int, height: Int) {
+  require 0 <= leaves <= 1 << 32, height >= 17
+
+  claim geometry.level_width(leaves, height) == 0
+
+  if leaves > 0 {
+    width_at(geometry, leaves, height)
+    above_is_a_shift(geometry, leaves - 1, 16)
+    prove geometry.above(leaves - 1, 16) == 0
+    above_keeps_order(geometry, leaves - 1, 0, 16, height - 1)
+  }
+}
+
+// The levels of a tree, as seen from one of its leaves.
+pub proof fn levels_above(geometry: Geometry, leaves: Int, depth: Int, leaf: Int) {
+  require geometry.is_depth(leaves, depth), 0 <= leaf < leaves <= 1 << 32
+
+  claim depth <= 16 and geometry.above(leaf, depth) == 0
+  claim every height in 0..18 {
+    geometry.level_width(leaves, height)
+      == if height <= depth { geometry.above(leaves - 1, height) + 1 } else { 0 }
+  } by {
+    width_by_depth(geometry, leaves, depth, height)
+  }
+
+  claim every height in 0..18 {
+    geometry.above(leaf, height) <= geometry.above(leaves - 1, height)
+  } by {
+    above_keeps_order(geometry, leaf, leaves - 1, 0, height)
+  }
+
+  depth_is_small(geometry, leaves, depth)
+  width_by_depth(geometry, leaves, depth, depth)
+  above_keeps_order(geometry, leaf, leaves - 1, 0, depth)
+}
+
+pub proof fn depth_never_falls(geometry: Geometry, fewer: Int, shallow: Int, more: Int, deep: Int) {
+  require geometry.is_depth(fewer, shallow), geometry.is_depth(more, deep), fewer <= more
+
+  claim shallow <= deep
+
+  width_never_falls(geometry, fewer, more, shallow)
+  width_by_depth(geometry, more, deep, shallow)
+}

@@ -1,8 +1,8 @@
 // Which fragments make up a tree. Only proofs keep this, and they show that the index agrees.
 
-import ../geometry { Geometry, tree_size }
+import ../geometry as shape { Geometry, tree_size }
 import ../region { Region, empty_slot, page_lies_within, slot_in }
-import ./counting { count_grows, how_many }
+import ./counting { count_grows, how_many, is_distinct }
 
 // No tree is as many levels tall as this.
 pub const level_limit = 18
@@ -364,4 +364,234 @@ pub proof fn slots_are_children(layout: Layout, region: Region, height: Int, ind
     height,
     index,
   )
+}
+
+// How many fragments it has.
+pub spec fn Layout.size(self) -> Int {
+  opaque
+
+  claim result >= 0
+
+  @size_below(level_limit)
+}
+
+spec fn Layout.size_below(self, height: Int) -> Int {
+  claim result >= 0
+
+  if height <= 0 { 0 } else { @size_below(height - 1) + @width(height - 1) }
+}
+
+spec fn Layout.level(self, height: Int) -> [Int] {
+  opaque
+
+  claim result.size == @width(height)
+  claim every index in 0..result.size { result[index] == @node(height, index) }
+
+  range_list(0, @width(height)).map(index => @node(height, index))
+}
+
+// One level gains some fragments at its end.
+pub spec fn Layout.extended(self, height: Int, added: [Int]) -> Layout {
+  opaque
+
+  claim every level in 0..level_limit {
+    result.width(level) == @width(level) + if level == height { added.size } else { 0 }
+  }
+
+  claim every level in 0..level_limit {
+    every index in 0..result.width(level) {
+      result.node(level, index)
+        == if index < @width(level) { @node(level, index) } else { added[index - @width(level)] }
+    }
+  }
+
+  Layout {
+    levels: range_list(0, level_limit)
+      .map(level => @level(level) + if level == height { added } else { [] }),
+  }
+}
+
+// If no level is wider than another tree's, the other's extra fragments include those of any one.
+pub proof fn size_by_levels(narrow: Layout, wide: Layout, height: Int) {
+  require every level in 0..level_limit { narrow.width(level) <= wide.width(level) }
+
+  claim wide.size() - narrow.size() >= wide.width(height) - narrow.width(height)
+  claim if every level in 0..level_limit {
+    level == height or narrow.width(level) == wide.width(level)
+  } {
+    wide.size() - narrow.size() == wide.width(height) - narrow.width(height)
+  }
+
+  size_by_lower_levels(narrow, wide, height, level_limit)
+}
+
+proof fn size_by_lower_levels(narrow: Layout, wide: Layout, height: Int, end: Int) {
+  spec extra = if height < end { wide.width(height) - narrow.width(height) } else { 0 }
+
+  require 0 <= end <= level_limit,
+    every level in 0..level_limit { narrow.width(level) <= wide.width(level) }
+  decreases end
+
+  claim wide.size_below(end) - narrow.size_below(end) >= extra
+  claim if every level in 0..level_limit {
+    level == height or narrow.width(level) == wide.width(level)
+  } {
+    wide.size_below(end) - narrow.size_below(end) == extra
+  }
+
+  if end > 0 { size_by_lower_levels(narrow, wide, height, end - 1) }
+}
+
+// A tree of the right shape has as many fragments as was calculated.
+pub proof fn size_is_the_cost(layout: Layout, geometry: Geometry, leaves: Int) {
+  require layout.is_shaped_for(geometry, leaves), 0 <= leaves <= empty_slot
+
+  claim layout.size() == tree_size(leaves, geometry.fanout())
+
+  prove every height in 0..level_limit + 1 {
+    layout.size_below(height) == geometry.level_start(leaves, height)
+  }
+
+  shape.levels_add_up(geometry, leaves, level_limit)
+  shape.top_is_empty(geometry, leaves, level_limit)
+}
+
+pub proof fn size_counts_its_fragments(layout: Layout, count: Int) {
+  require layout.is_within(count)
+
+  claim layout.size() == how_many(count, one => layout.has(one))
+
+  count_lower_levels(layout, count, level_limit)
+  count_same(
+    range_list(0, count),
+    one => layout.has(one),
+    one => 0 <= layout.height_of(one) < level_limit,
+  )
+}
+
+proof fn count_lower_levels(layout: Layout, count: Int, end: Int) {
+  require layout.is_within(count), 0 <= end <= level_limit
+  decreases end
+
+  claim layout.size_below(end) == how_many(count, one => 0 <= layout.height_of(one) < end)
+
+  if end > 0 {
+    count_lower_levels(layout, count, end - 1)
+    level = layout.level(end - 1)
+    prove every one in 0..count { level.has(one) == (layout.height_of(one) == end - 1) } by {
+      if layout.height_of(one) == end - 1 { prove level[layout.index_of(one)] == one }
+    }
+
+    count_grows(
+      count,
+      one => 0 <= layout.height_of(one) < end - 1,
+      one => 0 <= layout.height_of(one) < end,
+      level,
+    )
+  }
+}
+
+pub proof fn extending(layout: Layout, count: Int, height: Int, added: [Int]) {
+  spec after = layout.extended(height, added)
+
+  require layout.is_within(count), 0 <= height < level_limit, is_distinct(added)
+  require every one in added { 0 <= one < count and not layout.has(one) }
+
+  claim after.is_within(count) and after.size() == layout.size() + added.size
+  claim every one in 0..count { after.has(one) == (layout.has(one) or added.has(one)) } by {
+    if layout.has(one) {
+      prove after.node(layout.height_of(one), layout.index_of(one)) == one
+    }
+
+    if added.find(one) is some(at) { prove after.node(height, layout.width(height) + at) == one }
+  }
+
+  size_by_levels(layout, after, height)
+  prove after.is_within(count)
+}
+
+pub proof fn consecutive_fragments(geometry: Geometry, first: Int, leaves: Int, count: Int) {
+  spec layout = consecutive(geometry, first, leaves)
+  spec cost = tree_size(leaves, geometry.fanout())
+
+  require 0 <= first, 0 <= leaves <= empty_slot, first + cost <= count
+
+  claim layout.is_within(count) and layout.size() == cost
+  claim every one in 0..count { layout.has(one) == (first <= one < first + cost) } by {
+    if first <= one < first + cost { consecutive_has(geometry, first, leaves, one, level_limit) }
+  }
+
+  size_is_the_cost(layout, geometry, leaves)
+  shape.levels_add_up(geometry, leaves, level_limit)
+  shape.top_is_empty(geometry, leaves, level_limit)
+  prove every higher in 0..level_limit + 1 {
+    every lower in 0..higher {
+      geometry.level_start(leaves, lower) + layout.width(lower)
+        <= geometry.level_start(leaves, higher)
+    }
+  } by {
+    shape.levels_are_in_order(geometry, leaves, lower + 1, higher)
+  }
+
+  prove geometry.level_start(leaves, level_limit) == cost
+  prove layout.is_within(count)
+}
+
+proof fn consecutive_has(geometry: Geometry, first: Int, leaves: Int, fragment: Int, end: Int) {
+  spec layout = consecutive(geometry, first, leaves)
+
+  require 0 <= leaves,
+    0 <= end <= level_limit,
+    first <= fragment < first + geometry.level_start(leaves, end)
+  decreases end
+
+  claim layout.has(fragment)
+
+  start = first + geometry.level_start(leaves, end - 1)
+  if fragment < start {
+    consecutive_has(geometry, first, leaves, fragment, end - 1)
+  } else {
+    prove layout.node(end - 1, fragment - start) == fragment
+  }
+}
+
+// A contiguous tree is in a region just when each of its pages suits it.
+pub proof fn consecutive_pages(region: Region, first: Int, leaves: Int) {
+  spec cost = tree_size(leaves, region.geometry.fanout())
+  spec layout = consecutive(region.geometry, first, leaves)
+
+  require 0 <= first, 1 <= leaves <= empty_slot, first + cost <= region.count() <= empty_slot
+
+  claim layout.is_in(region) == every one in first + 1..first + cost {
+    suits_consecutive(region.geometry, first, leaves, one, region.page(one))
+  }
+
+  consecutive_fragments(region.geometry, first, leaves, region.count())
+  prove layout.node(0, 0) == first
+  if layout.is_in(region) {
+    prove every one in first + 1..first + cost {
+      suits_consecutive(region.geometry, first, leaves, one, region.page(one))
+    } by {
+      if layout.height_of(one) > 0 {
+        slots_are_children(layout, region, layout.height_of(one), layout.index_of(one))
+      }
+    }
+  } else if every one in first + 1..first + cost {
+    suits_consecutive(region.geometry, first, leaves, one, region.page(one))
+  } {
+    prove every height in 1..level_limit {
+      every index in 0..layout.width(height) {
+        layout.is_index(
+          region.page(layout.node(height, index)),
+          region.geometry.fanout(),
+          height,
+          index,
+        )
+      }
+    } by {
+      one = layout.node(height, index)
+      prove layout.has(one) and first < one < first + cost
+      unfold suits_consecutive(region.geometry, first, leaves, one, region.page(one))
+    }
+  }
 }

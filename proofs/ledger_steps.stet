@@ -108,14 +108,9 @@ pub proof fn listing(ledger: Ledger, before: Region, region: Region, fragment: I
   claim ledger.listed(batch, fragment).describes(region)
 }
 
-// The children in some of a node's slots.
-spec fn children(region: Region, node: Int, first: Int, end: Int) -> [Int] {
-  range_list(first, end).map(slot => region.word(node, slot))
-}
-
 proof fn children_are_held(ledger: Ledger, region: Region, node: Int, end: Int) {
   spec role = ledger.role(node)
-  spec listed = children(region, node, role.first, end)
+  spec listed = region.children(node, role.first, end)
 
   require ledger.describes(region), region.has(node), role.height > 0, role.first <= end <= role.end
 
@@ -142,7 +137,7 @@ pub proof fn unlisting(ledger: Ledger, region: Region, count: Int) {
   claim after.size() == ledger.size() - count and after.free_count() == ledger.free_count() - count
 
   children_are_held(ledger, region, batch, first + count)
-  taken = children(region, batch, first, first + count)
+  taken = region.children(batch, first, first + count)
   count_grows(ledger.count(), one => after.has(one), one => ledger.has(one), taken)
   count_grows(
     ledger.count(),
@@ -168,7 +163,7 @@ proof fn freeing(ledger: Ledger, region: Region, twig: Int) {
     ledger.count(),
     one => ledger.role(one).is_free,
     one => after.role(one).is_free,
-    children(region, twig, 1, role.end) + [twig],
+    region.children(twig, 1, role.end) + [twig],
   )
 }
 

@@ -41,6 +41,11 @@ pub spec fn slot_in(page: [u8], slot: Int) -> Int {
 
 pub spec fn Region.word(self, node: Int, slot: Int) -> Int { slot_in(@page(node), slot) }
 
+// The children in some of a node's slots.
+pub spec fn Region.children(self, node: Int, first: Int, end: Int) -> [Int] {
+  range_list(first, end).map(slot => @word(node, slot))
+}
+
 pub spec fn Region.is_cut_like(self, other: Region) -> Bool {
   @geometry.shift == other.geometry.shift
     and @bytes.size == other.bytes.size

@@ -47,7 +47,9 @@ pub spec fn Tree.has_written(self, region: Region, was: Region, at: Int, bytes: 
 }
 
 // Where the line that has the last of this many bytes ends.
-pub spec fn padded(geometry: Geometry, size: Int) -> Int { size.round_up(line_of(geometry)) }
+pub spec fn padded(geometry: Geometry, size: Int) -> Int {
+  size.ceil_div(line_of(geometry)) * line_of(geometry)
+}
 
 // There's a path from the root to each leaf.
 proof fn path_exists(tree: Tree, region: Region, leaf: Int, height: Int) {
