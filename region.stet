@@ -159,6 +159,35 @@ pub fn Region.move_slots(edit self, node: Fragment, first: Size, to: Fragment) {
   @clear_slots(node, first)
 }
 
+// Points a level of adjacent index fragments to this many consecutive children. Their slots can be
+// filled as one row.
+pub inline fn Region.fill_level(edit self, level: Fragment, first_child: Fragment, count: Size) {
+  spec fits = count >= 1
+    and Int(level) + count.ceil_div((old @geometry).fanout()) <= (old self).count() <= empty_slot
+
+  claim if fits { @has_level(old self, Int(level), Int(first_child), count) }
+
+  fanout = @geometry.fanout()
+  width = count.ceil_div(fanout)
+  for slot in 0..count {
+    invariant if fits {
+      @has_row(old self, Int(level), width, Int(first_child), slot)
+    }
+
+    spec was = self
+    @bytes.store_le32(@slot_address(level, slot), u32(first_child.plus(slot)))
+    proof if fits {
+      extending_a_row(old self, was, self, Int(level), width, Int(first_child), slot)
+    }
+  }
+
+  spec row = self
+  @clear_slots(level.plus(width - 1), count - (width - 1) * fanout)
+  proof if fits {
+    ending_a_row(old self, row, self, Int(level), Int(first_child), count)
+  }
+}
+
 fn Region.slot_address(self, node: Fragment, slot: Size) -> Int {
   @address(node) + slot * slot_size
 }

@@ -28,14 +28,37 @@ pub type Tree {
 
 // Makes an array of zeros. The stock has to hold its cost.
 pub inline fn Tree.new(edit region: Region, edit stock: Stock, size: Size, cost: Size) -> Tree {
+  spec start = empty_scene(old region, old stock)
+
+  proved require if region.is_intact { can_build(region, stock, size, cost) }
+  claim if region.is_intact { result.is_new(start, region, stock, size) }
+
+  proof if region.is_intact { starting(region, stock, size, cost) }
   if size == 0 { return Tree {} }
   if cost == 1 {
     leaf = new_leaf(edit region, edit stock, size)
-    return Tree { anchor: leaf }
+    tree = Tree { anchor: leaf, layout: proof_only(start.layout.extended(0, [Int(leaf)])) }
+    proof if region.is_intact {
+      grafting_one(start, region, tree.scene(region, stock), 0, Int(leaf), 0)
+      grown(start, tree.scene(region, stock), size)
+    }
+
+    return tree
   }
 
   if stock.unshelve(region, cost) is some(first_leaf) {
-    return contiguous_tree(edit region, first_leaf, size)
+    proof if region.is_intact {
+      leaves = (old stock).ledger.role(Int(first_leaf)).leaves
+      same_cost(region.geometry, leaves, region.geometry.leaves(size))
+      layouts.consecutive_pages(region, Int(first_leaf), leaves)
+    }
+
+    tree = contiguous_tree(edit region, first_leaf, size)
+    proof if region.is_intact {
+      taking_consecutive(start, old region, tree.scene(region, stock), Int(first_leaf), size)
+    }
+
+    return tree
   }
 
   build_tree(edit region, edit stock, size, cost)
@@ -43,9 +66,21 @@ pub inline fn Tree.new(edit region: Region, edit stock: Stock, size: Size, cost:
 
 // Makes an array of zeros with a new index. It's contiguous if there are enough unused fragments.
 fn build_tree(edit region: Region, edit stock: Stock, size: Size, cost: Size) -> Tree {
+  spec start = empty_scene(old region, old stock)
+
+  proved require if region.is_intact { can_build(region, stock, size, cost) and size > 0 }
+  claim if region.is_intact { result.is_new(start, region, stock, size) }
+
+  proof if region.is_intact { starting(region, stock, size, cost) }
   if stock.withdraw_unused(region, cost) is some(first_leaf) {
     write_contiguous_index(edit region, first_leaf, region.geometry.leaf_count(size))
-    return contiguous_tree(edit region, first_leaf, size)
+    spec indexed = region
+    tree = contiguous_tree(edit region, first_leaf, size)
+    proof if region.is_intact {
+      taking_consecutive(start, indexed, tree.scene(region, stock), Int(first_leaf), size)
+    }
+
+    return tree
   }
 
   var tree = Tree {}
@@ -55,22 +90,63 @@ fn build_tree(edit region: Region, edit stock: Stock, size: Size, cost: Size) ->
 
 // Makes an array of zeros from consecutive fragments that already have their index.
 inline fn contiguous_tree(edit region: Region, first_leaf: Fragment, size: Size) -> Tree {
+  spec leaves = (old region).geometry.leaves(size)
+  spec layout = consecutive((old region).geometry, Int(first_leaf), leaves)
+  spec fits = layout.is_in(old region) and 1 <= leaves <= empty_slot
+
+  claim result.layout == layout
+  claim if fits {
+    result.is_valid(region, size)
+      and result.has_zeros(region, 0, size)
+      and layout.is_rewritten(region, old region, 0, padded(region.geometry, size))
+  }
+
   region.zero_lines(region.address(first_leaf), size)
   depth = u8(region.geometry.depth(size))
-  Tree { anchor: first_leaf, depth }
+  proof if fits {
+    padding_fits(region.geometry, size)
+    end = padded(region.geometry, size)
+    layouts.adjacent_leaves_make_a_run(layout, old region, 0, leaves, 0, end)
+    layouts.writing_a_run(layout, old region, region, 0, end, region.address(first_leaf))
+  }
+
+  Tree { anchor: first_leaf, depth, layout: proof_only(layout) }
 }
 
 // Builds an index over consecutive leaves, in the fragments that follow them.
 fn write_contiguous_index(edit region: Region, first_leaf: Fragment, leaf_count: Size) {
-  fanout = region.geometry.fanout()
+  spec first = Int(first_leaf)
+  spec end = first + tree_size(leaf_count, (old region).geometry.fanout())
+  spec fits = 1 <= leaf_count <= empty_slot and end <= (old region).count() <= empty_slot
+
+  claim if fits {
+    consecutive(region.geometry, first, leaf_count).is_in(region)
+      and region.differs_from(old region, first, end)
+  }
+
   var children = first_leaf, child_count = leaf_count
+  spec var height = 0
   while child_count > 1 {
-    // A level's fragments are adjacent, so their slots can be filled as one row.
+    invariant height >= 0 and child_count == region.geometry.level_width(leaf_count, height)
+    invariant Int(children) == first + region.geometry.level_start(leaf_count, height)
+    invariant if fits {
+      child_count >= 1
+        and has_levels(region, first, leaf_count, height)
+        and region.differs_from(old region, first, end)
+    }
+
+    spec was = region
+    proof if fits { next_level_fits(region.geometry, leaf_count, height) }
     level = children.plus(child_count)
-    width = child_count.ceil_div(fanout)
-    for slot in 0..child_count { region.set_slot(level, slot, children.plus(slot)) }
-    region.clear_slots(level.plus(width - 1), child_count - (width - 1) * fanout)
-    (children, child_count) = (level, width)
+    region.fill_level(level, children, child_count)
+    proof if fits { adding_a_level(was, region, first, leaf_count, height) }
+    spec height += 1
+    (children, child_count) = (level, child_count.ceil_div(region.geometry.fanout()))
+  }
+
+  proof if fits {
+    shape.levels_above(region.geometry, leaf_count, height, 0)
+    layouts.consecutive_fragments(region.geometry, first, leaf_count, region.count())
   }
 }
 

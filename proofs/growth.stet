@@ -535,3 +535,121 @@ proof fn zeroing_the_last_leaf(tree: Tree, start: Scene, region: Region, old_siz
     }
   }
 }
+
+pub spec fn empty_scene(region: Region, stock: Stock) -> Scene {
+  Scene { layout: Layout {}, stock, region }
+}
+
+pub spec fn can_build(region: Region, stock: Stock, size: Int, cost: Int) -> Bool {
+  stock.is_valid(region)
+    and cost == tree_size(region.geometry.leaves(size), region.geometry.fanout()) <= stock.size()
+}
+
+// It's an array of zeros, made of fragments from the stock.
+pub spec fn Tree.is_new(self, start: Scene, region: Region, stock: Stock, size: Int) -> Bool {
+  @is_valid(region, size) and @has_zeros(region, 0, size) and @scene(region, stock).follows(start)
+}
+
+proof fn starting(region: Region, stock: Stock, size: Int, cost: Int) {
+  spec start = empty_scene(region, stock)
+  spec leaves = region.geometry.leaves(size)
+
+  require size >= 0, can_build(region, stock, size, cost)
+
+  claim start.has_room_for(leaves) and (Tree {}).is_valid(region, 0) and start.layout.size() == 0
+  claim every height in 0..level_limit { start.layout.width(height) == 0 }
+  claim every one in 0..region.count() { not start.layout.has(one) }
+  claim size <= padded(region.geometry, size)
+  claim cost != 1
+    or (leaves == 1
+      and every height in 1..level_limit { region.geometry.level_width(1, height) == 0 })
+
+  layouts.nothing_is_laid_out(region)
+  shape.tree_size_rises(0, leaves, region.geometry.fanout())
+  padding_fits(region.geometry, size)
+  shape.levels_above(region.geometry, 1, 0, 0)
+}
+
+proof fn same_cost(geometry: Geometry, one: Int, other: Int) {
+  require one >= 0,
+    other >= 0,
+    tree_size(one, geometry.fanout()) == tree_size(other, geometry.fanout())
+
+  claim one == other
+
+  shape.tree_size_rises(min(one, other), max(one, other), geometry.fanout())
+}
+
+// Consecutive fragments have left the stock, got their index, and then been zeroed.
+proof fn taking_consecutive(start: Scene, indexed: Region, after: Scene, first: Int, size: Int) {
+  spec geometry = start.region.geometry
+  spec cost = tree_size(geometry.leaves(size), geometry.fanout())
+
+  require start.is_valid(), start.layout == Layout {}, 0 <= geometry.leaves(size) <= empty_slot
+  require after.stock.is_valid(start.region),
+    after.stock.lacks_just(start.stock, first, first + cost)
+  require after.stock.size() == start.stock.size() - cost
+  require after.layout == consecutive(geometry, first, geometry.leaves(size))
+  require indexed.differs_from(start.region, first, first + cost)
+  require after.layout.is_rewritten(after.region, indexed, 0, padded(geometry, size))
+
+  claim after.follows(start)
+
+  layouts.nothing_is_laid_out(start.region)
+  layouts.consecutive_fragments(geometry, first, geometry.leaves(size), indexed.count())
+  stays_valid(after.stock, start.region, after.region)
+}
+
+// The index of a contiguous tree has been written up to this height.
+spec fn has_levels(region: Region, first: Int, leaves: Int, top: Int) -> Bool {
+  layout = consecutive(region.geometry, first, leaves)
+  every height in 1..min(top + 1, level_limit) {
+    every index in 0..layout.width(height) {
+      layout.is_index(
+        region.page(layout.node(height, index)),
+        region.geometry.fanout(),
+        height,
+        index,
+      )
+    }
+  }
+}
+
+proof fn next_level_fits(geometry: Geometry, leaves: Int, height: Int) {
+  require 0 <= leaves <= empty_slot, height >= 0, geometry.level_width(leaves, height) > 1
+
+  claim height + 1 < level_limit
+  claim geometry.level_start(leaves, height + 2) <= tree_size(leaves, geometry.fanout())
+
+  shape.levels_add_up(geometry, leaves, height + 2)
+  shape.tree_size_rises(0, geometry.level_width(leaves, height + 2), geometry.fanout())
+  if height >= 17 { shape.top_is_empty(geometry, leaves, height) }
+}
+
+proof fn adding_a_level(was: Region, region: Region, first: Int, leaves: Int, top: Int) {
+  spec geometry = was.geometry
+  spec children = first + geometry.level_start(leaves, top)
+  spec count = geometry.level_width(leaves, top)
+
+  require 0 <= first, 0 <= leaves <= empty_slot, 0 <= top < level_limit - 1, count > 1
+  require first + tree_size(leaves, geometry.fanout()) <= was.count()
+  require has_levels(was, first, leaves, top),
+    region.has_level(was, children + count, children, count)
+
+  claim has_levels(region, first, leaves, top + 1)
+
+  layout = consecutive(geometry, first, leaves)
+  layouts.consecutive_fragments(geometry, first, leaves, was.count())
+  prove every height in 1..top + 2 {
+    every index in 0..layout.width(height) {
+      layout.is_index(region.page(layout.node(height, index)), geometry.fanout(), height, index)
+    }
+  } by {
+    if height <= top {
+      shape.levels_are_in_order(geometry, leaves, height + 1, top + 1)
+      prove region.page(layout.node(height, index)) == was.page(layout.node(height, index))
+    } else {
+      prove layout.node(height, index) == children + count + index
+    }
+  }
+}

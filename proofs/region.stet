@@ -154,3 +154,98 @@ pub spec fn Region.has_moved_slots(self, before: Region, node: Int, first: Int, 
 
 // How many bytes are zeroed at a time.
 pub spec fn line_of(geometry: Geometry) -> Int { min(line_size, geometry.fragment_size()) }
+
+// Only the fragments from `start` up to `end` have changed.
+pub spec fn Region.differs_from(self, before: Region, start: Int, end: Int) -> Bool {
+  @is_cut_like(before)
+    and every other in 0..@count() { start <= other < end or @page(other) == before.page(other) }
+}
+
+// The first slots of a row of fragments list consecutive children.
+spec fn Region.has_row(
+  self,
+  before: Region,
+  level: Int,
+  width: Int,
+  child: Int,
+  count: Int,
+) -> Bool {
+  fanout = @geometry.fanout()
+  @differs_from(before, level, level + width) and every node in level..level + width {
+    every slot in 0..fanout {
+      (node - level) * fanout + slot >= count
+        or @word(node, slot) == child + (node - level) * fanout + slot
+    }
+  }
+}
+
+// The rest of them are empty.
+pub spec fn Region.has_level(self, before: Region, level: Int, child: Int, count: Int) -> Bool {
+  fanout = @geometry.fanout()
+  end = level + count.ceil_div(fanout)
+  @differs_from(before, level, end) and every node in level..end {
+    every slot in 0..fanout {
+      @word(node, slot)
+        == if (node - level) * fanout + slot < count {
+          child + (node - level) * fanout + slot
+        } else {
+          empty_slot
+        }
+    }
+  }
+}
+
+proof fn extending_a_row(
+  original: Region,
+  was: Region,
+  region: Region,
+  level: Int,
+  width: Int,
+  child: Int,
+  count: Int,
+) {
+  spec fanout = was.geometry.fanout()
+  spec at = level * was.geometry.fragment_size() + count * slot_size
+
+  require 0 <= level, level + width <= was.count(), 0 <= count < width * fanout
+  require was.has_row(original, level, width, child, count),
+    region.differs_between(was, at, at + slot_size)
+  require at + slot_size <= region.bytes.size, Int(region.bytes.load_le32(at)) == child + count
+
+  claim region.has_row(original, level, width, child, count + 1)
+
+  (last, place) = (level + count / fanout, count % fanout)
+  prove last < level + width and at == last * was.geometry.fragment_size() + place * slot_size
+  other_slots_stay(region, was, last, place, place + 1)
+  words_are_bytes(region, last, place)
+  prove every node in level..level + width {
+    every slot in 0..fanout {
+      (node - level) * fanout + slot > count
+        or region.word(node, slot) == child + (node - level) * fanout + slot
+    }
+  } by {
+    prove ((node - level) * fanout + slot == count) == (node == last and slot == place)
+  }
+}
+
+proof fn ending_a_row(
+  original: Region,
+  was: Region,
+  region: Region,
+  level: Int,
+  child: Int,
+  count: Int,
+) {
+  spec fanout = was.geometry.fanout()
+  spec width = count.ceil_div(fanout)
+  spec first = count - (width - 1) * fanout
+
+  require 0 <= level,
+    level + width <= was.count(),
+    count >= 1,
+    was.has_row(original, level, width, child, count)
+  require region.differs_in_slots(was, level + width - 1, first, fanout)
+  require every slot in first..fanout { region.word(level + width - 1, slot) == empty_slot }
+
+  claim region.has_level(original, level, child, count)
+}
