@@ -12,7 +12,7 @@
 part proofs/stock
 
 import ./geometry { tree_size }
-import ./proofs/layout { suits_consecutive }
+import ./proofs/layout as layouts { Layout, suits_consecutive }
 import ./proofs/ledger as steps { Ledger, Role, chain_count, first_shelf }
 import ./region { Fragment, Region, empty_slot, no_fragment }
 
@@ -196,8 +196,10 @@ pub inline fn Stock.shelve(
   edit region: Region,
   first_leaf: Fragment,
   cost: Size,
-  leaves: ProofOnly<Int>,
+  layout: ProofOnly<Layout>,
 ) {
+  spec leaves = layout.width(0)
+
   proved require if region.is_intact {
     @is_valid(region)
       and 1 <= cost <= max_shelved
@@ -274,7 +276,7 @@ pub fn Stock.withdraw_unused(edit self, region: Region, count: Size) -> Fragment
 // Only a proof sees this. It counts part of an array as the stock's, before one of the calls below
 // puts it in the queues.
 pub inline fn Stock.adopt(edit self, piece: ProofOnly<Ledger>) {
-  claim identical(self, Stock { ..old self, ledger: proof_only((old @ledger).merged(piece)) })
+  claim @has_adopted(old self, piece)
 
   @ledger = proof_only(@ledger.merged(piece))
 }
@@ -561,6 +563,10 @@ pub fn Stock.discard_headless(edit self, edit region: Region, node: Fragment, he
       and @ledger.role(Int(node)).hold != :nothing
       and @size() == (old self).size()
       and @ledger.role(Int(node)).height == height
+  }
+
+  claim if region.is_intact and (old self).is_ready_for(old region, Int(node), height, first: 1) {
+    @has_accepted(old self, region, old region, Int(node))
   }
 
   edit queue = @queues[height - 1]

@@ -3,16 +3,17 @@
 // after the array's end are zeros as far as the next whole line, so a small addition needn't clear
 // any.
 
-part proofs/growth, proofs/tree
+part proofs/cutting, proofs/growth, proofs/tree
 
 import ./geometry as shape { Geometry, tree_size }
-import ./proofs/counting { is_distinct }
+import ./proofs/counting { how_many, is_distinct }
 import ./proofs/layout as layouts { Layout, consecutive, level_limit }
+import ./proofs/ledger { Ledger, Role, first_shelf }
 import ./region {
   Fragment, Region, copy_bytes, empty_slot, line_of, line_size, no_fragment, other_pages_stay,
   page_lies_within,
 }
-import ./stock { Height, Stock, max_shelved, stays_valid }
+import ./stock { Height, Stock, adopting, is_whole, max_shelved, stays_valid }
 
 // Every Array holds one of these, so it's kept to six bytes.
 pub type Tree {
@@ -621,8 +622,30 @@ fn new_index(edit region: Region, edit stock: Stock) -> Fragment {
 
 // Cuts the array down to this size.
 pub fn Tree.shrink(edit self, edit region: Region, edit stock: Stock, old_size: Size, size: Size) {
+  spec start = (old self).scene(old region, old stock)
+
+  proved require if region.is_intact {
+    @is_valid(region, old_size) and start.is_valid() and size < old_size
+  }
+
+  claim if region.is_intact {
+    @is_valid(region, size)
+      and @scene(region, stock).follows(start)
+      and @scene(region, stock).has_same_bytes(start, size)
+      and 0 <= stock.free - old stock.free <= start.layout.size() - @layout.size()
+  }
+
   if size == 0 {
-    stock.discard(edit region, @root(region.geometry.cost(old_size)), @depth)
+    cost = region.geometry.cost(old_size)
+    stock.adopt(proof_only(@whole(region).piece(region.count())))
+    proof if region.is_intact {
+      shape.tree_size_rises(0, @layout.width(0), region.geometry.fanout())
+      layouts.size_is_the_cost(@layout, region.geometry, @layout.width(0))
+      handing_over_all(self, start, stock, cost)
+    }
+
+    stock.discard(edit region, @root(cost), @depth)
+    proof if region.is_intact { emptying(start, stock, region) }
     self = Tree {}
     return
   }
@@ -632,8 +655,18 @@ pub fn Tree.shrink(edit self, edit region: Region, edit stock: Stock, old_size: 
     @remove_leaves(edit region, edit stock, old_size, size)
   }
 
+  spec cut = @scene(region, stock)
+  proof if region.is_intact {
+    layouts.bytes_stay(@layout, region, start.layout, start.region, geometry.leaves(size))
+    tail_is_a_run(self, region, size)
+  }
+
   end = @address(region, size - 1) + 1
   region.bytes[end..end.round_up(min(line_size, geometry.fragment_size()))].fill(0)
+  proof if region.is_intact {
+    layouts.writing_a_run(@layout, cut.region, region, size, padded(geometry, size) - size, end)
+    rewriting(cut, region, size, padded(geometry, size))
+  }
 }
 
 // It only walks the path to the new last leaf, and gives the stock whatever lies to the right of
@@ -645,36 +678,140 @@ fn Tree.remove_leaves(
   old_size: Size,
   size: Size,
 ) {
+  spec start = (old self).scene(old region, old stock)
+  spec leaves = (old region).geometry.leaves(size)
+
+  proved require if region.is_intact {
+    @is_valid(region, old_size) and start.is_valid() and 0 < leaves < @layout.width(0)
+  }
+
+  claim if region.is_intact {
+    @is_in(region)
+      and @layout.width(0) == leaves
+      and @scene(region, stock).keeps(start, leaves)
+      and 0 <= stock.free - old stock.free <= start.layout.size() - @layout.size()
+  }
+
   geometry = region.geometry
-  @anchor = @root(geometry.cost(old_size))
   depth = geometry.depth(size)
+  last_leaf = geometry.leaf_count(size) - 1
+  proof if region.is_intact {
+    shape_is_tapered(self, region)
+    if @is_contiguous { root_comes_last(self, region) }
+    shape.levels_above(geometry, @layout.width(0), @depth, last_leaf)
+    shape.levels_above(geometry, leaves, depth, last_leaf)
+    shape.depth_never_falls(geometry, leaves, depth, @layout.width(0), @depth)
+  }
+
+  @anchor = @root(geometry.cost(old_size))
   while @depth > depth {
+    invariant if region.is_intact {
+      @is_shrinking(start, region, stock, last_leaf) and @depth >= depth
+    }
+
+    spec before = @scene(region, stock)
+    spec cut = Cut { layout: @layout, fanout: geometry.fanout(), height: @depth, first: 1 }
     first_child = region.slot(@anchor, 0)
+    stock.adopt(proof_only(cut.piece(region.count())))
+    spec adopter = stock
+    proof if region.is_intact {
+      shape.width_by_depth(geometry, leaves, depth, @depth - 1)
+      layouts.slot_is_child(@layout, region, @depth, 0)
+      handing_over(cut, before, @depth, stock)
+    }
+
     stock.discard_headless(edit region, @anchor, @depth)
+    @layout = proof_only(cut.rest_below())
+    proof if region.is_intact {
+      cutting(cut, before, @depth, adopter, @scene(region, stock), last_leaf)
+      keeping_on(start, before, @scene(region, stock), last_leaf + 1)
+    }
+
     @anchor = first_child
     @depth -= 1
   }
 
   @is_contiguous = depth == 0
-  last_leaf = geometry.leaf_count(size) - 1
   var node = @anchor
   for below in reverse 0..depth {
+    invariant if region.is_intact {
+      @is_shrinking(start, region, stock, last_leaf)
+        and Int(node) == @layout.node(below, geometry.above(last_leaf, below))
+        and every level in below..depth + 1 {
+          @layout.width(level) == geometry.above(last_leaf, level) + 1
+        }
+    }
+
     slot = geometry.slot_toward(last_leaf, below + 1)
+    spec before = @scene(region, stock)
+    spec cut = Cut {
+      layout: @layout,
+      fanout: geometry.fanout(),
+      height: below + 1,
+      first: slot + 1,
+    }
+
+    stock.adopt(proof_only(cut.piece(region.count())))
+    spec adopter = stock
+    proof if region.is_intact {
+      prove cut.index() * cut.fanout + cut.first == geometry.above(last_leaf, below) + 1
+      handing_over(cut, before, depth, stock)
+    }
+
     stock.discard_children(edit region, node, below + 1, first: slot + 1)
+    @layout = proof_only(cut.rest())
+    proof if region.is_intact {
+      prove before.layout.width(depth) == 1 and cut.kept(depth) == 1
+      prove @layout.width(depth) == 1 and cut.rest_below().width(depth) == 0
+      cutting(cut, before, depth, adopter, @scene(region, stock), last_leaf)
+      keeping_on(start, before, @scene(region, stock), last_leaf + 1)
+      prove 0 <= stock.free - before.stock.free <= before.layout.size() - @layout.size()
+      layouts.slot_is_child(@layout, region, below + 1, geometry.above(last_leaf, below))
+    }
+
     node = region.slot(node, slot)
   }
 }
 
 // Gives all of the array's fragments to the stock.
 pub inline fn Tree.discard(self, edit region: Region, edit stock: Stock, cost: Size) {
+  spec start = @scene(old region, old stock)
+
+  proved require if region.is_intact {
+    @is_in(region)
+      and start.is_valid()
+      and cost == tree_size(@layout.width(0), region.geometry.fanout())
+  }
+
+  claim if region.is_intact {
+    empty_scene(region, stock).follows(start) and stock.size() == (old stock).size() + cost
+  }
+
+  proof if region.is_intact and (@is_contiguous or cost <= 1) {
+    contiguous_is_whole(self, region, cost)
+  }
+
   if cost == 1 {
     stock.add_free(edit region, @anchor)
   } else if cost > max_shelved {
+    stock.adopt(proof_only(@whole(region).piece(region.count())))
+    proof if region.is_intact { handing_over_all(self, start, stock, cost) }
     stock.discard(edit region, @root(cost), @depth)
   } else if not @is_contiguous {
+    stock.adopt(proof_only(@whole(region).piece(region.count())))
+    proof if region.is_intact {
+      shape.tree_size_rises(0, @layout.width(0), region.geometry.fanout())
+      handing_over_all(self, start, stock, cost)
+    }
+
     stock.discard_short(edit region, @anchor, @depth, cost)
   } else if cost > 0 {
-    stock.shelve(edit region, @anchor, cost, proof_only(0))
+    stock.shelve(edit region, @anchor, cost, @layout)
+  }
+
+  proof if region.is_intact {
+    emptying(start, stock, region)
+    layouts.size_is_the_cost(@layout, region.geometry, @layout.width(0))
   }
 }
 

@@ -323,6 +323,12 @@ proof fn grafting_leaves(before: Scene, after: Scene, twig: Int, first: Int, end
   grafting(before, after, 0, added, index)
 }
 
+proof fn keeping_on(start: Scene, before: Scene, after: Scene, leaves: Int) {
+  require before.keeps(start, leaves), after.keeps(before, leaves)
+
+  claim after.keeps(start, leaves)
+}
+
 proof fn growing_on(start: Scene, before: Scene, after: Scene, size: Int, end: Int) {
   require before.is_growing(start, size, end),
     after.keeps(before, end),

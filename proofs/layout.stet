@@ -608,3 +608,42 @@ pub proof fn nothing_is_laid_out(region: Region) {
   prove every height in 0..level_limit { layout.width(height) == 0 }
   size_is_the_cost(layout, region.geometry, 0)
 }
+
+// Each level keeps only its first fragments.
+pub spec fn Layout.narrowed(self, width_of: fn(Int) -> Int) -> Layout {
+  opaque
+
+  claim every level in 0..level_limit {
+    result.width(level) == min(@width(level), max(width_of(level), 0))
+  }
+
+  claim every level in 0..level_limit {
+    every index in 0..result.width(level) { result.node(level, index) == @node(level, index) }
+  }
+
+  Layout {
+    levels: range_list(0, level_limit)
+      .map(level => @level(level)[..min(@width(level), max(width_of(level), 0))]),
+  }
+}
+
+// Each of its levels is the start of another tree's.
+pub spec fn Layout.is_part_of(self, whole: Layout) -> Bool {
+  every level in 0..level_limit {
+    @width(level) <= whole.width(level)
+      and every index in 0..@width(level) { @node(level, index) == whole.node(level, index) }
+  }
+}
+
+pub proof fn narrowing(part: Layout, whole: Layout, count: Int) {
+  require whole.is_within(count), part.is_part_of(whole)
+
+  claim part.is_within(count)
+  claim every one in 0..count {
+    part.has(one) == (whole.has(one) and whole.index_of(one) < part.width(whole.height_of(one)))
+  } by {
+    if whole.has(one) and whole.index_of(one) < part.width(whole.height_of(one)) {
+      prove part.node(whole.height_of(one), whole.index_of(one)) == one
+    }
+  }
+}

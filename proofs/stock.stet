@@ -94,6 +94,10 @@ pub spec fn Stock.has_filled(
     }
 }
 
+pub spec fn Stock.has_adopted(self, before: Stock, piece: Ledger) -> Bool {
+  identical(self, Stock { ..before, ledger: proof_only(before.ledger.merged(piece)) })
+}
+
 // It has adopted a tree with this root, and is otherwise valid.
 pub spec fn Stock.is_ready_for(self, region: Region, root: Int, height: Int, first: Int) -> Bool {
   @agrees(region)
@@ -211,6 +215,29 @@ pub proof fn stays_valid(stock: Stock, before: Region, region: Region) {
   claim stock.is_valid(region)
 
   steps.writing_elsewhere(stock.ledger, before, region)
+}
+
+pub proof fn adopting(
+  before: Stock,
+  stock: Stock,
+  region: Region,
+  piece: Ledger,
+  root: Int,
+  height: Int,
+  first: Int,
+) {
+  require before.is_valid(region), stock.has_adopted(before, piece)
+  require piece.is_piece(region, root),
+    piece.is_root(region, root, height, first),
+    not before.has(root)
+  require every one in 0..region.count() { not before.has(one) or not piece.has(one) }
+
+  claim stock.is_ready_for(region, root, height, first) and stock.free == before.free
+  claim height == 0 or stock.ledger.role(root).end == piece.role(root).end
+  claim every one in 0..region.count() { stock.has(one) == (before.has(one) or piece.has(one)) }
+
+  steps.merging(before.ledger, region, piece, root)
+  prove before.ledger.chains_are_held() and before.ledger.is_held(region, root)
 }
 
 proof fn filling_from_a_batch(
