@@ -3,13 +3,16 @@
 
 pub module
 
-import ./geometry
+part proofs/pool
+
+import ./geometry as shape
+import ./proofs/layout as layouts
 import ./region { Region, max_fragments }
 import ./stock { Stock }
-import ./tree { Tree, Walk }
+import ./tree { Scene, Tree, Walk, empty_scene }
 
-pub type FragmentSize = geometry.FragmentSize
-pub type Geometry = geometry.Geometry
+pub type FragmentSize = shape.FragmentSize
+pub type Geometry = shape.Geometry
 
 // How many waiting fragments each successful allocation, resize or free releases.
 pub const releases_per_call = 4
@@ -42,6 +45,63 @@ OutOfFragments is Shown {
   fn text(self) -> Text { "needed {@needed} fragments, with {@available} available" }
 }
 
+// The claims below use these terms. A new pool is valid and holds each array that it hands out, and
+// every call keeps that so. Since an array can't be copied, it's so of any that a program passes.
+
+// Its stock really has the available fragments, and it's not behind with its releases.
+pub spec fn Pool.is_valid(self) -> Bool { @is_counted() and @left_to_dismantle() <= @awaiting }
+
+// How many fragments are really still in discarded trees.
+pub spec fn Pool.left_to_dismantle(self) -> Int { @available - @stock.free }
+
+// The array's tree is in the region, and none of its fragments is available.
+pub spec fn Pool.holds(self, array: Array) -> Bool {
+  @owns(array)
+    and array.tree.is_valid(@region, array.size)
+    and every one in 0..@region.count() { not @stock.has(one) or not array.tree.layout.has(one) }
+}
+
+// Two arrays share no fragment.
+pub spec fn Pool.are_apart(self, one: Array, other: Array) -> Bool {
+  one.tree.layout.is_apart_from(other.tree.layout, @region.count())
+}
+
+// What `get` would return.
+pub spec fn Pool.byte(self, array: Array, at: Int) -> u8 { array.tree.layout.byte(@region, at) }
+
+pub spec fn Pool.has_same_bytes(
+  self,
+  array: Array,
+  before: Pool,
+  was: Array,
+  start: Int,
+  end: Int,
+) -> Bool {
+  every at in start..end { @byte(array, at) == before.byte(was, at) }
+}
+
+// The array has these bytes, from position `start` on.
+pub spec fn Pool.has_bytes(self, array: Array, start: Int, bytes: [u8]) -> Bool {
+  every at in start..start + bytes.size { @byte(array, at) == bytes[at - start] }
+}
+
+// It still holds an array, with the same bytes.
+pub spec fn Pool.keeps(self, before: Pool, array: Array) -> Bool {
+  @holds(array) and @has_same_bytes(array, before, array, 0, array.size)
+}
+
+// Nothing that a caller can see has changed, apart from these bytes of one array.
+pub spec fn Pool.has_rewritten(self, before: Pool, array: Array, start: Int, end: Int) -> Bool {
+  @is_valid()
+    and @holds(array)
+    and @region.count() == before.region.count()
+    and @has_same_bytes(array, before, array, 0, start)
+    and @has_same_bytes(array, before, array, end, array.size)
+    and every other: Array {
+      if before.holds(other) and before.are_apart(other, array) { @keeps(before, other) }
+    }
+}
+
 // Cuts a region into fragments, without reading or writing it. Any bytes after the last whole
 // fragment go unused. Passing an array to the wrong pool panics before it can do any damage. That's
 // certain if their ids differ, and otherwise fails for one pair of pools in 2^32.
@@ -49,7 +109,7 @@ pub fn Pool.new(take region: List<u8>, geometry: Geometry, id: u32) -> Pool uses
   require region.size / geometry.fragment_size() <= max_fragments
 
   claim result.available == (old region.size) / geometry.fragment_size()
-  claim result.geometry() == geometry
+  claim result.geometry() == geometry and result.is_valid()
 
   Pool.with_mark(region, geometry, (u64(id) << 32) | u64(Random.below(1 << 32)))
 }
@@ -60,7 +120,7 @@ pub fn Pool.with_mark(take region: List<u8>, geometry: Geometry, mark: u64) -> P
   require region.size / geometry.fragment_size() <= max_fragments
 
   claim result.available == (old region.size) / geometry.fragment_size()
-  claim result.geometry() == geometry
+  claim result.geometry() == geometry and result.is_valid()
   claim never allocates
 
   memory = Region(region, geometry)
@@ -84,13 +144,29 @@ pub fn Pool.allocate(edit self, length: Size) -> Array fails OutOfFragments {
     result.size == length and @available == old @available - @cost(length)
   }
 
+  claim if succeeds and (old self).is_valid() {
+    @is_valid()
+      and @holds(result)
+      and result.depth() == @geometry().depth(length)
+      and every at in 0..length { @byte(result, at) == 0 }
+  }
+
+  claim if succeeds and (old self).is_valid() {
+    every other: Array {
+      if (old self).holds(other) { @keeps(old self, other) and @are_apart(other, result) }
+    }
+  }
+
   claim never allocates
 
   cost = @cost(length)
   @charge(cost)
-  tree = Tree(edit @region, edit @stock, length, cost)
-  @release(releases_per_call)
-  Array { size: length, tree, mark: @mark }
+  @region.is_intact = proof_only((old self).is_valid())
+  array = Array { size: length, tree: Tree(edit @region, edit @stock, length, cost), mark: @mark }
+  proof if @region.is_intact { built_array(old self, self, array) }
+  @catch_up(releases_per_call)
+  proof if @region.is_intact { shape_is_as_calculated(self, array) }
+  array
 }
 
 // Changes an array's length in place. The bytes that it keeps aren't moved, and any new ones are
@@ -99,6 +175,7 @@ pub fn Pool.resize(edit self, edit array: Array, length: Size) fails OutOfFragme
   require @owns(array)
 
   spec extra = (old @cost(length)) - (old @cost(array.size))
+  spec is_sound = (old self).is_valid() and (old self).holds(old array)
 
   claim fails == (extra > old @available)
   claim if length <= old array.size { succeeds }
@@ -107,48 +184,112 @@ pub fn Pool.resize(edit self, edit array: Array, length: Size) fails OutOfFragme
     array.size == length and @available == old @available - extra
   }
 
+  claim if succeeds and is_sound {
+    @is_valid()
+      and @holds(array)
+      and array.depth() == @geometry().depth(length)
+      and @has_same_bytes(array, old self, old array, 0, min(length, old array.size))
+      and every at in old array.size..length { @byte(array, at) == 0 }
+  }
+
+  claim if succeeds and is_sound {
+    every other: Array {
+      if (old self).holds(other) and (old self).are_apart(other, old array) {
+        @keeps(old self, other) and @are_apart(other, array)
+      }
+    }
+  }
+
   claim never allocates
 
   // This is why shrinking never needs more fragments.
-  proof geometry.cost_never_falls(@geometry(), min(length, array.size), max(length, array.size))
+  proof shape.cost_never_falls(@geometry(), min(length, array.size), max(length, array.size))
 
+  proof if is_sound { measuring(self, array, length) }
   if length > array.size {
     @charge(@geometry().extra_cost(array.size, length))
+    @region.is_intact = proof_only(is_sound)
     array.tree.grow(edit @region, edit @stock, array.size, length)
   } else if length < array.size {
     free_before = @stock.free
+    @region.is_intact = proof_only(is_sound)
     array.tree.shrink(edit @region, edit @stock, array.size, length)
     @refund(@geometry().extra_cost(length, array.size), released: @stock.free - free_before)
+  } else {
+    @region.is_intact = proof_only(is_sound)
   }
 
   array.size = length
-  @release(releases_per_call)
+  proof if is_sound {
+    shape_is_as_calculated(self, array)
+    sparing(old self, self, (old self).scene(old array), @scene(array))
+  }
+
+  @catch_up(releases_per_call)
 }
 
 // Makes all of an array's fragments available at once, though later calls do most of the work.
 pub fn Pool.free(edit self, take array: Array) {
   require @owns(array)
 
+  spec is_sound = (old self).is_valid() and (old self).holds(old array)
+
   claim @available == old @available + @cost(old array.size)
+  claim if is_sound {
+    @is_valid() and every other: Array {
+      if (old self).holds(other) and (old self).are_apart(other, old array) {
+        @keeps(old self, other)
+      }
+    }
+  }
+
   claim never allocates
 
+  @region.is_intact = proof_only(is_sound)
   Array { size, tree, mark: _ } = take array
   cost = @cost(size)
   @refund(cost, released: min(cost, 1))
   tree.discard(edit @region, edit @stock, cost)
-  @release(releases_per_call)
+  proof if is_sound {
+    sparing(old self, self, (old self).scene(old array), empty_scene(@region, @stock))
+  }
+
+  @catch_up(releases_per_call)
 }
 
 // Releases up to `limit` waiting fragments. No request depends on this, but a program can call it
 // while it's idle.
 pub inline fn Pool.release(edit self, limit: Size) {
   claim @available == old @available
+    and @awaiting_release() == max((old self).awaiting_release() - limit, 0)
+  claim if (old self).is_valid() {
+    @is_valid() and every array: Array {
+      if (old self).holds(array) { @keeps(old self, array) }
+    }
+  }
+
   claim never allocates
+
+  @region.is_intact = proof_only(@is_valid())
+  @catch_up(limit)
+}
+
+// Counts this many more fragments as released, and has the stock release any that it's behind by.
+inline fn Pool.catch_up(edit self, limit: Size) {
+  proved require if @region.is_intact { @is_counted() }
+  claim @available == old @available and @awaiting == max(old @awaiting - limit, 0)
+  claim if @region.is_intact {
+    @is_valid() and @region.count() == (old @region).count() and every array: Array {
+      if (old self).holds(array) { @keeps(old self, array) }
+    }
+  }
 
   @awaiting = max(@awaiting - limit, 0)
   if @stock.free < @available - @awaiting {
     @stock.release(edit @region, @available - @awaiting - @stock.free)
   }
+
+  proof if @region.is_intact { rearranging(old self, self) }
 }
 
 fn Pool.charge(edit self, needed: Size) fails OutOfFragments {
@@ -173,7 +314,12 @@ pub fn Array.depth(self) -> Size { @tree.depth }
 pub inline fn Pool.get(self, array: Array, at: Int) -> u8 {
   require @owns(array), 0 <= at < array.size
 
+  claim if @holds(array) { result == @byte(array, at) }
   claim never allocates
+
+  proof if @holds(array) {
+    layouts.byte_lies_at_its_address(array.tree.layout, @region, at)
+  }
 
   @region.bytes[array.tree.address(@region, at)]
 }
@@ -181,17 +327,32 @@ pub inline fn Pool.get(self, array: Array, at: Int) -> u8 {
 pub inline fn Pool.set(edit self, array: Array, at: Int, byte: u8) {
   require @owns(array), 0 <= at < array.size
 
+  spec is_sound = (old self).is_valid() and (old self).holds(array)
+
+  claim if is_sound {
+    @byte(array, at) == byte and @has_rewritten(old self, array, at, at + 1)
+  }
+
   claim never allocates
 
   address = array.tree.address(@region, at)
+  proof if is_sound {
+    layouts.byte_lies_at_its_address(array.tree.layout, @region, at)
+  }
+
   @region.bytes.prefetch(address)
   @region.bytes[address] = byte
+  proof if is_sound {
+    layouts.writing_a_run(array.tree.layout, old @region, @region, at, 1, address)
+    rewriting(old self, self, array, at, at + 1)
+  }
 }
 
 // Fills `out` with the array's bytes from position `at` on.
 pub inline fn Pool.read(self, array: Array, at: Int, edit out: [u8]) {
   require @owns(array), 0 <= at <= array.size - out.size
 
+  claim if @holds(array) { @has_bytes(array, at, out) }
   claim never allocates
 
   array.tree.read(@region, at, edit out)
@@ -201,19 +362,51 @@ pub inline fn Pool.read(self, array: Array, at: Int, edit out: [u8]) {
 pub inline fn Pool.write(edit self, array: Array, at: Int, bytes: [u8]) {
   require @owns(array), 0 <= at <= array.size - bytes.size
 
+  spec is_sound = (old self).is_valid() and (old self).holds(array)
+
+  claim if is_sound {
+    @has_bytes(array, at, bytes) and @has_rewritten(old self, array, at, at + bytes.size)
+  }
+
   claim never allocates
 
   array.tree.write(edit @region, at, bytes)
+  proof if is_sound { rewriting(old self, self, array, at, at + bytes.size) }
 }
 
 // Borrows the pool, which can't be changed while this or one of its runs is in use.
 pub type Runs { region: read Region, walk: Walk }
 
+// It has this range of an array still to go through.
+pub spec fn Runs.is_at(self, pool: Pool, array: Array, start: Int, end: Int) -> Bool {
+  identical(@region, pool.region) and @walk.is_at(array.tree, pool.region, start, end)
+}
+
 pub Runs is Iterator {
   inline fn next(edit self) -> [u8]? {
+    claim (result is none) == (old @walk.at >= @walk.end)
+    claim if result is some(run) {
+      run.size > 0 and @walk.at == old @walk.at + run.size <= @walk.end
+    }
+
+    claim if (old @walk).is_in(@region) {
+      @walk.is_in(@region)
+        and if result is some(run) { @walk.tree.has_bytes(@region, old @walk.at, run) }
+    }
+
     claim never allocates
 
     span = try @walk.next(@region)
+    proof if (old @walk).is_in(@region) {
+      layouts.reading_a_run(
+        @walk.tree.layout,
+        @region,
+        old @walk.at,
+        span.end - span.start,
+        span.start,
+      )
+    }
+
     @region.bytes[span.start..span.end]
   }
 }
@@ -223,6 +416,7 @@ pub Runs is Iterator {
 pub fn Pool.runs(self, array: Array, start: Int = 0, end: Int? = none) -> Runs {
   from self
 
+  claim if @holds(array) { result.is_at(self, array, start, end else array.size) }
   claim never allocates
 
   Runs { region: @region, walk: @walk(array, start, end else array.size) }
@@ -236,8 +430,35 @@ pub fn Pool.edit_runs<E>(
   start: Int = 0,
   end: Int? = none,
 ) fails E {
+  spec is_sound = (old self).is_valid() and (old self).holds(array)
+  spec stop = end else array.size
+
+  claim if is_sound { @has_rewritten(old self, array, start, stop) }
+
   var walk = @walk(array, start, end else array.size)
-  while walk.next(@region) is some(span) { visit(edit @region.bytes[span.start..span.end]) }
+  proof if is_sound { rewriting(self, self, array, start, stop) }
+  while walk.next(@region) is some(span) {
+    invariant if is_sound {
+      start <= walk.at
+        and walk.is_at(array.tree, @region, walk.at, stop)
+        and @has_rewritten(old self, array, start, stop)
+        and array.tree.layout.is_rewritten(@region, old @region, start, stop)
+    }
+
+    spec was = @region
+    spec count = span.end - span.start
+    visit(edit @region.bytes[span.start..span.end]) catch e {
+      proof if is_sound {
+        editing(old self, was, self, array, start, stop, walk.at - count, count, span.start)
+      }
+
+      fail e
+    }
+
+    proof if is_sound {
+      editing(old self, was, self, array, start, stop, walk.at - count, count, span.start)
+    }
+  }
 }
 
 fn Pool.walk(self, array: Array, start: Int, end: Int) -> Walk {

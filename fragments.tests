@@ -102,7 +102,7 @@ test "a large free is dismantled a little at a time by later calls" {
 }
 
 // How many fragments are really still in discarded trees, whatever `awaiting_release` says.
-fn Pool.left_to_dismantle(self) -> Int { @available - @stock.free }
+fn Pool.undismantled(self) -> Int { @available - @stock.free }
 
 // The pool is full at first, so the longer requests run out of free fragments.
 test "a request that follows a huge free dismantles little more than it needs" {
@@ -111,19 +111,19 @@ test "a request that follows a huge free dismantles little more than it needs" {
   var pool = pool_of(geometry.cost(huge), geometry.fragment_size())
   pool.free(if each(false, true) { pool.grown(huge) } else { pool.must_allocate(huge) })
   spare = releases_per_call + geometry.fanout()
-  expect pool.available - pool.left_to_dismantle() <= spare
+  expect pool.available - pool.undismantled() <= spare
 
   length = each(1, 2, 70, 300) * geometry.fragment_size()
-  var before = pool.left_to_dismantle(), array = pool.must_allocate(length)
-  expect before - pool.left_to_dismantle() <= pool.cost(length) + spare
+  var before = pool.undismantled(), array = pool.must_allocate(length)
+  expect before - pool.undismantled() <= pool.cost(length) + spare
 
-  before = pool.left_to_dismantle()
+  before = pool.undismantled()
   pool.must_resize(edit array, 2 * length)
-  expect before - pool.left_to_dismantle() <= pool.cost(2 * length) - pool.cost(length) + spare
+  expect before - pool.undismantled() <= pool.cost(2 * length) - pool.cost(length) + spare
 
-  before = pool.left_to_dismantle()
+  before = pool.undismantled()
   pool.release(100)
-  expect before - pool.left_to_dismantle() <= 100 + geometry.fanout()
+  expect before - pool.undismantled() <= 100 + geometry.fanout()
   pool.free(array)
 }
 
@@ -407,7 +407,7 @@ fn Pool.audit(self, arrays: [Array], model: Model) {
     @expect_index_to_agree(array)
   }
 
-  expect @left_to_dismantle() <= @awaiting_release()
+  expect @undismantled() <= @awaiting_release()
   var region = Region(copy @region.bytes, @geometry()), stock = copy @stock
   for _ in 0..@available { found.push(Int(stock.withdraw(edit region))) }
   stock.release(edit region, 1)

@@ -385,7 +385,7 @@ proof fn grown(start: Scene, scene: Scene, size: Int) {
   padding_fits(geometry, size)
 }
 
-proof fn padding_fits(geometry: Geometry, size: Int) {
+pub proof fn padding_fits(geometry: Geometry, size: Int) {
   claim size <= padded(geometry, size) <= geometry.leaves(size) * geometry.fragment_size()
 
   last = geometry.leaves(size) - 1
@@ -658,4 +658,21 @@ proof fn adding_a_level(was: Region, region: Region, first: Int, leaves: Int, to
       prove layout.node(height, index) == children + count + index
     }
   }
+}
+
+// A tree is safe from whatever another one and the stock do between them.
+pub proof fn bystanding(tree: Tree, size: Int, start: Scene, end: Scene) {
+  require tree.is_valid(start.region, size), end.follows(start)
+  require every one in 0..start.region.count() { not start.has(one) or not tree.layout.has(one) }
+
+  claim tree.is_valid(end.region, size)
+  claim every at in 0..size {
+    tree.layout.byte(end.region, at) == tree.layout.byte(start.region, at)
+  }
+
+  prove tree.layout.is_within(start.region.count())
+
+  layouts.index_stays(tree.layout, start.region, end.region)
+  layouts.bytes_stay(tree.layout, end.region, tree.layout, start.region, tree.layout.width(0))
+  padding_fits(start.region.geometry, size)
 }

@@ -66,6 +66,11 @@ pub spec fn Layout.is_within(self, count: Int) -> Bool {
   }
 }
 
+// They share none of these fragments.
+pub spec fn Layout.is_apart_from(self, other: Layout, count: Int) -> Bool {
+  every one in 0..count { not @has(one) or not other.has(one) }
+}
+
 // Whether a page's slots list the children of this index fragment, and are empty after them.
 pub spec fn Layout.is_index(self, page: [u8], fanout: Int, height: Int, index: Int) -> Bool {
   every slot in 0..fanout {

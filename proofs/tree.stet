@@ -151,6 +151,10 @@ pub spec fn Walk.is_in(self, region: Region) -> Bool {
     }
 }
 
+pub spec fn Walk.is_at(self, tree: Tree, region: Region, start: Int, end: Int) -> Bool {
+  identical(@tree, tree) and @is_in(region) and @at == start and @end == end
+}
+
 spec fn Walk.is_in_twig(self, region: Region, index: Int) -> Bool {
   region.has(Int(@twig))
     and Int(@twig) == @tree.layout.node(1, index)

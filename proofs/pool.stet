@@ -1,0 +1,150 @@
+// Why what's proved of a tree and the stock holds for a pool and all of its arrays.
+
+part of fragments
+
+spec fn Pool.scene(self, array: Array) -> Scene { array.tree.scene(@region, @stock) }
+
+// It's valid, except that it may be behind with its releases.
+spec fn Pool.is_counted(self) -> Bool {
+  @region.is_intact
+    and @stock.is_valid(@region)
+    and @available == @stock.size()
+    and @awaiting <= @available - @never_needed
+}
+
+// Another array is safe from whatever a tree and the stock do between them.
+proof fn sparing(before: Pool, after: Pool, start: Scene, end: Scene) {
+  require identical(start.region, before.region), identical(start.stock, before.stock)
+  require identical(end.region, after.region), identical(end.stock, after.stock)
+  require end.follows(start), after.mark == before.mark
+
+  claim every other: Array {
+    if before.holds(other)
+        and other.tree.layout.is_apart_from(start.layout, before.region.count()) {
+      after.holds(other)
+        and after.has_same_bytes(other, before, other, 0, other.size)
+        and other.tree.layout.is_apart_from(end.layout, before.region.count())
+    }
+  } by {
+    if before.holds(other)
+        and other.tree.layout.is_apart_from(start.layout, before.region.count()) {
+      tree.bystanding(other.tree, other.size, start, end)
+    }
+  }
+}
+
+// Any array that a pool holds really has the cost and the depth that were calculated for its size.
+pub proof fn shape_is_as_calculated(pool: Pool, array: Array) {
+  require pool.holds(array)
+
+  claim array.depth() == pool.geometry().depth(array.size)
+  claim array.tree.layout.size() == pool.cost(array.size)
+
+  geometry = pool.geometry()
+  leaves = geometry.leaves(array.size)
+  layouts.size_is_the_cost(array.tree.layout, geometry, leaves)
+  if array.size > 0 {
+    shape.depth_never_falls(geometry, leaves, array.depth(), leaves, geometry.depth(array.size))
+    shape.depth_never_falls(geometry, leaves, geometry.depth(array.size), leaves, array.depth())
+  }
+}
+
+// Some of an array's bytes have changed, and nothing else has.
+proof fn rewriting(before: Pool, after: Pool, array: Array, start: Int, end: Int) {
+  require before.is_valid(), before.holds(array), 0 <= start <= end <= array.size
+  require array.tree.layout.is_rewritten(after.region, before.region, start, end)
+  require after.has_same_state(before)
+
+  claim after.has_rewritten(before, array, start, end)
+
+  tree.rewriting(before.scene(array), after.region, start, end)
+  tree.padding_fits(before.geometry(), array.size)
+  sparing(before, after, before.scene(array), after.scene(array))
+}
+
+spec fn Pool.has_same_state(self, other: Pool) -> Bool {
+  @region.is_intact == other.region.is_intact
+    and identical(@stock, other.stock)
+    and @mark == other.mark
+    and @available == other.available
+    and @awaiting == other.awaiting
+    and @never_needed == other.never_needed
+}
+
+// A new tree has taken its cost from the stock.
+proof fn built_array(before: Pool, after: Pool, array: Array) {
+  spec start = empty_scene(before.region, before.stock)
+
+  require before.is_valid(), array.tree.is_new(start, after.region, after.stock, array.size)
+  require after.mark == before.mark, after.owns(array)
+
+  claim after.holds(array) and after.stock.size() == before.available - before.cost(array.size)
+  claim every other: Array {
+    if before.holds(other) { after.keeps(before, other) and after.are_apart(other, array) }
+  }
+
+  layouts.nothing_is_laid_out(before.region)
+  shape_is_as_calculated(after, array)
+  sparing(before, after, start, after.scene(array))
+}
+
+// An array and the stock have as many fragments between them as the pool reckons.
+proof fn measuring(pool: Pool, array: Array, length: Size) {
+  require pool.is_valid(), pool.holds(array)
+
+  claim pool.scene(array).total() == pool.available + pool.cost(array.size) <= pool.region.count()
+  claim pool.geometry().leaves(length) <= pool.cost(length)
+
+  shape_is_as_calculated(pool, array)
+  tree.counting_both(pool.scene(array))
+  shape.tree_size_rises(0, pool.geometry().leaves(length), pool.geometry().fanout())
+}
+
+// What the stock does with its own fragments leaves every array alone.
+proof fn rearranging(before: Pool, after: Pool) {
+  require before.is_counted(), after.stock.is_rearranged(before.stock, after.region, before.region)
+  require after.mark == before.mark
+
+  claim every array: Array {
+    if before.holds(array) { after.keeps(before, array) }
+  }
+
+  layouts.nothing_is_laid_out(before.region)
+  layouts.nothing_is_laid_out(after.region)
+  sparing(
+    before,
+    after,
+    empty_scene(before.region, before.stock),
+    empty_scene(after.region, after.stock),
+  )
+}
+
+// A visitor has changed one more run of a range.
+proof fn editing(
+  before: Pool,
+  was: Region,
+  after: Pool,
+  array: Array,
+  start: Int,
+  end: Int,
+  at: Int,
+  count: Int,
+  address: Int,
+) {
+  spec layout = array.tree.layout
+
+  require before.is_valid(),
+    before.holds(array),
+    after.has_same_state(before),
+    0 <= start <= at,
+    at + count <= end <= array.size
+  require layout.is_rewritten(was, before.region, start, end),
+    layout.is_run(was, at, count, address)
+  require after.region.differs_between(was, address, address + count)
+
+  claim layout.is_rewritten(after.region, before.region, start, end)
+    and after.has_rewritten(before, array, start, end)
+
+  layouts.writing_a_run(layout, was, after.region, at, count, address)
+  rewriting(before, after, array, start, end)
+}
