@@ -3,8 +3,11 @@
 
 pub module
 
+must only panic explicitly
+
 part proofs/pool
 
+import ./checks { check, checked_size, corrupted }
 import ./geometry as shape
 import ./proofs/layout as layouts
 import ./region { Region, max_fragments }
@@ -300,9 +303,11 @@ fn Pool.charge(edit self, needed: Size) fails OutOfFragments {
 }
 
 // Makes fragments available again. Those that weren't released at once await release.
-fn Pool.refund(edit self, count: Size, released: Size) {
-  @available += count
-  @awaiting += count - released
+fn Pool.refund(edit self, count: Size, released: Int) {
+  require -(1 << 56) <= released <= 1 << 56
+
+  @available = checked_size(@available + count)
+  @awaiting = checked_size(@awaiting + count - released)
 }
 
 // Whether an array came from this pool.
@@ -321,7 +326,9 @@ pub inline fn Pool.get(self, array: Array, at: Int) -> u8 {
     layouts.byte_lies_at_its_address(array.tree.layout, @region, at)
   }
 
-  @region.bytes[array.tree.address(@region, at)]
+  address = array.tree.address(@region, at)
+  @region.check_range(address, 1)
+  @region.bytes[address]
 }
 
 pub inline fn Pool.set(edit self, array: Array, at: Int, byte: u8) {
@@ -341,6 +348,7 @@ pub inline fn Pool.set(edit self, array: Array, at: Int, byte: u8) {
   }
 
   @region.bytes.prefetch(address)
+  @region.check_range(address, 1)
   @region.bytes[address] = byte
   proof if is_sound {
     layouts.writing_a_run(array.tree.layout, old @region, @region, at, 1, address)
@@ -415,11 +423,12 @@ pub Runs is Iterator {
 // run is empty, and one only gives way to the next at a multiple of the fragment size.
 pub fn Pool.runs(self, array: Array, start: Int = 0, end: Int? = none) -> Runs {
   from self
+  require @owns(array), 0 <= start <= (end else array.size) <= array.size
 
   claim if @holds(array) { result.is_at(self, array, start, end else array.size) }
   claim never allocates
 
-  Runs { region: @region, walk: @walk(array, start, end else array.size) }
+  Runs { region: @region, walk: array.tree.walk(start, end else array.size) }
 }
 
 // Lets `visit` change each of those runs in place. It stops at the first call that fails.
@@ -430,12 +439,14 @@ pub fn Pool.edit_runs<E>(
   start: Int = 0,
   end: Int? = none,
 ) fails E {
+  require @owns(array), 0 <= start <= (end else array.size) <= array.size
+
   spec is_sound = (old self).is_valid() and (old self).holds(array)
   spec stop = end else array.size
 
   claim if is_sound { @has_rewritten(old self, array, start, stop) }
 
-  var walk = @walk(array, start, end else array.size)
+  var walk = array.tree.walk(start, end else array.size)
   proof if is_sound { rewriting(self, self, array, start, stop) }
   while walk.next(@region) is some(span) {
     invariant if is_sound {
@@ -459,10 +470,4 @@ pub fn Pool.edit_runs<E>(
       editing(old self, was, self, array, start, stop, walk.at - count, count, span.start)
     }
   }
-}
-
-fn Pool.walk(self, array: Array, start: Int, end: Int) -> Walk {
-  require @owns(array), 0 <= start <= end <= array.size
-
-  array.tree.walk(start, end)
 }

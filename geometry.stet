@@ -6,6 +6,8 @@
 
 part proofs/geometry
 
+import ./checks { check, corrupted }
+
 // An index fragment is a row of slots, each of which holds a fragment's number in four bytes.
 pub const slot_size = 4
 
@@ -49,7 +51,9 @@ internal fn Geometry.slot_toward(self, leaf: Size, height: Size) -> Size {
   claim height == 0 or result == @above(leaf, height - 1) % @fanout()
 
   proof if height > 0 { above_is_a_shift(self, leaf, height - 1) }
-  (leaf >> ((height - 1) * @fanout_shift())) & (@fanout() - 1)
+  shift = (height - 1) * @fanout_shift()
+  check(0 <= shift < 64)
+  (leaf >> shift) & (@fanout() - 1)
 }
 
 // How many bytes lie under a full twig, which is an index fragment that points to leaves.
@@ -87,12 +91,18 @@ internal inline fn Geometry.extra_cost(self, shorter: Size, longer: Size) -> Siz
   if shorter == 0 { return @cost(longer) }
   var narrow = (shorter - 1) >> @shift, wide = (longer - 1) >> @shift, total = 0
   while narrow < wide {
-    invariant 0 <= narrow <= wide
+    invariant 0 <= narrow <= wide and total >= 0
     invariant total + tree_size(wide + 1, @fanout()) - tree_size(narrow + 1, @fanout())
       == @cost(longer) - @cost(shorter)
 
     prove (narrow >> @fanout_shift()) + 1 == (narrow + 1).ceil_div(@fanout())
     prove (wide >> @fanout_shift()) + 1 == (wide + 1).ceil_div(@fanout())
+
+    proof tree_size_never_falls(
+      (narrow >> @fanout_shift()) + 1,
+      (wide >> @fanout_shift()) + 1,
+      @fanout(),
+    )
 
     // If this level had the shorter array's root, the longer one needs a new level above it.
     total += wide - narrow + Int(narrow == 0)

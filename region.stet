@@ -2,12 +2,15 @@
 
 part proofs/region
 
+import ./checks { check, checked_size, corrupted }
 import ./geometry { Geometry, slot_size }
 
 pub type Fragment = distinct u32
 
 // The fragment that lies this many after it.
-pub fn Fragment.plus(self, count: Size) -> Fragment { Fragment(u32(Int(self) + count)) }
+pub fn Fragment.plus(self, count: Size) -> Fragment {
+  Fragment(u32.of(Int(self) + count) else corrupted())
+}
 
 // Marks an empty slot or the end of a list. Each of its bytes is 0xff.
 pub const no_fragment = Fragment(0xffff_ffff)
@@ -38,6 +41,12 @@ pub fn Region.fragment_count(self) -> Size {
 // Where a fragment starts in the region's bytes.
 pub fn Region.address(self, fragment: Fragment) -> Int { Int(fragment) << @geometry.shift }
 
+pub inline fn Region.check_range(self, start: Int, count: Size) {
+  claim 0 <= start and start + count <= @bytes.size
+
+  check(0 <= start <= @bytes.size - count)
+}
+
 // Starts loading a fragment's first bytes into the cache. It accepts no_fragment.
 pub fn Region.prefetch(self, fragment: Fragment) { @bytes.prefetch(@address(fragment)) }
 
@@ -57,16 +66,20 @@ pub inline fn Region.zero_lines(edit self, start: Int, count: Size) {
   }
 
   if @geometry.fragment_size() < line_size {
-    @bytes[start..start + (@geometry.leaf_count(count) << @geometry.shift)].fill(0)
+    size = checked_size(@geometry.leaf_count(count) << @geometry.shift)
+    @check_range(start, size)
+    @bytes[start..start + size].fill(0)
   } else if count <= line_size {
     @zero_line(start)
   } else {
+    @check_range(start, count)
     for at in start..start + count by line_size { @zero_line(at) }
   }
 }
 
 inline fn Region.zero_line(edit self, start: Int) {
   @bytes.prefetch(start)
+  @check_range(start, line_size)
   @bytes[start..start + line_size].fill(0)
 }
 
@@ -74,7 +87,7 @@ pub fn Region.slot(self, node: Fragment, slot: Size) -> Fragment {
   claim if @has(Int(node)) and slot < @geometry.fanout() { Int(result) == @word(Int(node), slot) }
 
   proof if @has(Int(node)) and slot < @geometry.fanout() { words_are_bytes(self, Int(node), slot) }
-  Fragment(@bytes.load_le32(@slot_address(node, slot)))
+  Fragment(@bytes.load_le32(@slots_address(node, slot, 1)))
 }
 
 // Returns no_fragment for a slot past the last, as it does for one that's empty.
@@ -89,7 +102,7 @@ pub fn Region.set_slot(edit self, node: Fragment, slot: Size, child: Fragment) {
     @differs_in_slots(old self, Int(node), slot, slot + 1) and @word(Int(node), slot) == Int(child)
   }
 
-  @bytes.store_le32(@slot_address(node, slot), u32(child))
+  @bytes.store_le32(@slots_address(node, slot, 1), u32(child))
   proof if fits {
     other_slots_stay(self, old self, Int(node), slot, slot + 1)
     words_are_bytes(self, Int(node), slot)
@@ -105,7 +118,9 @@ pub fn Region.clear_slots(edit self, node: Fragment, first: Size) {
       and every slot in first..@geometry.fanout() { @word(Int(node), slot) == empty_slot }
   }
 
-  @bytes[@slot_address(node, first)..@slot_address(node, @geometry.fanout())].fill(0xff)
+  count = checked_size(@geometry.fanout() - first)
+  start = @slots_address(node, first, count)
+  @bytes[start..start + count * slot_size].fill(0xff)
   proof if fits {
     other_slots_stay(self, old self, Int(node), first, @geometry.fanout())
     prove every slot in first..@geometry.fanout() { @word(Int(node), slot) == empty_slot } by {
@@ -132,7 +147,11 @@ pub fn Region.copy_slots(
     }
   }
 
-  @bytes.copy_items(@slot_address(node, first), @slot_address(to, at), count * slot_size)
+  @bytes.copy_items(
+    @slots_address(node, first, count),
+    @slots_address(to, at, count),
+    count * slot_size,
+  )
   proof if fits {
     other_slots_stay(self, old self, Int(to), at, at + count)
     prove every slot in at..at + count {
@@ -153,7 +172,7 @@ pub fn Region.move_slots(edit self, node: Fragment, first: Size, to: Fragment) {
     @has_moved_slots(old self, Int(node), first, Int(to))
   }
 
-  count = @geometry.fanout() - first
+  count = checked_size(@geometry.fanout() - first)
   @copy_slots(node, first, count, to, at: 0)
   @clear_slots(to, count)
   @clear_slots(node, first)
@@ -175,21 +194,28 @@ pub inline fn Region.fill_level(edit self, level: Fragment, first_child: Fragmen
     }
 
     spec was = self
-    @bytes.store_le32(@slot_address(level, slot), u32(first_child.plus(slot)))
+    @bytes.store_le32(@slots_address(level, slot, 1), u32(first_child.plus(slot)))
     proof if fits {
       extending_a_row(old self, was, self, Int(level), width, Int(first_child), slot)
     }
   }
 
   spec row = self
-  @clear_slots(level.plus(width - 1), count - (width - 1) * fanout)
+  last = checked_size(width - 1)
+  @clear_slots(level.plus(last), checked_size(count - last * fanout))
   proof if fits {
     ending_a_row(old self, row, self, Int(level), Int(first_child), count)
   }
 }
 
-fn Region.slot_address(self, node: Fragment, slot: Size) -> Int {
-  @address(node) + slot * slot_size
+// Where some of a node's slots start. They have to lie in the region.
+inline fn Region.slots_address(self, node: Fragment, first: Size, count: Size) -> Int {
+  claim result == @address(node) + first * slot_size
+  claim 0 <= result and result + count * slot_size <= @bytes.size
+
+  start = @address(node) + first * slot_size
+  check(start + count * slot_size <= @bytes.size)
+  start
 }
 
 // The same as `copy_from`, with fewer branches for short ranges whose sizes vary.

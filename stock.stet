@@ -11,13 +11,14 @@
 
 part proofs/stock
 
+import ./checks { check, checked_size, corrupted }
 import ./geometry { tree_size }
 import ./proofs/layout as layouts { Layout, suits_consecutive }
 import ./proofs/ledger as steps { Ledger, Role, chain_count, first_shelf }
 import ./region { Fragment, Region, empty_slot, no_fragment }
 
 // A region has fewer than 4^16 fragments, and an index fragment has at least four slots.
-const max_height = 16
+pub const max_height = 16
 
 // The highest cost of a tree that's shelved, which leaves a bit for each shelf in a u64.
 pub const max_shelved = 63
@@ -106,7 +107,7 @@ pub inline fn Stock.withdraw_into(
     if count > 0 and @free_list != no_fragment {
       region.copy_slots(@free_list, @room + 1, count, to: node, at: slot)
       @room += count
-      @free -= count
+      @free = checked_size(@free - count)
       @ledger = proof_only(@ledger.unlisted(Int(@free_list), count))
       proof if region.is_intact {
         filling_from_a_batch(self, before, region, was, Int(node), slot, count)
@@ -168,6 +169,7 @@ fn Stock.refill(edit self, edit region: Region) {
     decreases @shelves_used
 
     proof if region.is_intact { something_is_shelved(self, region) }
+    check(@shelves_used != 0)
     cost = @shelves_used.bit_width() - 1
     spec before = self
     if @unshelve(region, cost) is some(first) {
@@ -185,8 +187,8 @@ fn Stock.refill(edit self, edit region: Region) {
       return
     }
 
-    proof clearing_a_bit(@shelves_used, cost)
-    @shelves_used &= ~(u64(1) << cost)
+    proof clearing_the_top_bit(@shelves_used)
+    @shelves_used &= (u64(1) << cost) - 1
   }
 }
 
@@ -198,6 +200,8 @@ pub inline fn Stock.shelve(
   cost: Size,
   layout: ProofOnly<Layout>,
 ) {
+  require cost <= max_shelved
+
   spec leaves = layout.width(0)
 
   proved require if region.is_intact {
@@ -222,7 +226,7 @@ pub inline fn Stock.shelve(
   @shelves[cost] = first_leaf
   proof setting_a_bit(@shelves_used, cost)
   @shelves_used |= u64(1) << cost
-  @free += cost
+  @free = checked_size(@free + cost)
 }
 
 // Hands out a contiguous tree of this cost, if one was shelved, and returns its first leaf.
@@ -246,7 +250,7 @@ pub inline fn Stock.unshelve(edit self, region: Region, cost: Size) -> Fragment?
   @ledger = proof_only(@ledger.unshelved(cost))
   @shelves[cost] = region.slot(first_leaf, 0)
   region.prefetch(@shelves[cost])
-  @free -= cost
+  @free = checked_size(@free - cost)
   first_leaf
 }
 
@@ -268,8 +272,8 @@ pub fn Stock.withdraw_unused(edit self, region: Region, count: Size) -> Fragment
   if count > region.fragment_count() - first { return none }
   proof if region.is_intact { steps.using(@ledger, region, first, first + count) }
   @ledger = proof_only(@ledger.with_range(first, first + count, Role {}))
-  @free -= count
-  @first_unused += u32(count)
+  @free = checked_size(@free - count)
+  @first_unused = u32.of(first + count) else corrupted()
   Fragment(first)
 }
 
@@ -326,7 +330,7 @@ pub fn Stock.discard_short(
     @add_free(edit region, root)
   } else {
     @discard(edit region, root, height)
-    @release(edit region, cost - 1)
+    @release(edit region, checked_size(cost - 1))
   }
 }
 
@@ -359,7 +363,7 @@ pub fn Stock.discard_children(
   if child == no_fragment { return @give_back(region, node) }
 
   @split(region, node, child)
-  leaf = @detach_first_leaf(edit region, child, height - 1)
+  leaf = @detach_first_leaf(edit region, child, checked_size(height - 1))
   spec was = region
   if region.child(node, first + 1) == no_fragment {
     @give_back(region, node)
@@ -413,7 +417,7 @@ fn Stock.release_next(edit self, edit region: Region) {
   // A full twig that has lost its first leaf is laid out just like a full batch.
   queue.head = region.slot(twig, 0)
   if queue.head == no_fragment { @occupied &= ~u32(1) }
-  @free += last_slot + 1
+  @free = checked_size(@free + last_slot + 1)
   if @free_list == no_fragment {
     region.set_slot(twig, 0, no_fragment)
     @free_list = twig
@@ -443,7 +447,7 @@ pub inline fn Stock.add_free(edit self, edit region: Region, fragment: Fragment)
 
   claim @free == old @free + 1
 
-  @free += 1
+  @free = checked_size(@free + 1)
   if @room > 0 {
     region.set_slot(@free_list, @room, fragment)
     proof if region.is_intact { steps.listing(@ledger, old region, region, Int(fragment)) }
@@ -470,7 +474,7 @@ inline fn Stock.remove_free(edit self, region: Region) -> Fragment {
   }
 
   head = @free_list
-  @free -= 1
+  @free = checked_size(@free - 1)
   if @room < region.geometry.fanout() - 1 {
     @room += 1
     proof if region.is_intact { steps.splitting(@ledger, region, Int(head)) }
@@ -498,6 +502,7 @@ inline fn Stock.detach_next(edit self, edit region: Region) -> Fragment {
 
   level = @occupied.trailing_zeros()
   proof if region.is_intact { the_lowest_bit_is_set(@occupied) }
+  check(level < max_height)
   edit queue = @queues[level]
   node = queue.head
   proof if region.is_intact {
@@ -569,6 +574,7 @@ pub fn Stock.discard_headless(edit self, edit region: Region, node: Fragment, he
     @has_accepted(old self, region, old region, Int(node))
   }
 
+  check(1 <= height <= max_height)
   edit queue = @queues[height - 1]
   if queue.head == no_fragment {
     region.set_slot(node, 0, no_fragment)

@@ -5,6 +5,7 @@
 
 part proofs/cutting, proofs/growth, proofs/tree
 
+import ./checks { check, checked_size, corrupted }
 import ./geometry as shape { Geometry, tree_size }
 import ./proofs/counting { how_many, is_distinct }
 import ./proofs/layout as layouts { Layout, consecutive, level_limit }
@@ -13,7 +14,7 @@ import ./region {
   Fragment, Region, copy_bytes, empty_slot, line_of, line_size, no_fragment, other_pages_stay,
   page_lies_within,
 }
-import ./stock { Height, Stock, adopting, is_whole, max_shelved, stays_valid }
+import ./stock { Height, Stock, adopting, is_whole, max_height, max_shelved, stays_valid }
 
 // Every Array holds one of these, so it's kept to six bytes.
 pub type Tree {
@@ -103,7 +104,7 @@ inline fn contiguous_tree(edit region: Region, first_leaf: Fragment, size: Size)
   }
 
   region.zero_lines(region.address(first_leaf), size)
-  depth = u8(region.geometry.depth(size))
+  depth = height_of(region.geometry, size)
   proof if fits {
     padding_fits(region.geometry, size)
     end = padded(region.geometry, size)
@@ -112,6 +113,15 @@ inline fn contiguous_tree(edit region: Region, first_leaf: Fragment, size: Size)
   }
 
   Tree { anchor: first_leaf, depth, layout: proof_only(layout) }
+}
+
+// The depth of an array of this size, which has to fit in a region.
+inline fn height_of(geometry: Geometry, size: Size) -> Height {
+  claim result == geometry.depth(size)
+
+  depth = geometry.depth(size)
+  check(depth <= max_height)
+  u8(depth)
 }
 
 // Builds an index over consecutive leaves, in the fragments that follow them.
@@ -169,7 +179,7 @@ pub inline fn Tree.address(self, region: Region, at: Size) -> Int {
 pub fn Tree.root(self, cost: Size) -> Fragment {
   claim Int(result) == Int(@anchor) + if @is_contiguous { cost - 1 } else { 0 }
 
-  if @is_contiguous { @anchor.plus(cost - 1) } else { @anchor }
+  if @is_contiguous { @anchor.plus(checked_size(cost - 1)) } else { @anchor }
 }
 
 // The twig above a byte, in a tree that isn't contiguous.
@@ -213,6 +223,7 @@ inline fn Tree.ancestor(self, region: Region, leaf: Size, height: Size) -> Fragm
 
     spec level -= 1
     shift -= geometry.fanout_shift()
+    check(0 <= shift < 64)
     node = region.slot(node, (leaf >> shift) & (geometry.fanout() - 1))
   }
 
@@ -221,6 +232,8 @@ inline fn Tree.ancestor(self, region: Region, leaf: Size, height: Size) -> Fragm
 
 // Fills `out` from position `at` on.
 pub inline fn Tree.read(self, region: Region, at: Size, edit out: [u8]) {
+  require at + out.size <= 1 << 56
+
   claim if @reaches(region, at + out.size) { @has_bytes(region, at, out) }
 
   if not @is_contiguous { return @read_scattered(region, at, edit out) }
@@ -231,11 +244,14 @@ pub inline fn Tree.read(self, region: Region, at: Size, edit out: [u8]) {
   }
 
   region.bytes.prefetch(start)
+  region.check_range(start, out.size)
   copy_bytes(edit out, region.bytes[start..start + out.size])
 }
 
 // Overwrites the bytes from position `at` on.
 pub inline fn Tree.write(self, edit region: Region, at: Size, bytes: [u8]) {
+  require at + bytes.size <= 1 << 56
+
   spec fits = @reaches(old region, at + bytes.size)
 
   claim if fits { @has_written(region, old region, at, bytes) }
@@ -244,6 +260,7 @@ pub inline fn Tree.write(self, edit region: Region, at: Size, bytes: [u8]) {
   start = @address(region, at)
   region.bytes.prefetch(start)
   proof if fits { contiguous_run(self, region, at, bytes.size) }
+  region.check_range(start, bytes.size)
   copy_bytes(edit region.bytes[start..start + bytes.size], bytes)
   proof if fits {
     layouts.writing_a_run(@layout, old region, region, at, bytes.size, start)
@@ -253,6 +270,8 @@ pub inline fn Tree.write(self, edit region: Region, at: Size, bytes: [u8]) {
 // It goes leaf by leaf, even where leaves are adjacent. Then no branch depends on what's in the
 // index, and the processor can wait for many leaves at once.
 fn Tree.read_scattered(self, region: Region, at: Size, edit out: [u8]) {
+  require at + out.size <= 1 << 56
+
   spec fits = @reaches(region, at + old out.size) and not @is_contiguous
 
   claim if fits { @has_bytes(region, at, out) }
@@ -260,8 +279,8 @@ fn Tree.read_scattered(self, region: Region, at: Size, edit out: [u8]) {
   geometry = region.geometry
   var done = 0, offset = geometry.offset(at)
   while done < out.size {
-    invariant 0 <= done <= out.size
-      and (done == out.size or offset == (at + done) % geometry.fragment_size())
+    invariant 0 <= done <= out.size and 0 <= offset < geometry.fragment_size()
+    invariant done == out.size or offset == (at + done) % geometry.fragment_size()
     invariant if fits { @has_bytes(region, at, out[..done]) }
     decreases out.size - done
 
@@ -273,10 +292,11 @@ fn Tree.read_scattered(self, region: Region, at: Size, edit out: [u8]) {
     first = geometry.slot_toward((at + done) >> geometry.shift, 1)
     end = min(geometry.fanout(), first + geometry.leaf_count(offset + out.size - done))
     region.prefetch_leaves(twig, first, end)
-    spec (begun, index) = (done, twig_index(geometry, at + done))
+    begun = done
+    spec index = twig_index(geometry, at + done)
     for slot in first..end {
-      invariant begun + Int(slot > first) <= done <= out.size
-        and 0 <= offset < geometry.fragment_size()
+      invariant 0 <= done <= out.size and 0 <= offset < geometry.fragment_size()
+      invariant if slot == first { done == begun < out.size } else { done > begun }
       invariant if done == out.size {
         slot >= end
       } else {
@@ -293,13 +313,18 @@ fn Tree.read_scattered(self, region: Region, at: Size, edit out: [u8]) {
         layouts.reading_a_run(@layout, region, at + done, count, start)
       }
 
+      region.check_range(start, count)
       copy_bytes(edit out[done..done + count], region.bytes[start..start + count])
       (done, offset) = (done + count, 0)
     }
+
+    check(done > begun)
   }
 }
 
 fn Tree.write_scattered(self, edit region: Region, at: Size, bytes: [u8]) {
+  require at + bytes.size <= 1 << 56
+
   spec fits = @reaches(old region, at + bytes.size) and not @is_contiguous
 
   claim if fits { @has_written(region, old region, at, bytes) }
@@ -325,6 +350,7 @@ fn Tree.write_scattered(self, edit region: Region, at: Size, bytes: [u8]) {
       start = region.address(region.slot(twig, slot)) + offset
       region.bytes.prefetch(start)
       spec was = region
+      region.check_range(start, count)
       copy_bytes(edit region.bytes[start..start + count], bytes[done..done + count])
       proof if fits {
         writing_on(self, old region, was, region, at, bytes, done, count, start)
@@ -423,7 +449,7 @@ fn Tree.add_leaves(edit self, edit region: Region, edit stock: Stock, old_size: 
   }
 
   geometry = region.geometry
-  depth = geometry.depth(size)
+  depth = height_of(geometry, size)
   var leaf = max(geometry.leaf_count(old_size), 1)
   proof if region.is_intact { shape.levels_above(geometry, leaves, depth, leaf - 1) }
   if old_size == 0 {
@@ -662,7 +688,9 @@ pub fn Tree.shrink(edit self, edit region: Region, edit stock: Stock, old_size: 
   }
 
   end = @address(region, size - 1) + 1
-  region.bytes[end..end.round_up(min(line_size, geometry.fragment_size()))].fill(0)
+  count = checked_size(end.round_up(min(line_size, geometry.fragment_size())) - end)
+  region.check_range(end, count)
+  region.bytes[end..end + count].fill(0)
   proof if region.is_intact {
     layouts.writing_a_run(@layout, cut.region, region, size, padded(geometry, size) - size, end)
     rewriting(cut, region, size, padded(geometry, size))
@@ -678,6 +706,8 @@ fn Tree.remove_leaves(
   old_size: Size,
   size: Size,
 ) {
+  require size > 0
+
   spec start = (old self).scene(old region, old stock)
   spec leaves = (old region).geometry.leaves(size)
 
@@ -848,6 +878,7 @@ pub inline fn Walk.next(edit self, region: Region) -> Span? {
     @at == old @at
   }
 
+  claim if result is some(span) { 0 <= span.start <= span.end <= region.bytes.size }
   claim if is_ready { @is_in(region) }
   claim if is_ready and result is some(span) {
     @tree.layout.is_run(region, old @at, @at - old @at, span.start)
@@ -903,6 +934,7 @@ pub inline fn Walk.next(edit self, region: Region) -> Span? {
   start = region.address(first) + geometry.offset(@at)
   size = run_end - @at
   @at = run_end
+  region.check_range(start, size)
   Span { start, end: start + size }
 }
 

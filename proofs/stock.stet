@@ -341,11 +341,13 @@ proof fn setting_a_bit(bits: u64, bit: Int) {
   }
 }
 
-proof fn clearing_a_bit(bits: u64, bit: Int) {
-  claim if 0 <= bit < 64 {
-    every other in 0..64 {
-      has_bit(bits & ~(u64(1) << bit), other) == (other != bit and has_bit(bits, other))
-    }
+proof fn clearing_the_top_bit(bits: u64) {
+  spec top = bits.bit_width() - 1
+
+  require bits != 0
+
+  claim every other in 0..64 {
+    has_bit(bits & ((u64(1) << top) - 1), other) == (other != top and has_bit(bits, other))
   }
 }
 
