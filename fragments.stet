@@ -125,6 +125,8 @@ pub fn Pool.with_mark(take region: List<u8>, geometry: Geometry, mark: u64) -> P
   claim result.available == (old region.size) / geometry.fragment_size()
   claim result.geometry() == geometry and result.is_valid()
   claim never allocates
+  claim never panics
+  claim terminates
 
   memory = Region(region, geometry)
   count = memory.fragment_count()
@@ -161,6 +163,9 @@ pub fn Pool.allocate(edit self, length: Size) -> Array fails OutOfFragments {
   }
 
   claim never allocates
+  claim before corrupted() { not (old self).is_valid() }
+  claim never panics except [corrupted]
+  claim terminates
 
   cost = @cost(length)
   @charge(cost)
@@ -204,6 +209,9 @@ pub fn Pool.resize(edit self, edit array: Array, length: Size) fails OutOfFragme
   }
 
   claim never allocates
+  claim before corrupted() { not is_sound }
+  claim never panics except [corrupted]
+  claim terminates
 
   // This is why shrinking never needs more fragments.
   proof shape.cost_never_falls(@geometry(), min(length, array.size), max(length, array.size))
@@ -247,6 +255,9 @@ pub fn Pool.free(edit self, take array: Array) {
   }
 
   claim never allocates
+  claim before corrupted() { not is_sound }
+  claim never panics except [corrupted]
+  claim terminates
 
   @region.is_intact = proof_only(is_sound)
   Array { size, tree, mark: _ } = take array
@@ -272,6 +283,9 @@ pub inline fn Pool.release(edit self, limit: Size) {
   }
 
   claim never allocates
+  claim before corrupted() { not (old self).is_valid() }
+  claim never panics except [corrupted]
+  claim terminates
 
   @region.is_intact = proof_only(@is_valid())
   @catch_up(limit)
@@ -286,6 +300,8 @@ inline fn Pool.catch_up(edit self, limit: Size) {
       if (old self).holds(array) { @keeps(old self, array) }
     }
   }
+
+  claim before corrupted() { not (old @region).is_intact }
 
   @awaiting = max(@awaiting - limit, 0)
   if @stock.free < @available - @awaiting {
@@ -321,6 +337,9 @@ pub inline fn Pool.get(self, array: Array, at: Int) -> u8 {
 
   claim if @holds(array) { result == @byte(array, at) }
   claim never allocates
+  claim before corrupted() { not @holds(array) }
+  claim never panics except [corrupted]
+  claim terminates
 
   proof if @holds(array) {
     layouts.byte_lies_at_its_address(array.tree.layout, @region, at)
@@ -341,6 +360,9 @@ pub inline fn Pool.set(edit self, array: Array, at: Int, byte: u8) {
   }
 
   claim never allocates
+  claim before corrupted() { not is_sound }
+  claim never panics except [corrupted]
+  claim terminates
 
   address = array.tree.address(@region, at)
   proof if is_sound {
@@ -362,6 +384,9 @@ pub inline fn Pool.read(self, array: Array, at: Int, edit out: [u8]) {
 
   claim if @holds(array) { @has_bytes(array, at, out) }
   claim never allocates
+  claim before corrupted() { not @holds(array) }
+  claim never panics except [corrupted]
+  claim terminates
 
   array.tree.read(@region, at, edit out)
 }
@@ -377,6 +402,9 @@ pub inline fn Pool.write(edit self, array: Array, at: Int, bytes: [u8]) {
   }
 
   claim never allocates
+  claim before corrupted() { not is_sound }
+  claim never panics except [corrupted]
+  claim terminates
 
   array.tree.write(edit @region, at, bytes)
   proof if is_sound { rewriting(old self, self, array, at, at + bytes.size) }
@@ -403,6 +431,9 @@ pub Runs is Iterator {
     }
 
     claim never allocates
+    claim before corrupted() { not (old @walk).is_in(old @region) }
+    claim never panics except [corrupted]
+    claim terminates
 
     span = try @walk.next(@region)
     proof if (old @walk).is_in(@region) {
@@ -427,6 +458,8 @@ pub fn Pool.runs(self, array: Array, start: Int = 0, end: Int? = none) -> Runs {
 
   claim if @holds(array) { result.is_at(self, array, start, end else array.size) }
   claim never allocates
+  claim never panics
+  claim terminates
 
   Runs { region: @region, walk: array.tree.walk(start, end else array.size) }
 }
@@ -445,6 +478,7 @@ pub fn Pool.edit_runs<E>(
   spec stop = end else array.size
 
   claim if is_sound { @has_rewritten(old self, array, start, stop) }
+  claim before corrupted() { not is_sound }
 
   var walk = array.tree.walk(start, end else array.size)
   proof if is_sound { rewriting(self, self, array, start, stop) }

@@ -49,6 +49,7 @@ internal fn Geometry.leaf_count(self, length: Size) -> Size {
 // Which slot leads toward a leaf, in the index fragment that's this high above it.
 internal fn Geometry.slot_toward(self, leaf: Size, height: Size) -> Size {
   claim height == 0 or result == @above(leaf, height - 1) % @fanout()
+  claim before corrupted() { not (height > 0 and (height - 1) * @fanout_shift() < 64) }
 
   proof if height > 0 { above_is_a_shift(self, leaf, height - 1) }
   shift = (height - 1) * @fanout_shift()

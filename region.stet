@@ -53,17 +53,21 @@ pub fn Region.prefetch(self, fragment: Fragment) { @bytes.prefetch(@address(frag
 // Prefetches a twig's leaves from slot `first` up to `end`, unless they're longer than a line.
 // Those keep the memory busy without help.
 pub inline fn Region.prefetch_leaves(self, twig: Fragment, first: Size, end: Size) {
+  claim before corrupted() { not (@has(Int(twig)) and end <= @geometry.fanout()) }
+
   if @geometry.fragment_size() > line_size { return }
   for slot in first..end { @prefetch(@slot(twig, slot)) }
 }
 
 // Zeroes this many bytes from the start of a line, and the rest of the last line that they reach.
 pub inline fn Region.zero_lines(edit self, start: Int, count: Size) {
-  spec end = start + count.round_up(line_of(old @geometry))
+  spec end = start + count.ceil_div(line_of(old @geometry)) * line_of(old @geometry)
 
   claim if count > 0 {
     @differs_between(old self, start, end) and every at in start..end { @bytes.get(at) == 0 }
   }
+
+  claim before corrupted() { not (0 <= start and count > 0 and end <= old @bytes.size) }
 
   if @geometry.fragment_size() < line_size {
     size = checked_size(@geometry.leaf_count(count) << @geometry.shift)
@@ -85,6 +89,7 @@ inline fn Region.zero_line(edit self, start: Int) {
 
 pub fn Region.slot(self, node: Fragment, slot: Size) -> Fragment {
   claim if @has(Int(node)) and slot < @geometry.fanout() { Int(result) == @word(Int(node), slot) }
+  claim before corrupted() { not (@has(Int(node)) and slot < @geometry.fanout()) }
 
   proof if @has(Int(node)) and slot < @geometry.fanout() { words_are_bytes(self, Int(node), slot) }
   Fragment(@bytes.load_le32(@slots_address(node, slot, 1)))
@@ -92,6 +97,8 @@ pub fn Region.slot(self, node: Fragment, slot: Size) -> Fragment {
 
 // Returns no_fragment for a slot past the last, as it does for one that's empty.
 pub fn Region.child(self, node: Fragment, slot: Size) -> Fragment {
+  claim before corrupted() { not @has(Int(node)) }
+
   if slot < @geometry.fanout() { @slot(node, slot) } else { no_fragment }
 }
 
@@ -101,6 +108,8 @@ pub fn Region.set_slot(edit self, node: Fragment, slot: Size, child: Fragment) {
   claim if fits {
     @differs_in_slots(old self, Int(node), slot, slot + 1) and @word(Int(node), slot) == Int(child)
   }
+
+  claim before corrupted() { not fits }
 
   @bytes.store_le32(@slots_address(node, slot, 1), u32(child))
   proof if fits {
@@ -117,6 +126,8 @@ pub fn Region.clear_slots(edit self, node: Fragment, first: Size) {
     @differs_in_slots(old self, Int(node), first, @geometry.fanout())
       and every slot in first..@geometry.fanout() { @word(Int(node), slot) == empty_slot }
   }
+
+  claim before corrupted() { not fits }
 
   count = checked_size(@geometry.fanout() - first)
   start = @slots_address(node, first, count)
@@ -147,6 +158,8 @@ pub fn Region.copy_slots(
     }
   }
 
+  claim before corrupted() { not fits }
+
   @bytes.copy_items(
     @slots_address(node, first, count),
     @slots_address(to, at, count),
@@ -165,12 +178,13 @@ pub fn Region.copy_slots(
 
 // Moves a node's slots from `first` on into another node, where they start at slot 0.
 pub fn Region.move_slots(edit self, node: Fragment, first: Size, to: Fragment) {
-  claim if (old self).has(Int(node))
-      and (old self).has(Int(to))
-      and node != to
-      and first <= @geometry.fanout() {
-    @has_moved_slots(old self, Int(node), first, Int(to))
-  }
+  spec fits = (old self).has(Int(node))
+    and (old self).has(Int(to))
+    and node != to
+    and first <= (old @geometry).fanout()
+
+  claim if fits { @has_moved_slots(old self, Int(node), first, Int(to)) }
+  claim before corrupted() { not fits }
 
   count = checked_size(@geometry.fanout() - first)
   @copy_slots(node, first, count, to, at: 0)
@@ -183,8 +197,10 @@ pub fn Region.move_slots(edit self, node: Fragment, first: Size, to: Fragment) {
 pub inline fn Region.fill_level(edit self, level: Fragment, first_child: Fragment, count: Size) {
   spec fits = count >= 1
     and Int(level) + count.ceil_div((old @geometry).fanout()) <= (old self).count() <= empty_slot
+    and Int(first_child) + count <= empty_slot
 
   claim if fits { @has_level(old self, Int(level), Int(first_child), count) }
+  claim before corrupted() { not fits }
 
   fanout = @geometry.fanout()
   width = count.ceil_div(fanout)

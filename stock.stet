@@ -67,6 +67,8 @@ pub inline fn Stock.withdraw(edit self, edit region: Region) -> Fragment {
       and @lacks_just(old self, Int(result), Int(result) + 1)
   }
 
+  claim before corrupted() { not (old region).is_intact }
+
   if @free_list == no_fragment {
     if @occupied == 0 and @withdraw_unused(region, 1) is some(fragment) { return fragment }
     @refill(edit region)
@@ -95,6 +97,8 @@ pub inline fn Stock.withdraw_into(
     @has_filled(old self, region, old region, Int(node), first, end)
   }
 
+  claim before corrupted() { not (old region).is_intact }
+
   var slot = first
   while slot < end {
     invariant if region.is_intact {
@@ -106,6 +110,7 @@ pub inline fn Stock.withdraw_into(
     count = min(end - slot, region.geometry.fanout() - 1 - @room)
     if count > 0 and @free_list != no_fragment {
       region.copy_slots(@free_list, @room + 1, count, to: node, at: slot)
+      proof if region.is_intact { steps.unlisting(@ledger, was, count) }
       @room += count
       @free = checked_size(@free - count)
       @ledger = proof_only(@ledger.unlisted(Int(@free_list), count))
@@ -155,6 +160,8 @@ fn Stock.refill(edit self, edit region: Region) {
   claim if region.is_intact {
     @is_rearranged(old self, region, old region) and @free_list != no_fragment
   }
+
+  claim before corrupted() { not (old region).is_intact }
 
   if @occupied != 0 { return @release_next(edit region) }
 
@@ -217,6 +224,8 @@ pub inline fn Stock.shelve(
       and (old self).lacks_just(self, Int(first_leaf), Int(first_leaf) + cost)
   }
 
+  claim before corrupted() { not (old region).is_intact }
+
   region.set_slot(first_leaf, 0, @shelves[cost])
   proof if region.is_intact {
     steps.shelving(@ledger, old region, region, Int(first_leaf), cost, leaves)
@@ -244,6 +253,8 @@ pub inline fn Stock.unshelve(edit self, region: Region, cost: Size) -> Fragment?
       and is_whole(region, Int(first), cost, (old self).ledger.role(Int(first)).leaves)
   }
 
+  claim before corrupted() { not region.is_intact }
+
   if cost > max_shelved or @shelves[cost] == no_fragment { return none }
   first_leaf = @shelves[cost]
   proof if region.is_intact { steps.unshelving(@ledger, region, cost) }
@@ -268,6 +279,8 @@ pub fn Stock.withdraw_unused(edit self, region: Region, count: Size) -> Fragment
       and @size() == (old self).size() - count
   }
 
+  claim before corrupted() { not region.is_intact }
+
   first = @first_unused
   if count > region.fragment_count() - first { return none }
   proof if region.is_intact { steps.using(@ledger, region, first, first + count) }
@@ -290,6 +303,7 @@ pub fn Stock.discard(edit self, edit region: Region, root: Fragment, height: Siz
   proved require if region.is_intact { @is_ready_for(region, Int(root), height, first: 0) }
   claim if region.is_intact { @has_accepted(old self, region, old region, Int(root)) }
   claim @free == old @free + 1
+  claim before corrupted() { not (old region).is_intact }
 
   leaf = @detach_first_leaf(edit region, root, height)
   @add_free(edit region, leaf)
@@ -310,6 +324,7 @@ pub fn Stock.discard_short(
   }
 
   claim if region.is_intact { @has_accepted(old self, region, old region, Int(root)) }
+  claim before corrupted() { not (old region).is_intact }
 
   if height == 1 {
     @give_back_twig(region, root)
@@ -359,6 +374,8 @@ pub fn Stock.discard_children(
     old @free <= @free <= old @free + (old self).ledger.role(Int(node)).end - first
   }
 
+  claim before corrupted() { not (old region).is_intact }
+
   child = region.child(node, first)
   if child == no_fragment { return @give_back(region, node) }
 
@@ -386,6 +403,8 @@ pub fn Stock.release(edit self, edit region: Region, count: Size) {
     @is_rearranged(old self, region, old region) and @free >= min(old @free + count, @size())
   }
 
+  claim before corrupted() { not (old region).is_intact }
+
   goal = @free + count
   while @free < goal and @occupied != 0 {
     invariant if region.is_intact { @is_rearranged(old self, region, old region) }
@@ -405,6 +424,7 @@ fn Stock.release_next(edit self, edit region: Region) {
   }
 
   claim old @free < @free <= old @free + region.geometry.fanout()
+  claim before corrupted() { not (old region).is_intact }
 
   edit queue = @queues[0]
   twig = queue.head
@@ -446,6 +466,7 @@ pub inline fn Stock.add_free(edit self, edit region: Region, fragment: Fragment)
   }
 
   claim @free == old @free + 1
+  claim before corrupted() { not (old region).is_intact }
 
   @free = checked_size(@free + 1)
   if @room > 0 {
@@ -473,7 +494,10 @@ inline fn Stock.remove_free(edit self, region: Region) -> Fragment {
       and @size() == (old self).size() - 1
   }
 
+  claim before corrupted() { not region.is_intact }
+
   head = @free_list
+  proof if region.is_intact { steps.something_is_free(@ledger, Int(head)) }
   @free = checked_size(@free - 1)
   if @room < region.geometry.fanout() - 1 {
     @room += 1
@@ -499,6 +523,8 @@ inline fn Stock.detach_next(edit self, edit region: Region) -> Fragment {
       and @lacks_just(old self, Int(result), Int(result) + 1)
       and @size() == (old self).size() - 1
   }
+
+  claim before corrupted() { not (old region).is_intact }
 
   level = @occupied.trailing_zeros()
   proof if region.is_intact { the_lowest_bit_is_set(@occupied) }
@@ -541,6 +567,8 @@ inline fn Stock.detach_first_leaf(
     @has_descended(old self, region, old region, Int(root), Int(result), 0)
   }
 
+  claim before corrupted() { not (old region).is_intact }
+
   var node = root
   for level in reverse 0..height {
     invariant if region.is_intact {
@@ -573,6 +601,8 @@ pub fn Stock.discard_headless(edit self, edit region: Region, node: Fragment, he
   claim if region.is_intact and (old self).is_ready_for(old region, Int(node), height, first: 1) {
     @has_accepted(old self, region, old region, Int(node))
   }
+
+  claim before corrupted() { not (old region).is_intact }
 
   check(1 <= height <= max_height)
   edit queue = @queues[height - 1]

@@ -34,6 +34,7 @@ pub inline fn Tree.new(edit region: Region, edit stock: Stock, size: Size, cost:
 
   proved require if region.is_intact { can_build(region, stock, size, cost) }
   claim if region.is_intact { result.is_new(start, region, stock, size) }
+  claim before corrupted() { not (old region).is_intact }
 
   proof if region.is_intact { starting(region, stock, size, cost) }
   if size == 0 { return Tree {} }
@@ -72,6 +73,7 @@ fn build_tree(edit region: Region, edit stock: Stock, size: Size, cost: Size) ->
 
   proved require if region.is_intact { can_build(region, stock, size, cost) and size > 0 }
   claim if region.is_intact { result.is_new(start, region, stock, size) }
+  claim before corrupted() { not (old region).is_intact }
 
   proof if region.is_intact { starting(region, stock, size, cost) }
   if stock.withdraw_unused(region, cost) is some(first_leaf) {
@@ -103,12 +105,17 @@ inline fn contiguous_tree(edit region: Region, first_leaf: Fragment, size: Size)
       and layout.is_rewritten(region, old region, 0, padded(region.geometry, size))
   }
 
+  claim before corrupted() { not fits }
+
+  spec end = padded(region.geometry, size)
+  proof if fits {
+    padding_fits(region.geometry, size)
+    layouts.adjacent_leaves_make_a_run(layout, region, 0, leaves, 0, end)
+  }
+
   region.zero_lines(region.address(first_leaf), size)
   depth = height_of(region.geometry, size)
   proof if fits {
-    padding_fits(region.geometry, size)
-    end = padded(region.geometry, size)
-    layouts.adjacent_leaves_make_a_run(layout, old region, 0, leaves, 0, end)
     layouts.writing_a_run(layout, old region, region, 0, end, region.address(first_leaf))
   }
 
@@ -117,9 +124,13 @@ inline fn contiguous_tree(edit region: Region, first_leaf: Fragment, size: Size)
 
 // The depth of an array of this size, which has to fit in a region.
 inline fn height_of(geometry: Geometry, size: Size) -> Height {
+  spec fits = geometry.leaves(size) <= empty_slot
+
   claim result == geometry.depth(size)
+  claim before corrupted() { not fits }
 
   depth = geometry.depth(size)
+  proof if fits and size > 0 { shape.depth_is_small(geometry, geometry.leaves(size), depth) }
   check(depth <= max_height)
   u8(depth)
 }
@@ -134,6 +145,8 @@ fn write_contiguous_index(edit region: Region, first_leaf: Fragment, leaf_count:
     consecutive(region.geometry, first, leaf_count).is_in(region)
       and region.differs_from(old region, first, end)
   }
+
+  claim before corrupted() { not fits }
 
   var children = first_leaf, child_count = leaf_count
   spec var height = 0
@@ -164,6 +177,7 @@ fn write_contiguous_index(edit region: Region, first_leaf: Fragment, leaf_count:
 // Where one of the array's bytes lies in the region.
 pub inline fn Tree.address(self, region: Region, at: Size) -> Int {
   claim if @reaches(region, at + 1) { result == @layout.address(region.geometry, at) }
+  claim before corrupted() { not (@reaches(region, at + 1) or @is_contiguous) }
 
   proof if @reaches(region, at + 1) {
     layouts.byte_lies_at_its_address(@layout, region, at)
@@ -188,6 +202,8 @@ inline fn Tree.twig(self, region: Region, at: Size) -> Fragment {
     Int(result) == @layout.node(1, twig_index(region.geometry, at)) and region.has(Int(result))
   }
 
+  claim before corrupted() { not (@reaches(region, at + 1) and not @is_contiguous) }
+
   proof if @reaches(region, at + 1) { layouts.byte_lies_at_its_address(@layout, region, at) }
   @ancestor(region, at >> region.geometry.shift, 1)
 }
@@ -201,6 +217,8 @@ inline fn Tree.ancestor(self, region: Region, leaf: Size, height: Size) -> Fragm
     Int(result) == @layout.node(height, region.geometry.above(leaf, height))
       and region.has(Int(result))
   }
+
+  claim before corrupted() { not has_path }
 
   geometry = region.geometry
   var node = @anchor, shift = Int(@depth) * geometry.fanout_shift()
@@ -235,6 +253,7 @@ pub inline fn Tree.read(self, region: Region, at: Size, edit out: [u8]) {
   require at + out.size <= 1 << 56
 
   claim if @reaches(region, at + out.size) { @has_bytes(region, at, out) }
+  claim before corrupted() { not @reaches(region, at + old out.size) }
 
   if not @is_contiguous { return @read_scattered(region, at, edit out) }
   start = @address(region, at)
@@ -255,6 +274,7 @@ pub inline fn Tree.write(self, edit region: Region, at: Size, bytes: [u8]) {
   spec fits = @reaches(old region, at + bytes.size)
 
   claim if fits { @has_written(region, old region, at, bytes) }
+  claim before corrupted() { not fits }
 
   if not @is_contiguous { return @write_scattered(edit region, at, bytes) }
   start = @address(region, at)
@@ -275,6 +295,7 @@ fn Tree.read_scattered(self, region: Region, at: Size, edit out: [u8]) {
   spec fits = @reaches(region, at + old out.size) and not @is_contiguous
 
   claim if fits { @has_bytes(region, at, out) }
+  claim before corrupted() { not fits }
 
   geometry = region.geometry
   var done = 0, offset = geometry.offset(at)
@@ -328,6 +349,7 @@ fn Tree.write_scattered(self, edit region: Region, at: Size, bytes: [u8]) {
   spec fits = @reaches(old region, at + bytes.size) and not @is_contiguous
 
   claim if fits { @has_written(region, old region, at, bytes) }
+  claim before corrupted() { not fits }
 
   geometry = region.geometry
   var done = 0, offset = geometry.offset(at)
@@ -386,12 +408,27 @@ pub inline fn Tree.grow(
       and @has_zeros(region, old_size, size)
   }
 
+  claim before corrupted() { not (old region).is_intact }
+
   // The rest of the last leaf may hold another array's bytes, or ones that were cut off.
   geometry = region.geometry
   leaf_count = geometry.leaf_count(old_size)
   leaf_end = leaf_count << geometry.shift
   line_end = old_size.round_up(line_size)
   if line_end < min(size, leaf_end) {
+    proof if region.is_intact {
+      rest_of_the_last_leaf(self, region, old_size, size)
+      count = min(size, leaf_end) - line_end
+      prove line_end == old_size.ceil_div(line_size) * line_size
+        and leaf_end == @layout.capacity(geometry)
+      prove @layout.is_run(
+        region,
+        line_end,
+        padded(geometry, count),
+        @layout.address(geometry, line_end),
+      )
+    }
+
     region.zero_lines(@address(region, line_end), min(size, leaf_end) - line_end)
   }
 
@@ -447,6 +484,8 @@ fn Tree.add_leaves(edit self, edit region: Region, edit stock: Stock, old_size: 
       and @scene(region, stock).has_same_bytes(start, old_end)
       and @has_zeros(region, old_end, padded(region.geometry, size))
   }
+
+  claim before corrupted() { not (old region).is_intact }
 
   geometry = region.geometry
   depth = height_of(geometry, size)
@@ -566,6 +605,7 @@ fn Tree.make_parent(
   }
 
   claim if region.is_intact { @has_path(start, region, stock, leaf, 1, Int(result)) }
+  claim before corrupted() { not (old region).is_intact }
 
   proof if region.is_intact { shape.levels_above(region.geometry, leaves, @depth, leaf) }
   var node = @anchor
@@ -612,6 +652,8 @@ inline fn new_leaf(edit region: Region, edit stock: Stock, bytes_left: Size) -> 
       and is_blank(region.geometry, region.page(Int(result)), bytes_left)
   }
 
+  claim before corrupted() { not (old region).is_intact }
+
   leaf = stock.withdraw(edit region)
   spec was = region
   zero_leaf(edit region, leaf, bytes_left)
@@ -628,6 +670,8 @@ inline fn zero_leaf(edit region: Region, leaf: Fragment, bytes_left: Size) {
       and is_blank(region.geometry, region.page(Int(leaf)), bytes_left)
   }
 
+  claim before corrupted() { not fits }
+
   region.zero_lines(region.address(leaf), min(bytes_left, region.geometry.fragment_size()))
   proof if fits { zeroing_a_leaf(old region, region, Int(leaf), bytes_left) }
 }
@@ -638,6 +682,8 @@ fn new_index(edit region: Region, edit stock: Stock) -> Fragment {
     has_withdrawn(stock, old stock, region, old region, Int(result))
       and every slot in 0..region.geometry.fanout() { region.word(Int(result), slot) == empty_slot }
   }
+
+  claim before corrupted() { not (old region).is_intact }
 
   node = stock.withdraw(edit region)
   spec was = region
@@ -660,6 +706,8 @@ pub fn Tree.shrink(edit self, edit region: Region, edit stock: Stock, old_size: 
       and @scene(region, stock).has_same_bytes(start, size)
       and 0 <= stock.free - old stock.free <= start.layout.size() - @layout.size()
   }
+
+  claim before corrupted() { not (old region).is_intact }
 
   if size == 0 {
     cost = region.geometry.cost(old_size)
@@ -722,6 +770,8 @@ fn Tree.remove_leaves(
       and 0 <= stock.free - old stock.free <= start.layout.size() - @layout.size()
   }
 
+  claim before corrupted() { not (old region).is_intact }
+
   geometry = region.geometry
   depth = geometry.depth(size)
   last_leaf = geometry.leaf_count(size) - 1
@@ -766,41 +816,63 @@ fn Tree.remove_leaves(
   for below in reverse 0..depth {
     invariant if region.is_intact {
       @is_shrinking(start, region, stock, last_leaf)
-        and Int(node) == @layout.node(below, geometry.above(last_leaf, below))
-        and every level in below..depth + 1 {
-          @layout.width(level) == geometry.above(last_leaf, level) + 1
-        }
+        and @ends_at(geometry, last_leaf, below, Int(node))
     }
 
-    slot = geometry.slot_toward(last_leaf, below + 1)
     spec before = @scene(region, stock)
-    spec cut = Cut {
-      layout: @layout,
-      fanout: geometry.fanout(),
-      height: below + 1,
-      first: slot + 1,
-    }
-
-    stock.adopt(proof_only(cut.piece(region.count())))
-    spec adopter = stock
+    node = @cut_after(edit region, edit stock, last_leaf, node, below + 1)
     proof if region.is_intact {
-      prove cut.index() * cut.fanout + cut.first == geometry.above(last_leaf, below) + 1
-      handing_over(cut, before, depth, stock)
-    }
-
-    stock.discard_children(edit region, node, below + 1, first: slot + 1)
-    @layout = proof_only(cut.rest())
-    proof if region.is_intact {
-      prove before.layout.width(depth) == 1 and cut.kept(depth) == 1
-      prove @layout.width(depth) == 1 and cut.rest_below().width(depth) == 0
-      cutting(cut, before, depth, adopter, @scene(region, stock), last_leaf)
       keeping_on(start, before, @scene(region, stock), last_leaf + 1)
-      prove 0 <= stock.free - before.stock.free <= before.layout.size() - @layout.size()
-      layouts.slot_is_child(@layout, region, below + 1, geometry.above(last_leaf, below))
     }
-
-    node = region.slot(node, slot)
   }
+}
+
+// Cuts off the children of an index fragment that lie beyond a leaf, and returns its last one.
+inline fn Tree.cut_after(
+  edit self,
+  edit region: Region,
+  edit stock: Stock,
+  last_leaf: Size,
+  node: Fragment,
+  height: Size,
+) -> Fragment {
+  spec start = (old self).scene(old region, old stock)
+
+  proved require if region.is_intact {
+    @is_shrinking(start, region, stock, last_leaf)
+      and @ends_at(region.geometry, last_leaf, height, Int(node))
+      and 1 <= height <= @depth
+      and (height - 1) * region.geometry.fanout_shift() < 32
+  }
+
+  claim if region.is_intact {
+    @is_shrinking(start, region, stock, last_leaf)
+      and @ends_at(region.geometry, last_leaf, height - 1, Int(result))
+  }
+
+  claim before corrupted() { not (old region).is_intact }
+
+  geometry = region.geometry
+  slot = geometry.slot_toward(last_leaf, height)
+  spec cut = Cut { layout: @layout, fanout: geometry.fanout(), height, first: slot + 1 }
+  stock.adopt(proof_only(cut.piece(region.count())))
+  spec adopter = stock
+  proof if region.is_intact {
+    prove cut.index() * cut.fanout + cut.first == geometry.above(last_leaf, height - 1) + 1
+    handing_over(cut, start, @depth, stock)
+  }
+
+  stock.discard_children(edit region, node, height, first: slot + 1)
+  @layout = proof_only(cut.rest())
+  proof if region.is_intact {
+    prove cut.kept(@depth) == 1
+      and @layout.width(@depth) == 1
+      and cut.rest_below().width(@depth) == 0
+    cutting(cut, start, @depth, adopter, @scene(region, stock), last_leaf)
+    layouts.slot_is_child(@layout, region, height, geometry.above(last_leaf, height - 1))
+  }
+
+  region.slot(node, slot)
 }
 
 // Gives all of the array's fragments to the stock.
@@ -816,6 +888,8 @@ pub inline fn Tree.discard(self, edit region: Region, edit stock: Stock, cost: S
   claim if region.is_intact {
     empty_scene(region, stock).follows(start) and stock.size() == (old stock).size() + cost
   }
+
+  claim before corrupted() { not (old region).is_intact }
 
   proof if region.is_intact and (@is_contiguous or cost <= 1) {
     contiguous_is_whole(self, region, cost)
@@ -884,6 +958,8 @@ pub inline fn Walk.next(edit self, region: Region) -> Span? {
     @tree.layout.is_run(region, old @at, @at - old @at, span.start)
   }
 
+  claim before corrupted() { not is_ready }
+
   if @at >= @end { return none }
 
   geometry = region.geometry
@@ -948,6 +1024,7 @@ inline fn Walk.enter_twig(edit self, region: Region) {
         and Int(old @next_twig) == (old @tree).layout.node(1, index)))
 
   claim if is_ready { @is_in_twig(region, index) }
+  claim before corrupted() { not is_ready }
 
   proof next_twig_starts(region.geometry, @at)
   reach = region.geometry.twig_reach()

@@ -248,6 +248,13 @@ spec fn Tree.is_shrinking(self, start: Scene, region: Region, stock: Stock, last
     and 0 <= stock.free - start.stock.free <= start.layout.size() - @layout.size()
 }
 
+// From this node's level up, it ends above this leaf.
+spec fn Tree.ends_at(self, geometry: Geometry, last: Int, height: Int, node: Int) -> Bool {
+  node == @layout.node(height, geometry.above(last, height)) and every level in height..@depth + 1 {
+    @layout.width(level) == geometry.above(last, level) + 1
+  }
+}
+
 proof fn shape_is_tapered(tree: Tree, region: Region) {
   require tree.is_in(region), tree.layout.width(0) > 0
 

@@ -172,6 +172,7 @@ pub proof fn levels_above(geometry: Geometry, leaves: Int, depth: Int, leaf: Int
   require geometry.is_depth(leaves, depth), 0 <= leaf < leaves <= 1 << 32
 
   claim depth <= 16 and geometry.above(leaf, depth) == 0
+  claim every height in 0..depth { height * geometry.fanout_shift() < 32 }
   claim every height in 0..18 {
     geometry.level_width(leaves, height)
       == if height <= depth { geometry.above(leaves - 1, height) + 1 } else { 0 }

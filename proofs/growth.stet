@@ -497,6 +497,35 @@ pub proof fn rewriting(start: Scene, region: Region, from: Int, end: Int) {
   stays_valid(start.stock, start.region, region)
 }
 
+// The lines that growth adds to the last leaf are a run.
+proof fn rest_of_the_last_leaf(tree: Tree, region: Region, old_size: Int, size: Int) {
+  spec geometry = region.geometry
+  spec end = min(size, tree.layout.capacity(geometry))
+  spec start = old_size.ceil_div(line_size) * line_size
+  spec count = padded(geometry, end - start)
+
+  require tree.is_valid(region, old_size), start < end
+
+  claim tree.layout.is_run(region, start, count, tree.layout.address(geometry, start))
+  claim line_of(geometry) == line_size and start + count == padded(geometry, end)
+
+  padding_fits(geometry, old_size)
+  padding_fits(geometry, size)
+  padding(geometry, tree.layout.width(0), 0)
+  last = tree.layout.width(0) - 1
+  prove line_of(geometry) == line_size
+  prove start + count == padded(geometry, end) <= tree.layout.capacity(geometry)
+  prove start / geometry.fragment_size() == last
+  layouts.adjacent_leaves_make_a_run(
+    tree.layout,
+    region,
+    last,
+    1,
+    start - last * geometry.fragment_size(),
+    count,
+  )
+}
+
 // Growth starts by zeroing what it uses of the last leaf, beyond the line that's zeros already.
 proof fn zeroing_the_last_leaf(tree: Tree, start: Scene, region: Region, old_size: Int, size: Int) {
   spec geometry = start.region.geometry
@@ -526,13 +555,8 @@ proof fn zeroing_the_last_leaf(tree: Tree, start: Scene, region: Region, old_siz
   padding_fits(geometry, old_size)
   padding_fits(geometry, size)
   padding(geometry, tree.layout.width(0), 0)
-  last = tree.layout.width(0) - 1
   if line_end < min(size, leaf_end) {
-    prove line_of(geometry) == line_size
-    prove line_end + count == padded(geometry, min(size, leaf_end)) <= leaf_end
-    offset = line_end - last * geometry.fragment_size()
-    prove line_end / geometry.fragment_size() == last
-    layouts.adjacent_leaves_make_a_run(tree.layout, start.region, last, 1, offset, count)
+    rest_of_the_last_leaf(tree, start.region, old_size, size)
     layouts.writing_a_run(tree.layout, start.region, region, line_end, count, address)
     rewriting(start, region, line_end, line_end + count)
   } else {

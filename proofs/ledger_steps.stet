@@ -420,10 +420,12 @@ pub proof fn nothing_waits(ledger: Ledger, region: Region) {
   count_same(range_list(0, ledger.count()), one => ledger.has(one), one => ledger.role(one).is_free)
 }
 
-pub proof fn free_ones_are_in_stock(ledger: Ledger, region: Region) {
-  require ledger.describes(region)
+pub proof fn something_is_free(ledger: Ledger, fragment: Int) {
+  require 0 <= fragment < ledger.count(), ledger.role(fragment).is_free
 
-  claim ledger.free_count() <= ledger.size()
+  claim ledger.free_count() > 0
+
+  prove ledger.with_role(fragment, Role {}).free_count() >= 0
 }
 
 // With nothing in any chain, and nothing unused, the stock is empty.
