@@ -11,7 +11,7 @@ import ./checks { check, checked_size, corrupted }
 import ./geometry as shape
 import ./proofs/layout as layouts
 import ./region { Region, max_fragments }
-import ./stock { Stock }
+import ./stock { Stock, surplus_is_free }
 import ./tree { Scene, Tree, Walk, empty_scene }
 
 pub type FragmentSize = shape.FragmentSize
@@ -56,6 +56,12 @@ pub spec fn Pool.is_valid(self) -> Bool { @is_counted() and @left_to_dismantle()
 
 // How many fragments are really still in discarded trees.
 pub spec fn Pool.left_to_dismantle(self) -> Int { @available - @stock.free }
+
+// Beyond any fragments that it handed out, a call has dismantled no more than this many and the
+// children of one index fragment.
+pub spec fn Pool.has_dismantled_little(self, before: Pool, limit: Int) -> Bool {
+  @stock.free - before.stock.free <= limit + @geometry().fanout()
+}
 
 // The array's tree is in the region, and none of its fragments is available.
 pub spec fn Pool.holds(self, array: Array) -> Bool {
@@ -166,6 +172,7 @@ pub fn Pool.allocate(edit self, length: Size) -> Array fails OutOfFragments {
   claim before corrupted() { not (old self).is_valid() }
   claim never panics except [corrupted]
   claim terminates
+  claim if (old self).is_valid() { @has_dismantled_little(old self, releases_per_call) }
 
   cost = @cost(length)
   @charge(cost)
@@ -212,6 +219,12 @@ pub fn Pool.resize(edit self, edit array: Array, length: Size) fails OutOfFragme
   claim before corrupted() { not is_sound }
   claim never panics except [corrupted]
   claim terminates
+  claim if is_sound {
+    @has_dismantled_little(
+      old self,
+      releases_per_call + if length < old array.size { (old array).depth() + 1 } else { 0 },
+    )
+  }
 
   // This is why shrinking never needs more fragments.
   proof shape.cost_never_falls(@geometry(), min(length, array.size), max(length, array.size))
@@ -258,6 +271,12 @@ pub fn Pool.free(edit self, take array: Array) {
   claim before corrupted() { not is_sound }
   claim never panics except [corrupted]
   claim terminates
+  claim if is_sound {
+    @has_dismantled_little(
+      old self,
+      releases_per_call + if @cost(old array.size) > 63 { 1 } else { @cost(old array.size) },
+    )
+  }
 
   @region.is_intact = proof_only(is_sound)
   Array { size, tree, mark: _ } = take array
@@ -286,6 +305,7 @@ pub inline fn Pool.release(edit self, limit: Size) {
   claim before corrupted() { not (old self).is_valid() }
   claim never panics except [corrupted]
   claim terminates
+  claim if (old self).is_valid() { @has_dismantled_little(old self, limit) }
 
   @region.is_intact = proof_only(@is_valid())
   @catch_up(limit)
@@ -302,6 +322,7 @@ inline fn Pool.catch_up(edit self, limit: Size) {
   }
 
   claim before corrupted() { not (old @region).is_intact }
+  claim @stock.free <= max(old @stock.free, @available - @awaiting + @geometry().fanout())
 
   @awaiting = max(@awaiting - limit, 0)
   if @stock.free < @available - @awaiting {

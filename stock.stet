@@ -68,6 +68,7 @@ pub inline fn Stock.withdraw(edit self, edit region: Region) -> Fragment {
   }
 
   claim before corrupted() { not (old region).is_intact }
+  claim if region.is_intact { @surplus(region) <= (old self).surplus(region) }
 
   if @free_list == no_fragment {
     if @occupied == 0 and @withdraw_unused(region, 1) is some(fragment) { return fragment }
@@ -162,6 +163,7 @@ fn Stock.refill(edit self, edit region: Region) {
   }
 
   claim before corrupted() { not (old region).is_intact }
+  claim if region.is_intact { @surplus(region) <= (old self).surplus(region) }
 
   if @occupied != 0 { return @release_next(edit region) }
 
@@ -171,6 +173,7 @@ fn Stock.refill(edit self, edit region: Region) {
         and @free_list == no_fragment
         and @occupied == 0
         and @first_unused == region.count()
+        and @free == old @free
     }
 
     decreases @shelves_used
@@ -185,6 +188,7 @@ fn Stock.refill(edit self, edit region: Region) {
           @follows(old self, region, old region)
             and @lacks_just(old self, Int(first), Int(first) + number)
             and @size() == (old self).size() - number
+            and @free == old @free - number
             and (number == cost or @free_list != no_fragment)
         }
 
@@ -254,6 +258,8 @@ pub inline fn Stock.unshelve(edit self, region: Region, cost: Size) -> Fragment?
   }
 
   claim before corrupted() { not region.is_intact }
+  claim if region.is_intact { @surplus(region) <= (old self).surplus(region) }
+  claim @free == old @free - if result is none { 0 } else { cost }
 
   if cost > max_shelved or @shelves[cost] == no_fragment { return none }
   first_leaf = @shelves[cost]
@@ -280,6 +286,7 @@ pub fn Stock.withdraw_unused(edit self, region: Region, count: Size) -> Fragment
   }
 
   claim before corrupted() { not region.is_intact }
+  claim if region.is_intact { @surplus(region) <= (old self).surplus(region) }
 
   first = @first_unused
   if count > region.fragment_count() - first { return none }
@@ -325,11 +332,13 @@ pub fn Stock.discard_short(
 
   claim if region.is_intact { @has_accepted(old self, region, old region, Int(root)) }
   claim before corrupted() { not (old region).is_intact }
+  claim @free < old @free + cost + region.geometry.fanout() or cost == 0
 
   if height == 1 {
     @give_back_twig(region, root)
     spec given = self
     for slot in reverse 0..cost - 1 {
+      invariant cost == 0 or @free == old @free + cost - 1 - slot
       invariant if region.is_intact {
         @follows(given, region, old region) and every one in 0..region.count() {
           @has(one)
@@ -375,6 +384,7 @@ pub fn Stock.discard_children(
   }
 
   claim before corrupted() { not (old region).is_intact }
+  claim @free <= old @free + 1
 
   child = region.child(node, first)
   if child == no_fragment { return @give_back(region, node) }
@@ -404,10 +414,12 @@ pub fn Stock.release(edit self, edit region: Region, count: Size) {
   }
 
   claim before corrupted() { not (old region).is_intact }
+  claim old @free <= @free < old @free + count + region.geometry.fanout()
 
   goal = @free + count
   while @free < goal and @occupied != 0 {
     invariant if region.is_intact { @is_rearranged(old self, region, old region) }
+    invariant old @free <= @free < goal + region.geometry.fanout()
     decreases goal - @free
 
     @release_next(edit region)
@@ -425,6 +437,7 @@ fn Stock.release_next(edit self, edit region: Region) {
 
   claim old @free < @free <= old @free + region.geometry.fanout()
   claim before corrupted() { not (old region).is_intact }
+  claim if region.is_intact and old @free_list == no_fragment { @surplus(region) == old @free }
 
   edit queue = @queues[0]
   twig = queue.head
@@ -467,6 +480,9 @@ pub inline fn Stock.add_free(edit self, edit region: Region, fragment: Fragment)
 
   claim @free == old @free + 1
   claim before corrupted() { not (old region).is_intact }
+  claim if old @free_list == no_fragment and old @room == 0 {
+    @room == region.geometry.fanout() - 1
+  }
 
   @free = checked_size(@free + 1)
   if @room > 0 {
@@ -495,6 +511,7 @@ inline fn Stock.remove_free(edit self, region: Region) -> Fragment {
   }
 
   claim before corrupted() { not region.is_intact }
+  claim if region.is_intact { @surplus(region) <= (old self).surplus(region) }
 
   head = @free_list
   proof if region.is_intact { steps.something_is_free(@ledger, Int(head)) }

@@ -35,6 +35,7 @@ pub inline fn Tree.new(edit region: Region, edit stock: Stock, size: Size, cost:
   proved require if region.is_intact { can_build(region, stock, size, cost) }
   claim if region.is_intact { result.is_new(start, region, stock, size) }
   claim before corrupted() { not (old region).is_intact }
+  claim if region.is_intact { stock.surplus(region) <= (old stock).surplus(region) }
 
   proof if region.is_intact { starting(region, stock, size, cost) }
   if size == 0 { return Tree {} }
@@ -74,6 +75,7 @@ fn build_tree(edit region: Region, edit stock: Stock, size: Size, cost: Size) ->
   proved require if region.is_intact { can_build(region, stock, size, cost) and size > 0 }
   claim if region.is_intact { result.is_new(start, region, stock, size) }
   claim before corrupted() { not (old region).is_intact }
+  claim if region.is_intact { stock.surplus(region) <= (old stock).surplus(region) }
 
   proof if region.is_intact { starting(region, stock, size, cost) }
   if stock.withdraw_unused(region, cost) is some(first_leaf) {
@@ -409,6 +411,7 @@ pub inline fn Tree.grow(
   }
 
   claim before corrupted() { not (old region).is_intact }
+  claim if region.is_intact { stock.surplus(region) <= (old stock).surplus(region) }
 
   // The rest of the last leaf may hold another array's bytes, or ones that were cut off.
   geometry = region.geometry
@@ -486,6 +489,7 @@ fn Tree.add_leaves(edit self, edit region: Region, edit stock: Stock, old_size: 
   }
 
   claim before corrupted() { not (old region).is_intact }
+  claim if region.is_intact { stock.surplus(region) <= (old stock).surplus(region) }
 
   geometry = region.geometry
   depth = height_of(geometry, size)
@@ -512,6 +516,7 @@ fn Tree.add_leaves(edit self, edit region: Region, edit stock: Stock, old_size: 
   while @depth < depth {
     invariant if region.is_intact {
       @scene(region, stock).is_growing(start, size, leaf)
+        and stock.surplus(region) <= start.stock.surplus(region)
         and @is_rooted(geometry, leaf)
         and @depth <= depth
     }
@@ -534,6 +539,7 @@ fn Tree.add_leaves(edit self, edit region: Region, edit stock: Stock, old_size: 
   while leaf < leaf_count {
     invariant if region.is_intact {
       @scene(region, stock).is_growing(start, size, leaf)
+        and stock.surplus(region) <= start.stock.surplus(region)
         and @is_rooted(geometry, leaf)
         and start.layout.width(0) <= leaf <= leaves
     }
@@ -606,11 +612,15 @@ fn Tree.make_parent(
 
   claim if region.is_intact { @has_path(start, region, stock, leaf, 1, Int(result)) }
   claim before corrupted() { not (old region).is_intact }
+  claim if region.is_intact { stock.surplus(region) <= (old stock).surplus(region) }
 
   proof if region.is_intact { shape.levels_above(region.geometry, leaves, @depth, leaf) }
   var node = @anchor
   for below in reverse 1..Int(@depth) {
-    invariant if region.is_intact { @has_path(start, region, stock, leaf, below, Int(node)) }
+    invariant if region.is_intact {
+      @has_path(start, region, stock, leaf, below, Int(node))
+        and stock.surplus(region) <= start.stock.surplus(region)
+    }
 
     spec before = @scene(region, stock)
     spec index = region.geometry.above(leaf, below)
@@ -653,6 +663,7 @@ inline fn new_leaf(edit region: Region, edit stock: Stock, bytes_left: Size) -> 
   }
 
   claim before corrupted() { not (old region).is_intact }
+  claim if region.is_intact { stock.surplus(region) <= (old stock).surplus(region) }
 
   leaf = stock.withdraw(edit region)
   spec was = region
@@ -684,6 +695,7 @@ fn new_index(edit region: Region, edit stock: Stock) -> Fragment {
   }
 
   claim before corrupted() { not (old region).is_intact }
+  claim if region.is_intact { stock.surplus(region) <= (old stock).surplus(region) }
 
   node = stock.withdraw(edit region)
   spec was = region
@@ -708,6 +720,7 @@ pub fn Tree.shrink(edit self, edit region: Region, edit stock: Stock, old_size: 
   }
 
   claim before corrupted() { not (old region).is_intact }
+  claim if region.is_intact { stock.free <= old stock.free + max(old @depth, 1) }
 
   if size == 0 {
     cost = region.geometry.cost(old_size)
@@ -771,6 +784,7 @@ fn Tree.remove_leaves(
   }
 
   claim before corrupted() { not (old region).is_intact }
+  claim if region.is_intact { stock.free <= old stock.free + old @depth }
 
   geometry = region.geometry
   depth = geometry.depth(size)
@@ -814,6 +828,7 @@ fn Tree.remove_leaves(
   @is_contiguous = depth == 0
   var node = @anchor
   for below in reverse 0..depth {
+    invariant stock.free <= old stock.free + depth - below
     invariant if region.is_intact {
       @is_shrinking(start, region, stock, last_leaf)
         and @ends_at(geometry, last_leaf, below, Int(node))
@@ -851,6 +866,7 @@ inline fn Tree.cut_after(
   }
 
   claim before corrupted() { not (old region).is_intact }
+  claim stock.free <= old stock.free + 1
 
   geometry = region.geometry
   slot = geometry.slot_toward(last_leaf, height)
@@ -890,6 +906,10 @@ pub inline fn Tree.discard(self, edit region: Region, edit stock: Stock, cost: S
   }
 
   claim before corrupted() { not (old region).is_intact }
+  claim if region.is_intact {
+    stock.free
+      <= old stock.free + if cost > max_shelved { 1 } else { cost + region.geometry.fanout() }
+  }
 
   proof if region.is_intact and (@is_contiguous or cost <= 1) {
     contiguous_is_whole(self, region, cost)

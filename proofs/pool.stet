@@ -94,7 +94,9 @@ proof fn measuring(pool: Pool, array: Array, length: Size) {
 
   claim pool.scene(array).total() == pool.available + pool.cost(array.size) <= pool.region.count()
   claim pool.geometry().leaves(length) <= pool.cost(length)
+  claim pool.stock.surplus(pool.region) <= pool.stock.free
 
+  surplus_is_free(pool.stock, pool.region)
   shape_is_as_calculated(pool, array)
   tree.counting_both(pool.scene(array))
   shape.tree_size_rises(0, pool.geometry().leaves(length), pool.geometry().fanout())

@@ -62,6 +62,12 @@ pub spec fn Stock.lacks_just(self, other: Stock, start: Int, end: Int) -> Bool {
   }
 }
 
+// How many free fragments it has beyond those in the first batch. A withdrawal only dismantles
+// anything when there's no batch, and then makes just one, so it never adds to this.
+pub spec fn Stock.surplus(self, region: Region) -> Int {
+  if @free_list == no_fragment { @free } else { @free - (region.geometry.fanout() - @room) }
+}
+
 // It has handed out a different fragment for each of these slots of a node.
 pub spec fn Stock.has_filled(
   self,
@@ -75,6 +81,7 @@ pub spec fn Stock.has_filled(
   @is_valid(region)
     and region.is_cut_like(was)
     and @size() == before.size() - (end - first)
+    and @surplus(region) <= before.surplus(was)
     and (every one in 0..region.count() {
       before.has(one) or one == node or region.page(one) == was.page(one)
     })
@@ -298,6 +305,16 @@ proof fn fillings_add_up(
   require stock.has_filled(middle, region, was, node, at, end)
 
   claim stock.has_filled(start, region, original, node, first, end)
+}
+
+pub proof fn surplus_is_free(stock: Stock, region: Region) {
+  require stock.is_valid(region)
+
+  claim stock.surplus(region) <= stock.free
+
+  if stock.free_list != no_fragment {
+    prove stock.ledger.holds_its_own(region, Int(stock.free_list))
+  }
 }
 
 proof fn all_is_free(stock: Stock, region: Region) {
