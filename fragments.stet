@@ -10,7 +10,7 @@ part proofs/pool
 import ./checks { check, checked_size, corrupted }
 import ./geometry as shape
 import ./proofs/layout as layouts
-import ./region { Region, max_fragments }
+import ./region { Region, max_fragments, slot_accesses }
 import ./stock { Stock, surplus_is_free }
 import ./tree { Scene, Tree, Walk, empty_scene }
 
@@ -257,8 +257,10 @@ pub fn Pool.free(edit self, take array: Array) {
   require @owns(array)
 
   spec is_sound = (old self).is_valid() and (old self).holds(old array)
+  spec old_cost = (old self).cost(old array.size)
+  spec is_short = old_cost <= 63
 
-  claim @available == old @available + @cost(old array.size)
+  claim @available == old @available + old_cost
   claim if is_sound {
     @is_valid() and every other: Array {
       if (old self).holds(other) and (old self).are_apart(other, old array) {
@@ -272,10 +274,11 @@ pub fn Pool.free(edit self, take array: Array) {
   claim never panics except [corrupted]
   claim terminates
   claim if is_sound {
-    @has_dismantled_little(
-      old self,
-      releases_per_call + if @cost(old array.size) > 63 { 1 } else { @cost(old array.size) },
-    )
+    @has_dismantled_little(old self, releases_per_call + if is_short { old_cost } else { 1 })
+  }
+
+  claim if is_sound {
+    slot_accesses() <= 400 + 64 * if is_short { old_cost } else { 0 }
   }
 
   @region.is_intact = proof_only(is_sound)
@@ -306,6 +309,7 @@ pub inline fn Pool.release(edit self, limit: Size) {
   claim never panics except [corrupted]
   claim terminates
   claim if (old self).is_valid() { @has_dismantled_little(old self, limit) }
+  claim if (old self).is_valid() { slot_accesses() <= 64 * limit }
 
   @region.is_intact = proof_only(@is_valid())
   @catch_up(limit)
@@ -323,6 +327,8 @@ inline fn Pool.catch_up(edit self, limit: Size) {
 
   claim before corrupted() { not (old @region).is_intact }
   claim @stock.free <= max(old @stock.free, @available - @awaiting + @geometry().fanout())
+  claim slot_accesses()
+    <= 64 * max(old @available - max(old @awaiting - limit, 0) - old @stock.free, 0)
 
   @awaiting = max(@awaiting - limit, 0)
   if @stock.free < @available - @awaiting {
@@ -361,6 +367,7 @@ pub inline fn Pool.get(self, array: Array, at: Int) -> u8 {
   claim before corrupted() { not @holds(array) }
   claim never panics except [corrupted]
   claim terminates
+  claim slot_accesses() <= array.depth()
 
   proof if @holds(array) {
     layouts.byte_lies_at_its_address(array.tree.layout, @region, at)
@@ -384,6 +391,7 @@ pub inline fn Pool.set(edit self, array: Array, at: Int, byte: u8) {
   claim before corrupted() { not is_sound }
   claim never panics except [corrupted]
   claim terminates
+  claim slot_accesses() <= array.depth()
 
   address = array.tree.address(@region, at)
   proof if is_sound {

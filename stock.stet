@@ -15,7 +15,7 @@ import ./checks { check, checked_size, corrupted }
 import ./geometry { tree_size }
 import ./proofs/layout as layouts { Layout, suits_consecutive }
 import ./proofs/ledger as steps { Ledger, Role, chain_count, first_shelf }
-import ./region { Fragment, Region, empty_slot, no_fragment }
+import ./region { Fragment, Region, empty_slot, no_fragment, slot_accesses }
 
 // A region has fewer than 4^16 fragments, and an index fragment has at least four slots.
 pub const max_height = 16
@@ -311,6 +311,7 @@ pub fn Stock.discard(edit self, edit region: Region, root: Fragment, height: Siz
   claim if region.is_intact { @has_accepted(old self, region, old region, Int(root)) }
   claim @free == old @free + 1
   claim before corrupted() { not (old region).is_intact }
+  claim slot_accesses() <= 4 * height + 1
 
   leaf = @detach_first_leaf(edit region, root, height)
   @add_free(edit region, leaf)
@@ -333,11 +334,14 @@ pub fn Stock.discard_short(
   claim if region.is_intact { @has_accepted(old self, region, old region, Int(root)) }
   claim before corrupted() { not (old region).is_intact }
   claim @free < old @free + cost + region.geometry.fanout() or cost == 0
+  claim slot_accesses() <= 4 * height + 1 + 64 * cost
+  claim @free >= old @free
 
   if height == 1 {
     @give_back_twig(region, root)
     spec given = self
     for slot in reverse 0..cost - 1 {
+      invariant slot_accesses() <= 2 * max(cost - 1 - slot, 0)
       invariant cost == 0 or @free == old @free + cost - 1 - slot
       invariant if region.is_intact {
         @follows(given, region, old region) and every one in 0..region.count() {
@@ -385,6 +389,7 @@ pub fn Stock.discard_children(
 
   claim before corrupted() { not (old region).is_intact }
   claim @free <= old @free + 1
+  claim slot_accesses() <= 4 * height + 6
 
   child = region.child(node, first)
   if child == no_fragment { return @give_back(region, node) }
@@ -415,11 +420,13 @@ pub fn Stock.release(edit self, edit region: Region, count: Size) {
 
   claim before corrupted() { not (old region).is_intact }
   claim old @free <= @free < old @free + count + region.geometry.fanout()
+  claim slot_accesses() <= 64 * count
 
   goal = @free + count
   while @free < goal and @occupied != 0 {
     invariant if region.is_intact { @is_rearranged(old self, region, old region) }
     invariant old @free <= @free < goal + region.geometry.fanout()
+    invariant slot_accesses() <= 64 * min(@free - old @free, count)
     decreases goal - @free
 
     @release_next(edit region)
@@ -438,6 +445,7 @@ fn Stock.release_next(edit self, edit region: Region) {
   claim old @free < @free <= old @free + region.geometry.fanout()
   claim before corrupted() { not (old region).is_intact }
   claim if region.is_intact and old @free_list == no_fragment { @surplus(region) == old @free }
+  claim slot_accesses() <= 64
 
   edit queue = @queues[0]
   twig = queue.head
@@ -483,6 +491,8 @@ pub inline fn Stock.add_free(edit self, edit region: Region, fragment: Fragment)
   claim if old @free_list == no_fragment and old @room == 0 {
     @room == region.geometry.fanout() - 1
   }
+
+  claim slot_accesses() <= 1
 
   @free = checked_size(@free + 1)
   if @room > 0 {
@@ -542,6 +552,7 @@ inline fn Stock.detach_next(edit self, edit region: Region) -> Fragment {
   }
 
   claim before corrupted() { not (old region).is_intact }
+  claim slot_accesses() <= 62
 
   level = @occupied.trailing_zeros()
   proof if region.is_intact { the_lowest_bit_is_set(@occupied) }
@@ -585,9 +596,11 @@ inline fn Stock.detach_first_leaf(
   }
 
   claim before corrupted() { not (old region).is_intact }
+  claim slot_accesses() <= 4 * height
 
   var node = root
   for level in reverse 0..height {
+    invariant slot_accesses() <= 4 * (height - level)
     invariant if region.is_intact {
       @has_descended(old self, region, old region, Int(root), Int(node), level)
     }
@@ -620,6 +633,7 @@ pub fn Stock.discard_headless(edit self, edit region: Region, node: Fragment, he
   }
 
   claim before corrupted() { not (old region).is_intact }
+  claim slot_accesses() <= 3
 
   check(1 <= height <= max_height)
   edit queue = @queues[height - 1]

@@ -249,3 +249,6 @@ proof fn ending_a_row(
 
   claim region.has_level(original, level, child, count)
 }
+
+// How many times a call has read or written any of a fragment's slots.
+pub spec fn slot_accesses() -> Int { Region.slots_address.calls.size }
