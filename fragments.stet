@@ -451,7 +451,9 @@ pub Runs is Iterator {
   inline fn next(edit self) -> [u8]? {
     claim (result is none) == (old @walk.at >= @walk.end)
     claim if result is some(run) {
-      run.size > 0 and @walk.at == old @walk.at + run.size <= @walk.end
+      run.size > 0
+        and @walk.at == old @walk.at + run.size <= @walk.end
+        and (@walk.at == @walk.end or @walk.at % @region.geometry.fragment_size() == 0)
     }
 
     claim if (old @walk).is_in(@region) {
