@@ -131,13 +131,15 @@ test "a request that follows a huge free dismantles little more than it needs" {
 // levels.
 const edge_lengths = [0, 1, 15, 16, 17, 33, 63, 64, 65, 128, 129, 256, 257, 321, 1024, 1025, 1400]
 
-test "resizing keeps the surviving bytes, and needs no spare fragments" {
+test "resizing keeps the surviving bytes where they are, and needs no spare fragments" {
   (before, after) = (each(edge_lengths), each(edge_lengths))
   var pool = pool_of(Geometry(16).cost(max(before, after)))
   total = pool.available
   kept = min(before, after)
   var array = pool.patterned(before)
+  addresses = List.filled_by(kept, at => array.tree.address(pool.region, at))
   pool.must_resize(edit array, after)
+  expect List.filled_by(kept, at => array.tree.address(pool.region, at)) == addresses
   expect pool.contents(array) == pattern(kept) + zeros(after - kept)
   expect pool.available == total - pool.cost(after) and array.depth() == Geometry(16).depth(after)
 
