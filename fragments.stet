@@ -467,15 +467,6 @@ pub Runs is Iterator {
     claim terminates
 
     span = try @walk.next(@region)
-    proof if (old @walk).is_in(@region) {
-      layouts.reading_a_run(
-        @walk.tree.layout,
-        @region,
-        old @walk.at,
-        span.end - span.start,
-        span.start,
-      )
-    }
 
     @region.bytes[span.start..span.end]
   }
@@ -512,7 +503,6 @@ pub fn Pool.edit_runs<E>(
   claim before corrupted() { not is_sound }
 
   var walk = array.tree.walk(start, end else array.size)
-  proof if is_sound { rewriting(self, self, array, start, stop) }
   while walk.next(@region) is some(span) {
     invariant if is_sound {
       start <= walk.at

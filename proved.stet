@@ -31,6 +31,7 @@ pub fn run(take bytes: List<u8>, geometry: Geometry, calls: [Call]) -> (Pool, Li
 
   var pool = Pool(bytes, geometry, id: 1), arrays = List<Array>()
   for call in calls {
+    // Each call starts from what the one before it left.
     invariant is_sound(pool, arrays)
 
     make_call(edit pool, edit arrays, call)

@@ -112,10 +112,7 @@ pub fn Region.set_slot(edit self, node: Fragment, slot: Size, child: Fragment) {
   claim before corrupted() { not fits }
 
   @bytes.store_le32(@slots_address(node, slot, 1), u32(child))
-  proof if fits {
-    other_slots_stay(self, old self, Int(node), slot, slot + 1)
-    words_are_bytes(self, Int(node), slot)
-  }
+  proof if fits { other_slots_stay(self, old self, Int(node), slot, slot + 1) }
 }
 
 // Empties every slot from `first` on.
@@ -134,9 +131,6 @@ pub fn Region.clear_slots(edit self, node: Fragment, first: Size) {
   @bytes[start..start + count * slot_size].fill(0xff)
   proof if fits {
     other_slots_stay(self, old self, Int(node), first, @geometry.fanout())
-    prove every slot in first..@geometry.fanout() { @word(Int(node), slot) == empty_slot } by {
-      words_are_bytes(self, Int(node), slot)
-    }
   }
 }
 
@@ -169,9 +163,6 @@ pub fn Region.copy_slots(
     other_slots_stay(self, old self, Int(to), at, at + count)
     prove every slot in at..at + count {
       @word(Int(to), slot) == (old self).word(Int(node), first + slot - at)
-    } by {
-      words_are_bytes(self, Int(to), slot)
-      words_are_bytes(old self, Int(node), first + slot - at)
     }
   }
 }

@@ -198,7 +198,6 @@ fn Stock.refill(edit self, edit region: Region) {
       return
     }
 
-    proof clearing_the_top_bit(@shelves_used)
     @shelves_used &= (u64(1) << cost) - 1
   }
 }
@@ -352,6 +351,15 @@ pub fn Stock.discard_short(
         }
       }
 
+      // This step is for speed. The proof is found without it, but only by a long search.
+      prove if region.is_intact {
+        leaf = region.word(Int(root), slot)
+        leaf == (old region).word(Int(root), slot)
+          and region.has(leaf)
+          and (old @ledger).is_child(leaf, Int(root))
+          and (old @ledger).role(leaf).position == slot
+      }
+
       @add_free(edit region, region.slot(root, slot))
     }
 
@@ -424,6 +432,7 @@ pub fn Stock.release(edit self, edit region: Region, count: Size) {
 
   goal = @free + count
   while @free < goal and @occupied != 0 {
+    // It keeps the same fragments, and passes its goal by less than a twig.
     invariant if region.is_intact { @is_rearranged(old self, region, old region) }
     invariant old @free <= @free < goal + region.geometry.fanout()
     invariant slot_accesses() <= 64 * min(@free - old @free, count)

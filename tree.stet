@@ -155,6 +155,8 @@ fn write_contiguous_index(edit region: Region, first_leaf: Fragment, leaf_count:
   while child_count > 1 {
     invariant height >= 0 and child_count == region.geometry.level_width(leaf_count, height)
     invariant Int(children) == first + region.geometry.level_start(leaf_count, height)
+
+    // The levels so far are right, and nothing outside the tree has been written.
     invariant if fits {
       child_count >= 1
         and has_levels(region, first, leaf_count, height)
@@ -183,7 +185,6 @@ pub inline fn Tree.address(self, region: Region, at: Size) -> Int {
   claim slot_accesses() <= @depth
 
   proof if @reaches(region, at + 1) {
-    layouts.byte_lies_at_its_address(@layout, region, at)
     if @is_contiguous { contiguous_run(self, region, at, 1) }
   }
 
@@ -238,7 +239,6 @@ inline fn Tree.ancestor(self, region: Region, leaf: Size, height: Size) -> Fragm
     }
 
     proof if has_path {
-      path_exists(self, region, leaf, level)
       path_exists(self, region, leaf, level - 1)
       shape.above_is_a_shift(geometry, leaf, level - 1)
       layouts.slot_is_child(@layout, region, level, geometry.above(leaf, level - 1))
@@ -422,18 +422,7 @@ pub inline fn Tree.grow(
   leaf_end = leaf_count << geometry.shift
   line_end = old_size.round_up(line_size)
   if line_end < min(size, leaf_end) {
-    proof if region.is_intact {
-      rest_of_the_last_leaf(self, region, old_size, size)
-      count = min(size, leaf_end) - line_end
-      prove line_end == old_size.ceil_div(line_size) * line_size
-        and leaf_end == @layout.capacity(geometry)
-      prove @layout.is_run(
-        region,
-        line_end,
-        padded(geometry, count),
-        @layout.address(geometry, line_end),
-      )
-    }
+    proof if region.is_intact { rest_of_the_last_leaf(self, region, old_size, size) }
 
     region.zero_lines(@address(region, line_end), min(size, leaf_end) - line_end)
   }
@@ -471,8 +460,6 @@ pub inline fn Tree.grow(
   } else {
     @add_leaves(edit region, edit stock, old_size, size)
   }
-
-  proof padding_fits(geometry, size)
 }
 
 // Adds all the leaves and index fragments that an array of this size lacks.
@@ -538,7 +525,6 @@ fn Tree.add_leaves(edit self, edit region: Region, edit stock: Stock, old_size: 
     @layout = proof_only(@layout.extended(@depth, [Int(parent)]))
     proof if region.is_intact {
       grafting_one(before, middle, @scene(region, stock), @depth, Int(parent), 0)
-      growing_on(start, before, @scene(region, stock), size, leaf)
     }
   }
 
@@ -553,14 +539,12 @@ fn Tree.add_leaves(edit self, edit region: Region, edit stock: Stock, old_size: 
 
     decreases leaf_count - leaf
 
-    spec before = @scene(region, stock)
     twig = @make_parent(edit region, edit stock, leaf, proof_only(leaves))
     first_slot = geometry.slot_toward(leaf, 1)
     end_slot = min(geometry.fanout(), first_slot + leaf_count - leaf)
     spec middle = @scene(region, stock)
     spec first_leaf = leaf
     proof if region.is_intact {
-      growing_on(start, before, middle, size, leaf)
       shape.levels_above(geometry, leaves, depth, leaf)
       stock_has_enough(middle, leaves, 0)
       prove middle.layout.is_within(region.count())
@@ -734,7 +718,6 @@ pub fn Tree.shrink(edit self, edit region: Region, edit stock: Stock, old_size: 
     cost = region.geometry.cost(old_size)
     stock.adopt(proof_only(@whole(region).piece(region.count())))
     proof if region.is_intact {
-      shape.tree_size_rises(0, @layout.width(0), region.geometry.fanout())
       layouts.size_is_the_cost(@layout, region.geometry, @layout.width(0))
       handing_over_all(self, start, stock, cost)
     }
@@ -841,16 +824,14 @@ fn Tree.remove_leaves(
   for below in reverse 0..depth {
     invariant if region.is_intact { slot_accesses() <= 71 * (old @depth - below) }
     invariant stock.free <= old stock.free + depth - below
+
+    // The levels that have been cut end on the path to the new last leaf.
     invariant if region.is_intact {
       @is_shrinking(start, region, stock, last_leaf)
         and @ends_at(geometry, last_leaf, below, Int(node))
     }
 
-    spec before = @scene(region, stock)
     node = @cut_after(edit region, edit stock, last_leaf, node, below + 1)
-    proof if region.is_intact {
-      keeping_on(start, before, @scene(region, stock), last_leaf + 1)
-    }
   }
 }
 
@@ -939,10 +920,7 @@ pub inline fn Tree.discard(self, edit region: Region, edit stock: Stock, cost: S
     stock.discard(edit region, @root(cost), @depth)
   } else if not @is_contiguous {
     stock.adopt(proof_only(@whole(region).piece(region.count())))
-    proof if region.is_intact {
-      shape.tree_size_rises(0, @layout.width(0), region.geometry.fanout())
-      handing_over_all(self, start, stock, cost)
-    }
+    proof if region.is_intact { handing_over_all(self, start, stock, cost) }
 
     stock.discard_short(edit region, @anchor, @depth, cost)
   } else if cost > 0 {

@@ -21,7 +21,6 @@ pub proof fn count_grows(
   claim how_many(count, after) == how_many(count, before) + added.size
 
   count_grows_by_first(count, before, added, added.size)
-  count_same(range_list(0, count), after, one => before(one) or added[..added.size].has(one))
 }
 
 proof fn count_grows_by_first(count: Int, before: fn(Int) -> Bool, added: [Int], done: Int) {

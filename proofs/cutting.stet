@@ -193,10 +193,6 @@ proof fn rest_is_in(cut: Cut, was: Region, depth: Int, rest: Layout, region: Reg
   claim rest.is_in(region)
 
   layout = cut.layout
-  prove layout.is_within(was.count())
-  prove every level in 0..level_limit { 0 <= cut.kept(level) <= layout.width(level) } by {
-    kept_is_in_range(cut, was, depth, level)
-  }
 
   layouts.narrowing(rest, layout, was.count())
   prove every level in 1..level_limit {
@@ -205,8 +201,6 @@ proof fn rest_is_in(cut: Cut, was: Region, depth: Int, rest: Layout, region: Reg
     }
   } by {
     layouts.slots_are_children(layout, was, level, index)
-    prove rest.node(level, index) == layout.node(level, index)
-      and rest.width(level - 1) == cut.kept(level - 1)
     if level != cut.height or index != cut.index() {
       prove region.page(layout.node(level, index)) == was.page(layout.node(level, index))
       prove cut.kept(level - 1) >= min(layout.width(level - 1), index * cut.fanout + cut.fanout)
@@ -223,7 +217,6 @@ pub proof fn conserving(before: Scene, after: Scene) {
 
   counting_both(before)
   counting_both(after)
-  count_same(range_list(0, before.region.count()), one => before.has(one), one => after.has(one))
 }
 
 pub proof fn counting_both(scene: Scene) {
@@ -312,7 +305,6 @@ proof fn cutting(cut: Cut, before: Scene, depth: Int, adopter: Stock, after: Sce
   claim before.layout.size() - after.layout.size()
     >= cut.layout.width(cut.height - 1) - cut.kept(cut.height - 1)
 
-  prove cut.layout.is_within(region.count())
   prove every level in 0..level_limit { 0 <= cut.kept(level) <= cut.layout.width(level) } by {
     kept_is_in_range(cut, before.region, depth, level)
   }
@@ -326,13 +318,8 @@ proof fn cutting(cut: Cut, before: Scene, depth: Int, adopter: Stock, after: Sce
   }
 
   layouts.narrowing(after.layout, cut.layout, region.count())
-  prove every one in 0..region.count() {
-    after.layout.has(one)
-      == (cut.layout.has(one) and not cut.removes(one) and not (is_root_gone and one == cut.node()))
-  }
 
   rest_is_in(cut, before.region, depth, after.layout, region)
-  prove after.is_valid()
   conserving(before, after)
   layouts.size_by_levels(after.layout, cut.layout, cut.height - 1)
 }
@@ -359,9 +346,7 @@ proof fn handing_over_all(tree: Tree, before: Scene, stock: Stock, cost: Int) {
 
   shape_is_tapered(tree, region)
   if tree.is_contiguous { root_comes_last(tree, region) }
-  shape.levels_add_up(region.geometry, tree.layout.width(0), tree.depth)
   handing_over(cut, before, tree.depth, stock)
-  prove tree.layout.is_within(region.count())
   prove every level in 0..tree.depth { cut.kept(level) == 0 } by { nothing_is_kept(cut, level) }
 }
 
@@ -398,17 +383,11 @@ proof fn contiguous_is_whole(tree: Tree, region: Region, cost: Int) {
   claim first + cost <= region.count() and (cost <= 1 or is_whole(region, first, cost, leaves))
   claim every one in 0..region.count() { tree.layout.has(one) == (first <= one < first + cost) }
 
-  prove tree.layout.is_within(region.count())
   shape.tree_size_rises(0, leaves, region.geometry.fanout())
   if leaves > 0 {
-    shape.levels_above(region.geometry, leaves, tree.depth, 0)
-    if leaves == 1 {
-      shape.depth_never_falls(region.geometry, 1, tree.depth, 1, 0)
-    } else {
-      shape.tree_size_rises(1, leaves, region.geometry.fanout())
+    if leaves > 1 {
       root_comes_last(tree, region)
       layouts.consecutive_fragments(region.geometry, first, leaves, region.count())
-      layouts.consecutive_pages(region, first, leaves)
     }
   }
 }
@@ -425,8 +404,6 @@ proof fn tail_is_a_run(tree: Tree, region: Region, size: Int) {
 
   last = tree.layout.width(0) - 1
   used = size - last * geometry.fragment_size()
-  prove (size - 1) / geometry.fragment_size() == last
-    and start == tree.layout.node(0, last) * geometry.fragment_size() + used
   padding(geometry, last, used)
   padding(geometry, tree.layout.node(0, last), used)
   layouts.adjacent_leaves_make_a_run(

@@ -92,11 +92,6 @@ pub proof fn width_by_depth(geometry: Geometry, leaves: Int, depth: Int, height:
   claim (geometry.above(leaves - 1, height) == 0) == (height >= depth)
 
   width_at(geometry, leaves, depth)
-  width_at(geometry, leaves, height)
-  if height >= depth { above_keeps_order(geometry, leaves - 1, 0, depth, height) }
-  if height > depth {
-    above_keeps_order(geometry, leaves - 1, 0, depth, height - 1)
-  }
 
   if height < depth and geometry.above(leaves - 1, height) == 0 {
     above_keeps_order(geometry, leaves - 1, 0, height, depth - 1)
@@ -150,8 +145,6 @@ pub proof fn tree_size_rises(fewer: Int, more: Int, fanout: Int) {
   require 0 <= fewer <= more, fanout >= 2
 
   claim tree_size(more, fanout) - tree_size(fewer, fanout) >= more - fewer
-
-  tree_size_never_falls(fewer.ceil_div(fanout), more.ceil_div(fanout), fanout)
 }
 
 pub proof fn top_is_empty(geometry: Geometry, leaves: Int, height: Int) {
@@ -162,8 +155,6 @@ pub proof fn top_is_empty(geometry: Geometry, leaves: Int, height: Int) {
   if leaves > 0 {
     width_at(geometry, leaves, height)
     above_is_a_shift(geometry, leaves - 1, 16)
-    prove geometry.above(leaves - 1, 16) == 0
-    above_keeps_order(geometry, leaves - 1, 0, 16, height - 1)
   }
 }
 
@@ -182,12 +173,9 @@ pub proof fn levels_above(geometry: Geometry, leaves: Int, depth: Int, leaf: Int
 
   claim every height in 0..18 {
     geometry.above(leaf, height) <= geometry.above(leaves - 1, height)
-  } by {
-    above_keeps_order(geometry, leaf, leaves - 1, 0, height)
   }
 
   depth_is_small(geometry, leaves, depth)
-  width_by_depth(geometry, leaves, depth, depth)
   above_keeps_order(geometry, leaf, leaves - 1, 0, depth)
 }
 

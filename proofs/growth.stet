@@ -132,12 +132,12 @@ proof fn padding(geometry: Geometry, leaf: Int, bytes: Int) {
   claim padded(geometry, 0) == 0
 
   if size == 16 {
+    // A line is a whole leaf here, and in the next case.
     prove line_of(geometry) == 16
   } else if size == 32 {
     prove line_of(geometry) == 32
   } else {
     prove line_of(geometry) == 64 and size % 64 == 0
-    prove leaf * size == 64 * (leaf * (size / 64))
   }
 }
 
@@ -151,9 +151,6 @@ proof fn zeroing_a_leaf(was: Region, region: Region, leaf: Int, bytes_left: Int)
   claim region.differs_in(was, leaf) and is_blank(was.geometry, region.page(leaf), bytes_left)
 
   padding(was.geometry, leaf, min(bytes_left, size))
-  other_pages_stay(region, was, leaf * size, end, leaf, leaf)
-  page_lies_within(region, leaf)
-  unfold is_blank(was.geometry, region.page(leaf), bytes_left)
 }
 
 // While a level is short of its final width, the stock has what that level lacks.
@@ -214,7 +211,6 @@ proof fn grafting(before: Scene, after: Scene, height: Int, added: [Int], index:
   claim after.keeps(before, before.layout.width(0))
 
   (layout, region, fanout) = (before.layout, after.region, after.region.geometry.fanout())
-  prove layout.is_within(region.count()) and region.count() <= empty_slot
   layouts.extending(layout, region.count(), height, added)
   prove every level in 1..level_limit {
     every at in 0..after.layout.width(level) {
@@ -223,8 +219,6 @@ proof fn grafting(before: Scene, after: Scene, height: Int, added: [Int], index:
   } by {
     grafted_index(before, after, height, added, index, level, at)
   }
-
-  prove after.layout.is_in(region)
 }
 
 proof fn grafted_index(
@@ -251,10 +245,6 @@ proof fn grafted_index(
     layouts.slots_are_children(before.layout, before.region, level, at)
     node = before.layout.node(level, at)
     prove before.layout.is_within(before.region.count()) and after.layout.node(level, at) == node
-    if level != height + 1 or at != index {
-      prove after.region.page(node) == before.region.page(node)
-      prove level != height + 1 or at * fanout + fanout <= index * fanout
-    }
   } else {
     prove after.layout.node(level, at) == added[at - before.layout.width(level)]
   }
@@ -302,7 +292,6 @@ proof fn grafting_one(
   }
 
   stays_valid(after.stock, middle, after.region)
-  prove after.has_grafted(before, height, [fragment], index)
   grafting(before, after, height, [fragment], index)
 }
 
@@ -356,8 +345,6 @@ proof fn blanking(start: Scene, before: Scene, region: Region, size: Int, leaf: 
   prove before.layout.is_within(region.count())
   stays_valid(before.stock, before.region, region)
   layouts.index_stays(before.layout, before.region, region)
-  prove after.keeps(before, leaf)
-  growing_on(start, before, after, size, leaf)
 }
 
 // Once all the leaves are there, the old bytes are as they were, and the rest are zeros.
@@ -376,20 +363,11 @@ proof fn grown(start: Scene, scene: Scene, size: Int) {
     padding(geometry, leaf, left)
     padding(geometry, 0, geometry.fragment_size())
     prove start.layout.width(0) <= leaf < geometry.leaves(size)
-    prove at % geometry.fragment_size() < padded(geometry, min(left, geometry.fragment_size()))
-    unfold is_blank(geometry, scene.region.page(scene.layout.node(0, leaf)), left)
-    unfold scene.layout.byte(scene.region, at)
   }
-
-  layouts.bytes_stay(scene.layout, scene.region, start.layout, start.region, start.layout.width(0))
-  padding_fits(geometry, size)
 }
 
 pub proof fn padding_fits(geometry: Geometry, size: Int) {
   claim size <= padded(geometry, size) <= geometry.leaves(size) * geometry.fragment_size()
-
-  last = geometry.leaves(size) - 1
-  padding(geometry, last, size - last * geometry.fragment_size())
 }
 
 // Leaves that have the same twig have the same fragments above that.
@@ -398,9 +376,6 @@ proof fn sharing_a_twig(geometry: Geometry, left: Int, right: Int) {
 
   claim every height in 1..level_limit {
     geometry.above(left, height) == geometry.above(right, height)
-  } by {
-    shape.above_keeps_order(geometry, left, right, 1, height)
-    shape.above_keeps_order(geometry, right, left, 1, height)
   }
 }
 
@@ -442,7 +417,6 @@ proof fn next_on_the_path(scene: Scene, leaves: Int, depth: Int, leaf: Int, heig
   }
 
   shape.levels_above(geometry, leaves, depth, leaf)
-  shape.levels_above(geometry, leaves, depth, leaf - 1)
   shape.neighbors_stay_close(geometry, leaf, height)
   layouts.slot_is_child(layout, scene.region, height + 1, index)
   stock_has_enough(scene, leaves, height)
@@ -467,14 +441,11 @@ proof fn one_more_leaf(tree: Tree, scene: Scene, size: Int) {
     == leaf / geometry.fanout()
     == tree.layout.width(1) - 1
 
-  shape.levels_above(geometry, leaf, tree.depth, leaf - 1)
-  prove leaf > 1 and geometry.level_width(leaf + 1, 1) == geometry.level_width(leaf, 1)
   prove every height in 1..level_limit {
     geometry.level_width(leaf + 1, height) == geometry.level_width(leaf, height)
   }
 
   stock_has_enough(scene, leaf + 1, 0)
-  crossing_a_leaf(geometry, leaf * geometry.fragment_size())
 }
 
 // What the stock does to its own fragments does a tree no harm.
@@ -510,12 +481,9 @@ proof fn rest_of_the_last_leaf(tree: Tree, region: Region, old_size: Int, size: 
   claim line_of(geometry) == line_size and start + count == padded(geometry, end)
 
   padding_fits(geometry, old_size)
-  padding_fits(geometry, size)
   padding(geometry, tree.layout.width(0), 0)
   last = tree.layout.width(0) - 1
   prove line_of(geometry) == line_size
-  prove start + count == padded(geometry, end) <= tree.layout.capacity(geometry)
-  prove start / geometry.fragment_size() == last
   layouts.adjacent_leaves_make_a_run(
     tree.layout,
     region,
@@ -554,15 +522,12 @@ proof fn zeroing_the_last_leaf(tree: Tree, start: Scene, region: Region, old_siz
 
   padding_fits(geometry, old_size)
   padding_fits(geometry, size)
-  padding(geometry, tree.layout.width(0), 0)
   if line_end < min(size, leaf_end) {
     rest_of_the_last_leaf(tree, start.region, old_size, size)
     layouts.writing_a_run(tree.layout, start.region, region, line_end, count, address)
     rewriting(start, region, line_end, line_end + count)
   } else {
-    prove min(padded(geometry, size), leaf_end) <= padded(geometry, old_size) by {
-      cases line_of(geometry) == 16, line_of(geometry) == 32
-    }
+    prove min(padded(geometry, size), leaf_end) <= padded(geometry, old_size)
   }
 }
 
@@ -596,8 +561,6 @@ proof fn starting(region: Region, stock: Stock, size: Int, cost: Int) {
 
   layouts.nothing_is_laid_out(region)
   shape.tree_size_rises(0, leaves, region.geometry.fanout())
-  padding_fits(region.geometry, size)
-  shape.levels_above(region.geometry, 1, 0, 0)
 }
 
 proof fn same_cost(geometry: Geometry, one: Int, other: Int) {
@@ -677,7 +640,6 @@ proof fn adding_a_level(was: Region, region: Region, first: Int, leaves: Int, to
   } by {
     if height <= top {
       shape.levels_are_in_order(geometry, leaves, height + 1, top + 1)
-      prove region.page(layout.node(height, index)) == was.page(layout.node(height, index))
     } else {
       prove layout.node(height, index) == children + count + index
     }
@@ -693,8 +655,6 @@ pub proof fn bystanding(tree: Tree, size: Int, start: Scene, end: Scene) {
   claim every at in 0..size {
     tree.layout.byte(end.region, at) == tree.layout.byte(start.region, at)
   }
-
-  prove tree.layout.is_within(start.region.count())
 
   layouts.index_stays(tree.layout, start.region, end.region)
   layouts.bytes_stay(tree.layout, end.region, tree.layout, start.region, tree.layout.width(0))

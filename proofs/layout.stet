@@ -174,10 +174,6 @@ pub proof fn byte_lies_at_its_address(layout: Layout, region: Region, at: Int) {
   claim 0 <= at / size < layout.width(0) and region.has(layout.node(0, at / size))
   claim 0 <= layout.address(region.geometry, at) < region.bytes.size
   claim layout.byte(region, at) == region.bytes[layout.address(region.geometry, at)]
-
-  prove at / size < layout.width(0)
-  page_lies_within(region, layout.node(0, at / size))
-  unfold layout.byte(region, at)
 }
 
 // Bytes in leaves that are adjacent in the region make a run.
@@ -198,14 +194,7 @@ pub proof fn adjacent_leaves_make_a_run(
 
   claim layout.is_run(region, leaf * size + offset, count, first * size + offset)
 
-  page_lies_within(region, first)
   page_lies_within(region, layout.node(0, leaf + leaves - 1))
-  prove every at in leaf * size + offset..leaf * size + offset + count {
-    layout.address(region.geometry, at) == first * size + at - leaf * size
-  } by {
-    prove leaf <= at / size < leaf + leaves
-    prove layout.node(0, at / size) == first + at / size - leaf
-  }
 }
 
 pub proof fn reading_a_run(layout: Layout, region: Region, at: Int, count: Int, start: Int) {
@@ -213,8 +202,6 @@ pub proof fn reading_a_run(layout: Layout, region: Region, at: Int, count: Int, 
 
   claim every position in at..at + count {
     layout.byte(region, position) == region.bytes[start + position - at]
-  } by {
-    byte_lies_at_its_address(layout, region, position)
   }
 }
 
@@ -239,7 +226,6 @@ proof fn owner_of_an_address(
 
   position = at + address - start
   byte_lies_at_its_address(layout, region, position)
-  prove layout.address(region.geometry, position) == address
   prove layout.node(0, position / size) == fragment
 }
 
@@ -259,8 +245,6 @@ proof fn page_is_missed(
 
   claim region.page(fragment) == was.page(fragment)
 
-  page_lies_within(was, fragment)
-  page_lies_within(region, fragment)
   prove every address in fragment * size..fragment * size + size {
     region.bytes[address] == was.bytes[address]
   } by {
@@ -288,20 +272,16 @@ pub proof fn writing_a_run(
     layout.byte(region, position) == region.bytes[start + position - at]
   }
 
-  prove region.is_cut_like(was)
   prove every one in 0..was.count() {
     layout.height_of(one) == 0 or region.page(one) == was.page(one)
   } by {
     page_is_missed(layout, was, region, at, count, start, one)
   }
 
-  index_stays(layout, was, region)
   reading_a_run(layout, region, at, count, start)
   prove every position in 0..layout.capacity(was.geometry) {
     at <= position < at + count or layout.byte(region, position) == layout.byte(was, position)
   } by {
-    byte_lies_at_its_address(layout, was, position)
-    byte_lies_at_its_address(layout, region, position)
     if start <= layout.address(was.geometry, position) < start + count {
       owner_of_an_address(
         layout,
@@ -334,11 +314,7 @@ pub proof fn bytes_stay(layout: Layout, region: Region, before: Layout, was: Reg
     region.page(layout.node(0, leaf)) == was.page(before.node(0, leaf))
   }
 
-  claim every at in 0..leaves * size { layout.byte(region, at) == before.byte(was, at) } by {
-    prove 0 <= at / size < leaves
-    unfold layout.byte(region, at)
-    unfold before.byte(was, at)
-  }
+  claim every at in 0..leaves * size { layout.byte(region, at) == before.byte(was, at) }
 }
 
 // What a slot of the index holds.
@@ -350,13 +326,6 @@ pub proof fn slot_is_child(layout: Layout, region: Region, height: Int, child: I
   claim region.has(layout.node(height, child / fanout))
   claim region.word(layout.node(height, child / fanout), child % fanout)
     == layout.node(height - 1, child)
-
-  prove layout.is_index(
-    region.page(layout.node(height, child / fanout)),
-    fanout,
-    height,
-    child / fanout,
-  )
 }
 
 pub proof fn slots_are_children(layout: Layout, region: Region, height: Int, index: Int) {
@@ -426,25 +395,6 @@ pub proof fn size_by_levels(narrow: Layout, wide: Layout, height: Int) {
   } {
     wide.size() - narrow.size() == wide.width(height) - narrow.width(height)
   }
-
-  size_by_lower_levels(narrow, wide, height, level_limit)
-}
-
-proof fn size_by_lower_levels(narrow: Layout, wide: Layout, height: Int, end: Int) {
-  spec extra = if height < end { wide.width(height) - narrow.width(height) } else { 0 }
-
-  require 0 <= end <= level_limit,
-    every level in 0..level_limit { narrow.width(level) <= wide.width(level) }
-  decreases end
-
-  claim wide.size_below(end) - narrow.size_below(end) >= extra
-  claim if every level in 0..level_limit {
-    level == height or narrow.width(level) == wide.width(level)
-  } {
-    wide.size_below(end) - narrow.size_below(end) == extra
-  }
-
-  if end > 0 { size_by_lower_levels(narrow, wide, height, end - 1) }
 }
 
 // A tree of the right shape has as many fragments as was calculated.
@@ -467,11 +417,6 @@ pub proof fn size_counts_its_fragments(layout: Layout, count: Int) {
   claim layout.size() == how_many(count, one => layout.has(one))
 
   count_lower_levels(layout, count, level_limit)
-  count_same(
-    range_list(0, count),
-    one => layout.has(one),
-    one => 0 <= layout.height_of(one) < level_limit,
-  )
 }
 
 proof fn count_lower_levels(layout: Layout, count: Int, end: Int) {
@@ -483,9 +428,6 @@ proof fn count_lower_levels(layout: Layout, count: Int, end: Int) {
   if end > 0 {
     count_lower_levels(layout, count, end - 1)
     level = layout.level(end - 1)
-    prove every one in 0..count { level.has(one) == (layout.height_of(one) == end - 1) } by {
-      if layout.height_of(one) == end - 1 { prove level[layout.index_of(one)] == one }
-    }
 
     count_grows(
       count,
@@ -510,9 +452,6 @@ pub proof fn extending(layout: Layout, count: Int, height: Int, added: [Int]) {
 
     if added.find(one) is some(at) { prove after.node(height, layout.width(height) + at) == one }
   }
-
-  size_by_levels(layout, after, height)
-  prove after.is_within(count)
 }
 
 pub proof fn consecutive_fragments(geometry: Geometry, first: Int, leaves: Int, count: Int) {
@@ -534,12 +473,7 @@ pub proof fn consecutive_fragments(geometry: Geometry, first: Int, leaves: Int, 
       geometry.level_start(leaves, lower) + layout.width(lower)
         <= geometry.level_start(leaves, higher)
     }
-  } by {
-    shape.levels_are_in_order(geometry, leaves, lower + 1, higher)
   }
-
-  prove geometry.level_start(leaves, level_limit) == cost
-  prove layout.is_within(count)
 }
 
 proof fn consecutive_has(geometry: Geometry, first: Int, leaves: Int, fragment: Int, end: Int) {
@@ -572,33 +506,6 @@ pub proof fn consecutive_pages(region: Region, first: Int, leaves: Int) {
   }
 
   consecutive_fragments(region.geometry, first, leaves, region.count())
-  prove layout.node(0, 0) == first
-  if layout.is_in(region) {
-    prove every one in first + 1..first + cost {
-      suits_consecutive(region.geometry, first, leaves, one, region.page(one))
-    } by {
-      if layout.height_of(one) > 0 {
-        slots_are_children(layout, region, layout.height_of(one), layout.index_of(one))
-      }
-    }
-  } else if every one in first + 1..first + cost {
-    suits_consecutive(region.geometry, first, leaves, one, region.page(one))
-  } {
-    prove every height in 1..level_limit {
-      every index in 0..layout.width(height) {
-        layout.is_index(
-          region.page(layout.node(height, index)),
-          region.geometry.fanout(),
-          height,
-          index,
-        )
-      }
-    } by {
-      one = layout.node(height, index)
-      prove layout.has(one) and first < one < first + cost
-      unfold suits_consecutive(region.geometry, first, leaves, one, region.page(one))
-    }
-  }
 }
 
 pub proof fn nothing_is_laid_out(region: Region) {
@@ -609,9 +516,6 @@ pub proof fn nothing_is_laid_out(region: Region) {
   claim every height in 0..level_limit { layout.width(height) == 0 }
   claim layout.is_shaped_for(region.geometry, 0) and layout.is_in(region) and layout.size() == 0
   claim every one in 0..region.count() { not layout.has(one) }
-
-  prove every height in 0..level_limit { layout.width(height) == 0 }
-  size_is_the_cost(layout, region.geometry, 0)
 }
 
 // Each level keeps only its first fragments.
@@ -646,9 +550,5 @@ pub proof fn narrowing(part: Layout, whole: Layout, count: Int) {
   claim part.is_within(count)
   claim every one in 0..count {
     part.has(one) == (whole.has(one) and whole.index_of(one) < part.width(whole.height_of(one)))
-  } by {
-    if whole.has(one) and whole.index_of(one) < part.width(whole.height_of(one)) {
-      prove part.node(whole.height_of(one), whole.index_of(one)) == one
-    }
   }
 }

@@ -57,12 +57,10 @@ pub proof fn joining(ledger: Ledger, before: Region, region: Region, chain: Int,
     prove after.chains_are_held()
     prove every one in 0..region.count() { after.is_held(region, one) } by {
       prove ledger.is_held(before, one)
-      cases one == node, one == head
     }
 
     prove every one in 0..region.count() { after.holds_its_own(region, one) } by {
       prove ledger.holds_its_own(before, one)
-      cases one == node, one == head
     }
   }
 }
@@ -118,10 +116,6 @@ proof fn children_are_held(ledger: Ledger, region: Region, node: Int, end: Int) 
   claim every one in listed { region.has(one) }
   claim every one in 0..region.count() {
     listed.has(one) == (ledger.is_child(one, node) and ledger.role(one).position < end)
-  } by {
-    if ledger.is_child(one, node) and ledger.role(one).position < end {
-      prove listed[ledger.role(one).position - role.first] == one
-    }
   }
 }
 
@@ -214,19 +208,13 @@ pub proof fn returning_a_twig(ledger: Ledger, region: Region, twig: Int) {
     one => after.role(one).is_free,
     one => ledger.role(one).is_free,
   )
-  prove ledger.holds_its_own(region, twig)
   prove every one in 0..region.count() {
     after.role(one).height >= 0 and after.is_held(region, one)
   } by {
-    prove ledger.is_held(region, one)
     if ledger.role(one).hold == :parent { prove ledger.is_held(region, ledger.role(one).holder) }
-    cases one == twig, ledger.is_child(one, twig)
   }
 
-  prove every one in 0..region.count() { after.holds_its_own(region, one) } by {
-    prove ledger.holds_its_own(region, one)
-    cases one == twig, ledger.is_child(one, twig)
-  }
+  prove every one in 0..region.count() { after.holds_its_own(region, one) }
 }
 
 // How the counts differ when consecutive fragments are free in one ledger, and absent from another.
@@ -304,12 +292,10 @@ pub proof fn shelving(
     after.role(one).height >= 0 and after.is_held(region, one)
   } by {
     prove ledger.is_held(before, one)
-    cases one == first, first < one < first + cost
   }
 
   prove every one in 0..region.count() { after.holds_its_own(region, one) } by {
     prove ledger.holds_its_own(before, one)
-    cases one == first, first < one < first + cost
   }
 }
 
@@ -377,18 +363,9 @@ pub proof fn moving(ledger: Ledger, before: Region, region: Region, node: Int, t
     cases one == node, one == to, ledger.is_child(one, node)
   }
 
-  prove every slot in 1..after.role(to).end {
-    after.is_child(region.word(to, slot), to)
-      and after.role(region.word(to, slot)).position == slot
-      and region.has(region.word(to, slot))
-  } by {
-    prove region.word(to, slot) == before.word(node, role.first - 1 + slot)
-  }
-
   prove after.holds_its_own(region, to)
   prove every one in 0..region.count() { after.holds_its_own(region, one) } by {
     prove ledger.holds_its_own(before, one)
-    cases one == node, one == to
   }
 }
 
@@ -416,8 +393,6 @@ pub proof fn nothing_waits(ledger: Ledger, region: Region) {
   prove every one in 0..region.count() { ledger.has(one) == ledger.role(one).is_free } by {
     if ledger.has(one) { waits_under_a_root(ledger, region, one) }
   }
-
-  count_same(range_list(0, ledger.count()), one => ledger.has(one), one => ledger.role(one).is_free)
 }
 
 pub proof fn something_is_free(ledger: Ledger, fragment: Int) {

@@ -99,7 +99,6 @@ proof fn measuring(pool: Pool, array: Array, length: Size) {
   surplus_is_free(pool.stock, pool.region)
   shape_is_as_calculated(pool, array)
   tree.counting_both(pool.scene(array))
-  shape.tree_size_rises(0, pool.geometry().leaves(length), pool.geometry().fanout())
 }
 
 // What the stock does with its own fragments leaves every array alone.
@@ -112,7 +111,6 @@ proof fn rearranging(before: Pool, after: Pool) {
   }
 
   layouts.nothing_is_laid_out(before.region)
-  layouts.nothing_is_laid_out(after.region)
   sparing(
     before,
     after,

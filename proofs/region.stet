@@ -92,9 +92,6 @@ pub proof fn other_pages_stay(
   claim region.is_cut_like(before)
   claim every other in 0..region.count() {
     first <= other <= last or region.page(other) == before.page(other)
-  } by {
-    page_lies_within(region, other)
-    page_lies_within(before, other)
   }
 }
 
@@ -108,9 +105,6 @@ proof fn words_are_bytes(region: Region, node: Int, slot: Int) {
       + 0x100 * Int(region.bytes[at + 1])
       + 0x1_0000 * Int(region.bytes[at + 2])
       + 0x100_0000 * Int(region.bytes[at + 3])
-
-  page_lies_within(region, node)
-  unfold slot_in(region.page(node), slot)
 }
 
 // Only a node's slots from `first` up to `end` have changed.
@@ -127,14 +121,6 @@ proof fn other_slots_stay(region: Region, before: Region, node: Int, first: Int,
   require region.differs_between(before, start + first * slot_size, start + end * slot_size)
 
   claim region.differs_in_slots(before, node, first, end)
-
-  other_pages_stay(region, before, start + first * slot_size, start + end * slot_size, node, node)
-  prove every slot in 0..region.geometry.fanout() {
-    first <= slot < end or region.word(node, slot) == before.word(node, slot)
-  } by {
-    words_are_bytes(region, node, slot)
-    words_are_bytes(before, node, slot)
-  }
 }
 
 pub spec fn Region.has_moved_slots(self, before: Region, node: Int, first: Int, to: Int) -> Bool {
@@ -215,17 +201,7 @@ proof fn extending_a_row(
   claim region.has_row(original, level, width, child, count + 1)
 
   (last, place) = (level + count / fanout, count % fanout)
-  prove last < level + width and at == last * was.geometry.fragment_size() + place * slot_size
   other_slots_stay(region, was, last, place, place + 1)
-  words_are_bytes(region, last, place)
-  prove every node in level..level + width {
-    every slot in 0..fanout {
-      (node - level) * fanout + slot > count
-        or region.word(node, slot) == child + (node - level) * fanout + slot
-    }
-  } by {
-    prove ((node - level) * fanout + slot == count) == (node == last and slot == place)
-  }
 }
 
 proof fn ending_a_row(

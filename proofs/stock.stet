@@ -311,10 +311,6 @@ pub proof fn surplus_is_free(stock: Stock, region: Region) {
   require stock.is_valid(region)
 
   claim stock.surplus(region) <= stock.free
-
-  if stock.free_list != no_fragment {
-    prove stock.ledger.holds_its_own(region, Int(stock.free_list))
-  }
 }
 
 proof fn all_is_free(stock: Stock, region: Region) {
@@ -322,16 +318,7 @@ proof fn all_is_free(stock: Stock, region: Region) {
 
   claim stock.free == stock.size()
 
-  queues_are_empty(stock, region)
   steps.nothing_waits(stock.ledger, region)
-}
-
-proof fn queues_are_empty(stock: Stock, region: Region) {
-  require stock.is_valid(region), stock.occupied == 0
-
-  claim every chain in 1..first_shelf { stock.ledger.chain(chain).is_empty() } by {
-    prove stock.queues[chain - 1].head == no_fragment
-  }
 }
 
 proof fn something_is_shelved(stock: Stock, region: Region) {
@@ -340,14 +327,7 @@ proof fn something_is_shelved(stock: Stock, region: Region) {
 
   claim stock.shelves_used != 0
 
-  if stock.shelves_used == 0 {
-    queues_are_empty(stock, region)
-    prove every chain in first_shelf..chain_count { stock.ledger.chain(chain).is_empty() } by {
-      prove stock.shelves[chain - first_shelf] == no_fragment
-    }
-
-    steps.nothing_is_left(stock.ledger, region)
-  }
+  if stock.shelves_used == 0 { steps.nothing_is_left(stock.ledger, region) }
 }
 
 proof fn setting_a_bit(bits: u64, bit: Int) {
@@ -355,16 +335,6 @@ proof fn setting_a_bit(bits: u64, bit: Int) {
     every other in 0..64 {
       has_bit(bits | (u64(1) << bit), other) == (other == bit or has_bit(bits, other))
     }
-  }
-}
-
-proof fn clearing_the_top_bit(bits: u64) {
-  spec top = bits.bit_width() - 1
-
-  require bits != 0
-
-  claim every other in 0..64 {
-    has_bit(bits & ((u64(1) << top) - 1), other) == (other != top and has_bit(bits, other))
   }
 }
 

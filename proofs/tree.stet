@@ -65,7 +65,6 @@ proof fn path_exists(tree: Tree, region: Region, leaf: Int, height: Int) {
   shape.depth_is_small(geometry, leaves, tree.depth)
   shape.width_by_depth(geometry, leaves, tree.depth, height)
   shape.width_by_depth(geometry, leaves, tree.depth, tree.depth)
-  shape.above_keeps_order(geometry, leaf, leaves - 1, 0, height)
   shape.above_keeps_order(geometry, leaf, leaves - 1, 0, tree.depth)
 }
 
@@ -77,7 +76,6 @@ proof fn contiguous_run(tree: Tree, region: Region, at: Int, count: Int) {
 
   leaves = tree.layout.width(0)
   if leaves > 0 {
-    prove every leaf in 0..leaves { tree.layout.node(0, leaf) == Int(tree.anchor) + leaf }
     layouts.adjacent_leaves_make_a_run(tree.layout, region, 0, leaves, at, count)
   }
 }
@@ -102,7 +100,6 @@ proof fn leaf_run(tree: Tree, region: Region, twig: Int, slot: Int, offset: Int,
     region.word(tree.layout.node(1, twig), slot) * size + offset,
   )
 
-  prove leaf < tree.layout.width(0) and region.geometry.above(leaf, 1) == twig
   path_exists(tree, region, leaf, 1)
   layouts.slots_are_children(tree.layout, region, 1, twig)
   layouts.adjacent_leaves_make_a_run(tree.layout, region, leaf, 1, offset, count)
@@ -181,6 +178,4 @@ proof fn crossing_a_leaf(geometry: Geometry, at: Int) {
 
   claim twig_index(geometry, at)
     == twig_index(geometry, at - 1) + Int(leaf % geometry.fanout() == 0)
-
-  prove (at - 1) / geometry.fragment_size() == leaf - 1
 }
