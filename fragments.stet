@@ -111,6 +111,19 @@ pub spec fn Pool.has_rewritten(self, before: Pool, array: Array, start: Int, end
     }
 }
 
+// An array has its surviving bytes and then zeros. No other has changed.
+pub spec fn Pool.has_resized(self, before: Pool, was: Array, array: Array) -> Bool {
+  @is_valid()
+    and @holds(array)
+    and @has_same_bytes(array, before, was, 0, min(array.size, was.size))
+    and (every at in was.size..array.size { @byte(array, at) == 0 })
+    and every other: Array {
+      if before.holds(other) and before.are_apart(other, was) {
+        @keeps(before, other) and @are_apart(other, array)
+      }
+    }
+}
+
 // Cuts a region into fragments, without reading or writing it. Any bytes after the last whole
 // fragment go unused. Passing an array to the wrong pool panics before it can do any damage. That's
 // certain if their ids differ, and otherwise fails for one pair of pools in 2^32.
@@ -168,11 +181,13 @@ pub fn Pool.allocate(edit self, length: Size) -> Array fails OutOfFragments {
     }
   }
 
+  claim if (old self).is_valid() { @has_dismantled_little(old self, releases_per_call) }
   claim never allocates
+
+  // Together, these say that a request to a valid pool always comes back, as they do further down.
   claim before corrupted() { not (old self).is_valid() }
   claim never panics except [corrupted]
   claim terminates
-  claim if (old self).is_valid() { @has_dismantled_little(old self, releases_per_call) }
 
   cost = @cost(length)
   @charge(cost)
@@ -200,25 +215,9 @@ pub fn Pool.resize(edit self, edit array: Array, length: Size) fails OutOfFragme
   }
 
   claim if succeeds and is_sound {
-    @is_valid()
-      and @holds(array)
-      and array.depth() == @geometry().depth(length)
-      and @has_same_bytes(array, old self, old array, 0, min(length, old array.size))
-      and every at in old array.size..length { @byte(array, at) == 0 }
+    @has_resized(old self, old array, array) and array.depth() == @geometry().depth(length)
   }
 
-  claim if succeeds and is_sound {
-    every other: Array {
-      if (old self).holds(other) and (old self).are_apart(other, old array) {
-        @keeps(old self, other) and @are_apart(other, array)
-      }
-    }
-  }
-
-  claim never allocates
-  claim before corrupted() { not is_sound }
-  claim never panics except [corrupted]
-  claim terminates
   claim if is_sound {
     @has_dismantled_little(
       old self,
@@ -226,30 +225,60 @@ pub fn Pool.resize(edit self, edit array: Array, length: Size) fails OutOfFragme
     )
   }
 
+  claim never allocates
+  claim before corrupted() { not is_sound }
+  claim never panics except [corrupted]
+  claim terminates
+
   // This is why shrinking never needs more fragments.
   proof shape.cost_never_falls(@geometry(), min(length, array.size), max(length, array.size))
 
+  if length <= array.size { return @shorten(edit array, length) }
+
   proof if is_sound { measuring(self, array, length) }
-  if length > array.size {
-    @charge(@geometry().extra_cost(array.size, length))
-    @region.is_intact = proof_only(is_sound)
-    array.tree.grow(edit @region, edit @stock, array.size, length)
-  } else if length < array.size {
+  @charge(@geometry().extra_cost(array.size, length))
+  @region.is_intact = proof_only(is_sound)
+  array.tree.grow(edit @region, edit @stock, array.size, length)
+  array.size = length
+  proof if is_sound { shape_is_as_calculated(self, array) }
+  spec changed = self
+  @catch_up(releases_per_call)
+  proof if is_sound { resizing(old self, changed, self, old array, array) }
+}
+
+// This is all of a resize that adds nothing. Its work depends on the depth, and not on the length.
+inline fn Pool.shorten(edit self, edit array: Array, length: Size) {
+  require length <= array.size
+
+  spec is_sound = (old self).is_valid() and (old self).holds(old array)
+
+  claim array.size == length
+    and @available == old @available + @cost(old array.size) - @cost(length)
+  claim if is_sound {
+    @has_resized(old self, old array, array)
+      and array.depth() == @geometry().depth(length)
+      and @has_dismantled_little(
+        old self,
+        releases_per_call + if length < old array.size { (old array).depth() + 1 } else { 0 },
+      )
+  }
+
+  claim if is_sound { slot_accesses() <= 300 + 72 * (old array).depth() }
+  claim before corrupted() { not is_sound }
+
+  proof if is_sound { measuring(self, array, length) }
+  @region.is_intact = proof_only(is_sound)
+  if length < array.size {
     free_before = @stock.free
-    @region.is_intact = proof_only(is_sound)
     array.tree.shrink(edit @region, edit @stock, array.size, length)
     @refund(@geometry().extra_cost(length, array.size), released: @stock.free - free_before)
-  } else {
-    @region.is_intact = proof_only(is_sound)
+    array.size = length
   }
 
-  array.size = length
-  proof if is_sound {
-    shape_is_as_calculated(self, array)
-    sparing(old self, self, (old self).scene(old array), @scene(array))
-  }
-
+  proof if is_sound { shape_is_as_calculated(self, array) }
+  spec changed = self
   @catch_up(releases_per_call)
+  proof if is_sound { resizing(old self, changed, self, old array, array) }
 }
 
 // Makes all of an array's fragments available at once, though later calls do most of the work.

@@ -1,8 +1,8 @@
 // Rules about the package that only a caller of it can state.
 
 import ./checks { corrupted }
-import ./fragments { Array, Geometry, OutOfFragments, Pool }
-import ./region { max_fragments, slot_accesses }
+import ./fragments { Array, Geometry, Pool }
+import ./region { max_fragments }
 
 // The claims in fragments.stet suppose that a pool is valid and holds the array that it's given.
 // This is why that's so in any program, whatever calls it makes.
@@ -132,14 +132,4 @@ pub fn overwrite_runs(edit pool: Pool, array: Array, bytes: [u8]) fails TooLong 
     run[..count].copy_from(bytes[..count])
     if count < run.size { fail TooLong {} }
   })
-}
-
-// The work of a shrink depends on the array's depth, and not on its length.
-pub fn shrink(edit pool: Pool, edit array: Array, length: Size) fails OutOfFragments {
-  require pool.owns(array), length <= array.size
-
-  proved require pool.is_valid() and pool.holds(array)
-  claim slot_accesses() <= 300 + 72 * (old array).depth()
-
-  pool.resize(edit array, length)
 }

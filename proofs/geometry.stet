@@ -48,7 +48,16 @@ pub proof fn above_is_a_shift(geometry: Geometry, leaf: Int, height: Int) {
 
   claim geometry.above(leaf, height) == leaf >> (height * geometry.fanout_shift())
 
-  if height > 0 { above_is_a_shift(geometry, leaf, height - 1) }
+  if height > 0 {
+    above_is_a_shift(geometry, leaf, height - 1)
+    shifts_add_up(leaf, (height - 1) * geometry.fanout_shift(), geometry.fanout_shift())
+  }
+}
+
+proof fn shifts_add_up(number: Int, first: Int, second: Int) {
+  require number >= 0, first >= 0, second >= 0
+
+  claim number >> (first + second) == (number >> first) / (1 << second)
 }
 
 // Leaves that are in order at one height are in order higher up.

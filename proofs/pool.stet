@@ -148,3 +148,29 @@ proof fn editing(
   layouts.writing_a_run(layout, was, after.region, at, count, address)
   rewriting(before, after, array, start, end)
 }
+
+// A tree has grown or shrunk, and then the pool has caught up with its releases.
+proof fn resizing(before: Pool, changed: Pool, after: Pool, was: Array, array: Array) {
+  spec start = before.scene(was)
+
+  require changed.holds(array), changed.scene(array).follows(start), changed.mark == before.mark
+  require changed.scene(array).has_same_bytes(start, min(array.size, was.size))
+  require array.tree.has_zeros(changed.region, was.size, array.size)
+  require after.is_valid(), after.region.count() == changed.region.count()
+  require every other: Array {
+    if changed.holds(other) { after.keeps(changed, other) }
+  }
+
+  claim after.has_resized(before, was, array)
+
+  sparing(before, changed, start, changed.scene(array))
+  prove after.keeps(changed, array)
+  prove every other: Array {
+    if before.holds(other) and before.are_apart(other, was) {
+      after.keeps(before, other) and after.are_apart(other, array)
+    }
+  } by {
+    prove changed.keeps(before, other) and changed.are_apart(other, array)
+    prove after.keeps(changed, other)
+  }
+}
