@@ -403,7 +403,7 @@ pub inline fn Pool.get(self, array: Array, at: Int) -> u8 {
   }
 
   address = array.tree.address(@region, at)
-  @region.check_range(address, 1)
+  check(0 <= address < @region.bytes.size)
   @region.bytes[address]
 }
 
@@ -428,7 +428,7 @@ pub inline fn Pool.set(edit self, array: Array, at: Int, byte: u8) {
   }
 
   @region.bytes.prefetch(address)
-  @region.check_range(address, 1)
+  check(0 <= address < @region.bytes.size)
   @region.bytes[address] = byte
   proof if is_sound {
     layouts.writing_a_run(array.tree.layout, old @region, @region, at, 1, address)
