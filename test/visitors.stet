@@ -9,6 +9,7 @@ fn main() {
   var pool = Pool(List.filled(1024, u8(0xa5)), Geometry(16), id: 1)
   var other = Pool(List.filled(1024, u8(0xa5)), Geometry(32), id: 2)
   copy_between(edit pool, edit other)
+  make_every_call(edit pool)
 }
 
 fn copy_between(edit pool: Pool, edit other: Pool) {
@@ -27,4 +28,23 @@ fn copy_between(edit pool: Pool, edit other: Pool) {
   if copied != message.bytes { panic("the copy is wrong") }
   pool.free(array)
   other.free(source)
+}
+
+// No claim on `edit_runs` may keep any of the package's calls from a visitor.
+fn make_every_call(edit pool: Pool) {
+  array = pool.allocate(3) catch e { panic("{e}") }
+  pool.edit_runs(array, (edit run) => {
+    var other = Pool(List.filled(1024, u8(0xa5)), Geometry(16), id: 2)
+    var scratch = other.allocate(100) catch e { panic("{e}") }
+    for length in [200, 3] { other.resize(edit scratch, length) catch e { panic("{e}") } }
+    other.edit_runs(scratch, (edit inner) => inner.fill(1))
+    other.set(scratch, 1, other.get(scratch, 0) + u8(other.runs(scratch).count()))
+    other.write(scratch, 2, [3])
+    other.read(scratch, 0, edit run)
+    other.free(scratch)
+    other.release(100)
+  })
+
+  if pool.runs(array).map(run => run.list()) != [[1, 2, 3]] { panic("the visitor's bytes are wrong") }
+  pool.free(array)
 }
