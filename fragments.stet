@@ -529,7 +529,9 @@ pub fn Pool.edit_runs<E>(
   spec stop = end else array.size
 
   claim if is_sound { @has_rewritten(old self, array, start, stop) }
-  claim before corrupted() { not is_sound }
+
+  // A visitor can't reach this pool, but it may use another, which makes checks of its own.
+  claim before corrupted() { not is_sound } except [visit]
 
   var walk = array.tree.walk(start, end else array.size)
   while walk.next(@region) is some(span) {

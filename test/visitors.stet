@@ -36,7 +36,10 @@ fn make_every_call(edit pool: Pool) {
   pool.edit_runs(array, (edit run) => {
     var other = Pool(List.filled(1024, u8(0xa5)), Geometry(16), id: 2)
     var scratch = other.allocate(100) catch e { panic("{e}") }
-    for length in [200, 3] { other.resize(edit scratch, length) catch e { panic("{e}") } }
+    for length in [200, 3] {
+      other.resize(edit scratch, length) catch e { panic("{e}") }
+    }
+
     other.edit_runs(scratch, (edit inner) => inner.fill(1))
     other.set(scratch, 1, other.get(scratch, 0) + u8(other.runs(scratch).count()))
     other.write(scratch, 2, [3])
@@ -45,6 +48,9 @@ fn make_every_call(edit pool: Pool) {
     other.release(100)
   })
 
-  if pool.runs(array).map(run => run.list()) != [[1, 2, 3]] { panic("the visitor's bytes are wrong") }
+  if pool.runs(array).map(run => run.list()) != [[1, 2, 3]] {
+    panic("the visitor's bytes are wrong")
+  }
+
   pool.free(array)
 }
