@@ -256,6 +256,19 @@ fn Pool.expect_little_work(self, before: [u8], depth: Size) {
   expect @stock.free <= depth + releases_per_call + @geometry().fanout()
 }
 
+// The index fragment has 262,144 slots, and all but four of them are empty.
+test "cutting two large fragments off an array writes only a few bytes" {
+  size = 1 << 20
+  var pool = pool_of(5, size)
+  var array = pool.must_allocate(4 * size)
+  before = copy pool.region.bytes
+  pool.must_resize(edit array, 2 * size)
+  var changed = 0
+  for at, byte in before { changed += Int(byte != pool.region.bytes[at]) }
+  expect changed <= 64
+  pool.free(array)
+}
+
 // Returns an array that has every other free fragment, and another that has those in between.
 fn Pool.interleaved(edit self, length: Size) -> (Array, Array) {
   var array = @must_allocate(0), other = @must_allocate(0)
