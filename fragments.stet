@@ -205,6 +205,7 @@ pub fn Pool.resize(edit self, edit array: Array, length: Size) fails OutOfFragme
   require @owns(array)
 
   spec extra = (old @cost(length)) - (old @cost(array.size))
+  spec leaves_cut = (old @geometry()).leaves(old array.size) - (old @geometry()).leaves(length)
   spec is_sound = (old self).is_valid() and (old self).holds(old array)
 
   claim fails == (extra > old @available)
@@ -223,6 +224,11 @@ pub fn Pool.resize(edit self, edit array: Array, length: Size) fails OutOfFragme
       old self,
       releases_per_call + if length < old array.size { (old array).depth() + 1 } else { 0 },
     )
+  }
+
+  // However large a fragment is, a shrink's visit covers no more slots than the leaves it cuts off.
+  claim before Region.slots_address(_, _, _, count) {
+    length > old array.size or count <= max(leaves_cut, 1)
   }
 
   claim never allocates
@@ -310,6 +316,8 @@ pub fn Pool.free(edit self, take array: Array) {
     slot_accesses() <= 400 + 64 * if is_short { old_cost } else { 0 }
   }
 
+  claim before Region.slots_address(_, _, _, count) { count == 1 }
+
   @region.is_intact = proof_only(is_sound)
   Array { size, tree, mark: _ } = take array
   cost = @cost(size)
@@ -339,6 +347,7 @@ pub inline fn Pool.release(edit self, limit: Size) {
   claim terminates
   claim if (old self).is_valid() { @has_dismantled_little(old self, limit) }
   claim if (old self).is_valid() { slot_accesses() <= 64 * limit }
+  claim before Region.slots_address(_, _, _, count) { count == 1 }
 
   @region.is_intact = proof_only(@is_valid())
   @catch_up(limit)

@@ -13,7 +13,7 @@ const least_ratio = 200
 const tries = 7
 
 fn main() {
-  for fragment_size in [16, 64, 256] { compare(fragment_size) }
+  for fragment_size in [16, 64, 256, 4096, 1 << 16, 1 << 20, 1 << 23] { compare(fragment_size) }
 }
 
 fn compare(fragment_size: FragmentSize) {
