@@ -205,7 +205,6 @@ pub fn Pool.resize(edit self, edit array: Array, length: Size) fails OutOfFragme
   require @owns(array)
 
   spec extra = (old @cost(length)) - (old @cost(array.size))
-  spec leaves_cut = (old @geometry()).leaves(old array.size) - (old @geometry()).leaves(length)
   spec is_sound = (old self).is_valid() and (old self).holds(old array)
 
   claim fails == (extra > old @available)
@@ -224,11 +223,6 @@ pub fn Pool.resize(edit self, edit array: Array, length: Size) fails OutOfFragme
       old self,
       releases_per_call + if length < old array.size { (old array).depth() + 1 } else { 0 },
     )
-  }
-
-  // However large a fragment is, a shrink's visit covers no more slots than the leaves it cuts off.
-  claim before Region.slots_address(_, _, _, count) {
-    length > old array.size or count <= max(leaves_cut, 1)
   }
 
   claim never allocates
@@ -256,6 +250,7 @@ pub fn Pool.resize(edit self, edit array: Array, length: Size) fails OutOfFragme
 inline fn Pool.shorten(edit self, edit array: Array, length: Size) {
   require length <= array.size
 
+  spec leaves_cut = (old @geometry()).leaves(old array.size) - (old @geometry()).leaves(length)
   spec is_sound = (old self).is_valid() and (old self).holds(old array)
 
   claim array.size == length
@@ -269,6 +264,8 @@ inline fn Pool.shorten(edit self, edit array: Array, length: Size) {
       )
   }
 
+  // However large a fragment is, no visit covers more slots than the leaves that are cut off.
+  claim before Region.slots_address(_, _, _, slots) { slots <= max(leaves_cut, 1) }
   claim if is_sound { slot_accesses() <= 300 + 72 * (old array).depth() }
   claim before corrupted() { not is_sound }
 
@@ -316,7 +313,7 @@ pub fn Pool.free(edit self, take array: Array) {
     slot_accesses() <= 400 + 64 * if is_short { old_cost } else { 0 }
   }
 
-  claim before Region.slots_address(_, _, _, count) { count == 1 }
+  claim before Region.slots_address(_, _, _, slots) { slots == 1 }
 
   @region.is_intact = proof_only(is_sound)
   Array { size, tree, mark: _ } = take array
@@ -347,7 +344,7 @@ pub inline fn Pool.release(edit self, limit: Size) {
   claim terminates
   claim if (old self).is_valid() { @has_dismantled_little(old self, limit) }
   claim if (old self).is_valid() { slot_accesses() <= 64 * limit }
-  claim before Region.slots_address(_, _, _, count) { count == 1 }
+  claim before Region.slots_address(_, _, _, slots) { slots == 1 }
 
   @region.is_intact = proof_only(@is_valid())
   @catch_up(limit)
@@ -367,6 +364,7 @@ inline fn Pool.catch_up(edit self, limit: Size) {
   claim @stock.free <= max(old @stock.free, @available - @awaiting + @geometry().fanout())
   claim slot_accesses()
     <= 64 * max(old @available - max(old @awaiting - limit, 0) - old @stock.free, 0)
+  claim before Region.slots_address(_, _, _, slots) { slots == 1 }
 
   @awaiting = max(@awaiting - limit, 0)
   if @stock.free < @available - @awaiting {

@@ -57,6 +57,23 @@ internal fn Geometry.slot_toward(self, leaf: Size, height: Size) -> Size {
   (leaf >> shift) & (@fanout() - 1)
 }
 
+// How far apart the fragments that are this high above two leaves lie in their level.
+internal fn Geometry.distance_above(self, left: Size, right: Size, height: Size) -> Size {
+  require left <= right
+
+  claim result == @above(right, height) - @above(left, height) and result <= right - left
+  claim before corrupted() { height * @fanout_shift() >= 64 }
+
+  proof {
+    above_is_a_shift(self, left, height)
+    above_is_a_shift(self, right, height)
+  }
+
+  shift = height * @fanout_shift()
+  check(shift < 64)
+  (right >> shift) - (left >> shift)
+}
+
 // How many bytes lie under a full twig, which is an index fragment that points to leaves.
 internal fn Geometry.twig_reach(self) -> Int { 1 << (@shift + @fanout_shift()) }
 

@@ -115,23 +115,21 @@ pub fn Region.set_slot(edit self, node: Fragment, slot: Size, child: Fragment) {
   proof if fits { other_slots_stay(self, old self, Int(node), slot, slot + 1) }
 }
 
-// Empties every slot from `first` on.
-pub fn Region.clear_slots(edit self, node: Fragment, first: Size) {
-  spec fits = (old self).has(Int(node)) and first <= (old @geometry).fanout()
+// Empties the slots from `first` up to `end`.
+pub fn Region.clear_slots(edit self, node: Fragment, first: Size, end: Size) {
+  spec fits = (old self).has(Int(node)) and first <= end <= (old @geometry).fanout()
 
   claim if fits {
-    @differs_in_slots(old self, Int(node), first, @geometry.fanout())
-      and every slot in first..@geometry.fanout() { @word(Int(node), slot) == empty_slot }
+    @differs_in_slots(old self, Int(node), first, end)
+      and every slot in first..end { @word(Int(node), slot) == empty_slot }
   }
 
   claim before corrupted() { not fits }
 
-  count = checked_size(@geometry.fanout() - first)
+  count = checked_size(end - first)
   start = @slots_address(node, first, count)
   @bytes[start..start + count * slot_size].fill(0xff)
-  proof if fits {
-    other_slots_stay(self, old self, Int(node), first, @geometry.fanout())
-  }
+  proof if fits { other_slots_stay(self, old self, Int(node), first, end) }
 }
 
 pub fn Region.copy_slots(
@@ -167,20 +165,22 @@ pub fn Region.copy_slots(
   }
 }
 
-// Moves a node's slots from `first` on into another node, where they start at slot 0.
-pub fn Region.move_slots(edit self, node: Fragment, first: Size, to: Fragment) {
+// Moves a node's slots from `first` up to `end` into another node, where they start at slot 0. Of
+// that node's other slots, only the next and the last are emptied, since there may be millions.
+pub fn Region.move_slots(edit self, node: Fragment, first: Size, end: Size, to: Fragment) {
   spec fits = (old self).has(Int(node))
     and (old self).has(Int(to))
     and node != to
-    and first <= (old @geometry).fanout()
+    and 0 < first <= end <= (old @geometry).fanout()
 
-  claim if fits { @has_moved_slots(old self, Int(node), first, Int(to)) }
+  claim if fits { @has_moved_slots(old self, Int(node), first, end, Int(to)) }
   claim before corrupted() { not fits }
 
-  count = checked_size(@geometry.fanout() - first)
+  count = checked_size(end - first)
   @copy_slots(node, first, count, to, at: 0)
-  @clear_slots(to, count)
-  @clear_slots(node, first)
+  @set_slot(to, count, no_fragment)
+  @set_slot(to, @geometry.fanout() - 1, no_fragment)
+  @clear_slots(node, first, end)
 }
 
 // Points a level of adjacent index fragments to this many consecutive children. Their slots can be
@@ -209,7 +209,7 @@ pub inline fn Region.fill_level(edit self, level: Fragment, first_child: Fragmen
 
   spec row = self
   last = checked_size(width - 1)
-  @clear_slots(level.plus(last), checked_size(count - last * fanout))
+  @clear_slots(level.plus(last), checked_size(count - last * fanout), fanout)
   proof if fits {
     ending_a_row(old self, row, self, Int(level), Int(first_child), count)
   }

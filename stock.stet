@@ -8,6 +8,9 @@
 // which is released. Discarding a tree and releasing one more of its fragments are thus the same
 // short walk, however large the tree is. A full twig, which is an index fragment whose children are
 // leaves, is released with all of them in one step.
+//
+// Unless a waiting index fragment is full, the slot after its last child is empty, and so is its
+// last slot. Those in between may hold anything.
 
 part proofs/stock
 
@@ -370,16 +373,22 @@ pub fn Stock.discard_short(
   }
 }
 
-// Accepts the children of an index fragment from slot `first` on, and empties those slots.
+// Accepts an index fragment's last children, from slot `first` up to `end`, and empties those
+// slots.
 pub fn Stock.discard_children(
   edit self,
   edit region: Region,
   node: Fragment,
   height: Size,
   first: Size,
+  end: Size,
 ) {
   proved require if region.is_intact {
-    height >= 1 and @is_ready_for(region, Int(node), height, first)
+    height >= 1
+      and first >= 1
+      and @is_ready_for(region, Int(node), height, first)
+      and @ledger.role(Int(node)).end == end
+      and every slot in end..region.geometry.fanout() { region.word(Int(node), slot) == empty_slot }
   }
 
   claim if region.is_intact {
@@ -391,30 +400,34 @@ pub fn Stock.discard_children(
       }
   }
 
-  claim if region.is_intact {
-    old @free <= @free <= old @free + (old self).ledger.role(Int(node)).end - first
-  }
-
+  claim if region.is_intact { old @free <= @free <= old @free + end - first }
   claim before corrupted() { not (old region).is_intact }
   claim @free <= old @free + 1
   claim slot_accesses() <= 4 * height + 6
+  claim before Region.slots_address(_, _, _, slots) { slots <= max(end - first, 1) }
 
-  child = region.child(node, first)
-  if child == no_fragment { return @give_back(region, node) }
+  if first == end { return @give_back(region, node) }
 
+  child = region.slot(node, first)
   @split(region, node, child)
   leaf = @detach_first_leaf(edit region, child, checked_size(height - 1))
   spec was = region
-  if region.child(node, first + 1) == no_fragment {
+  prove if region.is_intact {
+    @is_ready_for(region, Int(node), height, first + 1)
+      and @lacks_just(old self, Int(leaf), Int(leaf) + 1)
+  }
+
+  if first + 1 == end {
     @give_back(region, node)
     region.set_slot(node, first, no_fragment)
     proof if region.is_intact { stays_valid(self, was, region) }
     @add_free(edit region, leaf)
   } else {
     // The leaf becomes the parent of the other children, so that none of them has to be visited.
-    region.move_slots(node, first, to: leaf)
+    region.move_slots(node, first, end, to: leaf)
     proof if region.is_intact { steps.moving(@ledger, was, region, Int(node), Int(leaf)) }
     @ledger = proof_only(@ledger.moved(Int(node), Int(leaf)))
+    prove if region.is_intact { @is_ready_for(region, Int(leaf), height, first: 1) }
     @discard_headless(edit region, leaf, height)
   }
 }
@@ -429,6 +442,7 @@ pub fn Stock.release(edit self, edit region: Region, count: Size) {
   claim before corrupted() { not (old region).is_intact }
   claim old @free <= @free < old @free + count + region.geometry.fanout()
   claim slot_accesses() <= 64 * count
+  claim before Region.slots_address(_, _, _, slots) { slots == 1 }
 
   goal = @free + count
   while @free < goal and @occupied != 0 {
@@ -455,6 +469,7 @@ fn Stock.release_next(edit self, edit region: Region) {
   claim before corrupted() { not (old region).is_intact }
   claim if region.is_intact and old @free_list == no_fragment { @surplus(region) == old @free }
   claim slot_accesses() <= 64
+  claim before Region.slots_address(_, _, _, slots) { slots == 1 }
 
   edit queue = @queues[0]
   twig = queue.head
@@ -562,6 +577,7 @@ inline fn Stock.detach_next(edit self, edit region: Region) -> Fragment {
 
   claim before corrupted() { not (old region).is_intact }
   claim slot_accesses() <= 62
+  claim before Region.slots_address(_, _, _, slots) { slots == 1 }
 
   level = @occupied.trailing_zeros()
   proof if region.is_intact { the_lowest_bit_is_set(@occupied) }
@@ -606,6 +622,7 @@ inline fn Stock.detach_first_leaf(
 
   claim before corrupted() { not (old region).is_intact }
   claim slot_accesses() <= 4 * height
+  claim before Region.slots_address(_, _, _, slots) { slots == 1 }
 
   var node = root
   for level in reverse 0..height {

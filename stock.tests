@@ -10,7 +10,7 @@ fn small_region() -> Region {
 // Builds an index fragment over these children.
 fn Stock.index_over(edit self, edit region: Region, children: [Fragment]) -> Fragment {
   node = @withdraw(edit region)
-  region.clear_slots(node, 0)
+  region.clear_slots(node, 0, region.geometry.fanout())
   for slot, child in children { region.set_slot(node, slot, child) }
   node
 }

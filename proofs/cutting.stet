@@ -248,6 +248,27 @@ spec fn Tree.ends_at(self, geometry: Geometry, last: Int, height: Int, node: Int
   }
 }
 
+// From this height down, each fragment has all the children that it had when this leaf was last.
+spec fn is_uncut_below(layout: Layout, geometry: Geometry, last: Int, height: Int) -> Bool {
+  every level in 0..height {
+    layout.width(level)
+      == min(geometry.above(last, level) + 1, layout.width(level + 1) * geometry.fanout())
+  }
+}
+
+proof fn staying_uncut(cut: Cut, region: Region, depth: Int, rest: Layout, last: Int) {
+  require cut.is_possible(region, depth), rest == cut.rest() or rest == cut.rest_below()
+  require is_uncut_below(cut.layout, region.geometry, last, cut.height)
+
+  claim is_uncut_below(rest, region.geometry, last, cut.height - 1)
+
+  prove every level in 0..level_limit { 0 <= cut.kept(level) <= cut.layout.width(level) } by {
+    kept_is_in_range(cut, region, depth, level)
+  }
+
+  prove every level in 0..cut.height { rest.width(level) == cut.kept(level) }
+}
+
 proof fn shape_is_tapered(tree: Tree, region: Region) {
   require tree.is_in(region), tree.layout.width(0) > 0
 

@@ -345,9 +345,13 @@ pub proof fn moving(ledger: Ledger, before: Region, region: Region, node: Int, t
     role.first >= 1
   require before.has(to),
     not ledger.has(to),
-    region.has_moved_slots(before, node, role.first - 1, to)
+    region.has_moved_slots(before, node, role.first - 1, role.end, to)
 
   claim after.describes(region) and after.free_count() == ledger.free_count()
+  claim every chain in 0..chain_count {
+    head = ledger.head(chain)
+    after.head(chain) == head and (head == empty_slot or after.role(head) == ledger.role(head))
+  }
 
   count_same(
     range_list(0, ledger.count()),

@@ -123,19 +123,25 @@ proof fn other_slots_stay(region: Region, before: Region, node: Int, first: Int,
   claim region.differs_in_slots(before, node, first, end)
 }
 
-pub spec fn Region.has_moved_slots(self, before: Region, node: Int, first: Int, to: Int) -> Bool {
+pub spec fn Region.has_moved_slots(
+  self,
+  before: Region,
+  node: Int,
+  first: Int,
+  end: Int,
+  to: Int,
+) -> Bool {
   fanout = @geometry.fanout()
   @is_cut_like(before)
     and (every other in 0..@count() {
       other == node or other == to or @page(other) == before.page(other)
     })
     and (every slot in 0..fanout {
-      @word(node, slot) == if slot < first { before.word(node, slot) } else { empty_slot }
+      @word(node, slot) == if first <= slot < end { empty_slot } else { before.word(node, slot) }
     })
-    and (every slot in 0..fanout {
-      @word(to, slot)
-        == if first + slot < fanout { before.word(node, first + slot) } else { empty_slot }
-    })
+    and (every slot in 0..end - first { @word(to, slot) == before.word(node, first + slot) })
+    and @word(to, end - first) == empty_slot
+    and @word(to, fanout - 1) == empty_slot
 }
 
 // How many bytes are zeroed at a time.
