@@ -52,7 +52,9 @@ OutOfFragments is Shown {
 // every call keeps that so. Since an array can't be copied, it's so of any that a program passes.
 
 // Its stock really has the available fragments, and it's not behind with its releases.
-pub spec fn Pool.is_valid(self) -> Bool { @is_counted() and @left_to_dismantle() <= @awaiting }
+pub spec fn Pool.is_valid(self) -> Bool {
+  @is_counted() and @left_to_dismantle() <= @awaiting_release()
+}
 
 // How many fragments are really still in discarded trees.
 pub spec fn Pool.left_to_dismantle(self) -> Int { @available - @stock.free }
@@ -61,6 +63,12 @@ pub spec fn Pool.left_to_dismantle(self) -> Int { @available - @stock.free }
 // children of one index fragment.
 pub spec fn Pool.has_dismantled_little(self, before: Pool, limit: Int) -> Bool {
   @stock.free - before.stock.free <= limit + @geometry().fanout()
+}
+
+// Apart from any that a call gave up, four fewer fragments await release, or else none do.
+pub spec fn Pool.has_released_some(self, before: Pool) -> Bool {
+  given_up = max(@available - before.available, 0)
+  @awaiting_release() <= max(before.awaiting_release() + given_up - 4, 0)
 }
 
 // The array's tree is in the region, and none of its fragments is available.
@@ -104,6 +112,8 @@ pub spec fn Pool.has_rewritten(self, before: Pool, array: Array, start: Int, end
   @is_valid()
     and @holds(array)
     and @region.count() == before.region.count()
+    and @available == before.available
+    and @awaiting_release() == before.awaiting_release()
     and @has_same_bytes(array, before, array, 0, start)
     and @has_same_bytes(array, before, array, end, array.size)
     and every other: Array {
@@ -182,6 +192,7 @@ pub fn Pool.allocate(edit self, length: Size) -> Array fails OutOfFragments {
   }
 
   claim if (old self).is_valid() { @has_dismantled_little(old self, releases_per_call) }
+  claim if succeeds { @has_released_some(old self) }
   claim never allocates
 
   // Together, these say that a request to a valid pool always comes back, as they do further down.
@@ -225,6 +236,7 @@ pub fn Pool.resize(edit self, edit array: Array, length: Size) fails OutOfFragme
     )
   }
 
+  claim if succeeds and is_sound { @has_released_some(old self) }
   claim never allocates
   claim before corrupted() { not is_sound }
   claim never panics except [corrupted]
@@ -258,6 +270,7 @@ inline fn Pool.shorten(edit self, edit array: Array, length: Size) {
   claim if is_sound {
     @has_resized(old self, old array, array)
       and array.depth() == @geometry().depth(length)
+      and @has_released_some(old self)
       and @has_dismantled_little(
         old self,
         releases_per_call + if length < old array.size { (old array).depth() + 1 } else { 0 },
@@ -292,7 +305,7 @@ pub fn Pool.free(edit self, take array: Array) {
   spec old_cost = (old self).cost(old array.size)
   spec is_short = old_cost <= 63
 
-  claim @available == old @available + old_cost
+  claim @available == old @available + old_cost and @has_released_some(old self)
   claim if is_sound {
     @is_valid() and every other: Array {
       if (old self).holds(other) and (old self).are_apart(other, old array) {
