@@ -142,6 +142,7 @@ pub fn Pool.new(take region: List<u8>, geometry: Geometry, id: u32) -> Pool uses
 
   claim result.available == (old region.size) / geometry.fragment_size()
   claim result.geometry() == geometry and result.is_valid()
+  claim result.mark >> 32 == id
 
   Pool.with_mark(region, geometry, (u64(id) << 32) | u64(Random.below(1 << 32)))
 }
@@ -173,7 +174,10 @@ pub fn Pool.awaiting_release(self) -> Size { @awaiting }
 // Makes an array of this many zeros.
 pub fn Pool.allocate(edit self, length: Size) -> Array fails OutOfFragments {
   claim fails == (@cost(length) > old @available)
-  claim if fails { identical(self, old self) }
+  claim if fails OutOfFragments { needed, available } {
+    identical(self, old self) and needed == @cost(length) and available == @available
+  }
+
   claim if succeeds {
     result.size == length and @available == old @available - @cost(length)
   }
@@ -221,6 +225,10 @@ pub fn Pool.resize(edit self, edit array: Array, length: Size) fails OutOfFragme
   claim fails == (extra > old @available)
   claim if length <= old array.size { succeeds }
   claim if fails { identical(self, old self) and identical(array, old array) }
+  claim if fails OutOfFragments { needed, available } {
+    needed == extra and available == @available
+  }
+
   claim if succeeds {
     array.size == length and @available == old @available - extra
   }

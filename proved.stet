@@ -57,6 +57,16 @@ fn make_call(edit pool: Pool, edit arrays: List<Array>, call: Call) {
   }
 }
 
+// Pools with different ids never own the same array, whatever numbers they draw.
+pub fn make_two(take bytes: List<u8>, geometry: Geometry, id: u32, other_id: u32) -> (Pool, Pool)
+    uses Random.below {
+  require bytes.size / geometry.fragment_size() <= max_fragments, id != other_id
+
+  claim every array: Array { not (result.0.owns(array) and result.1.owns(array)) }
+
+  (Pool(bytes, geometry, id), Pool(bytes, geometry, other_id))
+}
+
 // A byte is what I last wrote, even after another array has come and gone and mine was resized.
 pub fn read_back(
   edit pool: Pool,
