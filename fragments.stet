@@ -86,6 +86,11 @@ pub spec fn Pool.are_apart(self, one: Array, other: Array) -> Bool {
 // What `get` would return.
 pub spec fn Pool.byte(self, array: Array, at: Int) -> u8 { array.tree.layout.byte(@region, at) }
 
+// Where that byte lies in the region.
+pub spec fn Pool.address(self, array: Array, at: Int) -> Int {
+  array.tree.layout.address(@geometry(), at)
+}
+
 pub spec fn Pool.has_same_bytes(
   self,
   array: Array,
@@ -121,11 +126,14 @@ pub spec fn Pool.has_rewritten(self, before: Pool, array: Array, start: Int, end
     }
 }
 
-// An array has its surviving bytes and then zeros. No other has changed.
+// An array has its surviving bytes, where they were, and then zeros. No other has changed.
 pub spec fn Pool.has_resized(self, before: Pool, was: Array, array: Array) -> Bool {
   @is_valid()
     and @holds(array)
     and @has_same_bytes(array, before, was, 0, min(array.size, was.size))
+    and (every at in 0..min(array.size, was.size) {
+      @address(array, at) == before.address(was, at)
+    })
     and (every at in was.size..array.size { @byte(array, at) == 0 })
     and every other: Array {
       if before.holds(other) and before.are_apart(other, was) {

@@ -410,6 +410,7 @@ pub inline fn Tree.grow(
     @is_valid(region, size)
       and @scene(region, stock).follows(start)
       and @scene(region, stock).has_same_bytes(start, old_size)
+      and @scene(region, stock).has_same_leaves(start)
       and @has_zeros(region, old_size, size)
   }
 
@@ -479,6 +480,7 @@ fn Tree.add_leaves(edit self, edit region: Region, edit stock: Stock, old_size: 
       and @layout.width(0) == leaves
       and @scene(region, stock).follows(start)
       and @scene(region, stock).has_same_bytes(start, old_end)
+      and @scene(region, stock).has_same_leaves(start)
       and @has_zeros(region, old_end, padded(region.geometry, size))
   }
 
@@ -707,6 +709,7 @@ pub fn Tree.shrink(edit self, edit region: Region, edit stock: Stock, old_size: 
     @is_valid(region, size)
       and @scene(region, stock).follows(start)
       and @scene(region, stock).has_same_bytes(start, size)
+      and @scene(region, stock).has_same_leaves(start)
       and 0 <= stock.free - old stock.free <= start.layout.size() - @layout.size()
   }
 

@@ -43,6 +43,13 @@ pub spec fn Scene.has_same_bytes(self, start: Scene, end: Int) -> Bool {
   }
 }
 
+// The leaves that both trees have are in the same fragments.
+pub spec fn Scene.has_same_leaves(self, start: Scene) -> Bool {
+  every leaf in 0..min(@layout.width(0), start.layout.width(0)) {
+    @layout.node(0, leaf) == start.layout.node(0, leaf)
+  }
+}
+
 // Between them, they have enough fragments for a tree with this many leaves.
 pub spec fn Scene.has_room_for(self, leaves: Int) -> Bool {
   @is_valid()

@@ -155,8 +155,10 @@ proof fn resizing(before: Pool, changed: Pool, after: Pool, was: Array, array: A
 
   require changed.holds(array), changed.scene(array).follows(start), changed.mark == before.mark
   require changed.scene(array).has_same_bytes(start, min(array.size, was.size))
+  require before.holds(was), changed.scene(array).has_same_leaves(start)
   require array.tree.has_zeros(changed.region, was.size, array.size)
   require after.is_valid(), after.region.count() == changed.region.count()
+  require after.geometry() == before.geometry()
   require every other: Array {
     if changed.holds(other) { after.keeps(changed, other) }
   }
