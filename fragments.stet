@@ -566,30 +566,59 @@ pub fn Pool.edit_runs<E>(
 
   claim if is_sound { @has_rewritten(old self, array, start, stop) }
 
+  // Each run has the bytes that come next, until one fails or the range is done.
+  claim before visit_run(run_end, run) {
+    at = run_end - run.size
+    visit_run never failed
+      and has_visited(start, at)
+      and if is_sound { (old self).has_bytes(array, at, run) }
+  } except [visit]
+
+  claim if visit_run failed _ { fails } else { succeeds and has_visited(start, stop) } except [
+    visit,
+  ]
+
   // A visitor can't reach this pool, but it may use another, which makes checks of its own.
   claim before corrupted() { not is_sound } except [visit]
 
   var walk = array.tree.walk(start, end else array.size)
   while walk.next(@region) is some(span) {
+    invariant visit_run never failed and has_visited(start, walk.at) and walk.at <= walk.end == stop
     invariant if is_sound {
-      start <= walk.at
+      start <= walk.at <= stop
         and walk.is_at(array.tree, @region, walk.at, stop)
-        and @has_rewritten(old self, array, start, stop)
-        and array.tree.layout.is_rewritten(@region, old @region, start, stop)
+        and @has_rewritten(old self, array, start, walk.at)
+        and array.tree.layout.is_rewritten(@region, old @region, start, walk.at)
     }
 
     spec was = @region
     spec count = span.end - span.start
-    visit(edit @region.bytes[span.start..span.end]) catch e {
+    proof if is_sound {
+      layouts.reading_a_run(array.tree.layout, @region, walk.at - count, count, span.start)
+    }
+
+    visit_run(walk.at, edit @region.bytes[span.start..span.end], visit) catch e {
       proof if is_sound {
-        editing(old self, was, self, array, start, stop, walk.at - count, count, span.start)
+        editing(old self, was, self, array, start, walk.at, walk.at - count, count, span.start)
       }
 
       fail e
     }
 
     proof if is_sound {
-      editing(old self, was, self, array, start, stop, walk.at - count, count, span.start)
+      editing(old self, was, self, array, start, walk.at, walk.at - count, count, span.start)
     }
   }
+}
+
+// A claim can't name a closure's calls, so they all go through here. Only claims read `_run_end`,
+// which is a position in the array.
+inline fn visit_run<E>(_run_end: Size, edit run: [u8], visit: fn(edit [u8]) fails E) fails E {
+  visit(edit run)
+}
+
+// The runs so far end at this position.
+spec fn has_visited(start: Int, end: Int) -> Bool {
+  (visit_run never called and end == start)
+    or (last visit_run(run_end) returned _ and run_end == end)
 }
