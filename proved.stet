@@ -19,7 +19,9 @@ pub type Call =
   | allocate(Size)
   | resize(Size, Size)
   | free(Size)
+  | set(Size, Size, u8)
   | write(Size, Size, List<u8>)
+  | edit_runs(Size, List<u8>)
   | release(Size)
 
 // A new pool stays sound through any series of calls, however many are refused.
@@ -50,8 +52,14 @@ fn make_call(edit pool: Pool, edit arrays: List<Array>, call: Call) {
       pool.resize(edit arrays[which], length) catch _ {}
     }
     :free(which) => if which < arrays.size { pool.free(arrays.swap_remove(which)) }
+    :set(which, at, byte) => if which < arrays.size and at < arrays[which].size {
+      pool.set(arrays[which], at, byte)
+    }
     :write(which, at, bytes) => if which < arrays.size and at + bytes.size <= arrays[which].size {
       pool.write(arrays[which], at, bytes)
+    }
+    :edit_runs(which, bytes) => if which < arrays.size {
+      overwrite_runs(edit pool, arrays[which], bytes) catch _ {}
     }
     :release(limit) => pool.release(limit)
   }
