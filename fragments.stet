@@ -155,7 +155,7 @@ pub fn Pool.new(take region: List<u8>, geometry: Geometry, id: u32) -> Pool uses
   Pool.with_mark(region, geometry, (u64(id) << 32) | u64(Random.below(1 << 32)))
 }
 
-// The same, for a device that has no random numbers or no heap.
+// The same, for a device that has no random numbers.
 pub fn Pool.with_mark(take region: List<u8>, geometry: Geometry, mark: u64) -> Pool {
   weakens "Two pools with the same mark accept each other's arrays, which corrupts them."
   require region.size / geometry.fragment_size() <= max_fragments
