@@ -64,6 +64,7 @@ internal fn Geometry.distance_above(self, left: Size, right: Size, height: Size)
   claim result == @above(right, height) - @above(left, height) and result <= right - left
   claim before corrupted() { height * @fanout_shift() >= 64 }
 
+  // Going up from either leaf is the same shift.
   proof {
     above_is_a_shift(self, left, height)
     above_is_a_shift(self, right, height)

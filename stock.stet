@@ -446,8 +446,9 @@ pub fn Stock.release(edit self, edit region: Region, count: Size) {
 
   goal = @free + count
   while @free < goal and @occupied != 0 {
-    // It keeps the same fragments, and passes its goal by less than a twig.
     invariant if region.is_intact { @is_rearranged(old self, region, old region) }
+
+    // It passes its goal by less than a twig.
     invariant old @free <= @free < goal + region.geometry.fanout()
     invariant slot_accesses() <= 64 * min(@free - old @free, count)
     decreases goal - @free

@@ -723,10 +723,7 @@ pub fn Tree.shrink(edit self, edit region: Region, edit stock: Stock, old_size: 
   if size == 0 {
     cost = region.geometry.cost(old_size)
     stock.adopt(proof_only(@whole(region).piece(region.count())))
-    proof if region.is_intact {
-      layouts.size_is_the_cost(@layout, region.geometry, @layout.width(0))
-      handing_over_all(self, start, stock, cost)
-    }
+    proof if region.is_intact { handing_over_all(self, start, stock, cost) }
 
     stock.discard(edit region, @root(cost), @depth)
     proof if region.is_intact { emptying(start, stock, region) }

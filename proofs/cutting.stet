@@ -326,10 +326,6 @@ proof fn cutting(cut: Cut, before: Scene, depth: Int, adopter: Stock, after: Sce
   claim before.layout.size() - after.layout.size()
     >= cut.layout.width(cut.height - 1) - cut.kept(cut.height - 1)
 
-  prove every level in 0..level_limit { 0 <= cut.kept(level) <= cut.layout.width(level) } by {
-    kept_is_in_range(cut, before.region, depth, level)
-  }
-
   prove every level in 0..cut.height { geometry.above(last, level) < cut.kept(level) } by {
     path_is_kept(cut, geometry, last, level)
   }

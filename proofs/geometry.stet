@@ -116,7 +116,6 @@ pub proof fn depth_is_small(geometry: Geometry, leaves: Int, depth: Int) {
   if depth > 0 {
     width_by_depth(geometry, leaves, depth, depth - 1)
     above_is_a_shift(geometry, leaves - 1, depth - 1)
-    prove (depth - 1) * geometry.fanout_shift() < 32
   }
 }
 

@@ -139,9 +139,10 @@ proof fn padding(geometry: Geometry, leaf: Int, bytes: Int) {
   claim padded(geometry, 0) == 0
 
   if size == 16 {
-    // A line is a whole leaf here, and in the next case.
+    // A line is a whole leaf here.
     prove line_of(geometry) == 16
   } else if size == 32 {
+    // So it is here.
     prove line_of(geometry) == 32
   } else {
     prove line_of(geometry) == 64 and size % 64 == 0
@@ -533,8 +534,6 @@ proof fn zeroing_the_last_leaf(tree: Tree, start: Scene, region: Region, old_siz
     rest_of_the_last_leaf(tree, start.region, old_size, size)
     layouts.writing_a_run(tree.layout, start.region, region, line_end, count, address)
     rewriting(start, region, line_end, line_end + count)
-  } else {
-    prove min(padded(geometry, size), leaf_end) <= padded(geometry, old_size)
   }
 }
 

@@ -171,8 +171,5 @@ proof fn resizing(before: Pool, changed: Pool, after: Pool, was: Array, array: A
     if before.holds(other) and before.are_apart(other, was) {
       after.keeps(before, other) and after.are_apart(other, array)
     }
-  } by {
-    prove changed.keeps(before, other) and changed.are_apart(other, array)
-    prove after.keeps(changed, other)
   }
 }

@@ -100,7 +100,6 @@ proof fn leaf_run(tree: Tree, region: Region, twig: Int, slot: Int, offset: Int,
     region.word(tree.layout.node(1, twig), slot) * size + offset,
   )
 
-  path_exists(tree, region, leaf, 1)
   layouts.slots_are_children(tree.layout, region, 1, twig)
   layouts.adjacent_leaves_make_a_run(tree.layout, region, leaf, 1, offset, count)
 }
