@@ -75,6 +75,26 @@ pub fn make_two(take bytes: List<u8>, geometry: Geometry, id: u32, other_id: u32
   (Pool(bytes, geometry, id), Pool(bytes, geometry, other_id))
 }
 
+// Stands in for the host, whose use of the heap no claim can cover.
+type Drawn { number: u32 }
+
+Drawn is Random {
+  fn below(self, n: Int) -> Int {
+    if n <= 0 { 0 } else { @number % n }
+  }
+
+  fn bytes(self, n: Int) -> List<u8> { List.filled(n, u8.wrap(@number)) }
+}
+
+// Apart from the drawing of its number, whatever that is, `Pool(…)` never uses the heap.
+pub fn make_with_number(take bytes: List<u8>, geometry: Geometry, id: u32, number: u32) -> Pool {
+  require bytes.size / geometry.fragment_size() <= max_fragments
+
+  claim never allocates
+
+  with Random = Drawn { number } { Pool(bytes, geometry, id) }
+}
+
 // A byte is what I last wrote, even after another array has come and gone and mine was resized.
 pub fn read_back(
   edit pool: Pool,
