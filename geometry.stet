@@ -152,6 +152,14 @@ pub fn Geometry.depth(self, length: Size) -> Size {
   depth
 }
 
+// The exact number of fragments that a queue of this many bytes takes. It may start anywhere in a
+// fragment, so each level may need one more than an array's does.
+pub fn Geometry.queue_cost(self, length: Size) -> Size {
+  claim result == if length == 0 { 0 } else { @cost(length) + @depth(length) + 1 }
+
+  if length == 0 { 0 } else { @cost(length) + @depth(length) + 1 }
+}
+
 // The fragments in a level of this width, and in all the levels that it needs above it.
 pub spec fn tree_size(width: Int, fanout: Int) -> Int {
   decreases max(width, 0)

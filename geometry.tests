@@ -29,3 +29,20 @@ test "the extra cost of a longer array is the difference between the two" (one: 
   (shorter, longer) = (min(Int(one), Int(other)), max(Int(one), Int(other)))
   expect geometry.extra_cost(shorter, longer) == geometry.cost(longer) - geometry.cost(shorter)
 }
+
+fn queue_cost(fragment_size: FragmentSize, length: Size) -> Int {
+  Geometry(fragment_size).queue_cost(length)
+}
+
+test queue_cost {
+  16, 0        => 0
+  16, 1        => 2
+  16, 16       => 2
+  16, 17       => 5
+  16, 64       => 7
+  16, 65       => 11
+  16, 1000     => 88
+  256, 1000    => 7
+  64, 48 << 20 => 838_867
+  16, 1 << 56  => 6_004_799_503_160_688
+}
