@@ -57,6 +57,17 @@ internal fn Geometry.slot_toward(self, leaf: Size, height: Size) -> Size {
   (leaf >> shift) & (@fanout() - 1)
 }
 
+// Which fragment of its level lies this high above a leaf.
+internal fn Geometry.index_above(self, leaf: Size, height: Size) -> Size {
+  claim result == @above(leaf, height)
+  claim before corrupted() { height * @fanout_shift() >= 64 }
+
+  proof above_is_a_shift(self, leaf, height)
+  shift = height * @fanout_shift()
+  check(shift < 64)
+  leaf >> shift
+}
+
 // How far apart the fragments that are this high above two leaves lie in their level.
 internal fn Geometry.distance_above(self, left: Size, right: Size, height: Size) -> Size {
   require left <= right

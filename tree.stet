@@ -125,7 +125,7 @@ inline fn contiguous_tree(edit region: Region, first_leaf: Fragment, size: Size)
 }
 
 // The depth of an array of this size, which has to fit in a region.
-inline fn height_of(geometry: Geometry, size: Size) -> Height {
+pub inline fn height_of(geometry: Geometry, size: Size) -> Height {
   spec fits = geometry.leaves(size) <= empty_slot
 
   claim result == geometry.depth(size)

@@ -1,0 +1,167 @@
+// The fragments of one queue. Think of two full trees of the queue's depth, side by side. Its bytes
+// are a stretch of their leaves that starts in the first tree, and it has just the fragments above
+// that stretch. Their other slots, and the other bytes of its leaves, may hold anything.
+//
+// How many fragments that takes depends on where the stretch starts. The queue holds spares to make
+// up its cost, so that nothing else can take what it will need when it has moved on.
+
+import ./checks { check, checked_size, corrupted }
+import ./geometry as shape { Geometry }
+import ./region { Fragment, Region, no_fragment }
+import ./stock { Height, Stock, max_height }
+import ./tree { height_of }
+
+// A queue has at most one spare for each level.
+const max_spares = max_height + 1
+
+type SpareCount = Int where 0 <= it <= max_spares
+
+pub type Forest {
+  // The roots above the oldest byte and the newest, which may be the same.
+  front: Fragment = no_fragment,
+  back: Fragment = no_fragment,
+  pub readonly depth: Height = 0,
+  // Which of the first tree's leaves has the oldest byte, and where that byte lies in it.
+  first_leaf: Size = 0,
+  offset: Size = 0,
+  spares: [Fragment; max_spares] = [no_fragment; max_spares],
+  spare_count: SpareCount = 0,
+}
+
+// Which leaf has one of the queue's bytes.
+inline fn Forest.leaf_at(self, geometry: Geometry, at: Size) -> Size {
+  checked_size(@first_leaf + ((@offset + at) >> geometry.shift))
+}
+
+// The fragment at this index in a level.
+inline fn Forest.node(self, region: Region, height: Size, index: Size) -> Fragment {
+  geometry = region.geometry
+  hops = checked_size(@depth - height)
+  var node = if geometry.index_above(index, hops) == 0 { @front } else { @back }
+  for hops_left in reverse 0..hops {
+    node = region.slot(node, geometry.slot_toward(index, hops_left + 1))
+  }
+
+  node
+}
+
+// Where one of the queue's bytes lies in the region.
+pub inline fn Forest.address(self, region: Region, at: Size) -> Int {
+  geometry = region.geometry
+  leaf = @node(region, 0, @leaf_at(geometry, at))
+  region.address(leaf) + ((@offset + at) & (geometry.fragment_size() - 1))
+}
+
+// Makes room for more bytes at the back, which the caller has to write. The stock has to hold the
+// difference between the two costs.
+pub fn Forest.grow(edit self, edit region: Region, edit stock: Stock, old_size: Size, size: Size) {
+  require old_size < size
+
+  geometry = region.geometry
+  depth = height_of(geometry, size)
+  old_last_leaf = @leaf_at(geometry, max(old_size - 1, 0))
+  last_leaf = @leaf_at(geometry, size - 1)
+
+  // This comes first, since the stock may have nothing but the spares that it gets back.
+  @keep_spares(
+    edit region,
+    edit stock,
+    spares_needed(geometry, size, @first_leaf, last_leaf, depth),
+  )
+  if old_size == 0 {
+    @front = stock.withdraw(edit region)
+    @back = @front
+  }
+
+  while @depth < depth { @add_level(edit region, edit stock) }
+
+  if old_last_leaf < last_leaf {
+    @add_leaves(edit region, edit stock, old_last_leaf, last_leaf)
+  }
+}
+
+// How many of the fragments that a queue costs don't lie above its leaves.
+fn spares_needed(
+  geometry: Geometry,
+  size: Size,
+  first_leaf: Size,
+  last_leaf: Size,
+  depth: Height,
+) -> SpareCount {
+  require size > 0
+
+  var first = first_leaf, last = last_leaf, last_in_array = (size - 1) >> geometry.shift, count = 0
+  for _ in 0..depth + 1 {
+    if last - first == last_in_array { count += 1 }
+    first >>= geometry.fanout_shift()
+    last >>= geometry.fanout_shift()
+    last_in_array >>= geometry.fanout_shift()
+  }
+
+  count
+}
+
+fn Forest.keep_spares(edit self, edit region: Region, edit stock: Stock, count: SpareCount) {
+  while @spare_count > count {
+    @spare_count -= 1
+    stock.add_free(edit region, @spares[@spare_count])
+  }
+
+  while @spare_count < count {
+    @spares[@spare_count] = stock.withdraw(edit region)
+    @spare_count += 1
+  }
+}
+
+// Puts one new root over the present ones.
+fn Forest.add_level(edit self, edit region: Region, edit stock: Stock) {
+  require @depth < max_height
+
+  root = stock.withdraw(edit region)
+  region.set_slot(root, 0, @front)
+  region.set_slot(root, 1, @back)
+  (@front, @back) = (root, root)
+  @depth += 1
+}
+
+// Extends each level, from the roots down, until it ends above a new last leaf.
+fn Forest.add_leaves(
+  edit self,
+  edit region: Region,
+  edit stock: Stock,
+  old_last_leaf: Size,
+  last_leaf: Size,
+) {
+  geometry = region.geometry
+  if geometry.index_above(old_last_leaf, @depth) < geometry.index_above(last_leaf, @depth) {
+    @back = stock.withdraw(edit region)
+  }
+
+  for height in reverse 0..Int(@depth) {
+    old_last = geometry.index_above(old_last_leaf, height)
+    last = geometry.index_above(last_leaf, height)
+    @extend_level(edit region, edit stock, height, old_last, last)
+  }
+}
+
+// Adds the fragments of a level that follow index `old_last`, as far as `last`.
+inline fn Forest.extend_level(
+  self,
+  edit region: Region,
+  edit stock: Stock,
+  height: Size,
+  old_last: Size,
+  last: Size,
+) {
+  require height < max_height
+
+  geometry = region.geometry
+  var index = old_last + 1
+  while index <= last {
+    parent = @node(region, height + 1, index >> geometry.fanout_shift())
+    slot = geometry.slot_toward(index, 1)
+    count = min(geometry.fanout() - slot, last + 1 - index)
+    stock.withdraw_into(edit region, parent, slot, slot + count)
+    index += count
+  }
+}

@@ -1,0 +1,38 @@
+// A forest that has a region to itself, whose bytes start as rubbish.
+type Plot { region: Region, stock: Stock, forest: Forest = Forest {}, size: Size = 0 }
+
+const small = Geometry(16)
+
+// Its region has just enough fragments for a queue of this length.
+fn Plot.new(length: Size) -> Plot {
+  count = small.queue_cost(length)
+  Plot { region: Region(List.filled(count * 16, u8(0xa5)), small), stock: Stock(count) }
+}
+
+fn Plot.resize(edit self, size: Size) {
+  if size > @size { @forest.grow(edit @region, edit @stock, @size, size) }
+  @size = size
+}
+
+fn Plot.addresses(self) -> List<Int> { List.filled_by(@size, at => @forest.address(@region, at)) }
+
+// Each byte has a place of its own, and the stock has all that the queue doesn't cost.
+fn Plot.expect_shape(edit self) {
+  count = @region.fragment_count()
+  @stock.release(edit @region, count)
+  expect @stock.free == count - small.queue_cost(@size)
+  expect @forest.depth == small.depth(@size) and Set.of(@addresses()).size == @size
+}
+
+// These are on and beside the edges of leaves, index fragments and levels.
+const edge_lengths = [0, 1, 15, 16, 17, 33, 63, 64, 65, 129, 256, 257, 321, 1024, 1025]
+
+test "a forest grows within its cost, and its bytes stay where they are" {
+  (size, added) = (each(edge_lengths), each(edge_lengths))
+  var plot = Plot(size + added)
+  plot.resize(size)
+  before = plot.addresses()
+  plot.resize(size + added)
+  plot.expect_shape()
+  expect plot.addresses()[..size] == before
+}
