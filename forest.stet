@@ -33,6 +33,11 @@ inline fn Forest.leaf_at(self, geometry: Geometry, at: Size) -> Size {
   checked_size(@first_leaf + ((@offset + at) >> geometry.shift))
 }
 
+// Where it lies in that leaf.
+inline fn Forest.offset_at(self, geometry: Geometry, at: Size) -> Size {
+  (@offset + at) & (geometry.fragment_size() - 1)
+}
+
 // The fragment at this index in a level.
 inline fn Forest.node(self, region: Region, height: Size, index: Size) -> Fragment {
   geometry = region.geometry
@@ -49,7 +54,7 @@ inline fn Forest.node(self, region: Region, height: Size, index: Size) -> Fragme
 pub inline fn Forest.address(self, region: Region, at: Size) -> Int {
   geometry = region.geometry
   leaf = @node(region, 0, @leaf_at(geometry, at))
-  region.address(leaf) + ((@offset + at) & (geometry.fragment_size() - 1))
+  region.address(leaf) + @offset_at(geometry, at)
 }
 
 // Makes room for more bytes at the back, which the caller has to write. The stock has to hold the
@@ -164,4 +169,109 @@ inline fn Forest.extend_level(
     stock.withdraw_into(edit region, parent, slot, slot + count)
     index += count
   }
+}
+
+// Drops bytes from the front, until this many are left.
+pub fn Forest.shrink(
+  edit self,
+  edit region: Region,
+  edit stock: Stock,
+  old_size: Size,
+  size: Size,
+) {
+  require size < old_size
+
+  @keep_newest(edit region, edit stock, old_size, max(size, 1))
+  if size == 0 {
+    @keep_spares(edit region, edit stock, 0)
+    @free_roots(edit region, edit stock)
+    self = Forest {}
+  }
+}
+
+// The newest byte stays, so every subtree that goes whole is full.
+fn Forest.keep_newest(
+  edit self,
+  edit region: Region,
+  edit stock: Stock,
+  old_size: Size,
+  size: Size,
+) {
+  require 0 < size <= old_size
+
+  geometry = region.geometry
+  depth = height_of(geometry, size)
+  first_leaf = @leaf_at(geometry, old_size - size)
+  last_leaf = @leaf_at(geometry, old_size - 1)
+  if @first_leaf < first_leaf { @remove_leaves(edit region, edit stock, first_leaf) }
+  while @depth > depth { @remove_level(edit region, edit stock, last_leaf) }
+
+  @keep_spares(edit region, edit stock, spares_needed(geometry, size, first_leaf, last_leaf, depth))
+
+  // The leaves are counted from the new front root, so no number grows with the queue's age.
+  @first_leaf = geometry.leaf_within(first_leaf, depth)
+  @offset = @offset_at(geometry, old_size - size)
+}
+
+// It only walks the paths to the old first leaf and the new one. It frees the fragments that are on
+// just the old path, and gives the stock whatever lies between the two.
+fn Forest.remove_leaves(edit self, edit region: Region, edit stock: Stock, first_leaf: Size) {
+  geometry = region.geometry
+
+  // This comes first, since `discard_children` needs a fragment and the stock may have none.
+  stock.add_free(edit region, @node(region, 0, @first_leaf))
+
+  var left = @front
+  if geometry.index_above(first_leaf, @depth) > 0 { @front = @back }
+  var right = @front
+  for below in reverse 0..Int(@depth) {
+    height = below + 1
+    left_slot = geometry.slot_toward(@first_leaf, height)
+    right_slot = geometry.slot_toward(first_leaf, height)
+    children = (region.slot(left, left_slot), region.slot(right, right_slot))
+    if left == right {
+      discard_children(edit region, edit stock, left, height, left_slot + 1, right_slot)
+    } else {
+      discard_children(edit region, edit stock, left, height, left_slot + 1, geometry.fanout())
+      discard_children(edit region, edit stock, right, height, 0, right_slot)
+      stock.add_free(edit region, left)
+    }
+
+    (left, right) = children
+  }
+
+  @first_leaf = first_leaf
+}
+
+// Gives the stock the full subtrees in a node's slots from `first` up to `end`. They get a parent
+// of their own, so that none of them has to be visited.
+fn discard_children(
+  edit region: Region,
+  edit stock: Stock,
+  node: Fragment,
+  height: Size,
+  first: Size,
+  end: Size,
+) {
+  if first >= end { return }
+
+  parent = stock.withdraw(edit region)
+  region.copy_children(node, first, end, to: parent)
+  stock.discard(edit region, parent, height)
+}
+
+// Replaces the roots with their children, of which there are no more than two.
+fn Forest.remove_level(edit self, edit region: Region, edit stock: Stock, last_leaf: Size) {
+  require @depth > 0
+
+  front = region.slot(@front, region.geometry.slot_toward(@first_leaf, @depth))
+  back = region.slot(@back, region.geometry.slot_toward(last_leaf, @depth))
+  @free_roots(edit region, edit stock)
+  (@front, @back) = (front, back)
+  @depth -= 1
+}
+
+fn Forest.free_roots(self, edit region: Region, edit stock: Stock) {
+  stock.add_free(edit region, @front)
+  if @back != @front { stock.add_free(edit region, @back) }
 }

@@ -11,6 +11,7 @@ fn Plot.new(length: Size) -> Plot {
 
 fn Plot.resize(edit self, size: Size) {
   if size > @size { @forest.grow(edit @region, edit @stock, @size, size) }
+  if size < @size { @forest.shrink(edit @region, edit @stock, @size, size) }
   @size = size
 }
 
@@ -35,4 +36,31 @@ test "a forest grows within its cost, and its bytes stay where they are" {
   plot.resize(size + added)
   plot.expect_shape()
   expect plot.addresses()[..size] == before
+}
+
+test "wherever it starts, a forest loses its front and keeps the rest where it is" {
+  (size, dropped, start) = (each(edge_lengths), each(edge_lengths), each(0, 1, 63, 250, 1023, 4090))
+  if dropped > size { return }
+
+  var plot = Plot(start + size)
+  plot.resize(start + size)
+  plot.resize(size)
+  before = plot.addresses()
+  plot.resize(size - dropped)
+  plot.expect_shape()
+  expect plot.addresses() == before[dropped..]
+}
+
+test "a forest moves on within its cost, and its numbers don't grow" {
+  (size, step) = (each(2, 16, 17, 64, 65, 256, 257), each(1, 15, 49, 200))
+  if step > size { return }
+
+  var plot = Plot(size)
+  for _ in 0..2100 by step {
+    plot.resize(size)
+    plot.expect_shape()
+    expect plot.forest.first_leaf < small.fanout().pow(plot.forest.depth)
+      and plot.forest.offset < 16
+    plot.resize(size - step)
+  }
 }

@@ -68,6 +68,13 @@ internal fn Geometry.index_above(self, leaf: Size, height: Size) -> Size {
   leaf >> shift
 }
 
+// How many leaves come before this one, under the fragment that's this high above it.
+internal fn Geometry.leaf_within(self, leaf: Size, height: Size) -> Size {
+  shift = height * @fanout_shift()
+  check(shift < 63)
+  leaf & ((1 << shift) - 1)
+}
+
 // How far apart the fragments that are this high above two leaves lie in their level.
 internal fn Geometry.distance_above(self, left: Size, right: Size, height: Size) -> Size {
   require left <= right

@@ -165,8 +165,22 @@ pub fn Region.copy_slots(
   }
 }
 
-// Moves a node's slots from `first` up to `end` into another node, where they start at slot 0. Of
-// that node's other slots, only the next and the last are emptied, since there may be millions.
+// Copies some of a node's slots into another node, where they start at slot 0. Of that node's other
+// slots, only the next and the last are emptied, since there may be millions.
+pub inline fn Region.copy_children(
+  edit self,
+  node: Fragment,
+  first: Size,
+  end: Size,
+  to: Fragment,
+) {
+  count = checked_size(end - first)
+  @copy_slots(node, first, count, to, at: 0)
+  @set_slot(to, count, no_fragment)
+  @set_slot(to, @geometry.fanout() - 1, no_fragment)
+}
+
+// The same, and then empties the slots that it copied.
 pub fn Region.move_slots(edit self, node: Fragment, first: Size, end: Size, to: Fragment) {
   spec fits = (old self).has(Int(node))
     and (old self).has(Int(to))
@@ -176,10 +190,7 @@ pub fn Region.move_slots(edit self, node: Fragment, first: Size, end: Size, to: 
   claim if fits { @has_moved_slots(old self, Int(node), first, end, Int(to)) }
   claim before corrupted() { not fits }
 
-  count = checked_size(end - first)
-  @copy_slots(node, first, count, to, at: 0)
-  @set_slot(to, count, no_fragment)
-  @set_slot(to, @geometry.fanout() - 1, no_fragment)
+  @copy_children(node, first, end, to)
   @clear_slots(node, first, end)
 }
 
