@@ -7,9 +7,9 @@
 
 import ./checks { check, checked_size, corrupted }
 import ./geometry as shape { Geometry }
-import ./region { Fragment, Region, no_fragment }
+import ./region { Fragment, Region, copy_bytes, no_fragment }
 import ./stock { Height, Stock, max_height }
-import ./tree { height_of }
+import ./tree { Span, height_of }
 
 // A queue has at most one spare for each level.
 const max_spares = max_height + 1
@@ -55,6 +55,75 @@ pub inline fn Forest.address(self, region: Region, at: Size) -> Int {
   geometry = region.geometry
   leaf = @node(region, 0, @leaf_at(geometry, at))
   region.address(leaf) + @offset_at(geometry, at)
+}
+
+// Fills `out` from position `at` on.
+pub fn Forest.read(self, region: Region, at: Size, edit out: [u8]) {
+  require at + out.size <= 1 << 56
+
+  var cursor = Cursor(at, at + out.size)
+  while cursor.at < cursor.end {
+    done = cursor.at - at
+    span = cursor.advance(self, region)
+    copy_bytes(edit out[done..cursor.at - at], region.bytes[span.start..span.end])
+  }
+}
+
+// Overwrites the bytes from position `at` on.
+pub fn Forest.write(self, edit region: Region, at: Size, bytes: [u8]) {
+  require at + bytes.size <= 1 << 56
+
+  var cursor = Cursor(at, at + bytes.size)
+  while cursor.at < cursor.end {
+    done = cursor.at - at
+    span = cursor.advance(self, region)
+    copy_bytes(edit region.bytes[span.start..span.end], bytes[done..cursor.at - at])
+  }
+}
+
+// A walk over part of a queue. It only goes back to a root when it leaves a twig.
+pub type Cursor { pub readonly at: Size, pub readonly end: Size, twig: Fragment = no_fragment }
+
+pub fn Cursor.new(start: Size, end: Size) -> Cursor { Cursor { at: start, end } }
+
+// Returns where the next run lies. Leaves that are adjacent in the region make one run if they have
+// the same twig.
+pub inline fn Cursor.advance(edit self, forest: Forest, region: Region) -> Span {
+  require @at < @end
+
+  geometry = region.geometry
+  leaf = forest.leaf_at(geometry, @at)
+  offset = forest.offset_at(geometry, @at)
+  var size = geometry.fragment_size() - offset
+  first = if forest.depth == 0 {
+    forest.node(region, 0, leaf)
+  } else {
+    slot = geometry.slot_toward(leaf, 1)
+    if slot == 0 or @twig == no_fragment {
+      @twig = forest.node(region, 1, leaf >> geometry.fanout_shift())
+    }
+
+    limit = min(geometry.fanout() - 1 - slot, (offset + @end - @at - 1) >> geometry.shift)
+    size += count_adjacent(region, @twig, slot, limit) << geometry.shift
+    region.slot(@twig, slot)
+  }
+
+  start = region.address(first) + offset
+  size = min(size, @end - @at)
+  @at += size
+  region.check_range(start, size)
+  Span { start, end: start + size }
+}
+
+// How many of the leaves after this slot's follow it in the region, up to a limit.
+inline fn count_adjacent(region: Region, twig: Fragment, slot: Size, limit: Size) -> Size {
+  first = Int(region.slot(twig, slot))
+  var count = 0
+  while count < limit and Int(region.slot(twig, slot + count + 1)) == first + count + 1 {
+    count += 1
+  }
+
+  count
 }
 
 // Makes room for more bytes at the back, which the caller has to write. The stock has to hold the

@@ -64,3 +64,21 @@ test "a forest moves on within its cost, and its numbers don't grow" {
     plot.resize(size - step)
   }
 }
+
+test "a range is written to its bytes' addresses, and read from them" {
+  (start, end) = (each(edge_lengths), each(edge_lengths))
+  if start > end { return }
+
+  var plot = Plot(end + 250)
+  plot.resize(end + each(0, 9, 250))
+  plot.resize(end)
+  bytes = List.filled_by(end - start, at => u8(at % 251))
+  var expected = copy plot.region.bytes
+  for at, address in plot.addresses()[start..] { expected[address] = bytes[at] }
+  plot.forest.write(edit plot.region, start, bytes)
+  expect plot.region.bytes == expected
+
+  var out = List.filled(bytes.size, u8(0))
+  plot.forest.read(plot.region, start, edit out)
+  expect out == bytes
+}
