@@ -28,6 +28,8 @@ pub type Forest {
   spare_count: SpareCount = 0,
 }
 
+pub fn Forest.new() -> Forest { Forest {} }
+
 // Which leaf has one of the queue's bytes.
 inline fn Forest.leaf_at(self, geometry: Geometry, at: Size) -> Size {
   checked_size(@first_leaf + ((@offset + at) >> geometry.shift))

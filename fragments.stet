@@ -1,13 +1,14 @@
-// An allocator that builds byte arrays of any length from equal fragments under a shallow index, so
-// that scattered free space can always be used.
+// An allocator that builds arrays and queues of bytes from equal fragments under a shallow index,
+// so that scattered free space can always be used.
 
 pub module
 
 must only panic explicitly
 
-part proofs/pool
+part queues, proofs/pool
 
 import ./checks { check, checked_size, corrupted }
+import ./forest { Cursor, Forest }
 import ./geometry as shape
 import ./proofs/layout as layouts
 import ./region { Region, max_fragments, slot_accesses }
@@ -17,7 +18,8 @@ import ./tree { Scene, Tree, Walk, empty_scene }
 pub type FragmentSize = shape.FragmentSize
 pub type Geometry = shape.Geometry
 
-// How many waiting fragments each successful allocation, resize or free releases.
+// How many waiting fragments each successful allocation, resize or free releases. So does making a
+// queue, adding to one or dropping from one.
 pub const releases_per_call = 4
 
 // A region of memory, and the record of which of its fragments are in use.
@@ -40,8 +42,8 @@ pub unique type Pool {
 // that leaks one, frees it twice or uses it after freeing it.
 pub unique type Array { pub readonly size: Size, tree: Tree, mark: u64 } must finish
 
-// A request needed more fragments than were available, and changed nothing. For a resize, `needed`
-// leaves out those that the array already has.
+// A request needed more fragments than were available, and changed nothing. `needed` leaves out
+// those that the array or the queue already has.
 pub data OutOfFragments { needed: Size, available: Size }
 
 OutOfFragments is Shown {
