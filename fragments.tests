@@ -408,8 +408,8 @@ fn Pool.expect_index_to_agree(self, array: Array) {
 }
 
 // Expects every fragment to be in exactly one array or else in the stock, by emptying a copy of
-// that.
-fn Pool.audit(self, arrays: [Array], model: Model) {
+// that. The only exceptions are as many as the queues cost, which are all that those need.
+fn Pool.audit(self, arrays: [Array], queues: [Queue], model: Model) {
   var found = List<Int>()
   for array in arrays {
     before = found.size
@@ -427,7 +427,16 @@ fn Pool.audit(self, arrays: [Array], model: Model) {
   for _ in 0..@available { found.push(Int(stock.withdraw(edit region))) }
   stock.release(edit region, 1)
   expect stock.free == 0
-  expect found.sorted() == List.filled_by(model.fragment_count, number => number)
+  expect found.size == Set.of(found).size == model.fragment_count - model.held_by_queues()
+  expect found.all(number => number < model.fragment_count)
+
+  size = model.fragment_size
+  for number in found { region.bytes[number * size..(number + 1) * size].fill(0xee) }
+  for which, queue in queues {
+    var out = zeros(queue.size)
+    queue.forest.read(region, 0, edit out)
+    expect out == model.queues[which] and queue.depth() == model.depth(queue.size)
+  }
 }
 
 // The first number of a step that has an array picks one of those that exist.
@@ -527,7 +536,7 @@ fn compare_with_model(fragment_size: FragmentSize, fragment_count: Size, steps: 
     pool.take_step(edit arrays, edit model, step)
     expect pool.stock.free - free_before < most_released(step) + fragment_size / 4
     expect pool.available == model.available() and pool.awaiting_release() == model.awaiting
-    pool.audit(arrays, model)
+    pool.audit(arrays, [], model)
     for which, expected in model.arrays {
       var out = zeros(arrays[which].size)
       pool.read(arrays[which], 0, edit out)
@@ -537,7 +546,7 @@ fn compare_with_model(fragment_size: FragmentSize, fragment_count: Size, steps: 
 
   for array in take arrays { pool.free(array) }
   model.arrays.clear()
-  pool.audit([], model)
+  pool.audit([], [], model)
 }
 
 test "a pool agrees with plain lists" (steps: List<Step>) {

@@ -1,10 +1,11 @@
-// A plain version of the package. Each array is an ordinary list, and the free space is just
-// numbers.
+// A plain version of the package. Each array or queue is an ordinary list, and the free space is
+// just numbers.
 
 pub data Model {
   fragment_size: Int,
   fragment_count: Int,
   arrays: List<List<u8>> = [],
+  queues: List<List<u8>> = [],
   // A request uses the fragments that were released, then those that await release, and only then
   // those that were never used.
   released: Int = 0,
@@ -26,7 +27,21 @@ pub fn Model.cost(self, length: Int) -> Int {
   total
 }
 
-pub fn Model.available(self) -> Int { @fragment_count - @arrays.sum(array => @cost(array.size)) }
+pub fn Model.queue_cost(self, length: Int) -> Int {
+  if length == 0 { 0 } else { @cost(length) + @depth(length) + 1 }
+}
+
+pub fn Model.held_by_queues(self) -> Int { @queues.sum(queue => @queue_cost(queue.size)) }
+
+pub fn Model.available(self) -> Int {
+  @fragment_count - @arrays.sum(array => @cost(array.size)) - @held_by_queues()
+}
+
+fn Model.use(edit self, count: Int) {
+  from_released = min(count, @released)
+  @released -= from_released
+  @awaiting -= min(count - from_released, @awaiting)
+}
 
 // Returns false if there isn't room.
 pub fn Model.resize(edit self, which: Int, length: Size) -> Bool {
@@ -35,9 +50,7 @@ pub fn Model.resize(edit self, which: Int, length: Size) -> Bool {
   if extra > @available() { return false }
 
   if extra >= 0 {
-    from_released = min(extra, @released)
-    @released -= from_released
-    @awaiting -= min(extra - from_released, @awaiting)
+    @use(extra)
   } else {
     @awaiting -= extra
     @release(@released_at_once(size, length))
@@ -75,6 +88,37 @@ pub fn Model.allocate(edit self, length: Size) -> Bool {
 pub fn Model.free(edit self, which: Int) {
   _ = @resize(which, 0)
   _ = @arrays.swap_remove(which)
+}
+
+pub fn Model.new_queue(edit self) {
+  @queues.push([])
+  @release(4)
+}
+
+// Returns false if there isn't room.
+pub fn Model.append(edit self, which: Int, bytes: [u8]) -> Bool {
+  size = @queues[which].size
+  extra = @queue_cost(size + bytes.size) - @queue_cost(size)
+  if extra > @available() { return false }
+
+  @use(extra)
+  @release(4)
+  @queues[which].extend(bytes)
+  true
+}
+
+// One of the fragments that it gives up is released at once.
+pub fn Model.drop_front(edit self, which: Int, count: Size) {
+  size = @queues[which].size
+  @awaiting += @queue_cost(size) - @queue_cost(size - count)
+  @release(if @queue_cost(size - count) < @queue_cost(size) { 5 } else { 4 })
+  @queues[which].remove_range(0, count)
+}
+
+// The last queue takes the place of the one that's freed.
+pub fn Model.free_queue(edit self, which: Int) {
+  @drop_front(which, @queues[which].size)
+  _ = @queues.swap_remove(which)
 }
 
 pub fn Model.release(edit self, limit: Int) {

@@ -1,3 +1,6 @@
+import random
+import ./model { Model }
+
 fn Pool.must_append(edit self, edit queue: Queue, bytes: [u8]) {
   @append(edit queue, bytes) catch e { panic("{e}") }
 }
@@ -135,4 +138,113 @@ test "a queue's adjacent leaves under one parent make one run" {
   pool.drop_front(edit queue, 3)
   expect pool.queue_runs(queue).map(run => run.size) == [13, 48, 64, 64, 8]
   pool.free_queue(queue)
+}
+
+// `pick` chooses one of the queues that exist.
+type QueueStep { pick: u8, action: QueueAction }
+
+type QueueAction =
+  | make
+  | append(Length)
+  | drop(Length)
+  | free
+  | write(Length, Length)
+  | inspect(Length, Length)
+
+fn Pool.take_queue_step(edit self, edit queues: List<Queue>, edit model: Model, step: QueueStep) {
+  if queues.is_empty() or step.action is :make {
+    queues.push(@new_queue())
+    model.new_queue()
+  }
+
+  which = step.pick % queues.size
+  size = queues[which].size
+  match step.action {
+    :make => {}
+    :append(count) => {
+      bytes = random.new(size + count).bytes(count)
+      if model.append(which, bytes) { return @must_append(edit queues[which], bytes) }
+
+      needed = model.queue_cost(size + count) - model.queue_cost(size)
+      @append(edit queues[which], bytes) catch e {
+        expect e == OutOfFragments { needed, available: model.available() }
+        return
+      }
+
+      panic("the addition wasn't refused")
+    }
+    :drop(count) => {
+      @drop_front(edit queues[which], count % (size + 1))
+      model.drop_front(which, count % (size + 1))
+    }
+    :free => {
+      @free_queue(queues.swap_remove(which))
+      model.free_queue(which)
+    }
+    :write(from, count) => {
+      at = from % (size + 1)
+      bytes = random.new(from + count).bytes(min(count, size - at))
+      @queue_write(queues[which], at, bytes)
+      model.queues[which][at..at + bytes.size].copy_from(bytes)
+    }
+    :inspect(from, count) => {
+      at = from % (size + 1)
+      @expect_queue_range(queues[which], at, model.queues[which][at..min(at + count, size)])
+    }
+  }
+}
+
+fn compare_both_with_model(
+  fragment_size: FragmentSize,
+  fragment_count: Size,
+  turns: [(Step, QueueStep)],
+) {
+  var pool = pool_of(fragment_count, fragment_size), arrays = List<Array>(), queues = List<Queue>()
+  var model = Model { fragment_size, fragment_count }
+  for (step, queue_step) in turns {
+    pool.take_step(edit arrays, edit model, step)
+    pool.take_queue_step(edit queues, edit model, queue_step)
+    expect pool.available == model.available() and pool.awaiting_release() == model.awaiting
+    pool.audit(arrays, queues, model)
+    for which, expected in model.arrays { pool.expect_range(arrays[which], 0, expected) }
+  }
+
+  for queue in take queues { pool.free_queue(queue) }
+  model.queues.clear()
+  pool.audit(arrays, [], model)
+  for array in take arrays { pool.free(array) }
+}
+
+test "queues and arrays together agree with plain lists" (turns: List<(Step, QueueStep)>) {
+  compare_both_with_model(each(16, 64), 600, turns)
+}
+
+test "queues and arrays agree with plain lists through a long, crowded life" {
+  set_time_limit(120s)
+
+  fragment_size = each(16, 32, 64, 256)
+  var rng = random.new(fragment_size)
+  turns = List.filled_by(3000, _ => {
+    pick = u8(rng.below(256))
+    length = rng.below(1 + (6000 >> rng.below(8)))
+    step: Step = match rng.below(6) {
+      0 => :allocate(length)
+      1 => :resize(pick, length)
+      2..=3 => :free(pick)
+      else => :write(pick, 0, 6000)
+    }
+
+    action: QueueAction = match rng.below(50) {
+      0 => :make
+      1 => :free
+      2..=21 => :append(length)
+      22..=41 => :drop(length)
+      42..=45 => :write(rng.below(6000), length)
+      else => :inspect(rng.below(6000), length)
+    }
+
+    (step, QueueStep { pick, action })
+  })
+
+  compare_both_with_model(fragment_size, 12_000 / fragment_size, turns)
 }
