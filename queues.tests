@@ -1,4 +1,6 @@
 import random
+import sim
+import tasks
 import ./model { Model }
 
 fn Pool.must_append(edit self, edit queue: Queue, bytes: [u8]) {
@@ -247,4 +249,70 @@ test "queues and arrays agree with plain lists through a long, crowded life" {
   })
 
   compare_both_with_model(fragment_size, 12_000 / fragment_size, turns)
+}
+
+type QueueCall = get | set | read | write | runs | drop
+
+// Makes a call on the two bytes from `at` on, or on just one of them. A drop ends with them.
+fn Pool.use_queue(edit self, edit queue: Queue, call: QueueCall, at: Int) {
+  var buffer = zeros(2)
+  one = if at < 0 { at } else { at + 1 }
+  match call {
+    :get => _ = @queue_get(queue, one)
+    :set => @queue_set(queue, one, 0)
+    :read => @queue_read(queue, at, edit buffer)
+    :write => @queue_write(queue, at, buffer)
+    :runs => _ = @queue_runs(queue, at, at + 2).count()
+    :drop => @drop_front(edit queue, if at < 0 { at } else { at + 2 })
+  }
+}
+
+// Runs some work with a queue of five bytes, which lie in the middle of their leaf.
+fn queue_panics(work: concurrent fn(edit Pool, take Queue)) -> Bool {
+  tasks.isolated(() => {
+    var pool = pool_of(8), queue = pool.queue_of("oh hello")
+    pool.drop_front(edit queue, 3)
+    work(edit pool, queue)
+    false
+  }) catch tasks.StopReport(_) {
+    true
+  }
+}
+
+test "a position outside the queue panics, and so does dropping more than it holds" {
+  (call, at) = (each(QueueCall.all), each(-1..5))
+  sim.allow_panics(1)
+  expect queue_panics((edit pool, take queue) => {
+    pool.use_queue(edit queue, call, at)
+    pool.free_queue(queue)
+  }) == (at == -1 or at == 4)
+}
+
+test "a range of a queue that runs backward panics" {
+  sim.allow_panics(1)
+  expect queue_panics((edit pool, take queue) => {
+    _ = pool.queue_runs(queue, 3, 2).count()
+    pool.free_queue(queue)
+  })
+}
+
+test "using another pool's queue panics, even if they have the same id" {
+  (call, id) = (each(QueueCall.all), each(u32(1), 2))
+  sim.allow_panics(1)
+  expect queue_panics((edit pool, take queue) => {
+    var twin = twin_pool(id)
+    twin.use_queue(edit queue, call, 0)
+    pool.free_queue(queue)
+  })
+}
+
+test "adding to another pool's queue or freeing it panics, even if they have the same id" {
+  (added, id) = (each(none, some(0), some(1)), each(u32(1), 2))
+  sim.allow_panics(1)
+  expect queue_panics((edit _, take queue) => {
+    var twin = twin_pool(id)
+    count = added else return twin.free_queue(queue)
+    twin.append(edit queue, zeros(count)) catch _ {}
+    Queue { .. } = take queue
+  })
 }

@@ -1,6 +1,6 @@
 #!/bin/sh
-# The proofs suppose that a program can't copy, forge, reuse or leak an array. Only the types say
-# so, and this checks that the compiler refuses a program that tries.
+# The proofs suppose that a program can't copy, forge, reuse or leak an array or a queue. Only the
+# types say so, and this checks that the compiler refuses a program that tries.
 set -eu
 
 mkdir -p tmp
@@ -43,3 +43,17 @@ refused unmet-trait 'var twin = copy pool' 'twin.free(array)'
 refused private-field 'array.size = 5000' 'pool.free(array)'
 refused private-field 'pool.available = 5000' 'pool.free(array)'
 refused borrow-conflict 'runs = pool.runs(array)' 'pool.free(array)' '_ = runs.count()'
+
+queue='pool.free(array); var queue = pool.new_queue()'
+add='pool.append(edit queue, "x") catch e { panic("{e}") }'
+free='pool.free_queue(queue)'
+
+check "$queue" "$add" "$free"
+
+refused not-finished "$queue" "$add"
+refused not-finished "$queue" 'pool.append(edit queue, "x")' "$free"
+refused use-after-move "$queue" "$add" "$free" "$free"
+refused use-after-move "$queue" "$free" "$add"
+refused unmet-trait "$queue" "$add" 'pool.free_queue(copy queue)' "$free"
+refused private-field "$queue" 'queue.size = 5000' "$free"
+refused borrow-conflict "$queue" 'runs = pool.queue_runs(queue)' "$add" '_ = runs.count()' "$free"
