@@ -1,5 +1,6 @@
 // Times the calls that mustn't stall, in an optimized build. Shrinking a long array, freeing it and
-// then making a tiny one has to take a small part of the time that growing it did.
+// then making a tiny one has to take a small part of the time that growing it did. The same
+// goes for dropping from a long queue and freeing it.
 
 import fragments { FragmentSize, Geometry, Pool }
 
@@ -14,6 +15,7 @@ const tries = 7
 
 fn main() {
   for fragment_size in [16, 64, 256, 4096, 1 << 16, 1 << 20, 1 << 23] { compare(fragment_size) }
+  for shift in 4..=23 { compare_queue(1 << shift) }
 }
 
 fn compare(fragment_size: FragmentSize) {
@@ -33,4 +35,25 @@ fn compare(fragment_size: FragmentSize) {
 
   Console.print("in fragments of {fragment_size}, growing took {growing}, and the rest {cutting}")
   if cutting * least_ratio > growing { panic("a call stalled") }
+}
+
+fn compare_queue(fragment_size: FragmentSize) {
+  geometry = Geometry(fragment_size)
+  region_size = geometry.queue_cost(length) * fragment_size
+  bytes = List.filled(length, u8(1))
+  var pool = Pool(List.filled(region_size, u8(0xa5)), geometry, id: 1)
+  var adding = forever, dropping = forever
+  for _ in 0..tries {
+    var queue = pool.new_queue()
+    start = Clock.monotonic()
+    pool.append(edit queue, bytes) catch e { panic("{e}") }
+    added = Clock.monotonic()
+    for count in [1, fragment_size + 1, length / 2 + 5] { pool.drop_front(edit queue, count) }
+    pool.free_queue(queue)
+    pool.free(pool.allocate(1) catch e { panic("{e}") })
+    (adding, dropping) = (min(adding, added - start), min(dropping, Clock.monotonic() - added))
+  }
+
+  Console.print("in fragments of {fragment_size}, adding took {adding}, and the rest {dropping}")
+  if dropping * least_ratio > adding { panic("a call on a queue stalled") }
 }

@@ -45,6 +45,7 @@ fn make_every_call(edit pool: Pool) {
     other.write(scratch, 2, [3])
     other.read(scratch, 0, edit run)
     other.free(scratch)
+    use_a_queue(edit other)
     other.release(100)
   })
 
@@ -53,4 +54,14 @@ fn make_every_call(edit pool: Pool) {
   }
 
   pool.free(array)
+}
+
+fn use_a_queue(edit pool: Pool) {
+  var queue = pool.new_queue(), out = [u8(0); 2]
+  pool.append(edit queue, message) catch e { panic("{e}") }
+  pool.drop_front(edit queue, pool.queue_runs(queue).count())
+  pool.queue_set(queue, 1, pool.queue_get(queue, 0))
+  pool.queue_read(queue, 0, edit out)
+  pool.queue_write(queue, 2, out)
+  pool.free_queue(queue)
 }
