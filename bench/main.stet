@@ -15,6 +15,7 @@ fn main() {
     Console.print("fragments of {fragment_size} bytes, depth {pool.geometry().depth(length)}")
     time_small_arrays(edit pool)
     time_long_array(edit pool, "new")
+    time_log(edit pool)
     scatter(edit pool)
     time_long_array(edit pool, "scattered")
   }
@@ -86,6 +87,25 @@ fn time_long_array(edit pool: Pool, state: Str) {
   })
 
   pool.free(array)
+}
+
+// A log of 4.8 MB loses as many bytes as it gains.
+fn time_log(edit pool: Pool) {
+  bytes = List.filled(4_800_000, u8(2))
+  var log = pool.new_queue()
+  pool.append(edit log, bytes) catch e { panic("{e}") }
+  for size in [40, 4096] {
+    time("log: drop and add {size} bytes", repeats / 16, "pair", () => {
+      for _ in 0..repeats / 16 {
+        pool.drop_front(edit log, size)
+        pool.append(edit log, bytes[..size]) catch e { panic("{e}") }
+      }
+
+      pool.available
+    })
+  }
+
+  pool.free_queue(log)
 }
 
 // Fills the pool with arrays of one fragment, and frees them in random order.
