@@ -5,9 +5,13 @@
 // How many fragments that takes depends on where the stretch starts. The queue holds spares to make
 // up its cost, so that nothing else can take what it will need when it has moved on.
 
+part proofs/forest
+
 import ./checks { check, checked_size, corrupted }
 import ./geometry as shape { Geometry }
-import ./region { Fragment, Region, copy_bytes, no_fragment }
+import ./proofs/layout as layouts { Layout }
+import ./proofs/window as windows { Window, leaves_of, spare_level }
+import ./region { Fragment, Region, copy_bytes, no_fragment, slot_accesses }
 import ./stock { Height, Stock, max_height }
 import ./tree { Span, height_of }
 
@@ -26,26 +30,50 @@ pub type Forest {
   offset: Size = 0,
   spares: [Fragment; max_spares] = [no_fragment; max_spares],
   spare_count: SpareCount = 0,
+  pub readonly layout: ProofOnly<Layout> = proof_only(Layout {}),
 }
 
 pub fn Forest.new() -> Forest { Forest {} }
 
 // Which leaf has one of the queue's bytes.
 inline fn Forest.leaf_at(self, geometry: Geometry, at: Size) -> Size {
+  claim result == @leaf_of(geometry, at)
+  claim before corrupted() { @leaf_of(geometry, at) > 1 << 56 }
+
   checked_size(@first_leaf + ((@offset + at) >> geometry.shift))
 }
 
 // Where it lies in that leaf.
 inline fn Forest.offset_at(self, geometry: Geometry, at: Size) -> Size {
+  claim result == (@offset + at) % geometry.fragment_size()
+
   (@offset + at) & (geometry.fragment_size() - 1)
 }
 
 // The fragment at this index in a level.
 inline fn Forest.node(self, region: Region, height: Size, index: Size) -> Fragment {
+  spec window = @window(region.geometry)
+  spec has_path = @is_in(region) and height <= @depth and window.covers(height, index)
+
+  claim if has_path { Int(result) == window.node(height, index) }
+  claim before corrupted() { not has_path }
+  claim slot_accesses() <= @depth
+
   geometry = region.geometry
   hops = checked_size(@depth - height)
+  proof if has_path { windows.climbing(window, region, height, index, hops) }
   var node = if geometry.index_above(index, hops) == 0 { @front } else { @back }
   for hops_left in reverse 0..hops {
+    invariant slot_accesses() <= hops - hops_left
+    invariant if has_path {
+      Int(node) == window.node(height + hops_left, geometry.above(index, hops_left))
+    }
+
+    proof if has_path {
+      windows.climbing(window, region, height, index, hops_left)
+      windows.following(window, region, height + hops_left, geometry.above(index, hops_left))
+    }
+
     node = region.slot(node, geometry.slot_toward(index, hops_left + 1))
   }
 
@@ -54,6 +82,11 @@ inline fn Forest.node(self, region: Region, height: Size, index: Size) -> Fragme
 
 // Where one of the queue's bytes lies in the region.
 pub inline fn Forest.address(self, region: Region, at: Size) -> Int {
+  claim if @reaches(region, at + 1) { @is_run(region, at, 1, result) }
+  claim before corrupted() { not @reaches(region, at + 1) }
+  claim slot_accesses() <= @depth
+
+  proof if @reaches(region, at + 1) { making_a_run(self, region, at, 1, 1) }
   geometry = region.geometry
   leaf = @node(region, 0, @leaf_at(geometry, at))
   region.address(leaf) + @offset_at(geometry, at)
@@ -63,10 +96,26 @@ pub inline fn Forest.address(self, region: Region, at: Size) -> Int {
 pub fn Forest.read(self, region: Region, at: Size, edit out: [u8]) {
   require at + out.size <= 1 << 56
 
+  spec fits = @reaches(region, at + old out.size)
+
+  claim if fits { @has_bytes(region, at, out) }
+  claim before corrupted() { not fits }
+
   var cursor = Cursor(at, at + out.size)
   while cursor.at < cursor.end {
+    invariant at <= cursor.at <= cursor.end == at + out.size
+    invariant if fits {
+      cursor.is_in(self, region) and @has_bytes(region, at, out[..cursor.at - at])
+    }
+
+    decreases cursor.end - cursor.at
+
     done = cursor.at - at
     span = cursor.advance(self, region)
+    proof if fits {
+      reading_a_run(self, region, at + done, span.end - span.start, span.start)
+    }
+
     copy_bytes(edit out[done..cursor.at - at], region.bytes[span.start..span.end])
   }
 }
@@ -75,11 +124,28 @@ pub fn Forest.read(self, region: Region, at: Size, edit out: [u8]) {
 pub fn Forest.write(self, edit region: Region, at: Size, bytes: [u8]) {
   require at + bytes.size <= 1 << 56
 
+  spec fits = @reaches(old region, at + bytes.size)
+
+  claim if fits { @has_written(region, old region, at, bytes) }
+  claim before corrupted() { not fits }
+
   var cursor = Cursor(at, at + bytes.size)
   while cursor.at < cursor.end {
+    invariant at <= cursor.at <= cursor.end == at + bytes.size
+    invariant if fits {
+      cursor.is_in(self, region) and @has_written(region, old region, at, bytes[..cursor.at - at])
+    }
+
+    decreases cursor.end - cursor.at
+
     done = cursor.at - at
     span = cursor.advance(self, region)
+    spec was = region
     copy_bytes(edit region.bytes[span.start..span.end], bytes[done..cursor.at - at])
+    proof if fits {
+      writing_a_run(self, was, region, at + done, span.end - span.start, span.start)
+      index_stays(self, was, region, at + done, cursor.at)
+    }
   }
 }
 
@@ -93,35 +159,71 @@ pub fn Cursor.new(start: Size, end: Size) -> Cursor { Cursor { at: start, end } 
 pub inline fn Cursor.advance(edit self, forest: Forest, region: Region) -> Span {
   require @at < @end
 
+  spec is_ready = (old self).is_in(forest, region)
+
+  claim old @at < @at <= @end == old @end and result.end - result.start == @at - old @at
+  claim 0 <= result.start <= result.end <= region.bytes.size
+  claim @at == @end or forest.starts_a_leaf(region.geometry, @at)
+  claim if is_ready {
+    @is_in(forest, region) and forest.is_run(region, old @at, @at - old @at, result.start)
+  }
+
+  claim before corrupted() { not is_ready }
+
   geometry = region.geometry
   leaf = forest.leaf_at(geometry, @at)
   offset = forest.offset_at(geometry, @at)
-  var size = geometry.fragment_size() - offset
+  spec window = forest.window(geometry)
+  prove if is_ready { window.covers(0, leaf) }
+  var count = 1
   first = if forest.depth == 0 {
     forest.node(region, 0, leaf)
   } else {
     slot = geometry.slot_toward(leaf, 1)
+    proof if is_ready { windows.following(window, region, 0, leaf) }
     if slot == 0 or @twig == no_fragment {
       @twig = forest.node(region, 1, leaf >> geometry.fanout_shift())
     }
 
-    limit = min(geometry.fanout() - 1 - slot, (offset + @end - @at - 1) >> geometry.shift)
-    size += count_adjacent(region, @twig, slot, limit) << geometry.shift
+    prove if is_ready { Int(@twig) == window.node(1, leaf / geometry.fanout()) }
+    limit = min(geometry.fanout() - slot, forest.leaf_at(geometry, @end - 1) + 1 - leaf)
+    count = count_adjacent(region, @twig, slot, limit)
+    proof if is_ready { windows.siblings(window, region, 0, leaf, count) }
     region.slot(@twig, slot)
   }
 
   start = region.address(first) + offset
-  size = min(size, @end - @at)
+  size = min((count << geometry.shift) - offset, @end - @at)
+  proof if is_ready { making_a_run(forest, region, @at, count, size) }
+  proof passing_leaves(forest, geometry, @at, count)
   @at += size
   region.check_range(start, size)
   Span { start, end: start + size }
 }
 
-// How many of the leaves after this slot's follow it in the region, up to a limit.
-inline fn count_adjacent(region: Region, twig: Fragment, slot: Size, limit: Size) -> Size {
+// How many of a twig's leaves are adjacent in the region, from this slot on, up to a limit.
+inline fn count_adjacent(region: Region, twig: Fragment, slot: Size, limit: Int) -> Size {
+  spec fits = region.has(Int(twig)) and slot + max(limit, 1) <= region.geometry.fanout()
+
+  require limit <= 1 << 30, slot <= 1 << 30
+
+  claim 1 <= result <= max(limit, 1)
+  claim if fits {
+    every other in slot..slot + result {
+      region.word(Int(twig), other) == region.word(Int(twig), slot) + other - slot
+    }
+  }
+
+  claim before corrupted() { not fits }
+
   first = Int(region.slot(twig, slot))
-  var count = 0
-  while count < limit and Int(region.slot(twig, slot + count + 1)) == first + count + 1 {
+  var count = 1
+  while count < limit and Int(region.slot(twig, slot + count)) == first + count {
+    invariant 1 <= count <= max(limit, 1)
+    invariant if fits {
+      every other in slot..slot + count { region.word(Int(twig), other) == first + other - slot }
+    }
+
     count += 1
   }
 
