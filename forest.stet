@@ -10,9 +10,9 @@ part proofs/forest
 import ./checks { check, checked_size, corrupted }
 import ./geometry as shape { Geometry }
 import ./proofs/layout as layouts { Layout }
-import ./proofs/window as windows { Window, leaves_of, spare_level }
-import ./region { Fragment, Region, copy_bytes, no_fragment, slot_accesses }
-import ./stock { Height, Stock, max_height }
+import ./proofs/window as windows { Stage, Window, leaves_of, spanned, spare_level }
+import ./region { Fragment, Region, copy_bytes, empty_slot, no_fragment, slot_accesses }
+import ./stock { Height, Stock, max_height, stays_valid, surplus_is_free }
 import ./tree { Span, height_of }
 
 // A queue has at most one spare for each level.
@@ -235,26 +235,77 @@ inline fn count_adjacent(region: Region, twig: Fragment, slot: Size, limit: Int)
 pub fn Forest.grow(edit self, edit region: Region, edit stock: Stock, old_size: Size, size: Size) {
   require old_size < size
 
+  spec start = (old self).stage(old region, old stock)
+
+  proved require if region.is_intact {
+    @is_valid(region, old_size)
+      and start.is_valid()
+      and region.geometry.queue_cost(size) <= start.total()
+  }
+
+  claim if region.is_intact {
+    @is_valid(region, size)
+      and @stage(region, stock).follows(start)
+      and @has_kept(region, old self, old region, 0, old_size)
+      and stock.surplus(region) <= old stock.free + old @depth + 1
+  }
+
+  claim before corrupted() { not (old region).is_intact }
+
   geometry = region.geometry
+  proof if region.is_intact {
+    unfold @is_valid(region, old_size)
+    windows.counting_both(start)
+    comparing_sizes(geometry, old_size, size)
+    measuring(self, geometry, 0, size)
+  }
+
   depth = height_of(geometry, size)
   old_last_leaf = @leaf_at(geometry, max(old_size - 1, 0))
   last_leaf = @leaf_at(geometry, size - 1)
+  proof if region.is_intact {
+    shape.staying_in_order(geometry, @first_leaf, old_last_leaf)
+    shape.staying_in_order(geometry, old_last_leaf, last_leaf)
+  }
 
   // This comes first, since the stock may have nothing but the spares that it gets back.
-  @keep_spares(
-    edit region,
-    edit stock,
-    spares_needed(geometry, size, @first_leaf, last_leaf, depth),
-  )
+  spares = spares_needed(geometry, size, @first_leaf, last_leaf, depth)
+  proof if region.is_intact { windows.size_is_limited(start.window, last_leaf, depth, 0) }
+  @keep_spares(edit region, edit stock, spares)
   if old_size == 0 {
-    @front = stock.withdraw(edit region)
+    proof if region.is_intact {
+      windows.stock_has_enough(@stage(region, stock), last_leaf, depth, 0)
+    }
+
+    @front = @withdraw(edit region, edit stock, proof_only(0))
     @back = @front
   }
 
-  while @depth < depth { @add_level(edit region, edit stock) }
+  while @depth < depth {
+    invariant if region.is_intact {
+      @is_growing(start, region, stock, spares)
+        and @depth <= depth
+        and @window(geometry).ends_at(old_last_leaf)
+    }
+
+    decreases depth - @depth
+
+    proof if region.is_intact {
+      windows.stock_has_enough(@stage(region, stock), last_leaf, depth, @depth + 1)
+    }
+
+    @add_level(edit region, edit stock)
+  }
 
   if old_last_leaf < last_leaf {
     @add_leaves(edit region, edit stock, old_last_leaf, last_leaf)
+  }
+
+  proof if region.is_intact {
+    prove @stage(region, stock).keeps(start)
+    windows.size_is_spanned(@window(geometry), last_leaf)
+    unfold @is_valid(region, size)
+    keeping_bytes(old self, start, @stage(region, stock), self, 0, old_size)
   }
 }
 
@@ -268,38 +319,162 @@ fn spares_needed(
 ) -> SpareCount {
   require size > 0
 
+  spec leaves = geometry.leaves(size)
+  spec fits = depth == geometry.depth(size) and leaves - 1 <= last_leaf - first_leaf <= leaves
+
+  claim result <= depth + 1
+  claim if fits {
+    result + spanned(geometry, first_leaf, last_leaf, depth + 1) == geometry.queue_cost(size)
+      and geometry.above(last_leaf, depth) <= geometry.above(first_leaf, depth) + 1
+  }
+
   var first = first_leaf, last = last_leaf, last_in_array = (size - 1) >> geometry.shift, count = 0
-  for _ in 0..depth + 1 {
+  for height in 0..Int(depth) + 1 {
+    invariant 0 <= count <= height
+    invariant first == geometry.above(first_leaf, height)
+      and last == geometry.above(last_leaf, height)
+    invariant last_in_array == geometry.above(leaves - 1, height)
+
+    // Each level is as wide as an array's, and has a spare, or else it's one wider.
+    invariant if fits {
+      last_in_array <= last - first <= last_in_array + 1
+        and count + spanned(geometry, first_leaf, last_leaf, height)
+          == geometry.level_start(leaves, height) + height
+    }
+
+    proof if fits {
+      shape.width_by_depth(geometry, leaves, depth, height)
+      staying_close(first, last, last_in_array, geometry.fanout())
+    }
+
     if last - first == last_in_array { count += 1 }
     first >>= geometry.fanout_shift()
     last >>= geometry.fanout_shift()
     last_in_array >>= geometry.fanout_shift()
   }
 
+  proof if fits {
+    shape.levels_add_up(geometry, leaves, depth + 1)
+    two_roots_are_enough(geometry, first_leaf, last_leaf, leaves - 1, depth)
+    shape.width_by_depth(geometry, leaves, depth, depth)
+  }
+
   count
 }
 
 fn Forest.keep_spares(edit self, edit region: Region, edit stock: Stock, count: SpareCount) {
-  while @spare_count > count {
-    @spare_count -= 1
-    stock.add_free(edit region, @spares[@spare_count])
+  spec start = (old self).stage(old region, old stock)
+
+  proved require if region.is_intact {
+    start.is_valid() and @has_spares() and count - @spare_count <= stock.size()
   }
 
+  claim @spare_count == count
+  claim if region.is_intact {
+    @has_traded_spares(start, region, stock)
+      and stock.surplus(region) <= old stock.free + old @spare_count
+  }
+
+  claim before corrupted() { not (old region).is_intact }
+
+  while @spare_count > count {
+    invariant min(count, old @spare_count) <= @spare_count <= old @spare_count
+    invariant stock.free + @spare_count == old stock.free + old @spare_count
+    invariant if region.is_intact {
+      @has_traded_spares(start, region, stock) and count - @spare_count <= stock.size()
+    }
+
+    spec before = @stage(region, stock)
+    @spare_count -= 1
+    stock.add_free(edit region, @spares[@spare_count])
+    @layout = proof_only(@layout.cut_to(spare_level, @spare_count))
+    proof if region.is_intact {
+      windows.giving_back(before, @stage(region, stock), spare_level, @spare_count)
+    }
+  }
+
+  proof if region.is_intact { surplus_is_free(stock, region) }
   while @spare_count < count {
-    @spares[@spare_count] = stock.withdraw(edit region)
+    invariant @spare_count <= count
+    invariant if region.is_intact {
+      @has_traded_spares(start, region, stock)
+        and count - @spare_count <= stock.size()
+        and stock.surplus(region) <= old stock.free + old @spare_count
+    }
+
+    spare = @withdraw(edit region, edit stock, proof_only(spare_level))
+    @spares[@spare_count] = spare
     @spare_count += 1
   }
+}
+
+// Takes a fragment that will be a root or a spare, and so needs no parent.
+inline fn Forest.withdraw(
+  edit self,
+  edit region: Region,
+  edit stock: Stock,
+  height: ProofOnly<Int>,
+) -> Fragment {
+  spec start = (old self).stage(old region, old stock)
+
+  proved require if region.is_intact {
+    start.is_valid() and stock.size() > 0 and @depth <= height <= spare_level
+  }
+
+  claim @layout == (old @layout).extended(height, [Int(result)])
+  claim if region.is_intact {
+    @stage(region, stock).keeps(start)
+      and stock.size() == (old stock).size() - 1
+      and stock.surplus(region) <= (old stock).surplus(region)
+  }
+
+  claim before corrupted() { not (old region).is_intact }
+
+  fragment = stock.withdraw(edit region)
+  @layout = proof_only(@layout.extended(height, [Int(fragment)]))
+  proof if region.is_intact {
+    windows.taking_one(start, @stage(region, stock), height, Int(fragment))
+  }
+
+  fragment
 }
 
 // Puts one new root over the present ones.
 fn Forest.add_level(edit self, edit region: Region, edit stock: Stock) {
   require @depth < max_height
 
-  root = stock.withdraw(edit region)
+  spec start = (old self).stage(old region, old stock)
+
+  proved require if region.is_intact {
+    start.is_valid()
+      and stock.size() > 0
+      and @is_rooted()
+      and start.window.start(@depth) == 0
+      and @layout.width(@depth + 1) == 0
+  }
+
+  claim @depth == old @depth + 1
+  claim if region.is_intact {
+    @stage(region, stock).keeps(start)
+      and @is_rooted()
+      and @window(region.geometry).has_extended(start.window, @depth)
+      and @layout.width(@depth) == 1
+      and stock.surplus(region) <= (old stock).surplus(region)
+  }
+
+  claim before corrupted() { not (old region).is_intact }
+
+  root = @withdraw(edit region, edit stock, proof_only(@depth + 1))
+  spec middle = @stage(region, stock)
+  prove if region.is_intact {
+    @layout.node(@depth + 1, 0) == Int(root) and region.has(Int(root))
+  }
+
   region.set_slot(root, 0, @front)
   region.set_slot(root, 1, @back)
   (@front, @back) = (root, root)
   @depth += 1
+  proof if region.is_intact { windows.deepening(middle, @stage(region, stock)) }
 }
 
 // Extends each level, from the roots down, until it ends above a new last leaf.
@@ -310,21 +485,46 @@ fn Forest.add_leaves(
   old_last_leaf: Size,
   last_leaf: Size,
 ) {
+  spec start = (old self).stage(old region, old stock)
+
+  proved require if region.is_intact {
+    @is_in(region)
+      and @has_spares()
+      and start.has_room_for(last_leaf, @depth)
+      and start.window.ends_at(old_last_leaf)
+      and region.geometry.above(last_leaf, @depth) <= 1
+  }
+
+  claim if region.is_intact {
+    @has_grown(start, region, stock) and @window(region.geometry).ends_at(last_leaf)
+  }
+
+  claim before corrupted() { not (old region).is_intact }
+
   geometry = region.geometry
   if geometry.index_above(old_last_leaf, @depth) < geometry.index_above(last_leaf, @depth) {
-    @back = stock.withdraw(edit region)
+    proof if region.is_intact { windows.stock_has_enough(start, last_leaf, @depth, @depth) }
+    @back = @withdraw(edit region, edit stock, proof_only(@depth))
   }
 
   for height in reverse 0..Int(@depth) {
+    invariant if region.is_intact {
+      @has_grown(start, region, stock) and @window(geometry).spans(last_leaf, height, old_last_leaf)
+    }
+
     old_last = geometry.index_above(old_last_leaf, height)
     last = geometry.index_above(last_leaf, height)
+    proof if region.is_intact {
+      windows.stock_has_enough(@stage(region, stock), last_leaf, @depth, height)
+    }
+
     @extend_level(edit region, edit stock, height, old_last, last)
   }
 }
 
 // Adds the fragments of a level that follow index `old_last`, as far as `last`.
 inline fn Forest.extend_level(
-  self,
+  edit self,
   edit region: Region,
   edit stock: Stock,
   height: Size,
@@ -333,13 +533,48 @@ inline fn Forest.extend_level(
 ) {
   require height < max_height
 
+  spec start = (old self).stage(old region, old stock)
+
+  proved require if region.is_intact {
+    @is_in(region)
+      and start.is_valid()
+      and height < @depth
+      and start.window.end(height) == old_last + 1
+      and start.window.end(height + 1) == last / region.geometry.fanout() + 1
+      and 0 <= last - old_last <= stock.size()
+  }
+
+  claim if region.is_intact { @has_extended(start, region, stock, height, last + 1) }
+  claim before corrupted() { not (old region).is_intact }
+
   geometry = region.geometry
   var index = old_last + 1
   while index <= last {
+    invariant index > 0
+    invariant if region.is_intact {
+      @has_extended(start, region, stock, height, index) and 0 <= last + 1 - index <= stock.size()
+    }
+
+    decreases last + 1 - index
+
+    spec before = @stage(region, stock)
+    proof if region.is_intact {
+      prove before.window.start(height) / geometry.fanout()
+        <= index / geometry.fanout()
+        <= last / geometry.fanout()
+      windows.finding(before.window, region, height + 1, index / geometry.fanout())
+    }
+
     parent = @node(region, height + 1, index >> geometry.fanout_shift())
     slot = geometry.slot_toward(index, 1)
     count = min(geometry.fanout() - slot, last + 1 - index)
     stock.withdraw_into(edit region, parent, slot, slot + count)
+    @layout = proof_only(@layout.extended(height, region.children(Int(parent), slot, slot + count)))
+    proof if region.is_intact {
+      windows.grafting(before, @stage(region, stock), height, count)
+      windows.keeping_on(start, before, @stage(region, stock))
+    }
+
     index += count
   }
 }

@@ -174,7 +174,10 @@ pub fn Geometry.depth(self, length: Size) -> Size {
 // fragment, so each level may need one more than an array's does.
 pub fn Geometry.queue_cost(self, length: Size) -> Size {
   claim result == if length == 0 { 0 } else { @cost(length) + @depth(length) + 1 }
+  claim never panics
+  claim terminates
 
+  proof cost_is_small(self, length)
   if length == 0 { 0 } else { @cost(length) + @depth(length) + 1 }
 }
 

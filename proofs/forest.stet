@@ -6,6 +6,10 @@ pub spec fn Forest.window(self, geometry: Geometry) -> Window {
   Window { layout: @layout, geometry, first_leaf: @first_leaf, depth: @depth }
 }
 
+pub spec fn Forest.stage(self, region: Region, stock: Stock) -> Stage {
+  Stage { window: @window(region.geometry), stock, region }
+}
+
 // Its fields lead to its roots.
 spec fn Forest.is_rooted(self) -> Bool {
   1 <= @layout.width(@depth) <= 2
@@ -38,6 +42,25 @@ pub spec fn Forest.reaches(self, region: Region, end: Int) -> Bool {
     and @first_leaf + @layout.width(0) <= 1 << 56
     and @offset + end <= @leaves().capacity(region.geometry)
     and (end <= 0 or @is_in(region))
+}
+
+// It has just the leaves and the depth for this size, and with its spares, just what that costs.
+pub spec fn Forest.is_valid(self, region: Region, size: Size) -> Bool {
+  opaque
+  geometry = region.geometry
+  @window(geometry).is_in(region)
+    and @has_spares()
+    and @spare_count <= @depth + 1
+    and @offset < geometry.fragment_size()
+    and @depth == geometry.depth(size)
+    and @layout.size() == geometry.queue_cost(size)
+    and if size == 0 {
+      @first_leaf == 0
+        and @offset == 0
+        and every level in 0..spare_level + 1 { @layout.width(level) == 0 }
+    } else {
+      @is_in(region) and @window(geometry).ends_at(@leaf_of(geometry, size - 1))
+    }
 }
 
 spec fn Forest.leaf_of(self, geometry: Geometry, at: Int) -> Int {
@@ -167,4 +190,173 @@ proof fn passing_leaves(forest: Forest, geometry: Geometry, at: Int, count: Int)
   claim forest.leaf_of(geometry, next) == forest.leaf_of(geometry, at) + count
 
   prove forest.offset + next == ((forest.offset + at) / size + count) * size
+}
+
+// It starts with some of the bytes that it had, from position `start` on, and they haven't moved.
+pub spec fn Forest.has_kept(
+  self,
+  region: Region,
+  before: Forest,
+  was: Region,
+  start: Int,
+  count: Int,
+) -> Bool {
+  (every at in 0..count { @byte(region, at) == before.byte(was, start + at) })
+    and every at in 0..count {
+      @address_of(region.geometry, at) == before.address_of(region.geometry, start + at)
+    }
+}
+
+// That's so if it has kept their leaves, however it now counts those.
+proof fn keeping_bytes(
+  before: Forest,
+  start: Stage,
+  end: Stage,
+  after: Forest,
+  dropped: Int,
+  count: Int,
+) {
+  spec geometry = start.region.geometry
+  spec size = geometry.fragment_size()
+
+  require start.window == before.window(geometry),
+    end.keeps(start),
+    after.layout == end.window.layout
+  require 0 <= dropped, end.window.first_leaf == before.leaf_of(geometry, dropped)
+  require after.offset == (before.offset + dropped) % size
+  require count == 0 or before.leaf_of(geometry, dropped + count - 1) < start.window.end(0)
+
+  claim after.has_kept(end.region, before, start.region, dropped, count)
+
+  prove every at in 0..count {
+    after.byte(end.region, at) == before.byte(start.region, dropped + at)
+      and after.address_of(geometry, at) == before.address_of(geometry, dropped + at)
+  } by {
+    (was, now) = (before.offset + dropped + at, after.offset + at)
+    prove was == (before.offset + dropped) / size * size + now
+    prove was / size == (before.offset + dropped) / size + now / size and was % size == now % size
+    leaf = before.first_leaf + was / size
+    prove end.window.first_leaf <= leaf < start.window.end(0)
+    prove before.leaves().node(0, was / size) == start.window.node(0, leaf)
+    prove after.leaves().node(0, now / size) == end.window.node(0, leaf)
+    unfold before.leaves().byte(start.region, was)
+    unfold after.leaves().byte(end.region, now)
+    unfold before.address_of(geometry, dropped + at)
+    unfold after.address_of(geometry, at)
+  }
+}
+
+// Only its spares have changed.
+spec fn Forest.has_traded_spares(self, start: Stage, region: Region, stock: Stock) -> Bool {
+  @stage(region, stock).keeps(start) and @has_spares() and every level in 0..spare_level {
+    @layout.width(level) == start.window.layout.width(level)
+      and every index in 0..@layout.width(level) {
+        @layout.node(level, index) == start.window.layout.node(level, index)
+      }
+  }
+}
+
+// It has all of its spares, and is gaining levels.
+spec fn Forest.is_growing(self, start: Stage, region: Region, stock: Stock, spares: Int) -> Bool {
+  @stage(region, stock).keeps(start)
+    and @is_rooted()
+    and region.geometry.above(@first_leaf, @depth) == 0
+    and @has_spares()
+    and @spare_count == spares
+    and stock.surplus(region) <= start.stock.free + start.window.depth + 1
+}
+
+spec fn Forest.has_grown(self, start: Stage, region: Region, stock: Stock) -> Bool {
+  @stage(region, stock).keeps(start)
+    and @is_rooted()
+    and @has_spares()
+    and stock.surplus(region) <= start.stock.surplus(region)
+}
+
+// Just one level has grown, and it now ends at this index.
+spec fn Forest.has_extended(
+  self,
+  start: Stage,
+  region: Region,
+  stock: Stock,
+  height: Int,
+  end: Int,
+) -> Bool {
+  @stage(region, stock).keeps(start)
+    and @window(region.geometry).has_extended(start.window, height)
+    and @window(region.geometry).end(height) == end
+    and stock.surplus(region) <= start.stock.surplus(region)
+}
+
+// A longer queue is no shallower, and costs no less.
+pub proof fn comparing_sizes(geometry: Geometry, shorter: Size, longer: Size) {
+  require shorter <= longer
+
+  claim geometry.depth(shorter) <= geometry.depth(longer)
+  claim geometry.queue_cost(shorter) <= geometry.queue_cost(longer)
+  claim geometry.leaves(longer) <= geometry.queue_cost(longer)
+
+  shape.cost_never_falls(geometry, shorter, longer)
+  if shorter > 0 {
+    shape.depth_never_falls(
+      geometry,
+      geometry.leaves(shorter),
+      geometry.depth(shorter),
+      geometry.leaves(longer),
+      geometry.depth(longer),
+    )
+  }
+}
+
+// Wherever they start, this many bytes have as many leaves as an array's, or one more.
+proof fn measuring(forest: Forest, geometry: Geometry, start: Size, size: Size) {
+  spec leaves = geometry.leaves(size)
+  spec depth = geometry.depth(size)
+
+  require size > 0
+
+  claim leaves - 1
+    <= forest.leaf_of(geometry, start + size - 1) - forest.leaf_of(geometry, start)
+    <= leaves
+  claim is_countable(geometry, depth)
+
+  first = forest.offset + start
+  staying_close(first, first + size - 1, size - 1, geometry.fragment_size())
+  if depth > 0 {
+    shape.width_by_depth(geometry, leaves, depth, depth - 1)
+    shape.above_is_a_shift(geometry, leaves - 1, depth - 1)
+    prove leaves - 1 < 1 << (56 - geometry.shift)
+    prove (depth - 1) * geometry.fanout_shift() < 56 - geometry.shift
+  }
+}
+
+proof fn staying_close(first: Int, last: Int, distance: Int, divisor: Int) {
+  require 0 <= first, 0 <= distance <= last - first <= distance + 1, divisor > 0
+
+  claim distance / divisor <= last / divisor - first / divisor <= distance / divisor + 1
+}
+
+proof fn two_roots_are_enough(
+  geometry: Geometry,
+  first: Int,
+  last: Int,
+  distance: Int,
+  height: Int,
+) {
+  spec apart = geometry.above(distance, height)
+
+  require 0 <= first, 0 <= distance <= last - first <= distance + 1, height >= 0
+  decreases height
+
+  claim apart <= geometry.above(last, height) - geometry.above(first, height) <= apart + 1
+
+  if height > 0 {
+    two_roots_are_enough(geometry, first, last, distance, height - 1)
+    staying_close(
+      geometry.above(first, height - 1),
+      geometry.above(last, height - 1),
+      geometry.above(distance, height - 1),
+      geometry.fanout(),
+    )
+  }
 }

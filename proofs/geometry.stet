@@ -70,6 +70,16 @@ pub proof fn above_keeps_order(geometry: Geometry, left: Int, right: Int, from: 
   if height > from { above_keeps_order(geometry, left, right, from, height - 1) }
 }
 
+pub proof fn staying_in_order(geometry: Geometry, left: Int, right: Int) {
+  require left <= right
+
+  claim every height in 0..18 {
+    geometry.above(left, height) <= geometry.above(right, height)
+  } by {
+    above_keeps_order(geometry, left, right, 0, height)
+  }
+}
+
 pub proof fn neighbors_stay_close(geometry: Geometry, leaf: Int, height: Int) {
   decreases max(height, 0)
 
@@ -194,4 +204,24 @@ pub proof fn depth_never_falls(geometry: Geometry, fewer: Int, shallow: Int, mor
 
   width_never_falls(geometry, fewer, more, shallow)
   width_by_depth(geometry, more, deep, shallow)
+}
+
+proof fn cost_is_small(geometry: Geometry, length: Size) {
+  claim geometry.cost(length) <= 1 << 54 and geometry.depth(length) <= 64
+
+  (leaves, depth) = (geometry.leaves(length), geometry.depth(length))
+  index_is_smaller(leaves, geometry.fanout())
+  if depth > 0 {
+    width_by_depth(geometry, leaves, depth, depth - 1)
+    above_is_a_shift(geometry, leaves - 1, depth - 1)
+  }
+}
+
+proof fn index_is_smaller(leaves: Int, fanout: Int) {
+  require leaves >= 0, fanout >= 4
+  decreases leaves
+
+  claim tree_size(leaves, fanout) <= 2 * leaves
+
+  if leaves > 1 { index_is_smaller(leaves.ceil_div(fanout), fanout) }
 }

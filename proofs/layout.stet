@@ -349,7 +349,7 @@ pub spec fn Layout.size(self) -> Int {
   @size_below(level_limit)
 }
 
-spec fn Layout.size_below(self, height: Int) -> Int {
+pub spec fn Layout.size_below(self, height: Int) -> Int {
   claim result >= 0
 
   if height <= 0 { 0 } else { @size_below(height - 1) + @width(height - 1) }
@@ -534,6 +534,19 @@ pub spec fn Layout.narrowed(self, width_of: fn(Int) -> Int) -> Layout {
     levels: range_list(0, level_limit)
       .map(level => @level(level)[..min(@width(level), max(width_of(level), 0))]),
   }
+}
+
+// Just one level does.
+pub spec fn Layout.cut_to(self, height: Int, width: Int) -> Layout {
+  opaque
+
+  claim result.is_part_of(self)
+  claim every level in 0..level_limit {
+    result.width(level)
+      == if level == height { min(@width(level), max(width, 0)) } else { @width(level) }
+  }
+
+  @narrowed(level => if level == height { width } else { @width(level) })
 }
 
 // Each of its levels is the start of another tree's.
