@@ -10,9 +10,9 @@ part proofs/forest
 import ./checks { check, checked_size, corrupted }
 import ./geometry as shape { Geometry }
 import ./proofs/layout as layouts { Layout }
-import ./proofs/window as windows { Stage, Window, leaves_of, spanned, spare_level }
+import ./proofs/window as windows { Bundle, Stage, Window, leaves_of, spanned, spare_level }
 import ./region { Fragment, Region, copy_bytes, empty_slot, no_fragment, slot_accesses }
-import ./stock { Height, Stock, max_height, stays_valid, surplus_is_free }
+import ./stock { Height, Stock, is_not_empty, max_height, stays_valid, surplus_is_free }
 import ./tree { Span, height_of }
 
 // A queue has at most one spare for each level.
@@ -376,8 +376,12 @@ fn Forest.keep_spares(edit self, edit region: Region, edit stock: Stock, count: 
   }
 
   claim before corrupted() { not (old region).is_intact }
+  claim stock.free >= old stock.free - count
+  claim slot_accesses() <= max_spares + 65 * count
+  claim before Region.slots_address(_, _, _, slots) { slots == 1 }
 
   while @spare_count > count {
+    invariant slot_accesses() <= old @spare_count - @spare_count
     invariant min(count, old @spare_count) <= @spare_count <= old @spare_count
     invariant stock.free + @spare_count == old stock.free + old @spare_count
     invariant if region.is_intact {
@@ -395,7 +399,8 @@ fn Forest.keep_spares(edit self, edit region: Region, edit stock: Stock, count: 
 
   proof if region.is_intact { surplus_is_free(stock, region) }
   while @spare_count < count {
-    invariant @spare_count <= count
+    invariant @spare_count <= count and stock.free >= old stock.free - @spare_count
+    invariant slot_accesses() <= max_spares + 65 * @spare_count
     invariant if region.is_intact {
       @has_traded_spares(start, region, stock)
         and count - @spare_count <= stock.size()
@@ -429,6 +434,8 @@ inline fn Forest.withdraw(
   }
 
   claim before corrupted() { not (old region).is_intact }
+  claim stock.free >= old stock.free - 1
+  claim slot_accesses() <= 65
 
   fragment = stock.withdraw(edit region)
   @layout = proof_only(@layout.extended(height, [Int(fragment)]))
@@ -589,11 +596,29 @@ pub fn Forest.shrink(
 ) {
   require size < old_size
 
+  spec start = (old self).stage(old region, old stock)
+
+  proved require if region.is_intact { @is_valid(region, old_size) and start.is_valid() }
+  claim if region.is_intact { @has_shrunk(old self, start, region, stock, old_size, size) }
+  claim before corrupted() { not (old region).is_intact }
+  claim if region.is_intact { stock.free >= old stock.free - old @depth - 1 }
+  claim if region.is_intact { slot_accesses() <= 102 + 341 * old @depth }
+  claim before Region.slots_address(_, _, _, slots) {
+    not (old region).is_intact or slots <= (old region).geometry.most_slots(old_size - size)
+  }
+
   @keep_newest(edit region, edit stock, old_size, max(size, 1))
   if size == 0 {
+    spec last = @stage(region, stock)
+    proof if region.is_intact { unfold @is_valid(region, 1) }
     @keep_spares(edit region, edit stock, 0)
+    spec bare = @stage(region, stock)
     @free_roots(edit region, edit stock)
     self = Forest {}
+    proof if region.is_intact {
+      prove bare.follows(last) and bare.follows(start)
+      emptying(bare, region, stock)
+    }
   }
 }
 
@@ -607,48 +632,158 @@ fn Forest.keep_newest(
 ) {
   require 0 < size <= old_size
 
+  spec start = (old self).stage(old region, old stock)
+
+  proved require if region.is_intact { @is_valid(region, old_size) and start.is_valid() }
+  claim if region.is_intact { @has_shrunk(old self, start, region, stock, old_size, size) }
+  claim before corrupted() { not (old region).is_intact }
+  claim if region.is_intact { stock.free >= old stock.free - old @depth - 1 }
+  claim if region.is_intact { slot_accesses() <= 83 + 341 * old @depth }
+  claim before Region.slots_address(_, _, _, slots) {
+    not (old region).is_intact or slots <= (old region).geometry.most_slots(old_size - size)
+  }
+
   geometry = region.geometry
+  proof if region.is_intact {
+    unfold @is_valid(region, old_size)
+    windows.counting_both(start)
+    comparing_sizes(geometry, size, old_size)
+    measuring(self, geometry, old_size - size, size)
+    reaching(self, region, old_size)
+  }
+
   depth = height_of(geometry, size)
   first_leaf = @leaf_at(geometry, old_size - size)
   last_leaf = @leaf_at(geometry, old_size - 1)
+  spares = spares_needed(geometry, size, first_leaf, last_leaf, depth)
+  prove if region.is_intact { first_leaf - @first_leaf <= geometry.leaves(old_size - size) }
   if @first_leaf < first_leaf { @remove_leaves(edit region, edit stock, first_leaf) }
-  while @depth > depth { @remove_level(edit region, edit stock, last_leaf) }
+  while @depth > depth {
+    invariant @depth <= old @depth and stock.free >= old stock.free
+    invariant slot_accesses() <= 1 + 276 * old @depth - 4 * @depth
+    invariant if region.is_intact {
+      @is_shrinking(start, region, stock, last_leaf) and @depth >= depth
+    }
 
-  @keep_spares(edit region, edit stock, spares_needed(geometry, size, first_leaf, last_leaf, depth))
+    decreases @depth
+
+    spec before = @stage(region, stock)
+    proof if region.is_intact {
+      two_roots_are_enough(geometry, first_leaf, last_leaf, geometry.leaves(size) - 1, @depth - 1)
+      shape.width_by_depth(geometry, geometry.leaves(size), depth, @depth - 1)
+    }
+
+    @remove_level(edit region, edit stock, last_leaf)
+    proof if region.is_intact { windows.keeping_on(start, before, @stage(region, stock)) }
+  }
+
+  spec lowered = @stage(region, stock)
+  proof if region.is_intact { windows.size_is_spanned(lowered.window, last_leaf) }
+  @keep_spares(edit region, edit stock, spares)
 
   // The leaves are counted from the new front root, so no number grows with the queue's age.
+  spec kept = self
   @first_leaf = geometry.leaf_within(first_leaf, depth)
   @offset = @offset_at(geometry, old_size - size)
+  proof if region.is_intact {
+    windows.keeping_on(start, lowered, kept.stage(region, stock))
+    prove kept.is_shrinking(start, region, stock, last_leaf)
+    settling(old self, kept, self, start, region, stock, old_size, size)
+  }
 }
 
 // It only walks the paths to the old first leaf and the new one. It frees the fragments that are on
 // just the old path, and gives the stock whatever lies between the two.
 fn Forest.remove_leaves(edit self, edit region: Region, edit stock: Stock, first_leaf: Size) {
-  geometry = region.geometry
+  spec start = (old self).stage(old region, old stock)
+  spec window = start.window
+
+  proved require if region.is_intact {
+    @is_in(region) and @has_spares() and start.can_start_at(first_leaf)
+  }
+
+  claim @first_leaf == first_leaf
+  claim if region.is_intact { @is_shrinking(start, region, stock, window.end(0) - 1) }
+  claim before corrupted() { not (old region).is_intact }
+  claim stock.free >= old stock.free
+  claim slot_accesses() <= 1 + 272 * @depth
+  claim before Region.slots_address(_, _, _, slots) {
+    not (old region).is_intact
+      or slots <= min(first_leaf - old @first_leaf, (old region).geometry.fanout())
+  }
 
   // This comes first, since `discard_children` needs a fragment and the stock may have none.
+  proof if region.is_intact { windows.finding(window, region, 0, @first_leaf) }
   stock.add_free(edit region, @node(region, 0, @first_leaf))
+  proof if region.is_intact { windows.setting_out(start, stock, region, first_leaf) }
 
-  var left = @front
-  if geometry.index_above(first_leaf, @depth) > 0 { @front = @back }
-  var right = @front
+  old_front = @front
+  if region.geometry.index_above(first_leaf, @depth) > 0 { @front = @back }
+  var paths = Paths {
+    left: old_front,
+    right: @front,
+    left_leaf: @first_leaf,
+    right_leaf: first_leaf,
+  }
+
   for below in reverse 0..Int(@depth) {
-    height = below + 1
-    left_slot = geometry.slot_toward(@first_leaf, height)
-    right_slot = geometry.slot_toward(first_leaf, height)
-    children = (region.slot(left, left_slot), region.slot(right, right_slot))
-    if left == right {
-      discard_children(edit region, edit stock, left, height, left_slot + 1, right_slot)
-    } else {
-      discard_children(edit region, edit stock, left, height, left_slot + 1, geometry.fanout())
-      discard_children(edit region, edit stock, right, height, 0, right_slot)
-      stock.add_free(edit region, left)
-    }
+    invariant paths.left_leaf == @first_leaf and paths.right_leaf == first_leaf
+    invariant stock.free >= old stock.free and slot_accesses() <= 1 + 272 * @depth - 271 * below
+    invariant if region.is_intact { paths.are_at(start, region, stock, below) }
 
-    (left, right) = children
+    paths.descend(edit region, edit stock, below + 1, proof_only(start))
   }
 
   @first_leaf = first_leaf
+  @layout = proof_only(window.starting_at(first_leaf).layout)
+  proof if region.is_intact { windows.arriving(start, @stage(region, stock), first_leaf) }
+}
+
+// The fragments at one height on the paths to two leaves.
+type Paths { left: Fragment, right: Fragment, left_leaf: Size, right_leaf: Size }
+
+// Goes down from this height to the next, and lets go of all that it leaves behind.
+inline fn Paths.descend(
+  edit self,
+  edit region: Region,
+  edit stock: Stock,
+  height: Size,
+  start: ProofOnly<Stage>,
+) {
+  require 1 <= height <= max_height
+
+  proved require if region.is_intact { @are_at(start, region, stock, height) }
+  claim if region.is_intact { @are_at(start, region, stock, height - 1) }
+  claim before corrupted() { not (old region).is_intact }
+  claim stock.free >= old stock.free
+  claim slot_accesses() <= 271
+  claim before Region.slots_address(_, _, _, slots) {
+    not (old region).is_intact
+      or slots <= min(old @right_leaf - old @left_leaf, (old region).geometry.fanout())
+  }
+
+  geometry = region.geometry
+  proof if region.is_intact { surveying(self, start, region, stock, height) }
+  left_slot = geometry.slot_toward(@left_leaf, height)
+  right_slot = geometry.slot_toward(@right_leaf, height)
+  children = (region.slot(@left, left_slot), region.slot(@right, right_slot))
+  if @left == @right {
+    discard_children(edit region, edit stock, @left, height, left_slot + 1, right_slot, start)
+  } else {
+    discard_children(
+      edit region,
+      edit stock,
+      @left,
+      height,
+      left_slot + 1,
+      geometry.fanout(),
+      start,
+    )
+    discard_children(edit region, edit stock, @right, height, 0, right_slot, start)
+    stock.add_free(edit region, @left)
+  }
+
+  (@left, @right) = children
 }
 
 // Gives the stock the full subtrees in a node's slots from `first` up to `end`. They get a parent
@@ -660,11 +795,61 @@ fn discard_children(
   height: Size,
   first: Size,
   end: Size,
+  start: ProofOnly<Stage>,
 ) {
+  spec window = start.window
+  spec base = window.index_of(Int(node)) * window.geometry.fanout()
+
+  proved require if region.is_intact {
+    start.can_give(Int(node), height, first, end)
+      and start.has_given(stock, region)
+      and not stock.has(Int(node))
+      and every one in 0..region.count() {
+        not stock.has(one) or not window.lies_in_slots(one, Int(node), first, end)
+      }
+  }
+
+  claim if region.is_intact {
+    start.has_given(stock, region) and every one in 0..region.count() {
+      stock.has(one) == ((old stock).has(one) or window.lies_in_slots(one, Int(node), first, end))
+    }
+  }
+
+  claim before corrupted() { not (old region).is_intact }
+  claim stock.free >= old stock.free
+  claim slot_accesses() <= 70 + 4 * height
+  claim before Region.slots_address(_, _, _, slots) { slots <= max(end - first, 1) }
+
   if first >= end { return }
 
+  proof if region.is_intact {
+    is_not_empty(stock, region, window.node(0, window.first_leaf))
+  }
+
   parent = stock.withdraw(edit region)
+  spec (lender, was) = (stock, region)
   region.copy_children(node, first, end, to: parent)
+  spec bundle = Bundle {
+    window,
+    height: height - 1,
+    start: base + first,
+    end: base + end,
+    parent: Int(parent),
+  }
+
+  stock.adopt(proof_only(bundle.piece(region.count())))
+  proof if region.is_intact {
+    stays_valid(lender, was, region)
+    windows.listing_children(start, Int(node), height, first, end)
+    prove every one in 0..region.count() {
+      bundle.has(one) == window.lies_in_slots(one, Int(node), first, end)
+    }
+
+    prove was.page(Int(node)) == start.region.page(Int(node))
+    prove bundle.is_tied(region, start.region)
+    windows.handing_over(bundle, region, start.region, lender, stock)
+  }
+
   stock.discard(edit region, parent, height)
 }
 
@@ -672,14 +857,55 @@ fn discard_children(
 fn Forest.remove_level(edit self, edit region: Region, edit stock: Stock, last_leaf: Size) {
   require @depth > 0
 
+  spec start = (old self).stage(old region, old stock)
+
+  proved require if region.is_intact {
+    @is_shrinking(start, region, stock, last_leaf)
+      and @layout.width(@depth - 1) <= 2
+      and is_countable(region.geometry, @depth)
+  }
+
+  claim @depth == old @depth - 1
+  claim if region.is_intact { @is_shrinking(start, region, stock, last_leaf) }
+  claim before corrupted() { not (old region).is_intact }
+  claim stock.free >= old stock.free
+  claim slot_accesses() <= 4
+  claim before Region.slots_address(_, _, _, slots) { slots == 1 }
+
+  proof if region.is_intact {
+    shape.staying_in_order(region.geometry, @first_leaf, last_leaf)
+    windows.following(start.window, region, @depth - 1, start.window.start(@depth - 1))
+    windows.following(
+      start.window,
+      region,
+      @depth - 1,
+      region.geometry.above(last_leaf, @depth - 1),
+    )
+  }
+
   front = region.slot(@front, region.geometry.slot_toward(@first_leaf, @depth))
   back = region.slot(@back, region.geometry.slot_toward(last_leaf, @depth))
   @free_roots(edit region, edit stock)
+  @layout = proof_only(@layout.cut_to(@depth, 0))
   (@front, @back) = (front, back)
   @depth -= 1
+  proof if region.is_intact {
+    windows.giving_back(start, @stage(region, stock), @depth + 1, 0)
+  }
 }
 
 fn Forest.free_roots(self, edit region: Region, edit stock: Stock) {
+  proved require if region.is_intact { @stage(region, stock).is_valid() and @is_rooted() }
+  claim if region.is_intact {
+    stock.follows(old stock, region, old region) and every one in 0..region.count() {
+      stock.has(one) == ((old stock).has(one) or one == Int(@front) or one == Int(@back))
+    }
+  }
+
+  claim before corrupted() { not (old region).is_intact }
+  claim stock.free >= old stock.free
+  claim slot_accesses() <= 2
+
   stock.add_free(edit region, @front)
   if @back != @front { stock.add_free(edit region, @back) }
 }

@@ -70,6 +70,14 @@ internal fn Geometry.index_above(self, leaf: Size, height: Size) -> Size {
 
 // How many leaves come before this one, under the fragment that's this high above it.
 internal fn Geometry.leaf_within(self, leaf: Size, height: Size) -> Size {
+  claim result == leaf - @first_under(@above(leaf, height), height)
+  claim before corrupted() { height * @fanout_shift() >= 63 }
+
+  proof {
+    above_is_a_shift(self, leaf, height)
+    first_under_is_a_shift(self, @above(leaf, height), height)
+  }
+
   shift = height * @fanout_shift()
   check(shift < 63)
   leaf & ((1 << shift) - 1)

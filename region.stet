@@ -174,6 +174,23 @@ pub inline fn Region.copy_children(
   end: Size,
   to: Fragment,
 ) {
+  spec fanout = (old @geometry).fanout()
+  spec fits = (old self).has(Int(node))
+    and (old self).has(Int(to))
+    and first <= end <= fanout
+    and end - first < fanout
+
+  claim if fits {
+    @differs_in(old self, Int(to))
+      and (every slot in 0..end - first {
+        @word(Int(to), slot) == (old self).word(Int(node), first + slot)
+      })
+      and @word(Int(to), end - first) == empty_slot
+      and @word(Int(to), fanout - 1) == empty_slot
+  }
+
+  claim before corrupted() { not fits }
+
   count = checked_size(end - first)
   @copy_slots(node, first, count, to, at: 0)
   @set_slot(to, count, no_fragment)

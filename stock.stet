@@ -72,6 +72,8 @@ pub inline fn Stock.withdraw(edit self, edit region: Region) -> Fragment {
 
   claim before corrupted() { not (old region).is_intact }
   claim if region.is_intact { @surplus(region) <= (old self).surplus(region) }
+  claim @free >= old @free - 1
+  claim slot_accesses() <= 65
 
   if @free_list == no_fragment {
     if @occupied == 0 and @withdraw_unused(region, 1) is some(fragment) { return fragment }
@@ -167,16 +169,19 @@ fn Stock.refill(edit self, edit region: Region) {
 
   claim before corrupted() { not (old region).is_intact }
   claim if region.is_intact { @surplus(region) <= (old self).surplus(region) }
+  claim @free >= old @free
+  claim slot_accesses() <= 64
+  claim before Region.slots_address(_, _, _, slots) { slots == 1 }
 
   if @occupied != 0 { return @release_next(edit region) }
 
   loop {
+    invariant slot_accesses() == 0 and @free == old @free
     invariant if region.is_intact {
       @is_rearranged(old self, region, old region)
         and @free_list == no_fragment
         and @occupied == 0
         and @first_unused == region.count()
-        and @free == old @free
     }
 
     decreases @shelves_used
@@ -187,11 +192,11 @@ fn Stock.refill(edit self, edit region: Region) {
     spec before = self
     if @unshelve(region, cost) is some(first) {
       for number in reverse 0..cost {
+        invariant slot_accesses() <= 1 + cost - number and @free == old @free - number
         invariant if region.is_intact {
           @follows(old self, region, old region)
             and @lacks_just(old self, Int(first), Int(first) + number)
             and @size() == (old self).size() - number
-            and @free == old @free - number
             and (number == cost or @free_list != no_fragment)
         }
 

@@ -233,8 +233,7 @@ proof fn keeping_bytes(
       and after.address_of(geometry, at) == before.address_of(geometry, dropped + at)
   } by {
     (was, now) = (before.offset + dropped + at, after.offset + at)
-    prove was == (before.offset + dropped) / size * size + now
-    prove was / size == (before.offset + dropped) / size + now / size and was % size == now % size
+    carrying(before.offset + dropped, at, size)
     leaf = before.first_leaf + was / size
     prove end.window.first_leaf <= leaf < start.window.end(0)
     prove before.leaves().node(0, was / size) == start.window.node(0, leaf)
@@ -244,6 +243,13 @@ proof fn keeping_bytes(
     unfold before.address_of(geometry, dropped + at)
     unfold after.address_of(geometry, at)
   }
+}
+
+proof fn carrying(start: Int, added: Int, size: Int) {
+  require 0 <= start, 0 <= added, size > 0
+
+  claim (start + added) / size == start / size + (start % size + added) / size
+  claim (start + added) % size == (start % size + added) % size
 }
 
 // Only its spares have changed.
@@ -359,4 +365,183 @@ proof fn two_roots_are_enough(
       geometry.fanout(),
     )
   }
+}
+
+// Every byte of a valid forest can be reached.
+pub proof fn reaching(forest: Forest, region: Region, size: Size) {
+  require forest.is_valid(region, size)
+
+  claim forest.reaches(region, size)
+
+  unfold forest.is_valid(region, size)
+  geometry = region.geometry
+  windows.leaves_are_in(forest.window(geometry), region)
+  if size > 0 {
+    last_leaf = forest.leaf_of(geometry, size - 1)
+    prove geometry.above(last_leaf, forest.depth) <= 1
+    shape.above_is_a_shift(geometry, last_leaf, forest.depth)
+    prove last_leaf < 1 << 55
+    prove forest.first_leaf + forest.layout.width(0) == last_leaf + 1
+  }
+}
+
+spec fn Forest.is_shrinking(
+  self,
+  start: Stage,
+  region: Region,
+  stock: Stock,
+  last_leaf: Int,
+) -> Bool {
+  @stage(region, stock).keeps(start)
+    and @is_rooted()
+    and @has_spares()
+    and @window(region.geometry).ends_at(last_leaf)
+}
+
+// It has just its newest bytes, and the stock has the rest.
+pub spec fn Forest.has_shrunk(
+  self,
+  before: Forest,
+  start: Stage,
+  region: Region,
+  stock: Stock,
+  old_size: Size,
+  size: Size,
+) -> Bool {
+  @is_valid(region, size)
+    and @stage(region, stock).follows(start)
+    and @has_kept(region, before, start.region, old_size - size, size)
+}
+
+// A walk has come down to this height, and has let go of all that it should have.
+spec fn Paths.are_at(self, start: Stage, region: Region, stock: Stock, height: Int) -> Bool {
+  window = start.window
+  start.can_start_at(@right_leaf)
+    and @left_leaf == window.first_leaf
+    and height <= window.depth
+    and is_countable(window.geometry, window.depth)
+    and start.has_let_go(stock, region, @right_leaf, height)
+    and Int(@left) == window.node(height, window.start(height))
+    and Int(@right) == window.node(height, window.geometry.above(@right_leaf, height))
+}
+
+// The fragment that it has reached on one path is still as it was.
+spec fn leads_on(
+  start: Stage,
+  region: Region,
+  stock: Stock,
+  node: Int,
+  height: Int,
+  leaf: Int,
+) -> Bool {
+  fanout = region.geometry.fanout()
+  child = region.geometry.above(leaf, height - 1)
+  region.has(node)
+    and not stock.has(node)
+    and start.window.layout.height_of(node) == height
+    and region.word(node, child % fanout) == start.window.node(height - 1, child)
+}
+
+// What the walk will find on its next step down.
+proof fn surveying(paths: Paths, start: Stage, region: Region, stock: Stock, height: Int) {
+  spec geometry = region.geometry
+  spec fanout = geometry.fanout()
+  spec left = geometry.above(paths.left_leaf, height - 1)
+  spec right = geometry.above(paths.right_leaf, height - 1)
+  spec distance = paths.right_leaf - paths.left_leaf
+
+  require paths.are_at(start, region, stock, height), height >= 1
+
+  claim (height - 1) * geometry.fanout_shift() < 64
+  claim leads_on(start, region, stock, Int(paths.left), height, paths.left_leaf)
+  claim leads_on(start, region, stock, Int(paths.right), height, paths.right_leaf)
+  claim if paths.left == paths.right {
+    start.can_give(Int(paths.left), height, left % fanout + 1, right % fanout)
+      and right % fanout - left % fanout <= distance
+  } else {
+    start.can_give(Int(paths.left), height, left % fanout + 1, fanout)
+      and start.can_give(Int(paths.right), height, 0, right % fanout)
+      and fanout - left % fanout + right % fanout <= distance
+  }
+
+  claim every one in 0..region.count() {
+    start.window.goes_in_turn(one, paths.right_leaf, height)
+  } by {
+    windows.stepping_down(start, paths.right_leaf, height - 1, one)
+  }
+
+  window = start.window
+  shape.staying_in_order(geometry, paths.left_leaf, paths.right_leaf)
+  shape.staying_in_order(geometry, paths.right_leaf, window.end(0) - 1)
+  shape.paths_draw_closer(geometry, paths.left_leaf, paths.right_leaf, height - 1)
+  windows.finding(window, start.region, 0, window.first_leaf)
+  windows.following(window, start.region, height - 1, left)
+  windows.following(window, start.region, height - 1, right)
+  prove Int(paths.left) == window.node(height, left / fanout)
+  prove Int(paths.right) == window.node(height, right / fanout)
+  prove (paths.left == paths.right) == (left / fanout == right / fanout)
+  prove left / fanout == right / fanout
+    or left / fanout * fanout + fanout <= right / fanout * fanout
+  unfold window.is_gone(Int(paths.left), paths.right_leaf, height)
+  unfold window.is_gone(Int(paths.right), paths.right_leaf, height)
+}
+
+// A forest that has just the fragments for its newest bytes is valid, once it counts from those.
+proof fn settling(
+  before: Forest,
+  kept: Forest,
+  after: Forest,
+  start: Stage,
+  region: Region,
+  stock: Stock,
+  old_size: Size,
+  size: Size,
+) {
+  spec geometry = region.geometry
+  spec dropped = old_size - size
+  spec last_leaf = before.leaf_of(geometry, old_size - 1)
+  spec skipped = geometry.first_under(geometry.above(kept.first_leaf, kept.depth), kept.depth)
+
+  require 0 < size <= old_size,
+    start.window == before.window(geometry),
+    start.window.end(0) == last_leaf + 1
+  require kept.is_shrinking(start, region, stock, last_leaf),
+    kept.first_leaf == before.leaf_of(geometry, dropped)
+  require kept.depth == geometry.depth(size), is_countable(geometry, kept.depth)
+  require kept.spare_count <= kept.depth + 1
+  require kept.spare_count + spanned(geometry, kept.first_leaf, last_leaf, kept.depth + 1)
+    == geometry.queue_cost(size)
+  require identical(after, Forest { ..kept, first_leaf: after.first_leaf, offset: after.offset })
+  require after.first_leaf == kept.first_leaf - skipped
+  require after.offset == (before.offset + dropped) % geometry.fragment_size()
+
+  claim after.has_shrunk(before, start, region, stock, old_size, size)
+
+  windows.size_is_spanned(kept.window(geometry), last_leaf)
+  windows.renumbering(kept.window(geometry), after.window(geometry), region, last_leaf)
+  carrying(before.offset + dropped, size - 1, geometry.fragment_size())
+  unfold after.is_valid(region, size)
+  keeping_bytes(before, start, kept.stage(region, stock), after, dropped, size)
+}
+
+pub proof fn starting_empty(region: Region) {
+  require region.count() <= empty_slot
+
+  claim Forest().is_valid(region, 0)
+  claim every one in 0..region.count() { not Forest().layout.has(one) }
+
+  layouts.nothing_is_laid_out(region)
+  unfold Forest().is_valid(region, 0)
+}
+
+// The stock has all that was the queue's.
+proof fn emptying(before: Stage, region: Region, stock: Stock) {
+  require before.is_valid(), stock.follows(before.stock, region, before.region)
+  require every one in 0..region.count() { stock.has(one) == before.has(one) }
+
+  claim Forest().is_valid(region, 0) and Forest().stage(region, stock).follows(before)
+
+  starting_empty(region)
+  unfold Forest().is_valid(region, 0)
+  windows.conserving(before, Forest().stage(region, stock))
 }

@@ -29,12 +29,24 @@ pub spec fn Geometry.above(self, leaf: Int, height: Int) -> Int {
   if height <= 0 { leaf } else { @above(leaf, height - 1).floor_div(@fanout()) }
 }
 
+// The index of the first fragment that lies this far below another.
+pub spec fn Geometry.first_under(self, index: Int, levels: Int) -> Int {
+  claim index < 0 or result >= 0
+
+  if levels <= 0 { index } else { @first_under(index, levels - 1) * @fanout() }
+}
+
 // How many leaves hold this many bytes.
 pub spec fn Geometry.leaves(self, size: Int) -> Int {
   claim (result - 1) * @fragment_size() < size <= result * @fragment_size()
   claim size < 0 or 0 <= result <= size
 
   size.ceil_div(@fragment_size())
+}
+
+// The most slots that a drop of this many bytes copies at once.
+pub spec fn Geometry.most_slots(self, dropped: Int) -> Int {
+  max(min(@leaves(dropped), @fanout()), 1)
 }
 
 // Whether the root lies this high above some leaves.
@@ -52,6 +64,26 @@ pub proof fn above_is_a_shift(geometry: Geometry, leaf: Int, height: Int) {
     above_is_a_shift(geometry, leaf, height - 1)
     shifts_add_up(leaf, (height - 1) * geometry.fanout_shift(), geometry.fanout_shift())
   }
+}
+
+proof fn first_under_is_a_shift(geometry: Geometry, index: Int, levels: Int) {
+  require index >= 0, levels >= 0
+  decreases levels
+
+  claim geometry.first_under(index, levels) == index << (levels * geometry.fanout_shift())
+
+  if levels > 0 { first_under_is_a_shift(geometry, index, levels - 1) }
+}
+
+// Leaving out some whole trees moves each level's indexes by a whole number of fragments.
+pub proof fn skipping(geometry: Geometry, leaf: Int, trees: Int, depth: Int, height: Int) {
+  require 0 <= height <= depth
+  decreases height
+
+  claim geometry.above(leaf - geometry.first_under(trees, depth), height)
+    == geometry.above(leaf, height) - geometry.first_under(trees, depth - height)
+
+  if height > 0 { skipping(geometry, leaf, trees, depth, height - 1) }
 }
 
 proof fn shifts_add_up(number: Int, first: Int, second: Int) {
@@ -78,6 +110,15 @@ pub proof fn staying_in_order(geometry: Geometry, left: Int, right: Int) {
   } by {
     above_keeps_order(geometry, left, right, 0, height)
   }
+}
+
+pub proof fn paths_draw_closer(geometry: Geometry, left: Int, right: Int, height: Int) {
+  require left <= right
+  decreases max(height, 0)
+
+  claim 0 <= geometry.above(right, height) - geometry.above(left, height) <= right - left
+
+  if height > 0 { paths_draw_closer(geometry, left, right, height - 1) }
 }
 
 pub proof fn neighbors_stay_close(geometry: Geometry, leaf: Int, height: Int) {

@@ -565,3 +565,43 @@ pub proof fn narrowing(part: Layout, whole: Layout, count: Int) {
     part.has(one) == (whole.has(one) and whole.index_of(one) < part.width(whole.height_of(one)))
   }
 }
+
+// Each level loses its first fragments.
+pub spec fn Layout.trimmed(self, count_of: fn(Int) -> Int) -> Layout {
+  opaque
+
+  claim every level in 0..level_limit {
+    result.width(level) == @width(level) - min(@width(level), max(count_of(level), 0))
+  }
+
+  claim result.is_end_of(self)
+
+  Layout {
+    levels: range_list(0, level_limit)
+      .map(level => @level(level)[min(@width(level), max(count_of(level), 0))..]),
+  }
+}
+
+// Each of its levels is the end of another tree's.
+pub spec fn Layout.is_end_of(self, whole: Layout) -> Bool {
+  every level in 0..level_limit {
+    lost = whole.width(level) - @width(level)
+    lost >= 0
+      and every index in 0..@width(level) { @node(level, index) == whole.node(level, lost + index) }
+  }
+}
+
+pub proof fn trimming(rest: Layout, whole: Layout, count: Int) {
+  require whole.is_within(count), rest.is_end_of(whole)
+
+  claim rest.is_within(count)
+  claim every one in 0..count {
+    level = whole.height_of(one)
+    rest.has(one)
+      == (whole.has(one) and whole.index_of(one) >= whole.width(level) - rest.width(level))
+  } by {
+    height = whole.height_of(one)
+    index = whole.index_of(one) - whole.width(height) + rest.width(height)
+    if whole.has(one) and index >= 0 { prove rest.node(height, index) == one }
+  }
+}

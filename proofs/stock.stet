@@ -313,6 +313,14 @@ pub proof fn surplus_is_free(stock: Stock, region: Region) {
   claim stock.surplus(region) <= stock.free
 }
 
+pub proof fn is_not_empty(stock: Stock, region: Region, fragment: Int) {
+  require stock.is_valid(region), region.has(fragment), stock.has(fragment)
+
+  claim stock.size() > 0
+
+  prove stock.ledger.with_role(fragment, Role {}).size() >= 0
+}
+
 proof fn all_is_free(stock: Stock, region: Region) {
   require stock.is_valid(region), stock.occupied == 0
 

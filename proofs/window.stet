@@ -1,13 +1,14 @@
 // Which fragments make up a queue. Each level of its layout is a stretch of that level in two full
 // trees, so a fragment's index here counts from the start of those, and not from the queue's front.
 
-part trading
+part dropping, trading
 
 import ../geometry as shape { Geometry }
 import ../region { Region, empty_slot }
-import ../stock { Stock, stays_valid }
+import ../stock { Stock, adopting, stays_valid }
 import ./counting { how_many }
 import ./layout as layouts { Layout, level_limit }
+import ./ledger { Ledger, Role }
 
 // The layout lists the spares in this level, which no tree reaches.
 pub const spare_level = level_limit - 1
