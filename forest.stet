@@ -230,26 +230,42 @@ inline fn count_adjacent(region: Region, twig: Fragment, slot: Size, limit: Int)
   count
 }
 
-// Makes room for more bytes at the back, which the caller has to write. The stock has to hold the
-// difference between the two costs.
-pub fn Forest.grow(edit self, edit region: Region, edit stock: Stock, old_size: Size, size: Size) {
+// Adds bytes at the back. The stock has to hold the difference between the two costs.
+pub fn Forest.append(
+  edit self,
+  edit region: Region,
+  edit stock: Stock,
+  old_size: Size,
+  bytes: [u8],
+) {
+  require bytes.size > 0, old_size + bytes.size <= 1 << 56
+
+  spec start = (old self).stage(old region, old stock)
+  spec size = old_size + bytes.size
+
+  proved require if region.is_intact { @can_grow(region, stock, old_size, size) }
+  claim if region.is_intact {
+    @has_room(old self, start, region, stock, old_size, size)
+      and @has_bytes(region, old_size, bytes)
+  }
+
+  claim before corrupted() { not (old region).is_intact }
+
+  @grow(edit region, edit stock, old_size, old_size + bytes.size)
+  spec grown = region
+  proof if region.is_intact { reaching(self, region, size) }
+  @write(edit region, old_size, bytes)
+  proof if region.is_intact { rewriting(self, size, stock, grown, region, old_size, size) }
+}
+
+// Makes room for them, without writing to any leaf.
+fn Forest.grow(edit self, edit region: Region, edit stock: Stock, old_size: Size, size: Size) {
   require old_size < size
 
   spec start = (old self).stage(old region, old stock)
 
-  proved require if region.is_intact {
-    @is_valid(region, old_size)
-      and start.is_valid()
-      and region.geometry.queue_cost(size) <= start.total()
-  }
-
-  claim if region.is_intact {
-    @is_valid(region, size)
-      and @stage(region, stock).follows(start)
-      and @has_kept(region, old self, old region, 0, old_size)
-      and stock.surplus(region) <= old stock.free + old @depth + 1
-  }
-
+  proved require if region.is_intact { @can_grow(region, stock, old_size, size) }
+  claim if region.is_intact { @has_room(old self, start, region, stock, old_size, size) }
   claim before corrupted() { not (old region).is_intact }
 
   geometry = region.geometry
@@ -601,8 +617,8 @@ pub fn Forest.shrink(
   proved require if region.is_intact { @is_valid(region, old_size) and start.is_valid() }
   claim if region.is_intact { @has_shrunk(old self, start, region, stock, old_size, size) }
   claim before corrupted() { not (old region).is_intact }
-  claim if region.is_intact { stock.free >= old stock.free - old @depth - 1 }
-  claim if region.is_intact { slot_accesses() <= 102 + 341 * old @depth }
+  claim stock.free >= old stock.free - old @depth - 1
+  claim slot_accesses() <= 102 + 341 * old @depth
   claim before Region.slots_address(_, _, _, slots) {
     not (old region).is_intact or slots <= (old region).geometry.most_slots(old_size - size)
   }
@@ -637,8 +653,8 @@ fn Forest.keep_newest(
   proved require if region.is_intact { @is_valid(region, old_size) and start.is_valid() }
   claim if region.is_intact { @has_shrunk(old self, start, region, stock, old_size, size) }
   claim before corrupted() { not (old region).is_intact }
-  claim if region.is_intact { stock.free >= old stock.free - old @depth - 1 }
-  claim if region.is_intact { slot_accesses() <= 83 + 341 * old @depth }
+  claim stock.free >= old stock.free - old @depth - 1
+  claim slot_accesses() <= 83 + 341 * old @depth
   claim before Region.slots_address(_, _, _, slots) {
     not (old region).is_intact or slots <= (old region).geometry.most_slots(old_size - size)
   }
@@ -653,6 +669,7 @@ fn Forest.keep_newest(
   }
 
   depth = height_of(geometry, size)
+  check(depth <= @depth)
   first_leaf = @leaf_at(geometry, old_size - size)
   last_leaf = @leaf_at(geometry, old_size - 1)
   spares = spares_needed(geometry, size, first_leaf, last_leaf, depth)
@@ -706,7 +723,7 @@ fn Forest.remove_leaves(edit self, edit region: Region, edit stock: Stock, first
   claim if region.is_intact { @is_shrinking(start, region, stock, window.end(0) - 1) }
   claim before corrupted() { not (old region).is_intact }
   claim stock.free >= old stock.free
-  claim slot_accesses() <= 1 + 272 * @depth
+  claim slot_accesses() <= 1 + 272 * old @depth
   claim before Region.slots_address(_, _, _, slots) {
     not (old region).is_intact
       or slots <= min(first_leaf - old @first_leaf, (old region).geometry.fanout())
@@ -905,6 +922,7 @@ fn Forest.free_roots(self, edit region: Region, edit stock: Stock) {
   claim before corrupted() { not (old region).is_intact }
   claim stock.free >= old stock.free
   claim slot_accesses() <= 2
+  claim before Region.slots_address(_, _, _, slots) { slots == 1 }
 
   stock.add_free(edit region, @front)
   if @back != @front { stock.add_free(edit region, @back) }

@@ -5,18 +5,26 @@ pub module
 
 must only panic explicitly
 
-part queues, proofs/pool
+part queues, proofs/pool, proofs/queues
 
 import ./checks { check, checked_size, corrupted }
-import ./forest { Cursor, Forest }
+import ./forest as forests { Cursor, Forest }
 import ./geometry as shape
 import ./proofs/layout as layouts
-import ./region { Region, max_fragments, slot_accesses }
+import ./proofs/window as windows { Stage }
+import ./region { max_fragments, slot_accesses }
 import ./stock { Stock, surplus_is_free }
 import ./tree { Scene, Tree, Walk, empty_scene }
 
+pub type Fragment = region.Fragment
+
+pub type Region = region.Region
+
 pub type FragmentSize = shape.FragmentSize
 pub type Geometry = shape.Geometry
+
+// Which fragments an array or a queue has. Only claims use this.
+pub type Layout = layouts.Layout
 
 // How many waiting fragments each successful allocation, resize or free releases. So does making a
 // queue, adding to one or dropping from one.
@@ -369,6 +377,7 @@ pub inline fn Pool.release(edit self, limit: Size) {
     }
   }
 
+  claim if (old self).is_valid() { @keeps_queues(old self, no_fragments(), no_fragments()) }
   claim never allocates
   claim before corrupted() { not (old self).is_valid() }
   claim never panics except [corrupted]
@@ -379,6 +388,9 @@ pub inline fn Pool.release(edit self, limit: Size) {
 
   @region.is_intact = proof_only(@is_valid())
   @catch_up(limit)
+  proof if @region.is_intact {
+    sparing_all(old self, old self, self, no_fragments(), no_fragments())
+  }
 }
 
 // Counts this many more fragments as released, and has the stock release any that it's behind by.
@@ -391,6 +403,7 @@ inline fn Pool.catch_up(edit self, limit: Size) {
     }
   }
 
+  claim if @region.is_intact { @is_rearranged(old self) }
   claim before corrupted() { not (old @region).is_intact }
   claim @stock.free <= max(old @stock.free, @available - @awaiting + @geometry().fanout())
   claim slot_accesses()

@@ -7,6 +7,109 @@ part of fragments
 // oldest byte that's left.
 pub unique type Queue { pub readonly size: Size, forest: Forest, mark: u64 } must finish
 
+// The claims use these terms, along with those in fragments.stet.
+
+// The queue's trees and spares are in the region, and none of its fragments is available.
+pub spec fn Pool.holds_queue(self, queue: Queue) -> Bool {
+  @owns_queue(queue)
+    and queue.forest.is_valid(@region, queue.size)
+    and every one in 0..@region.count() { not @stock.has(one) or not queue.fragments().has(one) }
+}
+
+pub spec fn Queue.fragments(self) -> Layout { @forest.layout }
+pub spec fn Array.fragments(self) -> Layout { @tree.layout }
+
+pub spec fn no_fragments() -> Layout {
+  claim every one: Int { not result.has(one) }
+
+  Layout {}
+}
+
+pub spec fn Pool.share_none(self, one: Layout, other: Layout) -> Bool {
+  one.is_apart_from(other, @region.count())
+}
+
+// What `queue_get` would return.
+pub spec fn Pool.queue_byte(self, queue: Queue, at: Int) -> u8 { queue.forest.byte(@region, at) }
+
+// The queue has these bytes, from position `start` on.
+pub spec fn Pool.queue_has(self, queue: Queue, start: Int, bytes: [u8]) -> Bool {
+  every at in start..start + bytes.size { @queue_byte(queue, at) == bytes[at - start] }
+}
+
+// It still holds a queue, with the same bytes.
+pub spec fn Pool.keeps_queue(self, before: Pool, queue: Queue) -> Bool {
+  @holds_queue(queue)
+    and every at in 0..queue.size { @queue_byte(queue, at) == before.queue_byte(queue, at) }
+}
+
+// One array or queue has gone from the fragments in `was` to those in `now`. No other queue has
+// changed, or shares any of those.
+pub spec fn Pool.keeps_queues(self, before: Pool, was: Layout, now: Layout) -> Bool {
+  opaque
+  @region.count() == before.region.count() and every other: Queue {
+    if before.holds_queue(other) and before.share_none(other.fragments(), was) {
+      @keeps_queue(before, other) and @share_none(other.fragments(), now)
+    }
+  }
+}
+
+// The same, of the other arrays.
+pub spec fn Pool.keeps_arrays(self, before: Pool, was: Layout, now: Layout) -> Bool {
+  opaque
+  every other: Array {
+    if before.holds(other) and before.share_none(other.fragments(), was) {
+      @keeps(before, other) and @share_none(other.fragments(), now)
+    }
+  }
+}
+
+pub spec fn Pool.keeps_others(self, before: Pool, was: Layout, now: Layout) -> Bool {
+  @keeps_arrays(before, was, now) and @keeps_queues(before, was, now)
+}
+
+// A queue has lost its oldest bytes, kept the rest where they were, and gained these at its back.
+// Nothing else in the pool has changed.
+pub spec fn Pool.has_moved_on(
+  self,
+  before: Pool,
+  was: Queue,
+  queue: Queue,
+  dropped: Int,
+  added: [u8],
+) -> Bool {
+  kept = was.size - dropped
+  @is_valid()
+    and @holds_queue(queue)
+    and queue.depth() == @geometry().depth(queue.size)
+    and (every at in 0..kept {
+      @queue_byte(queue, at) == before.queue_byte(was, dropped + at)
+    })
+    and (every at in 0..kept {
+      queue.forest.address_of(@geometry(), at) == was.forest.address_of(@geometry(), dropped + at)
+    })
+    and @queue_has(queue, kept, added)
+    and @keeps_others(before, was.fragments(), queue.fragments())
+}
+
+// Nothing that a caller can see has changed, apart from these bytes of one queue.
+pub spec fn Pool.has_rewritten_queue(
+  self,
+  before: Pool,
+  queue: Queue,
+  start: Int,
+  end: Int,
+) -> Bool {
+  @is_valid()
+    and @holds_queue(queue)
+    and @available == before.available
+    and @awaiting_release() == before.awaiting_release()
+    and @keeps_others(before, queue.fragments(), queue.fragments())
+    and every at in 0..queue.size {
+      start <= at < end or @queue_byte(queue, at) == before.queue_byte(queue, at)
+    }
+}
+
 // The exact number of fragments that a queue of this many bytes takes, whatever has passed through.
 pub fn Pool.queue_cost(self, length: Size) -> Size { @region.geometry.queue_cost(length) }
 
@@ -18,7 +121,22 @@ pub fn Queue.depth(self) -> Size { @forest.depth }
 
 // Makes an empty queue, which costs nothing.
 pub fn Pool.new_queue(edit self) -> Queue {
+  claim result.size == 0 and result.depth() == 0 and result.fragments() == no_fragments()
+  claim @available == old @available and @has_released_some(old self)
+  claim if (old self).is_valid() {
+    @is_valid()
+      and @holds_queue(result)
+      and @keeps_others(old self, no_fragments(), no_fragments())
+      and @has_dismantled_little(old self, releases_per_call)
+  }
+
+  claim never allocates
+  claim before corrupted() { not (old self).is_valid() }
+  claim never panics except [corrupted]
+  claim terminates
+
   @release(releases_per_call)
+  proof if (old self).is_valid() { forests.starting_empty(@region) }
   Queue { size: 0, forest: Forest(), mark: @mark }
 }
 
@@ -27,15 +145,48 @@ pub fn Pool.new_queue(edit self) -> Queue {
 pub fn Pool.append(edit self, edit queue: Queue, bytes: [u8]) fails OutOfFragments {
   require @owns_queue(queue)
 
+  spec extra = (old self).queue_cost(min(old queue.size + bytes.size, 1 << 56))
+    - (old self).queue_cost(old queue.size)
+  spec is_sound = (old self).is_valid() and (old self).holds_queue(old queue)
+
+  claim fails == (extra > old @available)
+  claim if fails { identical(self, old self) and identical(queue, old queue) }
+  claim if fails OutOfFragments { needed, available } {
+    needed == extra and available == @available
+  }
+
+  claim if succeeds {
+    queue.size == old queue.size + bytes.size
+      and @available == old @available - extra
+      and @has_released_some(old self)
+  }
+
+  claim if succeeds and is_sound { @has_moved_on(old self, old queue, queue, 0, bytes) }
+  claim if is_sound {
+    @has_dismantled_little(old self, releases_per_call + (old queue).depth() + 1)
+  }
+
+  claim never allocates
+  claim before corrupted() { not is_sound }
+  claim never panics except [corrupted]
+  claim terminates
+
+  proof if is_sound { measuring_a_queue(self, queue) }
+  length = checked_size(queue.size + bytes.size)
+  proof forests.comparing_sizes(@geometry(), queue.size, length)
+  @charge(@queue_cost(length) - @queue_cost(queue.size))
+  @region.is_intact = proof_only(is_sound)
   if bytes.size > 0 {
-    length = checked_size(queue.size + bytes.size)
-    @charge(@queue_cost(length) - @queue_cost(queue.size))
-    queue.forest.grow(edit @region, edit @stock, queue.size, length)
-    queue.forest.write(edit @region, queue.size, bytes)
+    queue.forest.append(edit @region, edit @stock, queue.size, bytes)
     queue.size = length
   }
 
+  proof if is_sound { queue_is_as_calculated(self, queue) }
+  spec changed = self
   @catch_up(releases_per_call)
+  proof if is_sound {
+    moving_on(old self, changed, self, old queue, queue, 0, bytes)
+  }
 }
 
 // Drops this many of the oldest bytes. The fragments that it saves are available at once, though
@@ -43,20 +194,62 @@ pub fn Pool.append(edit self, edit queue: Queue, bytes: [u8]) fails OutOfFragmen
 pub fn Pool.drop_front(edit self, edit queue: Queue, count: Int) {
   require @owns_queue(queue), 0 <= count <= queue.size
 
+  spec is_sound = (old self).is_valid() and (old self).holds_queue(old queue)
+
+  claim queue.size == old queue.size - count and @has_released_some(old self)
+  claim @available == old @available + @queue_cost(old queue.size) - @queue_cost(queue.size)
+  claim if is_sound { @has_moved_on(old self, old queue, queue, count, []) }
+  claim never allocates
+  claim before corrupted() { not is_sound }
+  claim never panics except [corrupted]
+  claim terminates
+
+  // Its work depends on the depth, and not on the length.
+  claim if is_sound { slot_accesses() <= 500 + 405 * (old queue).depth() }
+  claim before Region.slots_address(_, _, _, slots) {
+    not is_sound or slots <= (old self).geometry().most_slots(count)
+  }
+
+  proof if is_sound { measuring_a_queue(self, queue) }
+  @region.is_intact = proof_only(is_sound)
   if count > 0 {
     length = queue.size - count
+    proof forests.comparing_sizes(@geometry(), length, queue.size)
     saved = @queue_cost(queue.size) - @queue_cost(length)
-    queue.forest.shrink(edit @region, edit @stock, queue.size, length)
     @refund(saved, released: min(saved, 1))
+    queue.forest.shrink(edit @region, edit @stock, queue.size, length)
     queue.size = length
   }
 
+  proof if is_sound { queue_is_as_calculated(self, queue) }
+  prove slot_accesses() <= 102 + 341 * (old queue).depth()
+  prove if is_sound { @left_to_dismantle() <= @awaiting + (old queue).depth() + 2 }
+  spec changed = self
   @catch_up(releases_per_call)
+  proof if is_sound {
+    moving_on(old self, changed, self, old queue, queue, count, [])
+  }
 }
 
 // Makes all of a queue's fragments available at once, in the same way.
 pub fn Pool.free_queue(edit self, take queue: Queue) {
   require @owns_queue(queue)
+
+  spec is_sound = (old self).is_valid() and (old self).holds_queue(old queue)
+
+  claim @available == old @available + @queue_cost(old queue.size) and @has_released_some(old self)
+  claim if is_sound {
+    @is_valid() and @keeps_others(old self, (old queue).fragments(), no_fragments())
+  }
+
+  claim never allocates
+  claim before corrupted() { not is_sound }
+  claim never panics except [corrupted]
+  claim terminates
+  claim if is_sound { slot_accesses() <= 500 + 405 * (old queue).depth() }
+  claim before Region.slots_address(_, _, _, slots) {
+    not is_sound or slots <= (old self).geometry().most_slots(old queue.size)
+  }
 
   @drop_front(edit queue, queue.size)
   Queue { .. } = take queue
@@ -65,7 +258,16 @@ pub fn Pool.free_queue(edit self, take queue: Queue) {
 pub inline fn Pool.queue_get(self, queue: Queue, at: Int) -> u8 {
   require @owns_queue(queue), 0 <= at < queue.size
 
+  claim if @holds_queue(queue) { result == @queue_byte(queue, at) }
+  claim never allocates
+  claim before corrupted() { not @holds_queue(queue) }
+  claim never panics except [corrupted]
+  claim terminates
+  claim slot_accesses() <= queue.depth()
+
+  proof if @holds_queue(queue) { forests.reaching(queue.forest, @region, queue.size) }
   address = queue.forest.address(@region, at)
+  proof if @holds_queue(queue) { forests.reading_a_run(queue.forest, @region, at, 1, address) }
   check(0 <= address < @region.bytes.size)
   @region.bytes[address]
 }
@@ -73,15 +275,39 @@ pub inline fn Pool.queue_get(self, queue: Queue, at: Int) -> u8 {
 pub inline fn Pool.queue_set(edit self, queue: Queue, at: Int, byte: u8) {
   require @owns_queue(queue), 0 <= at < queue.size
 
+  spec is_sound = (old self).is_valid() and (old self).holds_queue(queue)
+
+  claim if is_sound {
+    @queue_byte(queue, at) == byte and @has_rewritten_queue(old self, queue, at, at + 1)
+  }
+
+  claim never allocates
+  claim before corrupted() { not is_sound }
+  claim never panics except [corrupted]
+  claim terminates
+  claim slot_accesses() <= queue.depth()
+
+  proof if is_sound { forests.reaching(queue.forest, @region, queue.size) }
   address = queue.forest.address(@region, at)
   check(0 <= address < @region.bytes.size)
   @region.bytes[address] = byte
+  proof if is_sound {
+    forests.writing_a_run(queue.forest, old @region, @region, at, 1, address)
+    rewriting_a_queue(old self, self, queue, at, at + 1)
+  }
 }
 
 // Fills `out` with the queue's bytes from position `at` on. It doesn't drop them.
 pub fn Pool.queue_read(self, queue: Queue, at: Int, edit out: [u8]) {
   require @owns_queue(queue), 0 <= at <= queue.size - out.size
 
+  claim if @holds_queue(queue) { @queue_has(queue, at, out) }
+  claim never allocates
+  claim before corrupted() { not @holds_queue(queue) }
+  claim never panics except [corrupted]
+  claim terminates
+
+  proof if @holds_queue(queue) { forests.reaching(queue.forest, @region, queue.size) }
   queue.forest.read(@region, at, edit out)
 }
 
@@ -89,17 +315,64 @@ pub fn Pool.queue_read(self, queue: Queue, at: Int, edit out: [u8]) {
 pub fn Pool.queue_write(edit self, queue: Queue, at: Int, bytes: [u8]) {
   require @owns_queue(queue), 0 <= at <= queue.size - bytes.size
 
+  spec is_sound = (old self).is_valid() and (old self).holds_queue(queue)
+
+  claim if is_sound {
+    @queue_has(queue, at, bytes) and @has_rewritten_queue(old self, queue, at, at + bytes.size)
+  }
+
+  claim never allocates
+  claim before corrupted() { not is_sound }
+  claim never panics except [corrupted]
+  claim terminates
+
+  proof if is_sound { forests.reaching(queue.forest, @region, queue.size) }
   queue.forest.write(edit @region, at, bytes)
+  proof if is_sound {
+    rewriting_a_queue(old self, self, queue, at, at + bytes.size)
+  }
 }
 
 // Borrows the pool, which can't be changed while this or one of its runs is in use.
 pub type QueueRuns { region: read Region, forest: Forest, cursor: Cursor }
 
+// It has this range of a queue still to go through.
+pub spec fn QueueRuns.is_at(self, pool: Pool, queue: Queue, start: Int, end: Int) -> Bool {
+  identical(@region, pool.region)
+    and identical(@forest, queue.forest)
+    and @cursor.is_in(@forest, @region)
+    and @cursor.at == start
+    and @cursor.end == end
+}
+
 pub QueueRuns is Iterator {
   inline fn next(edit self) -> [u8]? {
+    spec is_ready = (old @cursor).is_in(old @forest, old @region)
+
+    claim (result is none) == (old @cursor.at >= @cursor.end)
+    claim if result is some(run) {
+      run.size > 0
+        and @cursor.at == old @cursor.at + run.size <= @cursor.end
+        and (@cursor.at == @cursor.end or @forest.starts_a_leaf(@region.geometry, @cursor.at))
+    }
+
+    claim if is_ready {
+      @cursor.is_in(@forest, @region)
+        and if result is some(run) { @forest.has_bytes(@region, old @cursor.at, run) }
+    }
+
+    claim never allocates
+    claim before corrupted() { not is_ready }
+    claim never panics except [corrupted]
+    claim terminates
+
     if @cursor.at >= @cursor.end { return none }
 
     span = @cursor.advance(@forest, @region)
+    proof if is_ready {
+      forests.reading_a_run(@forest, @region, old @cursor.at, span.end - span.start, span.start)
+    }
+
     @region.bytes[span.start..span.end]
   }
 }
@@ -110,5 +383,11 @@ pub fn Pool.queue_runs(self, queue: Queue, start: Int = 0, end: Int? = none) -> 
   from self
   require @owns_queue(queue), 0 <= start <= (end else queue.size) <= queue.size
 
+  claim if @holds_queue(queue) { result.is_at(self, queue, start, end else queue.size) }
+  claim never allocates
+  claim never panics
+  claim terminates
+
+  proof if @holds_queue(queue) { forests.reaching(queue.forest, @region, queue.size) }
   QueueRuns { region: @region, forest: queue.forest, cursor: Cursor(start, end else queue.size) }
 }

@@ -262,6 +262,34 @@ spec fn Forest.has_traded_spares(self, start: Stage, region: Region, stock: Stoc
   }
 }
 
+pub spec fn Forest.can_grow(
+  self,
+  region: Region,
+  stock: Stock,
+  old_size: Size,
+  size: Size,
+) -> Bool {
+  @is_valid(region, old_size)
+    and @stage(region, stock).is_valid()
+    and region.geometry.queue_cost(size) <= @stage(region, stock).total()
+}
+
+// It has its old bytes, and room for more. The stock has gained nothing free but its spares.
+pub spec fn Forest.has_room(
+  self,
+  before: Forest,
+  start: Stage,
+  region: Region,
+  stock: Stock,
+  old_size: Size,
+  size: Size,
+) -> Bool {
+  @is_valid(region, size)
+    and @stage(region, stock).follows(start)
+    and @has_kept(region, before, start.region, 0, old_size)
+    and stock.surplus(region) <= start.stock.free + before.depth + 1
+}
+
 // It has all of its spares, and is gaining levels.
 spec fn Forest.is_growing(self, start: Stage, region: Region, stock: Stock, spares: Int) -> Bool {
   @stage(region, stock).keeps(start)
@@ -544,4 +572,50 @@ proof fn emptying(before: Stage, region: Region, stock: Stock) {
   starting_empty(region)
   unfold Forest().is_valid(region, 0)
   windows.conserving(before, Forest().stage(region, stock))
+}
+
+// A forest is safe from whatever happens to other fragments.
+pub proof fn bystanding(forest: Forest, size: Size, was: Region, region: Region) {
+  spec window = forest.window(was.geometry)
+
+  require forest.is_valid(was, size), region.is_cut_like(was)
+  require every one in 0..was.count() {
+    not forest.layout.has(one) or region.page(one) == was.page(one)
+  }
+
+  claim forest.is_valid(region, size)
+  claim every at in 0..size { forest.byte(region, at) == forest.byte(was, at) }
+
+  unfold forest.is_valid(was, size)
+  unfold forest.is_valid(region, size)
+  reaching(forest, was, size)
+  windows.links_stay(window, was, window, region)
+  layouts.bytes_stay(forest.leaves(), region, forest.leaves(), was, forest.layout.width(0))
+}
+
+// Writing some of its bytes changes nothing else.
+pub proof fn rewriting(
+  forest: Forest,
+  size: Size,
+  stock: Stock,
+  was: Region,
+  region: Region,
+  start: Int,
+  end: Int,
+) {
+  require forest.is_valid(was, size), forest.stage(was, stock).is_valid()
+  require forest.is_rewritten(region, was, start, end)
+
+  claim forest.is_valid(region, size)
+    and forest.stage(region, stock).follows(forest.stage(was, stock))
+  claim every at in 0..size {
+    start <= at < end or forest.byte(region, at) == forest.byte(was, at)
+  }
+
+  unfold forest.is_valid(was, size)
+  unfold forest.is_valid(region, size)
+  reaching(forest, was, size)
+  index_stays(forest, was, region, start, end)
+  windows.leaves_are_in(forest.window(was.geometry), was)
+  stays_valid(stock, was, region)
 }

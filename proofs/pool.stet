@@ -28,7 +28,7 @@ proof fn sparing(before: Pool, after: Pool, start: Scene, end: Scene) {
   } by {
     if before.holds(other)
         and other.tree.layout.is_apart_from(start.layout, before.region.count()) {
-      tree.bystanding(other.tree, other.size, start, end)
+      tree.bystanding(other.tree, other.size, start.region, end.region)
     }
   }
 }

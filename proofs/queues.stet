@@ -1,0 +1,113 @@
+// Why what's proved of a forest and the stock holds for a pool and all that's in it.
+
+part of fragments
+
+spec fn Pool.stage(self, queue: Queue) -> Stage { queue.forest.stage(@region, @stock) }
+
+// Only the stock's fragments and one array's or queue's have changed, or have changed hands.
+spec fn Pool.has_touched_just(self, before: Pool, was: Layout, now: Layout) -> Bool {
+  @mark == before.mark and @region.is_cut_like(before.region) and every one in 0..@region.count() {
+    before.stock.has(one)
+      or was.has(one)
+      or (not @stock.has(one) and not now.has(one) and @region.page(one) == before.region.page(one))
+  }
+}
+
+// Only the stock's have.
+spec fn Pool.is_rearranged(self, before: Pool) -> Bool {
+  opaque
+  @mark == before.mark and @stock.is_rearranged(before.stock, @region, before.region)
+}
+
+// Such a change leaves the others alone, and so does catching up with releases afterward.
+proof fn sparing_all(before: Pool, changed: Pool, after: Pool, was: Layout, now: Layout) {
+  spec count = before.region.count()
+
+  require changed.has_touched_just(before, was, now), after.is_rearranged(changed)
+
+  claim after.keeps_arrays(before, was, now) and after.keeps_queues(before, was, now)
+
+  prove after.has_touched_just(before, was, now) by { unfold after.is_rearranged(changed) }
+  prove every other: Array {
+    if before.holds(other) and other.fragments().is_apart_from(was, count) {
+      after.keeps(before, other) and other.fragments().is_apart_from(now, count)
+    }
+  } by {
+    tree.bystanding(other.tree, other.size, before.region, after.region)
+  }
+
+  prove every other: Queue {
+    if before.holds_queue(other) and other.fragments().is_apart_from(was, count) {
+      after.keeps_queue(before, other) and other.fragments().is_apart_from(now, count)
+    }
+  } by {
+    forests.bystanding(other.forest, other.size, before.region, after.region)
+  }
+}
+
+// Any queue that a pool holds really has the cost and the depth that were calculated for its size.
+pub proof fn queue_is_as_calculated(pool: Pool, queue: Queue) {
+  require pool.holds_queue(queue)
+
+  claim queue.depth() == pool.geometry().depth(queue.size)
+  claim queue.fragments().size() == pool.queue_cost(queue.size)
+
+  unfold queue.forest.is_valid(pool.region, queue.size)
+}
+
+// A queue and the stock have as many fragments between them as the pool reckons.
+proof fn measuring_a_queue(pool: Pool, queue: Queue) {
+  require pool.is_valid(), pool.holds_queue(queue)
+
+  claim pool.stage(queue).is_valid() and queue.size <= pool.region.bytes.size
+  claim pool.stage(queue).total()
+    == pool.available + pool.queue_cost(queue.size)
+    <= pool.region.count()
+
+  unfold queue.forest.is_valid(pool.region, queue.size)
+  windows.counting_both(pool.stage(queue))
+  forests.comparing_sizes(pool.geometry(), 0, queue.size)
+}
+
+// A forest has grown or shrunk, and then the pool has caught up with its releases.
+proof fn moving_on(
+  before: Pool,
+  changed: Pool,
+  after: Pool,
+  was: Queue,
+  queue: Queue,
+  dropped: Int,
+  added: [u8],
+) {
+  spec kept = was.size - dropped
+
+  require changed.stage(queue).follows(before.stage(was)),
+    changed.mark == before.mark,
+    changed.owns_queue(queue)
+  require queue.forest.is_valid(changed.region, queue.size),
+    0 <= kept,
+    queue.size == kept + added.size
+  require queue.forest.has_kept(changed.region, was.forest, before.region, dropped, kept)
+  require queue.forest.has_bytes(changed.region, kept, added)
+  require after.is_valid(), after.is_rearranged(changed)
+
+  claim after.has_moved_on(before, was, queue, dropped, added)
+
+  sparing_all(before, changed, after, was.fragments(), queue.fragments())
+  unfold after.is_rearranged(changed)
+  forests.bystanding(queue.forest, queue.size, changed.region, after.region)
+  queue_is_as_calculated(after, queue)
+}
+
+// Some of a queue's bytes have changed, and nothing else has.
+proof fn rewriting_a_queue(before: Pool, after: Pool, queue: Queue, start: Int, end: Int) {
+  require before.is_valid(), before.holds_queue(queue), after.has_same_state(before)
+  require queue.forest.is_rewritten(after.region, before.region, start, end)
+
+  claim after.has_rewritten_queue(before, queue, start, end)
+
+  measuring_a_queue(before, queue)
+  forests.rewriting(queue.forest, queue.size, before.stock, before.region, after.region, start, end)
+  unfold after.is_rearranged(after)
+  sparing_all(before, after, after, queue.fragments(), queue.fragments())
+}
