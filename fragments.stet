@@ -131,12 +131,13 @@ pub spec fn Pool.has_rewritten(self, before: Pool, array: Array, start: Int, end
     and @awaiting_release() == before.awaiting_release()
     and @has_same_bytes(array, before, array, 0, start)
     and @has_same_bytes(array, before, array, end, array.size)
+    and @keeps_queues(before, array.fragments(), array.fragments())
     and every other: Array {
       if before.holds(other) and before.are_apart(other, array) { @keeps(before, other) }
     }
 }
 
-// An array has its surviving bytes, where they were, and then zeros. No other has changed.
+// An array has its surviving bytes, where they were, and then zeros. Nothing else has changed.
 pub spec fn Pool.has_resized(self, before: Pool, was: Array, array: Array) -> Bool {
   @is_valid()
     and @holds(array)
@@ -145,6 +146,7 @@ pub spec fn Pool.has_resized(self, before: Pool, was: Array, array: Array) -> Bo
       @address(array, at) == before.address(was, at)
     })
     and (every at in was.size..array.size { @byte(array, at) == 0 })
+    and @keeps_queues(before, was.fragments(), array.fragments())
     and every other: Array {
       if before.holds(other) and before.are_apart(other, was) {
         @keeps(before, other) and @are_apart(other, array)
@@ -213,6 +215,10 @@ pub fn Pool.allocate(edit self, length: Size) -> Array fails OutOfFragments {
     }
   }
 
+  claim if succeeds and (old self).is_valid() {
+    @keeps_queues(old self, no_fragments(), result.fragments())
+  }
+
   claim if (old self).is_valid() { @has_dismantled_little(old self, releases_per_call) }
   claim if succeeds { @has_released_some(old self) }
   claim never allocates
@@ -227,8 +233,13 @@ pub fn Pool.allocate(edit self, length: Size) -> Array fails OutOfFragments {
   @region.is_intact = proof_only((old self).is_valid())
   array = Array { size: length, tree: Tree(edit @region, edit @stock, length, cost), mark: @mark }
   proof if @region.is_intact { built_array(old self, self, array) }
+  spec changed = self
   @catch_up(releases_per_call)
-  proof if @region.is_intact { shape_is_as_calculated(self, array) }
+  proof if @region.is_intact {
+    shape_is_as_calculated(self, array)
+    sparing_all(old self, changed, self, no_fragments(), array.fragments())
+  }
+
   array
 }
 
@@ -340,6 +351,10 @@ pub fn Pool.free(edit self, take array: Array) {
     }
   }
 
+  claim if is_sound {
+    @keeps_queues(old self, (old array).fragments(), no_fragments())
+  }
+
   claim never allocates
   claim before corrupted() { not is_sound }
   claim never panics except [corrupted]
@@ -363,7 +378,11 @@ pub fn Pool.free(edit self, take array: Array) {
     sparing(old self, self, (old self).scene(old array), empty_scene(@region, @stock))
   }
 
+  spec changed = self
   @catch_up(releases_per_call)
+  proof if is_sound {
+    sparing_all(old self, changed, self, (old array).fragments(), no_fragments())
+  }
 }
 
 // Releases up to `limit` waiting fragments. No request depends on this, but a program can call it

@@ -60,6 +60,8 @@ proof fn rewriting(before: Pool, after: Pool, array: Array, start: Int, end: Int
   tree.rewriting(before.scene(array), after.region, start, end)
   tree.padding_fits(before.geometry(), array.size)
   sparing(before, after, before.scene(array), after.scene(array))
+  unfold after.is_rearranged(after)
+  sparing_all(before, after, after, array.fragments(), array.fragments())
 }
 
 spec fn Pool.has_same_state(self, other: Pool) -> Bool {
@@ -158,7 +160,7 @@ proof fn resizing(before: Pool, changed: Pool, after: Pool, was: Array, array: A
   require before.holds(was), changed.scene(array).has_same_leaves(start)
   require array.tree.has_zeros(changed.region, was.size, array.size)
   require after.is_valid(), after.region.count() == changed.region.count()
-  require after.geometry() == before.geometry()
+  require after.geometry() == before.geometry(), after.is_rearranged(changed)
   require every other: Array {
     if changed.holds(other) { after.keeps(changed, other) }
   }
@@ -166,6 +168,7 @@ proof fn resizing(before: Pool, changed: Pool, after: Pool, was: Array, array: A
   claim after.has_resized(before, was, array)
 
   sparing(before, changed, start, changed.scene(array))
+  sparing_all(before, changed, after, was.fragments(), array.fragments())
   prove after.keeps(changed, array)
   prove every other: Array {
     if before.holds(other) and before.are_apart(other, was) {
