@@ -1,7 +1,7 @@
 // Rules about the package that only a caller of it can state.
 
 import ./checks { corrupted }
-import ./fragments { Array, Geometry, Pool }
+import ./fragments { Array, Geometry, OutOfFragments, Pool, Queue }
 import ./region { max_fragments }
 
 // The claims in fragments.stet suppose that a pool is valid and holds the array that it's given.
@@ -14,8 +14,26 @@ spec fn is_sound(pool: Pool, arrays: [Array]) -> Bool {
     }
 }
 
-// The first number of a call that has an array picks one of those that exist.
-pub type Call =
+// The pool holds a queue, which shares nothing with these arrays.
+spec fn is_beside(pool: Pool, arrays: [Array], queue: Queue) -> Bool {
+  pool.holds_queue(queue)
+    and every i in 0..arrays.size { pool.share_none(queue.fragments(), arrays[i].fragments()) }
+}
+
+spec fn is_all_sound(pool: Pool, arrays: [Array], queues: [Queue]) -> Bool {
+  is_sound(pool, arrays)
+    and (every i in 0..queues.size { is_beside(pool, arrays, queues[i]) })
+    and every i in 0..queues.size {
+      every j in 0..queues.size {
+        i == j or pool.share_none(queues[i].fragments(), queues[j].fragments())
+      }
+    }
+}
+
+// The first number of a call that has an array or a queue picks one of those that exist.
+pub type Call = on_arrays(ArrayCall) | on_queues(QueueCall)
+
+pub type ArrayCall =
   | allocate(Size)
   | resize(Size, Size)
   | free(Size)
@@ -24,26 +42,46 @@ pub type Call =
   | edit_runs(Size, List<u8>)
   | release(Size)
 
+pub type QueueCall =
+  | make
+  | append(Size, List<u8>)
+  | drop_front(Size, Size)
+  | free(Size)
+  | set(Size, Size, u8)
+  | write(Size, Size, List<u8>)
+
 // A new pool stays sound through any series of calls, however many are refused.
-pub fn run(take bytes: List<u8>, geometry: Geometry, calls: [Call]) -> (Pool, List<Array>)
-    uses Random.below {
+pub fn run(
+  take bytes: List<u8>,
+  geometry: Geometry,
+  calls: [Call],
+) -> (Pool, List<Array>, List<Queue>) uses Random.below {
   require bytes.size / geometry.fragment_size() <= max_fragments
 
-  claim is_sound(result.0, result.1)
+  claim is_all_sound(result.0, result.1, result.2)
 
-  var pool = Pool(bytes, geometry, id: 1), arrays = List<Array>()
+  var pool = Pool(bytes, geometry, id: 1), arrays = List<Array>(), queues = List<Queue>()
   for call in calls {
     // Each call starts from what the one before it left.
-    invariant is_sound(pool, arrays)
+    invariant is_all_sound(pool, arrays, queues)
 
-    make_call(edit pool, edit arrays, call)
+    match call {
+      :on_arrays(array_call) => make_call(edit pool, edit arrays, array_call)
+      :on_queues(queue_call) => make_queue_call(edit pool, arrays, edit queues, queue_call)
+    }
   }
 
-  (pool, arrays)
+  (pool, arrays, queues)
 }
 
-fn make_call(edit pool: Pool, edit arrays: List<Array>, call: Call) {
+fn make_call(edit pool: Pool, edit arrays: List<Array>, call: ArrayCall) {
   claim if is_sound(old pool, old arrays) { is_sound(pool, arrays) }
+  claim if is_sound(old pool, old arrays) {
+    every queue: Queue {
+      if is_beside(old pool, old arrays, queue) { is_beside(pool, arrays, queue) }
+    }
+  }
+
   claim before corrupted() { not is_sound(old pool, old arrays) }
 
   match call {
@@ -65,12 +103,40 @@ fn make_call(edit pool: Pool, edit arrays: List<Array>, call: Call) {
   }
 }
 
-// Pools with different ids never own the same array, whatever numbers they draw.
+// Only its claims read `_arrays`.
+fn make_queue_call(edit pool: Pool, _arrays: [Array], edit queues: List<Queue>, call: QueueCall) {
+  spec was_sound = is_all_sound(old pool, _arrays, old queues)
+
+  claim if was_sound { is_all_sound(pool, _arrays, queues) }
+  claim before corrupted() { not was_sound }
+
+  match call {
+    :make => queues.push(pool.new_queue())
+    :append(which, bytes) => if which < queues.size {
+      pool.append(edit queues[which], bytes) catch _ {}
+    }
+    :drop_front(which, count) => if which < queues.size and count <= queues[which].size {
+      pool.drop_front(edit queues[which], count)
+    }
+    :free(which) => if which < queues.size { pool.free_queue(queues.swap_remove(which)) }
+    :set(which, at, byte) => if which < queues.size and at < queues[which].size {
+      pool.queue_set(queues[which], at, byte)
+    }
+    :write(which, at, bytes) => if which < queues.size and at + bytes.size <= queues[which].size {
+      pool.queue_write(queues[which], at, bytes)
+    }
+  }
+}
+
+// Pools with different ids never own the same array or queue, whatever numbers they draw.
 pub fn make_two(take bytes: List<u8>, geometry: Geometry, id: u32, other_id: u32) -> (Pool, Pool)
     uses Random.below {
   require bytes.size / geometry.fragment_size() <= max_fragments, id != other_id
 
   claim every array: Array { not (result.0.owns(array) and result.1.owns(array)) }
+  claim every queue: Queue {
+    not (result.0.owns_queue(queue) and result.1.owns_queue(queue))
+  }
 
   (Pool(bytes, geometry, id), Pool(bytes, geometry, other_id))
 }
@@ -146,6 +212,57 @@ pub fn join_runs(pool: Pool, array: Array, start: Size, end: Size) -> List<u8> {
   }
 
   joined
+}
+
+// So are a queue's, and each but the first and the last is a whole number of fragments long.
+pub fn join_queue_runs(pool: Pool, queue: Queue, start: Size, end: Size) -> List<u8> {
+  require pool.owns_queue(queue), start <= end <= queue.size
+
+  claim if pool.holds_queue(queue) {
+    result.size == end - start and pool.queue_has(queue, start, result)
+  }
+
+  claim before corrupted() { not pool.holds_queue(queue) }
+  claim before add_run(joined, run) {
+    joined.is_empty()
+      or joined.size + run.size == end - start
+      or run.size % pool.geometry().fragment_size() == 0
+  }
+
+  var runs = pool.queue_runs(queue, start, end), bytes = List<u8>()
+  while runs.next() is some(run) {
+    invariant runs.left() == end - start - bytes.size and (bytes.is_empty() or runs.is_at_a_break())
+    invariant runs.geometry() == pool.geometry()
+    invariant if pool.holds_queue(queue) {
+      start + bytes.size <= end
+        and runs.is_at(pool, queue, start + bytes.size, end)
+        and pool.queue_has(queue, start, bytes)
+    }
+
+    add_run(edit bytes, run)
+  }
+
+  bytes
+}
+
+fn add_run(edit joined: List<u8>, run: [u8]) { joined.extend(run) }
+
+// A log that's kept to one length is never refused, however full its pool is. It ends with the
+// newest bytes.
+pub fn rotate(edit pool: Pool, edit log: Queue, bytes: [u8]) fails OutOfFragments {
+  require pool.owns_queue(log), bytes.size <= log.size
+
+  spec kept = old log.size - bytes.size
+
+  claim succeeds and log.size == old log.size and pool.available == old pool.available
+  claim if (old pool).is_valid() and (old pool).holds_queue(old log) {
+    pool.queue_has(log, kept, bytes) and every at in 0..kept {
+      pool.queue_byte(log, at) == (old pool).queue_byte(old log, bytes.size + at)
+    }
+  }
+
+  pool.drop_front(edit log, bytes.size)
+  pool.append(edit log, bytes)
 }
 
 // `edit_runs` never uses the heap, unless its visitor does.

@@ -345,15 +345,21 @@ pub spec fn QueueRuns.is_at(self, pool: Pool, queue: Queue, start: Int, end: Int
     and @cursor.end == end
 }
 
+pub spec fn QueueRuns.left(self) -> Int { @cursor.end - @cursor.at }
+pub spec fn QueueRuns.geometry(self) -> Geometry { @region.geometry }
+
+// It has finished, or is at the start of a fragment.
+pub spec fn QueueRuns.is_at_a_break(self) -> Bool {
+  @left() == 0 or @forest.starts_a_leaf(@geometry(), @cursor.at)
+}
+
 pub QueueRuns is Iterator {
   inline fn next(edit self) -> [u8]? {
     spec is_ready = (old @cursor).is_in(old @forest, old @region)
 
     claim (result is none) == (old @cursor.at >= @cursor.end)
     claim if result is some(run) {
-      run.size > 0
-        and @cursor.at == old @cursor.at + run.size <= @cursor.end
-        and (@cursor.at == @cursor.end or @forest.starts_a_leaf(@region.geometry, @cursor.at))
+      run.size > 0 and @cursor.at == old @cursor.at + run.size <= @cursor.end and @is_at_a_break()
     }
 
     claim if is_ready {
