@@ -103,7 +103,6 @@ pub fn Forest.read(self, region: Region, at: Size, edit out: [u8]) {
 
   var cursor = Cursor(at, at + out.size)
   while cursor.at < cursor.end {
-    invariant at <= cursor.at <= cursor.end == at + out.size
     invariant if fits {
       cursor.is_in(self, region) and @has_bytes(region, at, out[..cursor.at - at])
     }
@@ -220,6 +219,8 @@ inline fn count_adjacent(region: Region, twig: Fragment, slot: Size, limit: Int)
   var count = 1
   while count < limit and Int(region.slot(twig, slot + count)) == first + count {
     invariant 1 <= count <= max(limit, 1)
+
+    // The leaves so far are adjacent.
     invariant if fits {
       every other in slot..slot + count { region.word(Int(twig), other) == first + other - slot }
     }
@@ -282,6 +283,9 @@ fn Forest.grow(edit self, edit region: Region, edit stock: Stock, old_size: Size
   proof if region.is_intact {
     shape.staying_in_order(geometry, @first_leaf, old_last_leaf)
     shape.staying_in_order(geometry, old_last_leaf, last_leaf)
+
+    // This step is for speed. The proof is found without it, but only by a long search.
+    prove old_size == 0 or @leaf_of(geometry, old_size - 1) + 1 == start.window.end(0)
   }
 
   // This comes first, since the stock may have nothing but the spares that it gets back.
@@ -346,7 +350,6 @@ fn spares_needed(
 
   var first = first_leaf, last = last_leaf, last_in_array = (size - 1) >> geometry.shift, count = 0
   for height in 0..Int(depth) + 1 {
-    invariant 0 <= count <= height
     invariant first == geometry.above(first_leaf, height)
       and last == geometry.above(last_leaf, height)
     invariant last_in_array == geometry.above(leaves - 1, height)
@@ -358,10 +361,7 @@ fn spares_needed(
           == geometry.level_start(leaves, height) + height
     }
 
-    proof if fits {
-      shape.width_by_depth(geometry, leaves, depth, height)
-      staying_close(first, last, last_in_array, geometry.fanout())
-    }
+    proof if fits { shape.width_by_depth(geometry, leaves, depth, height) }
 
     if last - first == last_in_array { count += 1 }
     first >>= geometry.fanout_shift()
@@ -372,7 +372,6 @@ fn spares_needed(
   proof if fits {
     shape.levels_add_up(geometry, leaves, depth + 1)
     two_roots_are_enough(geometry, first_leaf, last_leaf, leaves - 1, depth)
-    shape.width_by_depth(geometry, leaves, depth, depth)
   }
 
   count
@@ -398,7 +397,6 @@ fn Forest.keep_spares(edit self, edit region: Region, edit stock: Stock, count: 
 
   while @spare_count > count {
     invariant slot_accesses() <= old @spare_count - @spare_count
-    invariant min(count, old @spare_count) <= @spare_count <= old @spare_count
     invariant stock.free + @spare_count == old stock.free + old @spare_count
     invariant if region.is_intact {
       @has_traded_spares(start, region, stock) and count - @spare_count <= stock.size()
@@ -415,7 +413,6 @@ fn Forest.keep_spares(edit self, edit region: Region, edit stock: Stock, count: 
 
   proof if region.is_intact { surplus_is_free(stock, region) }
   while @spare_count < count {
-    invariant @spare_count <= count and stock.free >= old stock.free - @spare_count
     invariant slot_accesses() <= max_spares + 65 * @spare_count
     invariant if region.is_intact {
       @has_traded_spares(start, region, stock)
@@ -661,8 +658,6 @@ fn Forest.keep_newest(
 
   geometry = region.geometry
   proof if region.is_intact {
-    unfold @is_valid(region, old_size)
-    windows.counting_both(start)
     comparing_sizes(geometry, size, old_size)
     measuring(self, geometry, old_size - size, size)
     reaching(self, region, old_size)
@@ -744,7 +739,6 @@ fn Forest.remove_leaves(edit self, edit region: Region, edit stock: Stock, first
   }
 
   for below in reverse 0..Int(@depth) {
-    invariant paths.left_leaf == @first_leaf and paths.right_leaf == first_leaf
     invariant stock.free >= old stock.free and slot_accesses() <= 1 + 272 * @depth - 271 * below
     invariant if region.is_intact { paths.are_at(start, region, stock, below) }
 

@@ -233,6 +233,12 @@ pub fn Pool.allocate(edit self, length: Size) -> Array fails OutOfFragments {
   @region.is_intact = proof_only((old self).is_valid())
   array = Array { size: length, tree: Tree(edit @region, edit @stock, length, cost), mark: @mark }
   proof if @region.is_intact { built_array(old self, self, array) }
+
+  // Building the tree has left no more free than one new batch.
+  prove if @region.is_intact { @has_dismantled_little(old self, 0) } by {
+    surplus_is_free(old @stock, old @region)
+  }
+
   spec changed = self
   @catch_up(releases_per_call)
   proof if @region.is_intact {

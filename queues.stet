@@ -181,7 +181,6 @@ pub fn Pool.append(edit self, edit queue: Queue, bytes: [u8]) fails OutOfFragmen
     queue.size = length
   }
 
-  proof if is_sound { queue_is_as_calculated(self, queue) }
   spec changed = self
   @catch_up(releases_per_call)
   proof if is_sound {

@@ -106,8 +106,6 @@ proof fn bundle_is_held(bundle: Bundle, region: Region, whole: Region, fragment:
       parent = window.node(height + 1, index / window.geometry.fanout())
       sharing_a_path(window, fragment, parent, bundle.height)
       prove bundle.has(parent)
-    } else {
-      prove region.word(bundle.parent, index - bundle.start) == fragment
     }
   }
 }
@@ -284,7 +282,6 @@ pub proof fn setting_out(start: Stage, stock: Stock, region: Region, first_leaf:
 
   shape.staying_in_order(window.geometry, window.first_leaf, first_leaf)
   shape.staying_in_order(window.geometry, first_leaf, window.end(0) - 1)
-  finding(window, start.region, 0, window.first_leaf)
 }
 
 // One step down lets go of the fragment on the old path, unless it's on the new one too, and of the
@@ -321,13 +318,6 @@ pub proof fn stepping_down(start: Stage, first_leaf: Int, below: Int, fragment: 
   finding(window, start.region, 0, window.first_leaf)
   finding(window, start.region, below + 1, left / fanout)
   finding(window, start.region, below + 1, right / fanout)
-  (left_node, right_node) =
-    (window.node(below + 1, left / fanout), window.node(below + 1, right / fanout))
-  unfold window.lies_in_slots(fragment, left_node, left % fanout + 1, right % fanout)
-  unfold window.lies_in_slots(fragment, left_node, left % fanout + 1, fanout)
-  unfold window.lies_in_slots(fragment, right_node, 0, right % fanout)
-  unfold window.is_gone(fragment, first_leaf, below)
-  unfold window.is_gone(fragment, first_leaf, below + 1)
   if 0 <= window.layout.height_of(fragment) <= below {
     keeping_sides(window, fragment, window.first_leaf, below)
     index = window.index_over(fragment, below)
@@ -372,8 +362,6 @@ pub proof fn arriving(start: Stage, end: Stage, first_leaf: Int) {
     } else {
       window.layout.has(one) == rest.layout.has(one)
     }
-  } by {
-    unfold window.is_gone(one, first_leaf, 0)
   }
 
   prove every level in 0..window.depth + 1 {
@@ -390,10 +378,8 @@ pub proof fn arriving(start: Stage, end: Stage, first_leaf: Int) {
   } by {
     following(window, start.region, level, index)
     prove rest.covers(level + 1, index / geometry.fanout())
-    unfold rest.is_linked(end.region, level, index)
   }
 
-  prove rest.has_links(end.region)
   conserving(start, end)
 }
 
@@ -421,13 +407,9 @@ pub proof fn renumbering(before: Window, after: Window, region: Region, last_lea
     every index in after.start(level)..after.end(level) { after.is_linked(region, level, index) }
   } by {
     parents = geometry.first_under(roots, depth - level - 1)
-    prove before.start(level + 1) == after.start(level + 1) + parents
     prove before.start(level) == after.start(level) + parents * fanout
     was = index + parents * fanout
     following(before, region, level, was)
     prove was / fanout == index / fanout + parents and was % fanout == index % fanout
-    unfold after.is_linked(region, level, index)
   }
-
-  prove after.has_links(region)
 }

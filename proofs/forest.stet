@@ -188,8 +188,6 @@ proof fn passing_leaves(forest: Forest, geometry: Geometry, at: Int, count: Int)
 
   claim forest.starts_a_leaf(geometry, next)
   claim forest.leaf_of(geometry, next) == forest.leaf_of(geometry, at) + count
-
-  prove forest.offset + next == ((forest.offset + at) / size + count) * size
 }
 
 // It starts with some of the bytes that it had, from position `start` on, and they haven't moved.
@@ -235,13 +233,7 @@ proof fn keeping_bytes(
     (was, now) = (before.offset + dropped + at, after.offset + at)
     carrying(before.offset + dropped, at, size)
     leaf = before.first_leaf + was / size
-    prove end.window.first_leaf <= leaf < start.window.end(0)
-    prove before.leaves().node(0, was / size) == start.window.node(0, leaf)
     prove after.leaves().node(0, now / size) == end.window.node(0, leaf)
-    unfold before.leaves().byte(start.region, was)
-    unfold after.leaves().byte(end.region, now)
-    unfold before.address_of(geometry, dropped + at)
-    unfold after.address_of(geometry, at)
   }
 }
 
@@ -354,8 +346,6 @@ proof fn measuring(forest: Forest, geometry: Geometry, start: Size, size: Size) 
     <= leaves
   claim is_countable(geometry, depth)
 
-  first = forest.offset + start
-  staying_close(first, first + size - 1, size - 1, geometry.fragment_size())
   if depth > 0 {
     shape.width_by_depth(geometry, leaves, depth, depth - 1)
     shape.above_is_a_shift(geometry, leaves - 1, depth - 1)
@@ -401,15 +391,12 @@ pub proof fn reaching(forest: Forest, region: Region, size: Size) {
 
   claim forest.reaches(region, size)
 
-  unfold forest.is_valid(region, size)
   geometry = region.geometry
   windows.leaves_are_in(forest.window(geometry), region)
   if size > 0 {
     last_leaf = forest.leaf_of(geometry, size - 1)
-    prove geometry.above(last_leaf, forest.depth) <= 1
     shape.above_is_a_shift(geometry, last_leaf, forest.depth)
     prove last_leaf < 1 << 55
-    prove forest.first_leaf + forest.layout.width(0) == last_leaf + 1
   }
 }
 
@@ -499,7 +486,6 @@ proof fn surveying(paths: Paths, start: Stage, region: Region, stock: Stock, hei
   }
 
   window = start.window
-  shape.staying_in_order(geometry, paths.left_leaf, paths.right_leaf)
   shape.staying_in_order(geometry, paths.right_leaf, window.end(0) - 1)
   shape.paths_draw_closer(geometry, paths.left_leaf, paths.right_leaf, height - 1)
   windows.finding(window, start.region, 0, window.first_leaf)
@@ -507,11 +493,6 @@ proof fn surveying(paths: Paths, start: Stage, region: Region, stock: Stock, hei
   windows.following(window, start.region, height - 1, right)
   prove Int(paths.left) == window.node(height, left / fanout)
   prove Int(paths.right) == window.node(height, right / fanout)
-  prove (paths.left == paths.right) == (left / fanout == right / fanout)
-  prove left / fanout == right / fanout
-    or left / fanout * fanout + fanout <= right / fanout * fanout
-  unfold window.is_gone(Int(paths.left), paths.right_leaf, height)
-  unfold window.is_gone(Int(paths.right), paths.right_leaf, height)
 }
 
 // A forest that has just the fragments for its newest bytes is valid, once it counts from those.
@@ -548,7 +529,6 @@ proof fn settling(
   windows.size_is_spanned(kept.window(geometry), last_leaf)
   windows.renumbering(kept.window(geometry), after.window(geometry), region, last_leaf)
   carrying(before.offset + dropped, size - 1, geometry.fragment_size())
-  unfold after.is_valid(region, size)
   keeping_bytes(before, start, kept.stage(region, stock), after, dropped, size)
 }
 
@@ -557,9 +537,6 @@ pub proof fn starting_empty(region: Region) {
 
   claim Forest().is_valid(region, 0)
   claim every one in 0..region.count() { not Forest().layout.has(one) }
-
-  layouts.nothing_is_laid_out(region)
-  unfold Forest().is_valid(region, 0)
 }
 
 // The stock has all that was the queue's.
@@ -570,7 +547,6 @@ proof fn emptying(before: Stage, region: Region, stock: Stock) {
   claim Forest().is_valid(region, 0) and Forest().stage(region, stock).follows(before)
 
   starting_empty(region)
-  unfold Forest().is_valid(region, 0)
   windows.conserving(before, Forest().stage(region, stock))
 }
 
@@ -586,8 +562,6 @@ pub proof fn bystanding(forest: Forest, size: Size, was: Region, region: Region)
   claim forest.is_valid(region, size)
   claim every at in 0..size { forest.byte(region, at) == forest.byte(was, at) }
 
-  unfold forest.is_valid(was, size)
-  unfold forest.is_valid(region, size)
   reaching(forest, was, size)
   windows.links_stay(window, was, window, region)
   layouts.bytes_stay(forest.leaves(), region, forest.leaves(), was, forest.layout.width(0))
@@ -612,8 +586,6 @@ pub proof fn rewriting(
     start <= at < end or forest.byte(region, at) == forest.byte(was, at)
   }
 
-  unfold forest.is_valid(was, size)
-  unfold forest.is_valid(region, size)
   reaching(forest, was, size)
   index_stays(forest, was, region, start, end)
   windows.leaves_are_in(forest.window(was.geometry), was)

@@ -107,8 +107,6 @@ pub proof fn staying_in_order(geometry: Geometry, left: Int, right: Int) {
 
   claim every height in 0..18 {
     geometry.above(left, height) <= geometry.above(right, height)
-  } by {
-    above_keeps_order(geometry, left, right, 0, height)
   }
 }
 

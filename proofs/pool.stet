@@ -60,7 +60,6 @@ proof fn rewriting(before: Pool, after: Pool, array: Array, start: Int, end: Int
   tree.rewriting(before.scene(array), after.region, start, end)
   tree.padding_fits(before.geometry(), array.size)
   sparing(before, after, before.scene(array), after.scene(array))
-  unfold after.is_rearranged(after)
   sparing_all(before, after, after, array.fragments(), array.fragments())
 }
 

@@ -27,7 +27,7 @@ proof fn sparing_all(before: Pool, changed: Pool, after: Pool, was: Layout, now:
 
   claim after.keeps_arrays(before, was, now) and after.keeps_queues(before, was, now)
 
-  prove after.has_touched_just(before, was, now) by { unfold after.is_rearranged(changed) }
+  prove after.has_touched_just(before, was, now)
   prove every other: Array {
     if before.holds(other) and other.fragments().is_apart_from(was, count) {
       after.keeps(before, other) and other.fragments().is_apart_from(now, count)
@@ -51,8 +51,6 @@ pub proof fn queue_is_as_calculated(pool: Pool, queue: Queue) {
 
   claim queue.depth() == pool.geometry().depth(queue.size)
   claim queue.fragments().size() == pool.queue_cost(queue.size)
-
-  unfold queue.forest.is_valid(pool.region, queue.size)
 }
 
 // A queue and the stock have as many fragments between them as the pool reckons.
@@ -64,9 +62,7 @@ proof fn measuring_a_queue(pool: Pool, queue: Queue) {
     == pool.available + pool.queue_cost(queue.size)
     <= pool.region.count()
 
-  unfold queue.forest.is_valid(pool.region, queue.size)
   windows.counting_both(pool.stage(queue))
-  forests.comparing_sizes(pool.geometry(), 0, queue.size)
 }
 
 // A forest has grown or shrunk, and then the pool has caught up with its releases.
@@ -94,9 +90,7 @@ proof fn moving_on(
   claim after.has_moved_on(before, was, queue, dropped, added)
 
   sparing_all(before, changed, after, was.fragments(), queue.fragments())
-  unfold after.is_rearranged(changed)
   forests.bystanding(queue.forest, queue.size, changed.region, after.region)
-  queue_is_as_calculated(after, queue)
 }
 
 // Some of a queue's bytes have changed, and nothing else has.
@@ -106,8 +100,6 @@ proof fn rewriting_a_queue(before: Pool, after: Pool, queue: Queue, start: Int, 
 
   claim after.has_rewritten_queue(before, queue, start, end)
 
-  measuring_a_queue(before, queue)
   forests.rewriting(queue.forest, queue.size, before.stock, before.region, after.region, start, end)
-  unfold after.is_rearranged(after)
   sparing_all(before, after, after, queue.fragments(), queue.fragments())
 }

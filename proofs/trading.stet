@@ -121,7 +121,6 @@ pub proof fn size_is_limited(window: Window, last_leaf: Int, depth: Int, height:
     <= spanned(window.geometry, window.first_leaf, last_leaf, depth + 1)
 
   counting_levels(window, last_leaf, depth, height, spare_level)
-  unfold window.layout.size()
 }
 
 // While a level is short of its final width, the stock has what that level lacks.
@@ -142,7 +141,6 @@ pub proof fn size_is_spanned(window: Window, last_leaf: Int) {
       + window.layout.width(spare_level)
 
   counting_levels(window, last_leaf, window.depth, 0, spare_level)
-  unfold window.layout.size()
 }
 
 // A fragment from the stock has become a root or a spare.
@@ -176,7 +174,6 @@ pub proof fn deepening(before: Stage, after: Stage) {
 
   claim after.keeps(before)
 
-  prove before.region.has(root) and layout.height_of(root) == depth + 1
   stays_valid(before.stock, before.region, after.region)
   prove every height in 0..depth + 1 {
     every index in after.window.start(height)..after.window.end(height) {
@@ -184,10 +181,7 @@ pub proof fn deepening(before: Stage, after: Stage) {
     }
   } by {
     if height < depth { following(before.window, before.region, height, index) }
-    unfold after.window.is_linked(after.region, height, index)
   }
-
-  prove after.window.has_links(after.region)
 }
 
 // The stock has filled the slots that follow the end of a level.
@@ -229,8 +223,6 @@ pub proof fn grafting(before: Stage, after: Stage, height: Int, count: Int) {
     } else {
       prove index / fanout == first / fanout and index % fanout == slot + index - first
     }
-
-    unfold after.window.is_linked(after.region, level, index)
   }
 
   prove after.window.has_links(after.region)

@@ -99,9 +99,7 @@ pub proof fn following(window: Window, region: Region, height: Int, index: Int) 
   claim window.layout.height_of(parent) == height + 1 and window.index_of(parent) == index / fanout
   claim region.word(parent, index % fanout) == window.node(height, index)
 
-  prove window.is_linked(region, height, index) by { unfold window.has_links(region) }
-  unfold window.is_linked(region, height, index)
-  finding(window, region, height + 1, index / fanout)
+  prove window.is_linked(region, height, index)
 }
 
 // Consecutive fragments that have one parent are in consecutive slots.
@@ -180,6 +178,5 @@ pub proof fn links_stay(before: Window, was: Region, after: Window, region: Regi
     every index in after.start(height)..after.end(height) { after.is_linked(region, height, index) }
   } by {
     following(before, was, height, index)
-    unfold after.is_linked(region, height, index)
   }
 }
