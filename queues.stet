@@ -254,6 +254,31 @@ pub fn Pool.free_queue(edit self, take queue: Queue) {
   Queue { .. } = take queue
 }
 
+// Adds bytes to a queue that keeps only its newest, up to `limit` of them. Returns how many were
+// lost, old and new together. It needs only the difference between the costs of the old length and
+// the new, and if it's refused, it drops nothing.
+pub fn Pool.append_to_log(edit self, edit log: Queue, bytes: [u8], limit: Size) -> Int
+    fails OutOfFragments {
+  require @owns_queue(log)
+
+  newest = bytes.last_items(limit)
+  kept = min(log.size, limit - newest.size)
+  length = kept + newest.size
+  lost = log.size + bytes.size - length
+
+  // The drop and the addition count as one request. Counted apart, the fragments that are only
+  // replaced would be left awaiting release, and could pile up faster than they're released.
+  (old_cost, cost) = (@queue_cost(log.size), @queue_cost(length))
+  if cost >= old_cost { @charge(cost - old_cost) } else { @refund(old_cost - cost, released: 1) }
+
+  // Dropping comes first, since the new bytes may need the fragments of the old.
+  if kept < log.size { log.forest.shrink(edit @region, edit @stock, log.size, kept) }
+  if newest.size > 0 { log.forest.append(edit @region, edit @stock, kept, newest) }
+  log.size = length
+  @catch_up(releases_per_call)
+  lost
+}
+
 pub inline fn Pool.queue_get(self, queue: Queue, at: Int) -> u8 {
   require @owns_queue(queue), 0 <= at < queue.size
 

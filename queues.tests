@@ -142,6 +142,89 @@ test "a queue's adjacent leaves under one parent make one run" {
   pool.free_queue(queue)
 }
 
+fn Pool.must_log(edit self, edit log: Queue, bytes: [u8], limit: Size) -> Int {
+  @append_to_log(edit log, bytes, limit) catch e { panic("{e}") }
+}
+
+test "a log loses nothing until it reaches its limit, and then its oldest bytes" {
+  var pool = pool_of(10), log = pool.new_queue()
+  expect pool.must_log(edit log, "hello", limit: 10) == 0 and pool.available == 8
+  expect pool.must_log(edit log, " wide", limit: 10) == 0 and pool.available == 8
+  pool.expect_queue(log, "hello wide")
+  expect pool.must_log(edit log, " world", limit: 10) == 6 and pool.available == 8
+  pool.expect_queue(log, "wide world")
+  pool.free_queue(log)
+}
+
+test "a log's limit may be less than the new bytes or the old, or zero" {
+  var pool = pool_of(10), log = pool.queue_of("abc")
+  expect pool.must_log(edit log, "0123456789", limit: 4) == 9
+  pool.expect_queue(log, "6789")
+  expect pool.must_log(edit log, "", limit: 2) == 2
+  pool.expect_queue(log, "89")
+  expect pool.must_log(edit log, "x", limit: 0) == 3
+  expect log.size == 0 and pool.available == 10
+
+  // The queue doesn't remember a limit.
+  expect pool.must_log(edit log, "abc", limit: 1 << 56) == 0
+  pool.must_append(edit log, "d")
+  pool.expect_queue(log, "abcd")
+  pool.free_queue(log)
+}
+
+test "a log that has reached its limit is never refused, even in a full pool" {
+  stream = pattern(64 + 24 * 10_000)
+  var pool = pool_of(10), log = pool.queue_of(stream[..64])
+  array = pool.patterned(32)
+  expect pool.available == 0
+  for line in stream[64..].chunks(24) {
+    expect pool.must_log(edit log, line, limit: 64) == 24
+    expect pool.available == 0 and log.depth() == 1
+  }
+
+  pool.expect_queue(log, stream.last_items(64))
+  expect pool.contents(array) == pattern(32)
+  pool.free_queue(log)
+  pool.free(array)
+}
+
+test "a log that can't grow is refused, and drops nothing" {
+  (count, limit) = each((1, 100), (30, 70), (200, 70))
+  var pool = pool_of(10), log = pool.queue_of(pattern(64))
+  before = copy pool.region.bytes
+  expect pool.append_to_log(edit log, zeros(count), limit) fails OutOfFragments {
+    needed: 4,
+    available: 3,
+  }
+
+  expect pool.available == 3 and pool.region.bytes == before
+  pool.expect_queue(log, pattern(64))
+  pool.free_queue(log)
+}
+
+test "new bytes that are over a log's limit take no room" {
+  stream = pattern(1_000_000)
+  var pool = pool_of(2), log = pool.new_queue()
+  expect pool.must_log(edit log, stream, limit: 16) == 999_984 and pool.available == 0
+  pool.expect_queue(log, stream[999_984..])
+  pool.free_queue(log)
+}
+
+test "a log releases four fragments a call, however many of its own it replaces" {
+  (count, limit) = (each(0, 1, 24, 500, 1024, 3000), 1024)
+  var pool = pool_of(1000), log = pool.queue_of(pattern(limit))
+
+  // Plenty are free, so an addition has no need of those that wait.
+  pool.free_queue(pool.queue_of(pattern(8192)))
+  pool.release(pool.awaiting_release() - 100)
+  for calls in 1..=30 {
+    expect pool.must_log(edit log, pattern(count), limit) == count
+    expect pool.undismantled() <= pool.awaiting_release() == max(100 - 4 * calls, 0)
+  }
+
+  pool.free_queue(log)
+}
+
 // `pick` chooses one of the queues that exist.
 type QueueStep { pick: u8, action: QueueAction }
 
@@ -313,6 +396,16 @@ test "adding to another pool's queue or freeing it panics, even if they have the
     var twin = twin_pool(id)
     count = added else return twin.free_queue(queue)
     twin.append(edit queue, zeros(count)) catch _ {}
+    Queue { .. } = take queue
+  })
+}
+
+test "adding to another pool's log panics, even with nothing to add or drop" {
+  (count, limit, id) = (each(0, 1), each(0, 5, 100), each(u32(1), 2))
+  sim.allow_panics(1)
+  expect queue_panics((edit _, take queue) => {
+    var twin = twin_pool(id)
+    _ = twin.append_to_log(edit queue, zeros(count), limit) catch _ { 0 }
     Queue { .. } = take queue
   })
 }
