@@ -115,6 +115,23 @@ pub fn Model.drop_front(edit self, which: Int, count: Size) {
   @queues[which].remove_range(0, count)
 }
 
+// Returns how many bytes are lost, or none if there isn't room. Its fragments are counted as for a
+// plain addition or drop that gave the same length.
+pub fn Model.append_to_log(edit self, which: Int, bytes: [u8], limit: Size) -> Int? {
+  size = @queues[which].size
+  var all = @queues[which] + bytes
+  lost = max(all.size - limit, 0)
+  all.remove_range(0, lost)
+  if all.size < size {
+    @drop_front(which, size - all.size)
+  } else if not @append(which, all[size..]) {
+    return none
+  }
+
+  @queues[which] = all
+  lost
+}
+
 // The last queue takes the place of the one that's freed.
 pub fn Model.free_queue(edit self, which: Int) {
   @drop_front(which, @queues[which].size)

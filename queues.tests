@@ -232,6 +232,8 @@ type QueueAction =
   | make
   | append(Length)
   | drop(Length)
+  // A limit of none is the queue's present length.
+  | log(Length, Length?)
   | free
   | write(Length, Length)
   | inspect(Length, Length)
@@ -261,6 +263,21 @@ fn Pool.take_queue_step(edit self, edit queues: List<Queue>, edit model: Model, 
     :drop(count) => {
       @drop_front(edit queues[which], count % (size + 1))
       model.drop_front(which, count % (size + 1))
+    }
+    :log(count, chosen) => {
+      (bytes, limit) = (random.new(size + count).bytes(count), chosen else size)
+      if model.append_to_log(which, bytes, limit) is some(lost) {
+        expect @must_log(edit queues[which], bytes, limit) == lost
+        return
+      }
+
+      needed = model.queue_cost(min(size + count, limit)) - model.queue_cost(size)
+      _ = @append_to_log(edit queues[which], bytes, limit) catch e {
+        expect size < limit and e == OutOfFragments { needed, available: model.available() }
+        return
+      }
+
+      panic("the addition wasn't refused")
     }
     :free => {
       @free_queue(queues.swap_remove(which))
@@ -309,7 +326,7 @@ test "queues and arrays agree with plain lists through a long, crowded life" {
 
   fragment_size = each(16, 32, 64, 256)
   var rng = random.new(fragment_size)
-  turns = List.filled_by(3000, _ => {
+  turns = List.filled_by(4000, _ => {
     pick = u8(rng.below(256))
     length = rng.below(1 + (6000 >> rng.below(8)))
     step: Step = match rng.below(6) {
@@ -319,12 +336,14 @@ test "queues and arrays agree with plain lists through a long, crowded life" {
       else => :write(pick, 0, 6000)
     }
 
-    action: QueueAction = match rng.below(50) {
+    action: QueueAction = match rng.below(66) {
       0 => :make
       1 => :free
       2..=21 => :append(length)
       22..=41 => :drop(length)
       42..=45 => :write(rng.below(6000), length)
+      46..=53 => :log(length, none)
+      54..=61 => :log(length, rng.below(1 + (6000 >> rng.below(4))))
       else => :inspect(rng.below(6000), length)
     }
 
@@ -332,6 +351,28 @@ test "queues and arrays agree with plain lists through a long, crowded life" {
   })
 
   compare_both_with_model(fragment_size, 12_000 / fragment_size, turns)
+}
+
+test "a log agrees with a plain list in a pool with no fragment to spare" {
+  lengths = [0, 1, 15, 16, 17, 64, 65, 256, 257]
+  (dropped, size) = (each(0, 15, 63), each(lengths))
+  (count, limit) = (each(lengths), each(lengths))
+  stream = pattern(dropped + size + count)
+  length = min(size + count, limit)
+  geometry = Geometry(16)
+  var pool = pool_of(100), log = pool.queue_of(stream[..dropped + size]), others = List<Array>()
+  pool.drop_front(edit log, dropped)
+  extra = geometry.queue_cost(length) - geometry.queue_cost(size)
+  while pool.available > max(extra, 0) { others.push(pool.patterned(16)) }
+
+  expect pool.must_log(edit log, stream[dropped + size..], limit) == size + count - length
+  expect pool.available == max(-extra, 0) and log.depth() == geometry.depth(length)
+  pool.expect_queue(log, stream.last_items(length))
+  pool.free_queue(log)
+  for array in take others {
+    expect pool.contents(array) == pattern(16)
+    pool.free(array)
+  }
 }
 
 type QueueCall = get | set | read | write | runs | drop
