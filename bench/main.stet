@@ -103,6 +103,15 @@ fn time_log(edit pool: Pool) {
 
       pool.available
     })
+
+    time("log: {size} bytes in one call", repeats / 16, "call", () => {
+      var lost = 0
+      for _ in 0..repeats / 16 {
+        lost += pool.append_to_log(edit log, bytes[..size], bytes.size) catch e { panic("{e}") }
+      }
+
+      lost
+    })
   }
 
   pool.free_queue(log)

@@ -13,6 +13,7 @@ fn main() {
   }
 
   drop_nearly_all()
+  limit_a_long_log()
   for fragment_size in [16, 256, 4096, 1 << 20] { move_through(mebibytes << 20, fragment_size) }
 }
 
@@ -36,6 +37,18 @@ fn drop_nearly_all() {
   pool.free_queue(queue)
 }
 
+fn limit_a_long_log() {
+  length = 48 << 20
+  var pool = Pool(List.filled(64 << 20, u8(0xa5)), Geometry(64), id: 1), log = pool.new_queue()
+  append_stream(edit pool, edit log, 0, length)
+  lost = pool.append_to_log(edit log, stream(length, length + 24), 100) catch e { panic("{e}") }
+  if lost != 50_331_572 or log.size != 100 { panic("the log lost {lost} bytes") }
+  if pool.available != 1_048_571 or log.depth() != 1 { panic("the log's shape is wrong") }
+  if pool.awaiting_release() <= 800_000 { panic("the log released too much") }
+  expect_stream(pool, log, end: length + 24)
+  pool.free_queue(log)
+}
+
 fn move_through(region_size: Size, fragment_size: FragmentSize) {
   var pool = Pool(List.filled(region_size, u8(0xa5)), Geometry(fragment_size), id: 1)
   total = pool.available
@@ -48,6 +61,14 @@ fn move_through(region_size: Size, fragment_size: FragmentSize) {
     end += count
     expect_stream(pool, queue, end)
     if pool.available != total - pool.queue_cost(length) { panic("the queue's cost is wrong") }
+  }
+
+  for count in [1, length / 3, length + 5] {
+    lost = pool.append_to_log(edit queue, stream(end, end + count), length) catch e { panic("{e}") }
+    end += count
+    expect_stream(pool, queue, end)
+    if lost != count or queue.size != length { panic("the log lost {lost} bytes") }
+    if pool.available != total - pool.queue_cost(length) { panic("the log's cost is wrong") }
   }
 
   Console.print("{length} bytes at depth {queue.depth()}, in fragments of {fragment_size}")
@@ -68,10 +89,13 @@ fn longest_queue(pool: Pool) -> Size {
 // It depends on every bit of the position, so two leaves that were mixed up would differ.
 fn byte_at(position: Int) -> u8 { u8((u64(position) *% 0x9e37_79b9_7f4a_7c15) >> 56) }
 
+fn stream(start: Size, end: Size) -> List<u8> {
+  List.filled_by(end - start, at => byte_at(start + at))
+}
+
 fn append_stream(edit pool: Pool, edit queue: Queue, start: Size, end: Size) {
   for from in start..end by block_size {
-    block = List.filled_by(min(block_size, end - from), at => byte_at(from + at))
-    pool.append(edit queue, block) catch e { panic("{e}") }
+    pool.append(edit queue, stream(from, min(from + block_size, end))) catch e { panic("{e}") }
   }
 }
 

@@ -1,6 +1,6 @@
 // Times the calls that mustn't stall, in an optimized build. Shrinking a long array, freeing it and
 // then making a tiny one has to take a small part of the time that growing it did. The same
-// goes for dropping from a long queue and freeing it.
+// goes for dropping from a long queue and freeing it, and for holding a long log to a limit.
 
 import fragments { FragmentSize, Geometry, Pool }
 
@@ -16,6 +16,7 @@ const tries = 7
 fn main() {
   for fragment_size in [16, 64, 256, 4096, 1 << 16, 1 << 20, 1 << 23] { compare(fragment_size) }
   for shift in 4..=23 { compare_queue(1 << shift) }
+  for shift in 4..=23 { compare_log(1 << shift) }
 }
 
 fn compare(fragment_size: FragmentSize) {
@@ -56,4 +57,28 @@ fn compare_queue(fragment_size: FragmentSize) {
 
   Console.print("in fragments of {fragment_size}, adding took {adding}, and the rest {dropping}")
   if dropping * least_ratio > adding { panic("a call on a queue stalled") }
+}
+
+// Neither the old bytes that are lost nor the new ones may take time.
+fn compare_log(fragment_size: FragmentSize) {
+  geometry = Geometry(fragment_size)
+  region_size = geometry.queue_cost(length) * fragment_size
+  bytes = List.filled(length, u8(1))
+  var pool = Pool(List.filled(region_size, u8(0xa5)), geometry, id: 1)
+  var adding = forever, limiting = forever
+  for _ in 0..tries {
+    var log = pool.new_queue()
+    start = Clock.monotonic()
+    pool.append(edit log, bytes) catch e { panic("{e}") }
+    added = Clock.monotonic()
+    for (count, limit) in [(24, length), (24, length / 2 + 5), (length, 100), (length, 0)] {
+      _ = pool.append_to_log(edit log, bytes[..count], limit) catch e { panic("{e}") }
+    }
+
+    (adding, limiting) = (min(adding, added - start), min(limiting, Clock.monotonic() - added))
+    pool.free_queue(log)
+  }
+
+  Console.print("in fragments of {fragment_size}, adding took {adding}, and the limits {limiting}")
+  if limiting * least_ratio > adding { panic("a call on a log stalled") }
 }
