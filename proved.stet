@@ -46,6 +46,7 @@ pub type QueueCall =
   | make
   | append(Size, List<u8>)
   | drop_front(Size, Size)
+  | append_to_log(Size, List<u8>, Size)
   | free(Size)
   | set(Size, Size, u8)
   | write(Size, Size, List<u8>)
@@ -117,6 +118,9 @@ fn make_queue_call(edit pool: Pool, _arrays: [Array], edit queues: List<Queue>, 
     }
     :drop_front(which, count) => if which < queues.size and count <= queues[which].size {
       pool.drop_front(edit queues[which], count)
+    }
+    :append_to_log(which, bytes, limit) => if which < queues.size {
+      _ = pool.append_to_log(edit queues[which], bytes, limit) catch _ { return }
     }
     :free(which) => if which < queues.size { pool.free_queue(queues.swap_remove(which)) }
     :set(which, at, byte) => if which < queues.size and at < queues[which].size {
@@ -263,6 +267,35 @@ pub fn rotate(edit pool: Pool, edit log: Queue, bytes: [u8]) fails OutOfFragment
 
   pool.drop_front(edit log, bytes.size)
   pool.append(edit log, bytes)
+}
+
+// Put a log's old bytes and the new ones in a row. It ends with the last of them, as many as its
+// limit allows, and the number that it reports is that of all the others.
+pub fn record(edit pool: Pool, edit log: Queue, bytes: [u8], limit: Size) -> Int
+    fails OutOfFragments {
+  require pool.owns_queue(log)
+
+  spec old_size = old log.size
+
+  claim if succeeds {
+    result >= 0
+      and result + log.size == old_size + bytes.size
+      and log.size <= limit
+      and (result == 0 or log.size == limit)
+  }
+
+  claim if succeeds and (old pool).is_valid() and (old pool).holds_queue(old log) {
+    every at in 0..log.size {
+      pool.queue_byte(log, at)
+        == if result + at < old_size {
+          (old pool).queue_byte(old log, result + at)
+        } else {
+          bytes[result + at - old_size]
+        }
+    }
+  }
+
+  pool.append_to_log(edit log, bytes, limit)
 }
 
 // `edit_runs` never uses the heap, unless its visitor does.

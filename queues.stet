@@ -261,21 +261,62 @@ pub fn Pool.append_to_log(edit self, edit log: Queue, bytes: [u8], limit: Size) 
     fails OutOfFragments {
   require @owns_queue(log)
 
+  spec old_size = old log.size
+  spec new_size = min(old_size + bytes.size, limit)
+  spec extra = (old self).queue_cost(new_size) - (old self).queue_cost(old_size)
+  spec is_sound = (old self).is_valid() and (old self).holds_queue(old log)
+
+  claim fails == (extra > old @available)
+  claim if old_size >= limit { succeeds }
+  claim if fails { identical(self, old self) and identical(log, old log) }
+  claim if fails OutOfFragments { needed, available } {
+    needed == extra and available == @available
+  }
+
+  claim if succeeds {
+    log.size == new_size
+      and result == old_size + bytes.size - new_size
+      and @available == old @available - extra
+      and @has_released_some(old self)
+  }
+
+  // The bytes that are lost are the oldest, so no new one goes while an old one stays.
+  claim if succeeds and is_sound {
+    dropped = min(result, old_size)
+    @has_moved_on(old self, old log, log, dropped, bytes[result - dropped..])
+  }
+
+  claim never allocates
+  claim before corrupted() { not is_sound }
+  claim never panics except [corrupted]
+  claim terminates
+
+  // It never adds a byte that it won't keep.
+  claim before Forest.append(_, _, _, size, added) { size + added.size == new_size }
+
   newest = bytes.last_items(limit)
   kept = min(log.size, limit - newest.size)
   length = kept + newest.size
   lost = log.size + bytes.size - length
+  proof if is_sound { measuring_a_queue(self, log) }
+  proof forests.comparing_sizes(@geometry(), min(length, log.size), max(length, log.size))
 
   // The drop and the addition count as one request. Counted apart, the fragments that are only
   // replaced would be left awaiting release, and could pile up faster than they're released.
   (old_cost, cost) = (@queue_cost(log.size), @queue_cost(length))
   if cost >= old_cost { @charge(cost - old_cost) } else { @refund(old_cost - cost, released: 1) }
+  @region.is_intact = proof_only(is_sound)
 
   // Dropping comes first, since the new bytes may need the fragments of the old.
   if kept < log.size { log.forest.shrink(edit @region, edit @stock, log.size, kept) }
   if newest.size > 0 { log.forest.append(edit @region, edit @stock, kept, newest) }
   log.size = length
+  spec changed = self
   @catch_up(releases_per_call)
+  proof if is_sound {
+    moving_on(old self, changed, self, old log, log, old_size - kept, newest)
+  }
+
   lost
 }
 
