@@ -357,6 +357,43 @@ test "adjacent leaves under one parent make one run" {
   pool.free(array)
 }
 
+// The sizes of a range's runs, which have to be the same whether they're read or edited.
+fn Pool.run_sizes(edit self, array: Array, start: Int = 0, end: Int? = none) -> List<Int> {
+  var sizes = List<Int>()
+  @edit_runs(array, (edit run) => sizes.push(run.size), start, end)
+  expect @runs(array, start, end).map(run => run.size) == sizes
+  sizes
+}
+
+test "a run covers at most 64 fragments, counting the one in which it starts" {
+  var pool = pool_of(300, 4096), array = pool.must_allocate(1)
+  pool.must_resize(edit array, 1_048_576)
+  expect pool.run_sizes(array) == [4096, 262_144, 262_144, 262_144, 258_048]
+  expect pool.run_sizes(array, 5000) == [261_240, 262_144, 262_144, 258_048]
+  expect pool.run_sizes(array, 5000, 5064) == [64]
+  pool.free(array)
+}
+
+test "an array that's allocated from unused fragments is one run, however many it has" {
+  var pool = pool_of(300, 4096), array = pool.must_allocate(1_048_576)
+  expect pool.run_sizes(array) == [1_048_576]
+  expect pool.run_sizes(array, 5000) == [1_043_576]
+
+  // That lasts until its cost changes.
+  pool.must_resize(edit array, 1_048_576 - 4095)
+  expect pool.run_sizes(array) == [array.size]
+  pool.must_resize(edit array, 1_048_576 - 4096)
+  expect pool.run_sizes(array) == [262_144, 262_144, 262_144, 258_048]
+  pool.free(array)
+}
+
+test "with fragments of 256 bytes, a run may cover all the leaves under one parent" {
+  var pool = pool_of(300, 256), array = pool.must_allocate(1)
+  pool.must_resize(edit array, 32_768)
+  expect pool.run_sizes(array) == [256, 16_128, 16_384]
+  pool.free(array)
+}
+
 test "an empty array has no runs, and a short one has one" {
   var pool = pool_of(1)
   empty = pool.must_allocate(0)

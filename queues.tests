@@ -142,6 +142,14 @@ test "a queue's adjacent leaves under one parent make one run" {
   pool.free_queue(queue)
 }
 
+test "a queue's run covers at most 64 fragments" {
+  var pool = pool_of(300, 4096), queue = pool.queue_of(pattern(1_048_576))
+  pool.drop_front(edit queue, 100)
+  expect pool.queue_runs(queue).map(run => run.size) == [3996, 262_144, 262_144, 262_144, 258_048]
+  pool.expect_queue(queue, pattern(1_048_576)[100..])
+  pool.free_queue(queue)
+}
+
 fn Pool.must_log(edit self, edit log: Queue, bytes: [u8], limit: Size) -> Int {
   @append_to_log(edit log, bytes, limit) catch e { panic("{e}") }
 }
