@@ -7,6 +7,7 @@ must only panic explicitly
 
 part queues, proofs/pool, proofs/queues
 
+import cost
 import ./checks { check, checked_size, corrupted }
 import ./forest as forests { Cursor, Forest }
 import ./geometry as shape
@@ -570,6 +571,7 @@ pub Runs is Iterator {
     claim before corrupted() { not (old @walk).is_in(old @region) }
     claim never panics except [corrupted]
     claim terminates
+    claim cost.steps() <= 70 + 3 * @walk.tree.depth
 
     span = try @walk.next(@region)
 
@@ -587,6 +589,7 @@ pub fn Pool.runs(self, array: Array, start: Int = 0, end: Int? = none) -> Runs {
   claim never allocates
   claim never panics
   claim terminates
+  claim cost.steps() <= 0
 
   Runs { region: @region, walk: array.tree.walk(start, end else array.size) }
 }

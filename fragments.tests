@@ -394,6 +394,31 @@ test "with fragments of 256 bytes, a run may cover all the leaves under one pare
   pool.free(array)
 }
 
+// How many leaves are added at once, before another array takes the next fragment.
+type Stretch = Int where 1 <= it <= 200
+
+// With fragments of 512 bytes or more, a parent has more leaves than a run may cover.
+test "an array's runs break where the plain version's do" (
+  stretches: [Stretch; 4],
+  skipped: u16,
+  spared: u16,
+) {
+  fragment_size = each(256, 512, 1024)
+  model = Model { fragment_size, fragment_count: 820 }
+  var pool = pool_of(820, fragment_size), array = pool.must_allocate(0)
+  for leaves in stretches {
+    pool.must_resize(edit array, array.size + leaves * fragment_size)
+    Array { .. } = pool.must_allocate(1)
+  }
+
+  addresses =
+    List.filled_by(stretches.sum(), leaf => array.tree.address(pool.region, leaf * fragment_size))
+  start = min(Int(skipped), array.size)
+  end = max(array.size - spared, start)
+  expect pool.run_sizes(array, start, end) == model.run_sizes(addresses, start, end)
+  pool.free(array)
+}
+
 test "an empty array has no runs, and a short one has one" {
   var pool = pool_of(1)
   empty = pool.must_allocate(0)

@@ -31,6 +31,27 @@ pub fn Model.queue_cost(self, length: Int) -> Int {
   if length == 0 { 0 } else { @cost(length) + @depth(length) + 1 }
 }
 
+// The sizes of a range's runs, given where each leaf lies. A leaf joins the run before it if it's
+// adjacent and has the same parent, unless that run already covers 64.
+pub fn Model.run_sizes(self, addresses: [Int], start: Int, end: Int) -> List<Int> {
+  var sizes = List<Int>(), covered = 0
+  for leaf, address in addresses {
+    size = min(end, (leaf + 1) * @fragment_size) - max(start, leaf * @fragment_size)
+    if size <= 0 { continue }
+
+    is_first_child = leaf % (@fragment_size / 4) == 0
+    if 0 < covered < 64 and not is_first_child and address == addresses[leaf - 1] + @fragment_size {
+      sizes[sizes.size - 1] += size
+      covered += 1
+    } else {
+      sizes.push(size)
+      covered = 1
+    }
+  }
+
+  sizes
+}
+
 pub fn Model.held_by_queues(self) -> Int { @queues.sum(queue => @queue_cost(queue.size)) }
 
 pub fn Model.available(self) -> Int {

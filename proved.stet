@@ -1,5 +1,6 @@
 // Rules about the package that only a caller of it can state.
 
+import cost
 import ./checks { corrupted }
 import ./fragments { Array, Geometry, OutOfFragments, Pool, Queue }
 import ./region { max_fragments }
@@ -320,4 +321,15 @@ pub fn overwrite_runs(edit pool: Pool, array: Array, bytes: [u8]) fails TooLong 
     run[..count].copy_from(bytes[..count])
     if count < run.size { fail TooLong {} }
   })
+}
+
+pub data Enough {}
+
+// A visitor that stops at its first run doesn't wait for the rest of the range to be measured.
+pub fn visit_first_run(edit pool: Pool, array: Array, start: Size, end: Size) fails Enough {
+  require pool.owns(array), start <= end <= array.size
+
+  claim cost.steps() <= 72 + 3 * array.depth()
+
+  pool.edit_runs(array, (edit _) => { fail Enough {} }, start, end)
 }

@@ -150,6 +150,30 @@ test "a queue's run covers at most 64 fragments" {
   pool.free_queue(queue)
 }
 
+test "a queue's runs break where the plain version's do" (
+  stretches: [Stretch; 4],
+  skipped: u16,
+  spared: u16,
+) {
+  fragment_size = each(256, 512, 1024)
+  model = Model { fragment_size, fragment_count: 830 }
+  var pool = pool_of(830, fragment_size), queue = pool.new_queue()
+  for leaves in stretches {
+    pool.must_append(edit queue, zeros(leaves * fragment_size))
+    Array { .. } = pool.must_allocate(1)
+  }
+
+  addresses =
+    List.filled_by(stretches.sum(), leaf => queue.forest.address(pool.region, leaf * fragment_size))
+  start = min(Int(skipped), queue.size)
+  end = max(queue.size - spared, start)
+  dropped = start / 2
+  pool.drop_front(edit queue, dropped)
+  expect pool.queue_runs(queue, start - dropped, end - dropped).map(run => run.size)
+    == model.run_sizes(addresses, start, end)
+  pool.free_queue(queue)
+}
+
 fn Pool.must_log(edit self, edit log: Queue, bytes: [u8], limit: Size) -> Int {
   @append_to_log(edit log, bytes, limit) catch e { panic("{e}") }
 }

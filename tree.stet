@@ -5,6 +5,7 @@
 
 part proofs/cutting, proofs/growth, proofs/tree
 
+import cost
 import ./checks { check, checked_size, corrupted }
 import ./geometry as shape { Geometry, tree_size }
 import ./proofs/counting { how_many, is_distinct }
@@ -994,6 +995,7 @@ pub inline fn Walk.next(edit self, region: Region) -> Span? {
   }
 
   claim before corrupted() { not is_ready }
+  claim cost.steps() <= 70 + 3 * @tree.depth
 
   if @at >= @end { return none }
 
