@@ -13,6 +13,8 @@ None.
 7. A queue holds exactly the bytes that I added and haven't dropped, in order and as I last wrote them, however many have passed through it.
 8. After a successful addition with a limit, the log holds exactly the newest of its old and new bytes, in order, as many as the limit allows. The number returned counts all the others.
 9. A log that has reached the limit is never refused, even in a full pool.
+10. Getting a run, the first or any other, takes a few hops and a small, fixed amount of further work, however large the fragments are and however many lie together.
+11. Runs give each byte of my range once and in order, and break only between fragments.
 
 ## Other rules
 - An empty array or queue costs no fragments, so making one succeeds even in a full pool.
@@ -22,7 +24,7 @@ None.
 - Dropping from a queue, or freeing one, may copy up to two index fragments' worth of slots for each level. That doesn't count as a stall.
 - An addition with a limit is one request, from the log's old length to its new one. Only the difference in cost is needed, or comes to await release, however many bytes are replaced. If it's refused, no old byte is dropped.
 - Bytes that were freed or dropped aren't wiped until their place is used again.
-- An array's runs break only at multiples of the fragment size. Adjacent fragments make one run if the same index fragment points to them, or if the whole array was allocated in consecutive fragments and its cost hasn't changed since. So the breaks depend on the pool's history.
-- A queue's adjacent fragments make one run if the same index fragment points to them. Its oldest byte may lie anywhere in a fragment, so even a queue of two bytes may have two runs.
+- Within a run's limit of 64 fragments, adjacent ones join if the same index fragment points to them. So the breaks depend on the pool's history, and on where the range starts.
+- A queue's oldest byte may lie anywhere in a fragment, so even a queue of two bytes may have two runs.
 - The region is a `List<u8>`, so the caller needs a heap once, to make it.
 - Two pools that `Pool.with_mark` gave the same mark accept each other's arrays and queues, which corrupts them.

@@ -154,7 +154,7 @@ pub type Cursor { pub readonly at: Size, pub readonly end: Size, twig: Fragment 
 pub fn Cursor.new(start: Size, end: Size) -> Cursor { Cursor { at: start, end } }
 
 // Returns where the next run lies. Leaves that are adjacent in the region make one run if they have
-// the same twig.
+// the same twig, up to `run_limit` of them.
 pub inline fn Cursor.advance(edit self, forest: Forest, region: Region) -> Span {
   require @at < @end
 
@@ -185,7 +185,7 @@ pub inline fn Cursor.advance(edit self, forest: Forest, region: Region) -> Span 
     }
 
     prove if is_ready { Int(@twig) == window.node(1, leaf / geometry.fanout()) }
-    limit = min(geometry.fanout() - slot, forest.leaf_at(geometry, @end - 1) + 1 - leaf)
+    limit = min(geometry.run_limit(slot), forest.leaf_at(geometry, @end - 1) + 1 - leaf)
     count = count_adjacent(region, @twig, slot, limit)
     proof if is_ready { windows.siblings(window, region, 0, leaf, count) }
     region.slot(@twig, slot)

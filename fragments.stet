@@ -580,7 +580,9 @@ pub Runs is Iterator {
 }
 
 // Goes through the array's bytes, or those from `start` to `end`, in order and without copying. No
-// run is empty, and one only gives way to the next at a multiple of the fragment size.
+// run is empty, and one only gives way to the next at a multiple of the fragment size. Each covers
+// at most 64 fragments, unless the array was allocated in consecutive ones and its cost hasn't
+// changed since.
 pub fn Pool.runs(self, array: Array, start: Int = 0, end: Int? = none) -> Runs {
   from self
   require @owns(array), 0 <= start <= (end else array.size) <= array.size

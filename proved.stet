@@ -329,7 +329,7 @@ pub data Enough {}
 pub fn visit_first_run(edit pool: Pool, array: Array, start: Size, end: Size) fails Enough {
   require pool.owns(array), start <= end <= array.size
 
-  claim cost.steps() <= 72 + 3 * array.depth()
+  claim cost.steps() <= 70 + 3 * array.depth()
 
   pool.edit_runs(array, (edit _) => { fail Enough {} }, start, end)
 }

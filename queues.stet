@@ -450,7 +450,8 @@ pub QueueRuns is Iterator {
 }
 
 // Goes through the queue's bytes, or those from `start` to `end`, in order and without copying. No
-// run is empty, and each but the first and the last is a whole number of fragments long.
+// run is empty, and each but the first and the last is a whole number of fragments long. Each
+// covers at most 64 fragments.
 pub fn Pool.queue_runs(self, queue: Queue, start: Int = 0, end: Int? = none) -> QueueRuns {
   from self
   require @owns_queue(queue), 0 <= start <= (end else queue.size) <= queue.size

@@ -975,7 +975,7 @@ pub type Walk {
 pub fn Tree.walk(self, start: Size, end: Size) -> Walk { Walk { tree: self, at: start, end } }
 
 // Returns where the next run lies. Leaves that are adjacent in the region make one run if they have
-// the same twig, or if the whole tree is contiguous.
+// the same twig, up to `run_limit` of them. A contiguous tree is one run, however long.
 pub inline fn Walk.next(edit self, region: Region) -> Span? {
   spec is_ready = (old self).is_in(region)
 
@@ -1017,7 +1017,7 @@ pub inline fn Walk.next(edit self, region: Region) -> Span? {
 
     @prefetch_ahead(region, slot)
     first = region.slot(@twig, slot)
-    limit = min(geometry.fanout() - slot, geometry.leaf_count(@end) - leaf)
+    limit = min(geometry.run_limit(slot), geometry.leaf_count(@end) - leaf)
     var count = 1
     while count < limit and Int(region.slot(@twig, slot + count)) == Int(first) + count {
       invariant 1 <= count <= limit
@@ -1040,6 +1040,7 @@ pub inline fn Walk.next(edit self, region: Region) -> Span? {
         geometry.offset(@at),
         run_end - @at,
       )
+      ending_in_a_twig(geometry, index, leaf + count)
       prove run_end == @end or twig_index(geometry, run_end - 1) == index
     }
   }

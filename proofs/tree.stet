@@ -169,6 +169,13 @@ proof fn next_twig_starts(geometry: Geometry, at: Size) {
   prove twig_index(geometry, at) == at / reach
 }
 
+// The byte before a leaf lies under the twig of the leaf before it.
+proof fn ending_in_a_twig(geometry: Geometry, index: Int, leaf: Int) {
+  require 0 <= index, index * geometry.fanout() < leaf <= (index + 1) * geometry.fanout()
+
+  claim twig_index(geometry, leaf * geometry.fragment_size() - 1) == index
+}
+
 // The byte before a leaf has the same twig, unless the leaf is its twig's first.
 proof fn crossing_a_leaf(geometry: Geometry, at: Int) {
   spec leaf = at / geometry.fragment_size()
