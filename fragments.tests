@@ -715,6 +715,55 @@ test "a range that runs backward panics" {
   })
 }
 
+// These are all the calls that take a length or a limit.
+type LengthCall =
+  | allocate
+  | resize
+  | append_to_log
+  | release
+  | cost
+  | queue_cost
+  | geometry_cost
+  | geometry_queue_cost
+  | geometry_depth
+
+fn Pool.pass_length(edit self, edit array: Array, call: LengthCall, length: Int) {
+  match call {
+    :allocate => @free(@allocate(length) catch _ { return })
+    :resize => @resize(edit array, length) catch _ {}
+    :append_to_log => {
+      var log = @new_queue()
+      _ = @append_to_log(edit log, "hello", length) catch _ { 0 }
+      @free_queue(log)
+    }
+    :release => @release(length)
+    :cost => _ = @cost(length)
+    :queue_cost => _ = @queue_cost(length)
+    :geometry_cost => _ = @geometry().cost(length)
+    :geometry_queue_cost => _ = @geometry().queue_cost(length)
+    :geometry_depth => _ = @geometry().depth(length)
+  }
+}
+
+test "a length or a limit panics exactly when it isn't from 0 to 2^56" (drawn: Int) {
+  call = each(LengthCall.all)
+  length = each(drawn, Int.min_value(), -1, 0, 1 << 56, (1 << 56) + 1, Int.max_value())
+  is_in_range = 0 <= length <= 1 << 56
+  sim.allow_panics(1)
+  expect panics((edit pool, take array) => {
+    pool.pass_length(edit array, call, length)
+    pool.free(array)
+  }) != is_in_range
+
+  // The README's check turns away just those.
+  expect (Size.of(length) is none) != is_in_range
+}
+
+test "the greatest length is refused with its exact cost" {
+  var pool = pool_of(10)
+  expect pool.refusal(1 << 56) == OutOfFragments { needed: 6_004_799_503_160_661, available: 10 }
+}
+
 // A pool that has an array just where the one in `panics` does.
 fn twin_pool(id: u32) -> Pool {
   var twin = Pool(List.filled(128, u8(0xa5)), Geometry(16), id)

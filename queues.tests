@@ -204,6 +204,16 @@ test "a log's limit may be less than the new bytes or the old, or zero" {
   pool.free_queue(log)
 }
 
+test "the greatest limit is as good as none, for a log and for a release" {
+  var pool = pool_of(10), log = pool.new_queue()
+  expect pool.must_log(edit log, "hello", Size.largest()) == 0 and pool.available == 8
+  expect pool.must_log(edit log, pattern(59), Size.largest()) == 0
+  pool.free_queue(log)
+  expect pool.awaiting_release() > 0
+  pool.release(Size.largest())
+  expect pool.awaiting_release() == 0
+}
+
 test "a log that has reached its limit is never refused, even in a full pool" {
   stream = pattern(64 + 24 * 10_000)
   var pool = pool_of(10), log = pool.queue_of(stream[..64])
