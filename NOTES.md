@@ -12,7 +12,7 @@ None.
 6. Freeing, shrinking or dropping never stalls my program, however long the array or the queue was, however much goes, or however large its fragments are.
 7. A queue holds exactly the bytes that I added and haven't dropped, in order and as I last wrote them, however many have passed through it.
 8. After a successful addition with a limit, the log holds exactly the newest of its old and new bytes, in order, as many as the limit allows. The number returned counts all the others.
-9. A log that has reached the limit is never refused, even in a full pool.
+9. A log is never refused while it's at or over the limit, even in a full pool.
 10. Getting a run, the first or any other, takes a few hops and a small, fixed amount of further work, however large the fragments are and however many lie together.
 11. Runs give each byte of my range once and in order, and break only between fragments.
 
@@ -27,4 +27,4 @@ None.
 - Within a run's limit of 64 fragments, adjacent ones join if the same index fragment points to them. So the breaks depend on the pool's history, and on where the range starts.
 - A queue's oldest byte may lie anywhere in a fragment, so even a queue of two bytes may have two runs.
 - The region is a `List<u8>`, so the caller needs a heap once, to make it.
-- Two pools that `Pool.with_mark` gave the same mark accept each other's arrays and queues, which corrupts them.
+- Two pools that `Pool.with_mark` gave the same mark accept each other's arrays and queues, which corrupts them. That's at the caller's risk.
