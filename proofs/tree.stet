@@ -169,11 +169,15 @@ proof fn next_twig_starts(geometry: Geometry, at: Size) {
   prove twig_index(geometry, at) == at / reach
 }
 
-// The byte before a leaf lies under the twig of the leaf before it.
-proof fn ending_in_a_twig(geometry: Geometry, index: Int, leaf: Int) {
-  require 0 <= index, index * geometry.fanout() < leaf <= (index + 1) * geometry.fanout()
+// A run that ends within this many of a twig's leaves fits in them, and ends under that twig.
+proof fn ending_a_run(geometry: Geometry, at: Size, count: Size, end: Int) {
+  spec leaf = at >> geometry.shift
 
-  claim twig_index(geometry, leaf * geometry.fragment_size() - 1) == index
+  require count <= geometry.fanout() - geometry.slot_toward(leaf, 1)
+  require at < end <= (leaf + count) << geometry.shift
+
+  claim geometry.offset(at) + (end - at) <= count * geometry.fragment_size()
+  claim twig_index(geometry, end - 1) == twig_index(geometry, at)
 }
 
 // The byte before a leaf has the same twig, unless the leaf is its twig's first.
