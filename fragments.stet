@@ -7,7 +7,6 @@ must only panic explicitly
 
 part queues, proofs/pool, proofs/queues
 
-import cost
 import ./checks { check, checked_size, corrupted }
 import ./forest as forests { Cursor, Forest }
 import ./geometry as shape
@@ -571,7 +570,8 @@ pub Runs is Iterator {
     claim before corrupted() { not (old @walk).is_in(old @region) }
     claim never panics except [corrupted]
     claim terminates
-    claim cost.steps() <= 70 + 3 * @walk.tree.depth
+    claim slot_accesses() <= 65 + 3 * @walk.tree.depth
+    claim before Region.slots_address(_, _, _, slots) { slots == 1 }
 
     span = try @walk.next(@region)
 
@@ -591,7 +591,7 @@ pub fn Pool.runs(self, array: Array, start: Int = 0, end: Int? = none) -> Runs {
   claim never allocates
   claim never panics
   claim terminates
-  claim cost.steps() <= 0
+  claim slot_accesses() == 0
 
   Runs { region: @region, walk: array.tree.walk(start, end else array.size) }
 }

@@ -1,9 +1,8 @@
 // Rules about the package that only a caller of it can state.
 
-import cost
 import ./checks { corrupted }
 import ./fragments { Array, Geometry, OutOfFragments, Pool, Queue }
-import ./region { max_fragments }
+import ./region { max_fragments, slot_accesses }
 
 // The claims in fragments.stet suppose that a pool is valid and holds the array that it's given.
 // This is why that's so in any program, whatever calls it makes.
@@ -329,7 +328,7 @@ pub data Enough {}
 pub fn visit_first_run(edit pool: Pool, array: Array, start: Size, end: Size) fails Enough {
   require pool.owns(array), start <= end <= array.size
 
-  claim cost.steps() <= 70 + 3 * array.depth()
+  claim slot_accesses() <= 65 + 3 * array.depth()
 
   pool.edit_runs(array, (edit _) => { fail Enough {} }, start, end)
 }

@@ -436,7 +436,8 @@ pub QueueRuns is Iterator {
     claim before corrupted() { not is_ready }
     claim never panics except [corrupted]
     claim terminates
-    claim cost.steps() <= 70 + @forest.depth
+    claim slot_accesses() <= 65 + @forest.depth
+    claim before Region.slots_address(_, _, _, slots) { slots == 1 }
 
     if @cursor.at >= @cursor.end { return none }
 
@@ -460,7 +461,7 @@ pub fn Pool.queue_runs(self, queue: Queue, start: Int = 0, end: Int? = none) -> 
   claim never allocates
   claim never panics
   claim terminates
-  claim cost.steps() <= 0
+  claim slot_accesses() == 0
 
   proof if @holds_queue(queue) { forests.reaching(queue.forest, @region, queue.size) }
   QueueRuns { region: @region, forest: queue.forest, cursor: Cursor(start, end else queue.size) }

@@ -5,7 +5,6 @@
 
 part proofs/cutting, proofs/growth, proofs/tree
 
-import cost
 import ./checks { check, checked_size, corrupted }
 import ./geometry as shape { Geometry, tree_size }
 import ./proofs/counting { how_many, is_distinct }
@@ -995,7 +994,8 @@ pub inline fn Walk.next(edit self, region: Region) -> Span? {
   }
 
   claim before corrupted() { not is_ready }
-  claim cost.steps() <= 70 + 3 * @tree.depth
+  claim slot_accesses() <= 65 + 3 * @tree.depth
+  claim before Region.slots_address(_, _, _, slots) { slots == 1 }
 
   if @at >= @end { return none }
 
