@@ -350,6 +350,19 @@ test "a short array is used again whole, or else broken up for any request" {
   }
 }
 
+test "an array of 63 fragments is used again whole, even while they await release" {
+  var pool = pool_of(63, 256)
+  array = pool.must_allocate(15_872)
+  pool.edit_runs(array, (edit run) => run.fill(7))
+  pool.free(array)
+  expect pool.available == 63 and pool.awaiting_release() == 58
+
+  again = pool.must_allocate(15_617)
+  expect pool.runs(again).map(run => run.list()) == [zeros(15_617)]
+  expect pool.available == 0 and pool.awaiting_release() == 0
+  pool.free(again)
+}
+
 test "adjacent leaves under one parent make one run" {
   var pool = pool_of(30)
   array = pool.grown(200)
@@ -427,6 +440,15 @@ test "an empty array has no runs, and a short one has one" {
   expect pool.runs(short, start: 2).map(run => run.list()) == [[3, 4, 5]]
   pool.free(empty)
   pool.free(short)
+}
+
+test "editing an empty range never calls the visitor" {
+  var pool = pool_of(10), calls = 0
+  array = pool.must_allocate(100)
+  at = each(0, 16, 100)
+  pool.edit_runs(array, (edit _) => { calls += 1 }, at, at)
+  expect calls == 0
+  pool.free(array)
 }
 
 data Stopped {}
@@ -798,6 +820,17 @@ test "pools with different ids tell their arrays apart, whatever numbers they dr
   array = pool.must_allocate(1)
   expect pool.owns(array) and not other.owns(array)
   pool.free(array)
+}
+
+test "pools tell their arrays and queues apart by all 64 bits of their marks" {
+  var pool = Pool.with_mark(zeros(160), Geometry(16), mark: 6)
+  other = Pool.with_mark(zeros(160), Geometry(16), mark: each(u64(7), (1 << 32) + 6))
+  (array, queue) = (pool.must_allocate(100), pool.new_queue())
+  expect pool.available == 0 and other.available == 10
+  expect pool.owns(array) and pool.owns_queue(queue)
+  expect not other.owns(array) and not other.owns_queue(queue)
+  pool.free(array)
+  pool.free_queue(queue)
 }
 
 expect "{OutOfFragments { needed: 3, available: 2 }}" == "needed 3 fragments, with 2 available"

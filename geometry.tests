@@ -46,3 +46,11 @@ test queue_cost {
   64, 48 << 20 => 838_867
   16, 1 << 56  => 6_004_799_503_160_688
 }
+
+const planned_cost = Geometry(256).cost(16_385)
+const planned_depth = Geometry(256).depth(16_385)
+const planned_queue_cost = Geometry(256).queue_cost(16_385)
+
+test "a constant can hold a cost, a depth or a queue's cost" {
+  expect (planned_cost, planned_depth, planned_queue_cost) == (68, 2, 71)
+}

@@ -142,6 +142,16 @@ test "a queue's adjacent leaves under one parent make one run" {
   pool.free_queue(queue)
 }
 
+test "a queue with no index may have two runs, and is written across them" {
+  var pool = pool_of(10), queue = pool.queue_of("abcdefghijklmnopq")
+  pool.drop_front(edit queue, 15)
+  expect queue.depth() == 0 and pool.available == 8
+  expect pool.queue_runs(queue).map(run => run.utf8_lossy()) == ["p", "q"]
+  pool.queue_write(queue, 0, "XY")
+  expect pool.queue_runs(queue).map(run => run.utf8_lossy()) == ["X", "Y"]
+  pool.free_queue(queue)
+}
+
 test "a queue's run covers at most 64 fragments" {
   var pool = pool_of(300, 4096), queue = pool.queue_of(pattern(1_048_576))
   pool.drop_front(edit queue, 100)
@@ -241,6 +251,13 @@ test "a log that can't grow is refused, and drops nothing" {
 
   expect pool.available == 3 and pool.region.bytes == before
   pool.expect_queue(log, pattern(64))
+  pool.free_queue(log)
+}
+
+test "in an empty region, a log is refused unless it keeps nothing" {
+  var pool = pool_of(0), log = pool.new_queue()
+  expect pool.must_log(edit log, "hello", limit: 0) == 5 and log.size == 0
+  expect pool.append_to_log(edit log, "hello", 1) fails OutOfFragments { needed: 2, available: 0 }
   pool.free_queue(log)
 }
 
