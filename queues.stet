@@ -7,109 +7,6 @@ part of fragments
 // oldest byte that's left.
 pub unique type Queue { pub readonly size: Size, forest: Forest, mark: u64 } must finish
 
-// The claims use these terms, along with those in fragments.stet.
-
-// The queue's trees and spares are in the region, and none of its fragments is available.
-pub spec fn Pool.holds_queue(self, queue: Queue) -> Bool {
-  @owns_queue(queue)
-    and queue.forest.is_valid(@region, queue.size)
-    and every one in 0..@region.count() { not @stock.has(one) or not queue.fragments().has(one) }
-}
-
-pub spec fn Queue.fragments(self) -> Layout { @forest.layout }
-pub spec fn Array.fragments(self) -> Layout { @tree.layout }
-
-pub spec fn no_fragments() -> Layout {
-  claim every one: Int { not result.has(one) }
-
-  Layout {}
-}
-
-pub spec fn Pool.share_none(self, one: Layout, other: Layout) -> Bool {
-  one.is_apart_from(other, @region.count())
-}
-
-// What `queue_get` would return.
-pub spec fn Pool.queue_byte(self, queue: Queue, at: Int) -> u8 { queue.forest.byte(@region, at) }
-
-// The queue has these bytes, from position `start` on.
-pub spec fn Pool.queue_has(self, queue: Queue, start: Int, bytes: [u8]) -> Bool {
-  every at in start..start + bytes.size { @queue_byte(queue, at) == bytes[at - start] }
-}
-
-// It still holds a queue, with the same bytes.
-pub spec fn Pool.keeps_queue(self, before: Pool, queue: Queue) -> Bool {
-  @holds_queue(queue)
-    and every at in 0..queue.size { @queue_byte(queue, at) == before.queue_byte(queue, at) }
-}
-
-// One array or queue has gone from the fragments in `was` to those in `now`. No other queue has
-// changed, or shares any of those.
-pub spec fn Pool.keeps_queues(self, before: Pool, was: Layout, now: Layout) -> Bool {
-  opaque
-  @region.count() == before.region.count() and every other: Queue {
-    if before.holds_queue(other) and before.share_none(other.fragments(), was) {
-      @keeps_queue(before, other) and @share_none(other.fragments(), now)
-    }
-  }
-}
-
-// The same, of the other arrays.
-pub spec fn Pool.keeps_arrays(self, before: Pool, was: Layout, now: Layout) -> Bool {
-  opaque
-  every other: Array {
-    if before.holds(other) and before.share_none(other.fragments(), was) {
-      @keeps(before, other) and @share_none(other.fragments(), now)
-    }
-  }
-}
-
-pub spec fn Pool.keeps_others(self, before: Pool, was: Layout, now: Layout) -> Bool {
-  @keeps_arrays(before, was, now) and @keeps_queues(before, was, now)
-}
-
-// A queue has lost its oldest bytes, kept the rest where they were, and gained these at its back.
-// Nothing else in the pool has changed.
-pub spec fn Pool.has_moved_on(
-  self,
-  before: Pool,
-  was: Queue,
-  queue: Queue,
-  dropped: Int,
-  added: [u8],
-) -> Bool {
-  kept = was.size - dropped
-  @is_valid()
-    and @holds_queue(queue)
-    and queue.depth() == @geometry().depth(queue.size)
-    and (every at in 0..kept {
-      @queue_byte(queue, at) == before.queue_byte(was, dropped + at)
-    })
-    and (every at in 0..kept {
-      queue.forest.address_of(@geometry(), at) == was.forest.address_of(@geometry(), dropped + at)
-    })
-    and @queue_has(queue, kept, added)
-    and @keeps_others(before, was.fragments(), queue.fragments())
-}
-
-// Nothing that a caller can see has changed, apart from these bytes of one queue.
-pub spec fn Pool.has_rewritten_queue(
-  self,
-  before: Pool,
-  queue: Queue,
-  start: Int,
-  end: Int,
-) -> Bool {
-  @is_valid()
-    and @holds_queue(queue)
-    and @available == before.available
-    and @awaiting_release() == before.awaiting_release()
-    and @keeps_others(before, queue.fragments(), queue.fragments())
-    and every at in 0..queue.size {
-      start <= at < end or @queue_byte(queue, at) == before.queue_byte(queue, at)
-    }
-}
-
 // The exact number of fragments that a queue of this many bytes takes, whatever has passed through.
 pub fn Pool.queue_cost(self, length: Size) -> Size { @region.geometry.queue_cost(length) }
 

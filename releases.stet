@@ -1,0 +1,77 @@
+// The pool's counts of the fragments that are available and that await release.
+
+part of fragments
+
+// How many waiting fragments each successful allocation, resize or free releases. So does making a
+// queue, adding to one or dropping from one.
+pub const releases_per_call = 4
+
+// How many of the available fragments were freed or cut off, and haven't been released yet.
+pub fn Pool.awaiting_release(self) -> Size { @awaiting }
+
+fn Pool.charge(edit self, needed: Size) fails OutOfFragments {
+  if needed > @available { fail OutOfFragments { needed, available: @available } }
+  @available -= needed
+  @never_needed = min(@never_needed, @available)
+  @awaiting = min(@awaiting, @available - @never_needed)
+}
+
+// Makes fragments available again. Those that weren't released at once await release.
+fn Pool.refund(edit self, count: Size, released: Int) {
+  require -(1 << 56) <= released <= 1 << 56
+
+  @available = checked_size(@available + count)
+  @awaiting = checked_size(@awaiting + count - released)
+}
+
+// Releases up to `limit` waiting fragments. No request depends on this, but a program can call it
+// while it's idle.
+pub inline fn Pool.release(edit self, limit: Size) {
+  claim @available == old @available
+    and @awaiting_release() == max((old self).awaiting_release() - limit, 0)
+  claim if (old self).is_valid() {
+    @is_valid() and every array: Array {
+      if (old self).holds(array) { @keeps(old self, array) }
+    }
+  }
+
+  claim if (old self).is_valid() { @keeps_queues(old self, no_fragments(), no_fragments()) }
+  claim never allocates
+  claim before corrupted() { not (old self).is_valid() }
+  claim never panics except [corrupted]
+  claim terminates
+  claim if (old self).is_valid() { @has_dismantled_little(old self, limit) }
+  claim if (old self).is_valid() { slot_accesses() <= 64 * limit }
+  claim before Region.slots_address(_, _, _, slots) { slots == 1 }
+
+  @region.is_intact = proof_only(@is_valid())
+  @catch_up(limit)
+  proof if @region.is_intact {
+    sparing_all(old self, old self, self, no_fragments(), no_fragments())
+  }
+}
+
+// Counts this many more fragments as released, and has the stock release any that it's behind by.
+inline fn Pool.catch_up(edit self, limit: Size) {
+  proved require if @region.is_intact { @is_counted() }
+  claim @available == old @available and @awaiting == max(old @awaiting - limit, 0)
+  claim if @region.is_intact {
+    @is_valid() and @region.count() == (old @region).count() and every array: Array {
+      if (old self).holds(array) { @keeps(old self, array) }
+    }
+  }
+
+  claim if @region.is_intact { @is_rearranged(old self) }
+  claim before corrupted() { not (old @region).is_intact }
+  claim @stock.free <= max(old @stock.free, @available - @awaiting + @geometry().fanout())
+  claim slot_accesses()
+    <= 64 * max(old @available - max(old @awaiting - limit, 0) - old @stock.free, 0)
+  claim before Region.slots_address(_, _, _, slots) { slots == 1 }
+
+  @awaiting = max(@awaiting - limit, 0)
+  if @stock.free < @available - @awaiting {
+    @stock.release(edit @region, @available - @awaiting - @stock.free)
+  }
+
+  proof if @region.is_intact { rearranging(old self, self) }
+}
