@@ -1,12 +1,10 @@
-import random
 import sim
 import tasks
 import ./model { Model }
 import ./region { Fragment, no_fragment }
-import ./stock { max_shelved }
 
 // The region starts as rubbish, as a real one may.
-fn pool_of(fragment_count: Size, fragment_size: FragmentSize = 16) -> Pool {
+pub fn pool_of(fragment_count: Size, fragment_size: FragmentSize = 16) -> Pool {
   Pool(List.filled(fragment_count * fragment_size, u8(0xa5)), Geometry(fragment_size), id: 1)
 }
 
@@ -28,7 +26,7 @@ fn Pool.refusal(edit self, length: Size) -> OutOfFragments? {
 // Bytes that are never zero, and that don't repeat from one fragment to the next.
 fn pattern(size: Size) -> List<u8> { List.filled_by(size, at => u8(at % 251 + 1)) }
 
-fn zeros(size: Size) -> List<u8> { List.filled(size, u8(0)) }
+pub fn zeros(size: Size) -> List<u8> { List.filled(size, u8(0)) }
 
 fn Pool.patterned(edit self, length: Size) -> Array {
   array = @must_allocate(length)
@@ -101,8 +99,11 @@ test "a large free is dismantled a little at a time by later calls" {
   expect pool.available == 341 and pool.awaiting_release() == 0
 }
 
-// How many fragments are really still in discarded trees, whatever `awaiting_release` says.
-fn Pool.undismantled(self) -> Int { @available - @stock.free }
+// How many fragments are really free, whatever `awaiting_release` says.
+pub fn really_free(pool: Pool) -> Int { pool.stock.free }
+
+// The other available ones are still in discarded trees.
+fn Pool.undismantled(self) -> Int { @available - really_free(self) }
 
 // The pool is full at first, so the longer requests run out of free fragments.
 test "a request that follows a huge free dismantles little more than it needs" {
@@ -493,22 +494,22 @@ fn Pool.expect_index_to_agree(self, array: Array) {
 
 // Expects every fragment to be in exactly one array or else in the stock, by emptying a copy of
 // that. The only exceptions are as many as the queues cost, which are all that those need.
-fn Pool.audit(self, arrays: [Array], queues: [Queue], model: Model) {
+pub fn audit(pool: Pool, arrays: [Array], queues: [Queue], model: Model) {
   var found = List<Int>()
   for array in arrays {
     before = found.size
     if array.size > 0 {
-      collect(@region, array.tree.root(@cost(array.size)), array.depth(), edit found)
+      collect(pool.region, array.tree.root(pool.cost(array.size)), array.depth(), edit found)
     }
 
     expect found.size - before == model.cost(array.size)
     expect array.depth() == model.depth(array.size)
-    @expect_index_to_agree(array)
+    pool.expect_index_to_agree(array)
   }
 
-  expect @undismantled() <= @awaiting_release()
-  var region = Region(copy @region.bytes, @geometry()), stock = copy @stock
-  for _ in 0..@available { found.push(Int(stock.withdraw(edit region))) }
+  expect pool.undismantled() <= pool.awaiting_release()
+  var region = Region(copy pool.region.bytes, pool.geometry()), stock = copy pool.stock
+  for _ in 0..pool.available { found.push(Int(stock.withdraw(edit region))) }
   stock.release(edit region, 1)
   expect stock.free == 0
   expect found.size == Set.of(found).size == model.fragment_count - model.held_by_queues()
@@ -523,164 +524,18 @@ fn Pool.audit(self, arrays: [Array], queues: [Queue], model: Model) {
   }
 }
 
-// The first number of a step that has an array picks one of those that exist.
-type Step =
-  | allocate(Length)
-  | resize(u8, Length)
-  | extend(u8, u8)
-  | free(u8)
-  | write(u8, Length, Length)
-  | inspect(u8, Length, Length)
-  | release(u8)
-
-type Length = Int where 0 <= it <= 6000
-
-fn Pool.take_step(edit self, edit arrays: List<Array>, edit model: Model, step: Step) {
-  match step {
-    :allocate(length) => {
-      fits = model.allocate(length)
-      array = @allocate(length) catch e {
-        expect not fits
-        expect e == OutOfFragments { needed: model.cost(length), available: model.available() }
-        return
-      }
-
-      arrays.push(array)
-      expect fits
-    }
-    :resize(pick, length) => if arrays.size > 0 {
-      which = pick % arrays.size
-      if model.resize(which, length) {
-        @must_resize(edit arrays[which], length)
-      } else {
-        expect @resize(edit arrays[which], length) fails OutOfFragments { .. }
-      }
-    }
-    :extend(pick, count) => if arrays.size > 0 {
-      size = arrays[pick % arrays.size].size
-      @take_step(edit arrays, edit model, :resize(pick, min(size + count, 6000)))
-    }
-    :free(pick) => if arrays.size > 0 {
-      which = pick % arrays.size
-      @free(arrays.swap_remove(which))
-      model.free(which)
-    }
-    :write(pick, from, size) => if arrays.size > 0 {
-      which = pick % arrays.size
-      at = from % (arrays[which].size + 1)
-      bytes = random.new(from + size).bytes(min(size, arrays[which].size - at))
-      @write(arrays[which], at, bytes)
-      model.arrays[which][at..at + bytes.size].copy_from(bytes)
-    }
-    :inspect(pick, from, size) => if arrays.size > 0 {
-      which = pick % arrays.size
-      at = from % (arrays[which].size + 1)
-      end = min(at + size, arrays[which].size)
-      @expect_range(arrays[which], at, model.arrays[which][at..end])
-    }
-    :release(limit) => {
-      waiting = @awaiting_release()
-      @release(limit)
-      model.release(limit)
-      expect @awaiting_release() == max(waiting - limit, 0)
-    }
-  }
-}
-
-// Looks at a range in each of the ways that a caller can.
-fn Pool.expect_range(self, array: Array, start: Size, expected: [u8]) {
+// Looks at a range of a queue in each of the ways that a caller can.
+pub fn expect_queue_range(pool: Pool, queue: Queue, start: Size, expected: [u8]) {
   var out = zeros(expected.size), seen = List<u8>()
-  @read(array, start, edit out)
-  for run in @runs(array, start, start + expected.size) {
-    expect run.size > 0 and run[0] == @get(array, start + seen.size)
-    expect seen.is_empty() or (start + seen.size) % @geometry().fragment_size() == 0
+  pool.queue_read(queue, start, edit out)
+  for run in pool.queue_runs(queue, start, start + expected.size) {
+    expect run.size > 0 and run[0] == pool.queue_get(queue, start + seen.size)
+    is_at_an_end = seen.is_empty() or seen.size + run.size == expected.size
+    expect is_at_an_end or run.size % pool.geometry().fragment_size() == 0
     seen.extend(run)
   }
 
   expect out == expected and seen == expected
-}
-
-// How many more fragments a step may leave free than it found, apart from the rest of a twig. A
-// shrink releases one for each level, and a short array is released whole.
-fn most_released(step: Step) -> Int {
-  match step {
-    :allocate(_) | :extend(_, _) => releases_per_call
-    :resize(_, _) => Geometry(16).depth(6000) + releases_per_call
-    :free(_) => max_shelved + releases_per_call
-    :write(_, _, _) | :inspect(_, _, _) => 0
-    :release(limit) => limit
-  }
-}
-
-fn compare_with_model(fragment_size: FragmentSize, fragment_count: Size, steps: [Step]) {
-  var pool = pool_of(fragment_count, fragment_size), arrays = List<Array>()
-  var model = Model { fragment_size, fragment_count }
-  for step in steps {
-    free_before = pool.stock.free
-    pool.take_step(edit arrays, edit model, step)
-    expect pool.stock.free - free_before < most_released(step) + fragment_size / 4
-    expect pool.available == model.available() and pool.awaiting_release() == model.awaiting
-    pool.audit(arrays, [], model)
-    for which, expected in model.arrays {
-      var out = zeros(arrays[which].size)
-      pool.read(arrays[which], 0, edit out)
-      expect out == expected
-    }
-  }
-
-  for array in take arrays { pool.free(array) }
-  model.arrays.clear()
-  pool.audit([], [], model)
-}
-
-test "a pool agrees with plain lists" (steps: List<Step>) {
-  compare_with_model(each(16, 64), 600, steps)
-}
-
-// Generated lists are too short to leave a pool nearly full and well shuffled.
-test "a pool agrees with plain lists through a long, crowded life" {
-  set_time_limit(120s)
-
-  fragment_size = each(16, 32, 64, 256)
-  var rng = random.new(fragment_size)
-  steps = List.filled_by(3000, _ => {
-    pick = u8(rng.below(256))
-    length = rng.below(1 + (6000 >> rng.below(8)))
-    match rng.below(10) {
-      0..=1 => Step.allocate(length)
-      2..=4 => :resize(pick, length)
-      5..=6 => :free(pick)
-      7..=8 => :write(pick, rng.below(6000), rng.below(6000))
-      else => :release(pick % 16)
-    }
-  })
-
-  compare_with_model(fragment_size, 12_000 / fragment_size, steps)
-}
-
-// Arrays of a few lengths come and go, so that shelved trees are used again, and broken up.
-test "a pool agrees with plain lists as messages are replaced and logs grow" {
-  set_time_limit(120s)
-
-  fragment_size = each(16, 64, 128, 256)
-  var rng = random.new(fragment_size), steps = List<Step>()
-  for round in 0..500 {
-    if round > 40 and rng.below(8) > 0 { steps.push(:free(u8(rng.below(256)))) }
-    steps.push(:allocate(if round % 100 == 99 { 6000 } else { 20 + rng.below(3 * fragment_size) }))
-    steps.push(:write(u8(rng.below(256)), 0, 6000))
-    steps.push(:inspect(u8(rng.below(256)), rng.below(6000), rng.below(6000 >> rng.below(9))))
-    steps.push(:extend(u8(rng.below(2)), u8(8 + rng.below(57))))
-    if round % 150 == 149 { steps.push(:resize(0, rng.below(300))) }
-  }
-
-  compare_with_model(fragment_size, 250 + 8000 / fragment_size, steps)
-}
-
-test "cost and depth agree with the plain version" (length: u32, doublings: u8) {
-  fragment_size = 16 << (doublings % 13)
-  model = Model { fragment_size, fragment_count: 0 }
-  expect Geometry(fragment_size).cost(length) == model.cost(length)
-  expect Geometry(fragment_size).depth(length) == model.depth(length)
 }
 
 type Call = get | set | read | write | runs | edit_runs

@@ -1,4 +1,3 @@
-import random
 import sim
 import tasks
 import ./model { Model }
@@ -13,23 +12,9 @@ fn Pool.queue_of(edit self, bytes: [u8]) -> Queue {
   queue
 }
 
-// Looks at a range in each of the ways that a caller can.
-fn Pool.expect_queue_range(self, queue: Queue, start: Size, expected: [u8]) {
-  var out = zeros(expected.size), seen = List<u8>()
-  @queue_read(queue, start, edit out)
-  for run in @queue_runs(queue, start, start + expected.size) {
-    expect run.size > 0 and run[0] == @queue_get(queue, start + seen.size)
-    is_at_an_end = seen.is_empty() or seen.size + run.size == expected.size
-    expect is_at_an_end or run.size % @geometry().fragment_size() == 0
-    seen.extend(run)
-  }
-
-  expect out == expected and seen == expected
-}
-
 fn Pool.expect_queue(self, queue: Queue, expected: [u8]) {
   expect queue.size == expected.size
-  @expect_queue_range(queue, 0, expected)
+  expect_queue_range(self, queue, 0, expected)
 }
 
 test "a queue gains bytes at the back and loses them at the front" {
@@ -282,134 +267,6 @@ test "a log releases four fragments a call, however many of its own it replaces"
   }
 
   pool.free_queue(log)
-}
-
-// `pick` chooses one of the queues that exist.
-type QueueStep { pick: u8, action: QueueAction }
-
-type QueueAction =
-  | make
-  | append(Length)
-  | drop(Length)
-  // A limit of none is the queue's present length.
-  | log(Length, Length?)
-  | free
-  | write(Length, Length)
-  | inspect(Length, Length)
-
-fn Pool.take_queue_step(edit self, edit queues: List<Queue>, edit model: Model, step: QueueStep) {
-  if queues.is_empty() or step.action is :make {
-    queues.push(@new_queue())
-    model.new_queue()
-  }
-
-  which = step.pick % queues.size
-  size = queues[which].size
-  match step.action {
-    :make => {}
-    :append(count) => {
-      bytes = random.new(size + count).bytes(count)
-      if model.append(which, bytes) { return @must_append(edit queues[which], bytes) }
-
-      needed = model.queue_cost(size + count) - model.queue_cost(size)
-      @append(edit queues[which], bytes) catch e {
-        expect e == OutOfFragments { needed, available: model.available() }
-        return
-      }
-
-      panic("the addition wasn't refused")
-    }
-    :drop(count) => {
-      @drop_front(edit queues[which], count % (size + 1))
-      model.drop_front(which, count % (size + 1))
-    }
-    :log(count, chosen) => {
-      (bytes, limit) = (random.new(size + count).bytes(count), chosen else size)
-      if model.append_to_log(which, bytes, limit) is some(lost) {
-        expect @must_log(edit queues[which], bytes, limit) == lost
-        return
-      }
-
-      needed = model.queue_cost(min(size + count, limit)) - model.queue_cost(size)
-      _ = @append_to_log(edit queues[which], bytes, limit) catch e {
-        expect size < limit and e == OutOfFragments { needed, available: model.available() }
-        return
-      }
-
-      panic("the addition wasn't refused")
-    }
-    :free => {
-      @free_queue(queues.swap_remove(which))
-      model.free_queue(which)
-    }
-    :write(from, count) => {
-      at = from % (size + 1)
-      bytes = random.new(from + count).bytes(min(count, size - at))
-      @queue_write(queues[which], at, bytes)
-      model.queues[which][at..at + bytes.size].copy_from(bytes)
-    }
-    :inspect(from, count) => {
-      at = from % (size + 1)
-      @expect_queue_range(queues[which], at, model.queues[which][at..min(at + count, size)])
-    }
-  }
-}
-
-fn compare_both_with_model(
-  fragment_size: FragmentSize,
-  fragment_count: Size,
-  turns: [(Step, QueueStep)],
-) {
-  var pool = pool_of(fragment_count, fragment_size), arrays = List<Array>(), queues = List<Queue>()
-  var model = Model { fragment_size, fragment_count }
-  for (step, queue_step) in turns {
-    pool.take_step(edit arrays, edit model, step)
-    pool.take_queue_step(edit queues, edit model, queue_step)
-    expect pool.available == model.available() and pool.awaiting_release() == model.awaiting
-    pool.audit(arrays, queues, model)
-    for which, expected in model.arrays { pool.expect_range(arrays[which], 0, expected) }
-  }
-
-  for queue in take queues { pool.free_queue(queue) }
-  model.queues.clear()
-  pool.audit(arrays, [], model)
-  for array in take arrays { pool.free(array) }
-}
-
-test "queues and arrays together agree with plain lists" (turns: List<(Step, QueueStep)>) {
-  compare_both_with_model(each(16, 64), 600, turns)
-}
-
-test "queues and arrays agree with plain lists through a long, crowded life" {
-  set_time_limit(120s)
-
-  fragment_size = each(16, 32, 64, 256)
-  var rng = random.new(fragment_size)
-  turns = List.filled_by(4000, _ => {
-    pick = u8(rng.below(256))
-    length = rng.below(1 + (6000 >> rng.below(8)))
-    step: Step = match rng.below(6) {
-      0 => :allocate(length)
-      1 => :resize(pick, length)
-      2..=3 => :free(pick)
-      else => :write(pick, 0, 6000)
-    }
-
-    action: QueueAction = match rng.below(66) {
-      0 => :make
-      1 => :free
-      2..=21 => :append(length)
-      22..=41 => :drop(length)
-      42..=45 => :write(rng.below(6000), length)
-      46..=53 => :log(length, none)
-      54..=61 => :log(length, rng.below(1 + (6000 >> rng.below(4))))
-      else => :inspect(rng.below(6000), length)
-    }
-
-    (step, QueueStep { pick, action })
-  })
-
-  compare_both_with_model(fragment_size, 12_000 / fragment_size, turns)
 }
 
 test "a log agrees with a plain list in a pool with no fragment to spare" {
