@@ -1,5 +1,3 @@
-import sim
-import tasks
 import ./model { Model }
 import ./region { Fragment, no_fragment }
 
@@ -54,6 +52,11 @@ test "a request that's one fragment short is refused" {
   expect pool.refusal(1025) == OutOfFragments { needed: 20, available: 19 }
   expect pool.refusal(1 << 56) is some(refusal) and refusal.available == 19
   expect pool.refusal(1024) is none
+}
+
+test "the greatest length is refused with its exact cost" {
+  var pool = pool_of(10)
+  expect pool.refusal(1 << 56) == OutOfFragments { needed: 6_004_799_503_160_661, available: 10 }
 }
 
 test "bytes after the last whole fragment go unused" {
@@ -191,12 +194,16 @@ test "what's cut off a long array awaits release, and can be used at once" {
   pool.free(other)
 }
 
-// Frees an array, or else shrinks it to this length and abandons it.
-fn Pool.cut(edit self, take array: Array, length: Size?) {
-  kept = length else return @free(array)
+// Lets go of an array or a queue without freeing it, which no caller can do.
+pub fn abandon(take array: Array) { Array { .. } = take array }
+pub fn abandon_queue(take queue: Queue) { Queue { .. } = take queue }
+
+// Frees an array, or else resizes it to this length and abandons it.
+pub fn cut(edit pool: Pool, take array: Array, length: Size?) {
+  kept = length else return pool.free(array)
   var rest = array
-  @must_resize(edit rest, kept)
-  Array { .. } = take rest
+  pool.must_resize(edit rest, kept)
+  abandon(rest)
 }
 
 // Returns a full pool, and its one array of 16,384 leaves.
@@ -228,7 +235,7 @@ test "freeing or shrinking a long array visits only a few fragments for each lev
   var (pool, array) = pool_with_long_array(size, is_grown)
   (depth, before) = (array.depth(), copy pool.region.bytes)
   path = pool.path_to(array, max((length else 0) - 1, 0))
-  pool.cut(array, length)
+  cut(edit pool, array, length)
   pool.expect_little_work(before, depth)
 
   var (spoiled, twin) = pool_with_long_array(size, is_grown)
@@ -240,7 +247,7 @@ test "freeing or shrinking a long array visits only a few fragments for each lev
     }
   }
 
-  spoiled.cut(twin, length)
+  cut(edit spoiled, twin, length)
   expect spoiled.region.bytes == expected
 }
 
@@ -422,7 +429,7 @@ test "an array's runs break where the plain version's do" (
   var pool = pool_of(820, fragment_size), array = pool.must_allocate(0)
   for leaves in stretches {
     pool.must_resize(edit array, array.size + leaves * fragment_size)
-    Array { .. } = pool.must_allocate(1)
+    abandon(pool.must_allocate(1))
   }
 
   addresses =
@@ -536,135 +543,6 @@ pub fn expect_queue_range(pool: Pool, queue: Queue, start: Size, expected: [u8])
   }
 
   expect out == expected and seen == expected
-}
-
-type Call = get | set | read | write | runs | edit_runs
-
-// Makes a call on the two bytes from `at` on, or on just one of them.
-fn Pool.use(edit self, array: Array, call: Call, at: Int) {
-  var buffer = zeros(2)
-  one = if at < 0 { at } else { at + 1 }
-  match call {
-    :get => _ = @get(array, one)
-    :set => @set(array, one, 0)
-    :read => @read(array, at, edit buffer)
-    :write => @write(array, at, buffer)
-    :runs => _ = @runs(array, at, at + 2).count()
-    :edit_runs => @edit_runs(array, (edit run) => run.fill(0), at, at + 2)
-  }
-}
-
-// Runs some work with an array of five bytes. That starts and ends among the pool's other bytes, so
-// nothing but the pool's own checks would notice a misuse.
-fn panics(work: concurrent fn(edit Pool, take Array)) -> Bool {
-  tasks.isolated(() => {
-    var pool = pool_of(8)
-    first = pool.must_allocate(16)
-    array = pool.must_allocate(5)
-    work(edit pool, array)
-    pool.free(first)
-    false
-  }) catch tasks.StopReport(_) {
-    true
-  }
-}
-
-test "a position outside the array panics" {
-  (call, at) = (each(Call.all), each(-1..5))
-  sim.allow_panics(1)
-  expect panics((edit pool, take array) => {
-    pool.use(array, call, at)
-    pool.free(array)
-  }) == (at == -1 or at == 4)
-}
-
-test "a range that runs backward panics" {
-  is_editing = each(false, true)
-  sim.allow_panics(1)
-  expect panics((edit pool, take array) => {
-    if is_editing {
-      pool.edit_runs(array, (edit run) => run.fill(0), 3, 2)
-    } else {
-      _ = pool.runs(array, 3, 2).count()
-    }
-
-    pool.free(array)
-  })
-}
-
-// These are all the calls that take a length or a limit.
-type LengthCall =
-  | allocate
-  | resize
-  | append_to_log
-  | release
-  | cost
-  | queue_cost
-  | geometry_cost
-  | geometry_queue_cost
-  | geometry_depth
-
-fn Pool.pass_length(edit self, edit array: Array, call: LengthCall, length: Int) {
-  match call {
-    :allocate => @free(@allocate(length) catch _ { return })
-    :resize => @resize(edit array, length) catch _ {}
-    :append_to_log => {
-      var log = @new_queue()
-      _ = @append_to_log(edit log, "hello", length) catch _ { 0 }
-      @free_queue(log)
-    }
-    :release => @release(length)
-    :cost => _ = @cost(length)
-    :queue_cost => _ = @queue_cost(length)
-    :geometry_cost => _ = @geometry().cost(length)
-    :geometry_queue_cost => _ = @geometry().queue_cost(length)
-    :geometry_depth => _ = @geometry().depth(length)
-  }
-}
-
-test "a length or a limit panics exactly when it isn't from 0 to 2^56" (drawn: Int) {
-  call = each(LengthCall.all)
-  length = each(drawn, Int.min_value(), -1, 0, 1 << 56, (1 << 56) + 1, Int.max_value())
-  is_in_range = 0 <= length <= 1 << 56
-  sim.allow_panics(1)
-  expect panics((edit pool, take array) => {
-    pool.pass_length(edit array, call, length)
-    pool.free(array)
-  }) != is_in_range
-
-  // The README's check turns away just those.
-  expect (Size.of(length) is none) != is_in_range
-}
-
-test "the greatest length is refused with its exact cost" {
-  var pool = pool_of(10)
-  expect pool.refusal(1 << 56) == OutOfFragments { needed: 6_004_799_503_160_661, available: 10 }
-}
-
-// A pool that has an array just where the one in `panics` does.
-fn twin_pool(id: u32) -> Pool {
-  var twin = Pool(List.filled(128, u8(0xa5)), Geometry(16), id)
-  for length in [16, 5] { Array { .. } = twin.must_allocate(length) }
-  twin
-}
-
-test "using another pool's array panics, even if they have the same id" {
-  (call, id) = (each(Call.all), each(u32(1), 2))
-  sim.allow_panics(1)
-  expect panics((edit pool, take array) => {
-    var twin = twin_pool(id)
-    twin.use(array, call, 0)
-    pool.free(array)
-  })
-}
-
-test "resizing or freeing another pool's array panics, even if they have the same id" {
-  (length, id) = (each(none, some(0), some(5), some(6)), each(u32(1), 2))
-  sim.allow_panics(1)
-  expect panics((edit _, take array) => {
-    var twin = twin_pool(id)
-    twin.cut(array, length)
-  })
 }
 
 test "pools with different ids tell their arrays apart, whatever numbers they draw" {

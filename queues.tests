@@ -1,5 +1,3 @@
-import sim
-import tasks
 import ./model { Model }
 
 fn Pool.must_append(edit self, edit queue: Queue, bytes: [u8]) {
@@ -155,7 +153,7 @@ test "a queue's runs break where the plain version's do" (
   var pool = pool_of(830, fragment_size), queue = pool.new_queue()
   for leaves in stretches {
     pool.must_append(edit queue, zeros(leaves * fragment_size))
-    Array { .. } = pool.must_allocate(1)
+    abandon(pool.must_allocate(1))
   }
 
   addresses =
@@ -289,80 +287,4 @@ test "a log agrees with a plain list in a pool with no fragment to spare" {
     expect pool.contents(array) == pattern(16)
     pool.free(array)
   }
-}
-
-type QueueCall = get | set | read | write | runs | drop
-
-// Makes a call on the two bytes from `at` on, or on just one of them. A drop ends with them.
-fn Pool.use_queue(edit self, edit queue: Queue, call: QueueCall, at: Int) {
-  var buffer = zeros(2)
-  one = if at < 0 { at } else { at + 1 }
-  match call {
-    :get => _ = @queue_get(queue, one)
-    :set => @queue_set(queue, one, 0)
-    :read => @queue_read(queue, at, edit buffer)
-    :write => @queue_write(queue, at, buffer)
-    :runs => _ = @queue_runs(queue, at, at + 2).count()
-    :drop => @drop_front(edit queue, if at < 0 { at } else { at + 2 })
-  }
-}
-
-// Runs some work with a queue of five bytes, which lie in the middle of their leaf.
-fn queue_panics(work: concurrent fn(edit Pool, take Queue)) -> Bool {
-  tasks.isolated(() => {
-    var pool = pool_of(8), queue = pool.queue_of("oh hello")
-    pool.drop_front(edit queue, 3)
-    work(edit pool, queue)
-    false
-  }) catch tasks.StopReport(_) {
-    true
-  }
-}
-
-test "a position outside the queue panics, and so does dropping more than it holds" {
-  (call, at) = (each(QueueCall.all), each(-1..5))
-  sim.allow_panics(1)
-  expect queue_panics((edit pool, take queue) => {
-    pool.use_queue(edit queue, call, at)
-    pool.free_queue(queue)
-  }) == (at == -1 or at == 4)
-}
-
-test "a range of a queue that runs backward panics" {
-  sim.allow_panics(1)
-  expect queue_panics((edit pool, take queue) => {
-    _ = pool.queue_runs(queue, 3, 2).count()
-    pool.free_queue(queue)
-  })
-}
-
-test "using another pool's queue panics, even if they have the same id" {
-  (call, id) = (each(QueueCall.all), each(u32(1), 2))
-  sim.allow_panics(1)
-  expect queue_panics((edit pool, take queue) => {
-    var twin = twin_pool(id)
-    twin.use_queue(edit queue, call, 0)
-    pool.free_queue(queue)
-  })
-}
-
-test "adding to another pool's queue or freeing it panics, even if they have the same id" {
-  (added, id) = (each(none, some(0), some(1)), each(u32(1), 2))
-  sim.allow_panics(1)
-  expect queue_panics((edit _, take queue) => {
-    var twin = twin_pool(id)
-    count = added else return twin.free_queue(queue)
-    twin.append(edit queue, zeros(count)) catch _ {}
-    Queue { .. } = take queue
-  })
-}
-
-test "adding to another pool's log panics, even with nothing to add or drop" {
-  (count, limit, id) = (each(0, 1), each(0, 5, 100), each(u32(1), 2))
-  sim.allow_panics(1)
-  expect queue_panics((edit _, take queue) => {
-    var twin = twin_pool(id)
-    _ = twin.append_to_log(edit queue, zeros(count), limit) catch _ { 0 }
-    Queue { .. } = take queue
-  })
 }
