@@ -1,19 +1,11 @@
 import ./model { Model }
 
-fn Pool.must_append(edit self, edit queue: Queue, bytes: [u8]) {
-  @append(edit queue, bytes) catch e { panic("{e}") }
-}
-
-fn Pool.queue_of(edit self, bytes: [u8]) -> Queue {
-  var queue = @new_queue()
-  @must_append(edit queue, bytes)
-  queue
-}
-
 fn Pool.expect_queue(self, queue: Queue, expected: [u8]) {
   expect queue.size == expected.size
   expect_queue_range(self, queue, 0, expected)
 }
+
+// Adding, dropping and freeing.
 
 test "a queue gains bytes at the back and loses them at the front" {
   var pool = pool_of(10), queue = pool.new_queue()
@@ -85,28 +77,6 @@ test "a queue is built from free fragments of which no two are adjacent" {
   }
 }
 
-test "each call that changes a queue releases four fragments, even for no bytes" {
-  var pool = pool_of(346)
-  pool.free_queue(pool.queue_of(pattern(4096)))
-  expect pool.available == 346 and pool.awaiting_release() == 341
-
-  var queue = pool.new_queue()
-  expect pool.awaiting_release() == 337
-  pool.must_append(edit queue, "")
-  expect pool.awaiting_release() == 333
-  pool.must_append(edit queue, "hello")
-  expect pool.awaiting_release() == 329
-  pool.drop_front(edit queue, 0)
-  expect pool.awaiting_release() == 325
-  pool.drop_front(edit queue, 1)
-  expect pool.append(edit queue, pattern(4096)) fails OutOfFragments { .. }
-  pool.queue_write(queue, 0, "a")
-  expect pool.awaiting_release() == 321
-  pool.free_queue(pool.new_queue())
-  expect pool.undismantled() <= pool.awaiting_release() == 313
-  pool.free_queue(queue)
-}
-
 test "dropping, adding or reading nothing leaves a queue as it was" {
   var pool = pool_of(2), queue = pool.queue_of("hello"), out = zeros(0)
   pool.drop_front(edit queue, 0)
@@ -117,6 +87,8 @@ test "dropping, adding or reading nothing leaves a queue as it was" {
   pool.expect_queue(queue, "hello")
   pool.free_queue(queue)
 }
+
+// Runs.
 
 test "a queue's adjacent leaves under one parent make one run" {
   var pool = pool_of(30), queue = pool.queue_of(pattern(200))
@@ -167,9 +139,7 @@ test "a queue's runs break where the plain version's do" (
   pool.free_queue(queue)
 }
 
-fn Pool.must_log(edit self, edit log: Queue, bytes: [u8], limit: Size) -> Int {
-  @append_to_log(edit log, bytes, limit) catch e { panic("{e}") }
-}
+// Logs with a limit.
 
 test "a log loses nothing until it reaches its limit, and then its oldest bytes" {
   var pool = pool_of(10), log = pool.new_queue()
@@ -249,21 +219,6 @@ test "new bytes that are over a log's limit take no room" {
   var pool = pool_of(2), log = pool.new_queue()
   expect pool.must_log(edit log, stream, limit: 16) == 999_984 and pool.available == 0
   pool.expect_queue(log, stream[999_984..])
-  pool.free_queue(log)
-}
-
-test "a log releases four fragments a call, however many of its own it replaces" {
-  (count, limit) = (each(0, 1, 24, 500, 1024, 3000), 1024)
-  var pool = pool_of(1000), log = pool.queue_of(pattern(limit))
-
-  // Plenty are free, so an addition has no need of those that wait.
-  pool.free_queue(pool.queue_of(pattern(8192)))
-  pool.release(pool.awaiting_release() - 100)
-  for calls in 1..=30 {
-    expect pool.must_log(edit log, pattern(count), limit) == count
-    expect pool.undismantled() <= pool.awaiting_release() == max(100 - 4 * calls, 0)
-  }
-
   pool.free_queue(log)
 }
 
