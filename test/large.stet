@@ -2,23 +2,19 @@
 // build. An argument sets the region's size in mebibytes.
 
 import fragments { Array, FragmentSize, Geometry, Pool }
+import ./filling { byte_at, longest_length, requested_size }
 
 const block_size = 1 << 20
 
 fn main() {
-  mebibytes = if Env.args().first() is some(text) {
-    text.to_int() else panic("the size isn't a number")
-  } else {
-    128
-  }
-
-  for fragment_size in [16, 256, 4096, 1 << 20] { exercise(mebibytes * block_size, fragment_size) }
+  region_size = requested_size(default_mebibytes: 128)
+  for fragment_size in [16, 256, 4096, 1 << 20] { exercise(region_size, fragment_size) }
 }
 
 fn exercise(region_size: Size, fragment_size: FragmentSize) {
   var pool = Pool(List.filled(region_size, u8(0xa5)), Geometry(fragment_size), id: 1)
   total = pool.available
-  length = longest_array(pool)
+  length = longest_length(total, size => pool.cost(size))
   var array = pool.allocate(length) catch e { panic("{e}") }
   write_pattern(edit pool, array)
   expect_pattern(pool, array, until: length)
@@ -34,18 +30,6 @@ fn exercise(region_size: Size, fragment_size: FragmentSize) {
   pool.release(total)
   if pool.available != total or pool.awaiting_release() != 0 { panic("fragments were lost") }
 }
-
-fn longest_array(pool: Pool) -> Size {
-  var length = 0
-  for bit in reverse 0..48 {
-    if pool.cost(length + (1 << bit)) <= pool.available { length += 1 << bit }
-  }
-
-  length
-}
-
-// It depends on every bit of the position, so two leaves that were mixed up would differ.
-fn byte_at(position: Int) -> u8 { u8((u64(position) *% 0x9e37_79b9_7f4a_7c15) >> 56) }
 
 fn write_pattern(edit pool: Pool, array: Array) {
   for start in 0..array.size by block_size {

@@ -2,19 +2,15 @@
 // a queue fills and then moves through.
 
 import fragments { FragmentSize, Geometry, Pool, Queue }
+import ./filling { byte_at, longest_length, requested_size }
 
 const block_size = (1 << 20) - 7
 
 fn main() {
-  mebibytes = if Env.args().first() is some(text) {
-    text.to_int() else panic("the size isn't a number")
-  } else {
-    64
-  }
-
+  region_size = requested_size(default_mebibytes: 64)
   drop_nearly_all()
   limit_a_long_log()
-  for fragment_size in [16, 256, 4096, 1 << 20] { move_through(mebibytes << 20, fragment_size) }
+  for fragment_size in [16, 256, 4096, 1 << 20] { move_through(region_size, fragment_size) }
 }
 
 fn drop_nearly_all() {
@@ -52,7 +48,7 @@ fn limit_a_long_log() {
 fn move_through(region_size: Size, fragment_size: FragmentSize) {
   var pool = Pool(List.filled(region_size, u8(0xa5)), Geometry(fragment_size), id: 1)
   total = pool.available
-  length = longest_queue(pool)
+  length = longest_length(total, size => pool.queue_cost(size))
   var queue = pool.new_queue(), end = length
   append_stream(edit pool, edit queue, 0, length)
   for count in [1, length / 3, 4099, length / 2, length - 5] {
@@ -76,18 +72,6 @@ fn move_through(region_size: Size, fragment_size: FragmentSize) {
   pool.release(total)
   if pool.available != total or pool.awaiting_release() != 0 { panic("fragments were lost") }
 }
-
-fn longest_queue(pool: Pool) -> Size {
-  var length = 0
-  for bit in reverse 0..48 {
-    if pool.queue_cost(length + (1 << bit)) <= pool.available { length += 1 << bit }
-  }
-
-  length
-}
-
-// It depends on every bit of the position, so two leaves that were mixed up would differ.
-fn byte_at(position: Int) -> u8 { u8((u64(position) *% 0x9e37_79b9_7f4a_7c15) >> 56) }
 
 fn stream(start: Size, end: Size) -> List<u8> {
   List.filled_by(end - start, at => byte_at(start + at))

@@ -2,7 +2,7 @@
 // then making a tiny one has to take a small part of the time that growing it did. The same
 // goes for dropping from a long queue and freeing it, and for holding a long log to a limit.
 
-import fragments { FragmentSize, Geometry, Pool }
+import fragments { FragmentSize, Geometry, Pool, Queue }
 
 const length = 48 << 20
 
@@ -14,12 +14,21 @@ const least_ratio = 200
 const tries = 7
 
 fn main() {
-  for fragment_size in [16, 64, 256, 4096, 1 << 16, 1 << 20, 1 << 23] { compare(fragment_size) }
-  for shift in 4..=23 { compare_queue(1 << shift) }
-  for shift in 4..=23 { compare_log(1 << shift) }
+  for fragment_size in [16, 64, 256, 4096, 1 << 16, 1 << 20, 1 << 23] {
+    compare_array(fragment_size)
+  }
+
+  for shift in 4..=23 {
+    compare_queue(
+      "a queue",
+      1 << shift,
+      (edit pool, edit queue, _) => drop_half(edit pool, edit queue),
+    )
+    compare_queue("a log", 1 << shift, lower_the_limit)
+  }
 }
 
-fn compare(fragment_size: FragmentSize) {
+fn compare_array(fragment_size: FragmentSize) {
   geometry = Geometry(fragment_size)
   var pool = Pool(List.filled(geometry.cost(length) * fragment_size, u8(0xa5)), geometry, id: 1)
   var growing = forever, cutting = forever
@@ -38,7 +47,8 @@ fn compare(fragment_size: FragmentSize) {
   if cutting * least_ratio > growing { panic("a call stalled") }
 }
 
-fn compare_queue(fragment_size: FragmentSize) {
+// `shorten` gets a long queue, and the bytes that were added to it.
+fn compare_queue(name: Str, fragment_size: FragmentSize, shorten: fn(edit Pool, edit Queue, [u8])) {
   geometry = Geometry(fragment_size)
   region_size = geometry.queue_cost(length) * fragment_size
   bytes = List.filled(length, u8(1))
@@ -49,36 +59,24 @@ fn compare_queue(fragment_size: FragmentSize) {
     start = Clock.monotonic()
     pool.append(edit queue, bytes) catch e { panic("{e}") }
     added = Clock.monotonic()
-    for count in [1, fragment_size + 1, length / 2 + 5] { pool.drop_front(edit queue, count) }
+    shorten(edit pool, edit queue, bytes)
     pool.free_queue(queue)
     pool.free(pool.allocate(1) catch e { panic("{e}") })
     (adding, dropping) = (min(adding, added - start), min(dropping, Clock.monotonic() - added))
   }
 
-  Console.print("in fragments of {fragment_size}, adding took {adding}, and the rest {dropping}")
-  if dropping * least_ratio > adding { panic("a call on a queue stalled") }
+  Console.print("{name} in fragments of {fragment_size}: {adding} to add, {dropping} for the rest")
+  if dropping * least_ratio > adding { panic("a call on {name} stalled") }
+}
+
+fn drop_half(edit pool: Pool, edit queue: Queue) {
+  fragment_size = pool.geometry().fragment_size()
+  for count in [1, fragment_size + 1, length / 2 + 5] { pool.drop_front(edit queue, count) }
 }
 
 // Neither the old bytes that are lost nor the new ones may take time.
-fn compare_log(fragment_size: FragmentSize) {
-  geometry = Geometry(fragment_size)
-  region_size = geometry.queue_cost(length) * fragment_size
-  bytes = List.filled(length, u8(1))
-  var pool = Pool(List.filled(region_size, u8(0xa5)), geometry, id: 1)
-  var adding = forever, limiting = forever
-  for _ in 0..tries {
-    var log = pool.new_queue()
-    start = Clock.monotonic()
-    pool.append(edit log, bytes) catch e { panic("{e}") }
-    added = Clock.monotonic()
-    for (count, limit) in [(24, length), (24, length / 2 + 5), (length, 100), (length, 0)] {
-      _ = pool.append_to_log(edit log, bytes[..count], limit) catch e { panic("{e}") }
-    }
-
-    (adding, limiting) = (min(adding, added - start), min(limiting, Clock.monotonic() - added))
-    pool.free_queue(log)
+fn lower_the_limit(edit pool: Pool, edit log: Queue, bytes: [u8]) {
+  for (count, limit) in [(24, length), (24, length / 2 + 5), (length, 100), (length, 0)] {
+    _ = pool.append_to_log(edit log, bytes[..count], limit) catch e { panic("{e}") }
   }
-
-  Console.print("in fragments of {fragment_size}, adding took {adding}, and the limits {limiting}")
-  if limiting * least_ratio > adding { panic("a call on a log stalled") }
 }
