@@ -724,7 +724,7 @@ fn Forest.remove_leaves(edit self, edit region: Region, edit stock: Stock, first
       or slots <= min(first_leaf - old @first_leaf, (old region).geometry.fanout())
   }
 
-  // This comes first, since `discard_children` needs a fragment and the stock may have none.
+  // This comes first, since `discard_subtrees` needs a fragment and the stock may have none.
   proof if region.is_intact { windows.finding(window, region, 0, @first_leaf) }
   stock.add_free(edit region, @node(region, 0, @first_leaf))
   proof if region.is_intact { windows.setting_out(start, stock, region, first_leaf) }
@@ -779,9 +779,9 @@ inline fn Paths.descend(
   right_slot = geometry.slot_toward(@right_leaf, height)
   children = (region.slot(@left, left_slot), region.slot(@right, right_slot))
   if @left == @right {
-    discard_children(edit region, edit stock, @left, height, left_slot + 1, right_slot, start)
+    discard_subtrees(edit region, edit stock, @left, height, left_slot + 1, right_slot, start)
   } else {
-    discard_children(
+    discard_subtrees(
       edit region,
       edit stock,
       @left,
@@ -790,7 +790,7 @@ inline fn Paths.descend(
       geometry.fanout(),
       start,
     )
-    discard_children(edit region, edit stock, @right, height, 0, right_slot, start)
+    discard_subtrees(edit region, edit stock, @right, height, 0, right_slot, start)
     stock.add_free(edit region, @left)
   }
 
@@ -798,8 +798,8 @@ inline fn Paths.descend(
 }
 
 // Gives the stock the full subtrees in a node's slots from `first` up to `end`. They get a parent
-// of their own, so that none of them has to be visited.
-fn discard_children(
+// of their own, so that none of them has to be visited. The node's slots are left as they were.
+fn discard_subtrees(
   edit region: Region,
   edit stock: Stock,
   node: Fragment,

@@ -16,22 +16,24 @@ import ./region { max_fragments, slot_accesses }
 import ./stock { Stock, surplus_is_free }
 import ./tree { Scene, Tree, Walk, empty_scene }
 
-pub type Fragment = region.Fragment
-
-pub type Region = region.Region
-
 pub type FragmentSize = shape.FragmentSize
 pub type Geometry = shape.Geometry
 
 // Which fragments an array or a queue has. Only claims use this.
 pub type Layout = layouts.Layout
 
+// No program needs these. The compiler requires them to be public, since Layout's methods mention
+// Region, and Region's mention Fragment.
+pub type Region = region.Region
+pub type Fragment = region.Fragment
+
 // A region of memory, and the record of which of its fragments are in use.
 pub unique type Pool {
   region: Region,
   stock: Stock,
-  // Each of the pool's arrays has this too. It's the pool's id followed by a random number, since
-  // nothing but chance can tell apart two pools that were made from the same arguments.
+  // Each of the pool's arrays and queues has this too. Unless the caller chose it, it's the pool's
+  // id followed by a random number, since nothing but chance can tell apart two pools that were
+  // made from the same arguments.
   mark: u64,
   // How many fragments are free or awaiting release. A request can use any of them.
   pub readonly available: Size,
@@ -51,8 +53,8 @@ OutOfFragments is Shown {
 }
 
 // Cuts a region into fragments, without reading or writing it. Any bytes after the last whole
-// fragment go unused. Passing an array to the wrong pool panics before it can do any damage. That's
-// certain if their ids differ, and otherwise fails for one pair of pools in 2^32.
+// fragment go unused. Passing an array or a queue to the wrong pool panics before it can do any
+// damage. That's certain if their ids differ, and otherwise fails for one pair of pools in 2^32.
 pub fn Pool.new(take region: List<u8>, geometry: Geometry, id: u32) -> Pool uses Random.below {
   require region.size / geometry.fragment_size() <= max_fragments
 
@@ -65,7 +67,7 @@ pub fn Pool.new(take region: List<u8>, geometry: Geometry, id: u32) -> Pool uses
 
 // The same, for a device that has no random numbers.
 pub fn Pool.with_mark(take region: List<u8>, geometry: Geometry, mark: u64) -> Pool {
-  weakens "Two pools with the same mark accept each other's arrays, which corrupts them."
+  weakens "Two pools with the same mark accept each other's arrays and queues, which corrupts them."
   require region.size / geometry.fragment_size() <= max_fragments
 
   claim result.available == (old region.size) / geometry.fragment_size()

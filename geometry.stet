@@ -20,7 +20,7 @@ pub type FragmentSize = Int where 16 <= it <= 1 << 30 and it.is_power_of_two()
 
 type Shift = Int where 4 <= it <= 30
 
-// How a region is cut up. It answers questions about arrays before there's a pool to hold them.
+// How a region is cut up. It answers questions about arrays and queues before there's a pool.
 pub type Geometry { internal readonly shift: Shift }
 
 pub Geometry is Equal

@@ -4,9 +4,8 @@ import ./checks { corrupted }
 import ./fragments { Array, Geometry, OutOfFragments, Pool, Queue }
 import ./region { max_fragments, slot_accesses }
 
-// The claims in fragments.stet suppose that a pool is valid and holds the array that it's given.
-// This is why that's so in any program, whatever calls it makes.
-spec fn is_sound(pool: Pool, arrays: [Array]) -> Bool {
+// The pool is valid and holds these arrays, no two of which share a fragment.
+spec fn are_arrays_sound(pool: Pool, arrays: [Array]) -> Bool {
   pool.is_valid()
     and (every i in 0..arrays.size { pool.holds(arrays[i]) })
     and every i in 0..arrays.size {
@@ -20,8 +19,10 @@ spec fn is_beside(pool: Pool, arrays: [Array], queue: Queue) -> Bool {
     and every i in 0..arrays.size { pool.share_none(queue.fragments(), arrays[i].fragments()) }
 }
 
+// The claims on a pool's calls suppose that it's valid and holds the array or the queue that it's
+// given. `run` shows that this stays so in any program, whatever calls it makes.
 spec fn is_all_sound(pool: Pool, arrays: [Array], queues: [Queue]) -> Bool {
-  is_sound(pool, arrays)
+  are_arrays_sound(pool, arrays)
     and (every i in 0..queues.size { is_beside(pool, arrays, queues[i]) })
     and every i in 0..queues.size {
       every j in 0..queues.size {
@@ -67,7 +68,7 @@ pub fn run(
     invariant is_all_sound(pool, arrays, queues)
 
     match call {
-      :on_arrays(array_call) => make_call(edit pool, edit arrays, array_call)
+      :on_arrays(array_call) => make_array_call(edit pool, edit arrays, array_call)
       :on_queues(queue_call) => make_queue_call(edit pool, arrays, edit queues, queue_call)
     }
   }
@@ -75,15 +76,15 @@ pub fn run(
   (pool, arrays, queues)
 }
 
-fn make_call(edit pool: Pool, edit arrays: List<Array>, call: ArrayCall) {
-  claim if is_sound(old pool, old arrays) { is_sound(pool, arrays) }
-  claim if is_sound(old pool, old arrays) {
+fn make_array_call(edit pool: Pool, edit arrays: List<Array>, call: ArrayCall) {
+  claim if are_arrays_sound(old pool, old arrays) { are_arrays_sound(pool, arrays) }
+  claim if are_arrays_sound(old pool, old arrays) {
     every queue: Queue {
       if is_beside(old pool, old arrays, queue) { is_beside(pool, arrays, queue) }
     }
   }
 
-  claim before corrupted() { not is_sound(old pool, old arrays) }
+  claim before corrupted() { not are_arrays_sound(old pool, old arrays) }
 
   match call {
     :allocate(length) => arrays.push(pool.allocate(length) catch _ { return })
@@ -104,7 +105,7 @@ fn make_call(edit pool: Pool, edit arrays: List<Array>, call: ArrayCall) {
   }
 }
 
-// Only its claims read `_arrays`.
+// Only this function's claims read `_arrays`.
 fn make_queue_call(edit pool: Pool, _arrays: [Array], edit queues: List<Queue>, call: QueueCall) {
   spec was_sound = is_all_sound(old pool, _arrays, old queues)
 
@@ -311,7 +312,8 @@ pub fn fill(edit pool: Pool, array: Array, byte: u8, start: Size, end: Size) {
 
 pub data TooLong {}
 
-// Its claims are only proved for the visitors here, so this one may write anything, or fail.
+// The claims on `Pool.edit_runs` are only proved for the visitors that this package gives it. So
+// this visitor may write anything, or fail.
 pub fn overwrite_runs(edit pool: Pool, array: Array, bytes: [u8]) fails TooLong {
   require pool.owns(array)
 

@@ -1,7 +1,7 @@
-// The fragments that belong to no array. Some are free, and the others are in discarded trees that
-// await release. The lists of both are linked through the fragments themselves, so the stock needs
-// no memory of its own, and can never be full. Free fragments that made up a short, contiguous tree
-// stay together on a shelf, with their index intact, until something needs them.
+// The fragments that belong to no array or queue. Some are free, and the others are in discarded
+// trees that await release. The lists of both are linked through the fragments themselves, so the
+// stock needs no memory of its own, and can never be full. Free fragments that made up a short,
+// contiguous array stay together on a shelf, with their index intact, until something needs them.
 //
 // A discarded tree is taken apart one fragment at a time. An index fragment that's waiting gives up
 // its first child, to make room in slot 0 for a link. So does that child, and so on down to a leaf,
@@ -30,7 +30,7 @@ pub type Height = u8 where it <= max_height
 
 // The waiting index fragments of one height, where a leaf's height is 0. Only the head has been
 // partly taken apart, and its remaining children start at `next_slot`. The others' start at slot 1.
-type Queue { head: Fragment = no_fragment, next_slot: u32 = 1 }
+type WaitingList { head: Fragment = no_fragment, next_slot: u32 = 1 }
 
 pub type Stock {
   // How many fragments are in the free list, are on a shelf or have never been used.
@@ -46,8 +46,8 @@ pub type Stock {
   // bit i of `shelves_used` is set.
   shelves: [Fragment; max_shelved + 1] = [no_fragment; max_shelved + 1],
   shelves_used: u64 = 0,
-  // Queue i is for height i + 1, and bit i of `occupied` says whether it has anything in it.
-  queues: [Queue; max_height] = [Queue {}; max_height],
+  // List i is for height i + 1, and bit i of `occupied` says whether it has anything in it.
+  waiting: [WaitingList; max_height] = [WaitingList {}; max_height],
   occupied: u32 = 0,
   pub readonly ledger: ProofOnly<Ledger>,
 }
@@ -304,8 +304,8 @@ pub fn Stock.withdraw_unused(edit self, region: Region, count: Size) -> Fragment
   Fragment(first)
 }
 
-// Only a proof sees this. It counts part of an array as the stock's, before one of the calls below
-// puts it in the queues.
+// Only a proof sees this. It counts part of an array or a queue as the stock's, before one of the
+// calls below puts it in the waiting lists.
 pub inline fn Stock.adopt(edit self, piece: ProofOnly<Ledger>) {
   claim @has_adopted(old self, piece)
 
@@ -380,7 +380,7 @@ pub fn Stock.discard_short(
 
 // Accepts an index fragment's last children, from slot `first` up to `end`, and empties those
 // slots.
-pub fn Stock.discard_children(
+pub fn Stock.cut_off_children(
   edit self,
   edit region: Region,
   node: Fragment,
@@ -477,17 +477,17 @@ fn Stock.release_next(edit self, edit region: Region) {
   claim slot_accesses() <= 64
   claim before Region.slots_address(_, _, _, slots) { slots == 1 }
 
-  edit queue = @queues[0]
-  twig = queue.head
+  edit list = @waiting[0]
+  twig = list.head
   last_slot = region.geometry.fanout() - 1
-  if twig == no_fragment or queue.next_slot > 1 or region.slot(twig, last_slot) == no_fragment {
+  if twig == no_fragment or list.next_slot > 1 or region.slot(twig, last_slot) == no_fragment {
     fragment = @detach_next(edit region)
     return @add_free(edit region, fragment)
   }
 
   // A full twig that has lost its first leaf is laid out just like a full batch.
-  queue.head = region.slot(twig, 0)
-  if queue.head == no_fragment { @occupied &= ~u32(1) }
+  list.head = region.slot(twig, 0)
+  if list.head == no_fragment { @occupied &= ~u32(1) }
   @free = checked_size(@free + last_slot + 1)
   if @free_list == no_fragment {
     region.set_slot(twig, 0, no_fragment)
@@ -571,8 +571,8 @@ inline fn Stock.remove_free(edit self, region: Region) -> Fragment {
   head
 }
 
-// Takes one fragment out of the waiting trees. Working on the lowest queue first yields a tree's
-// leaves in order, so that those which were adjacent tend to be so again in their next array.
+// Takes one fragment out of the waiting trees. Working on the lowest list first yields a tree's
+// leaves in order, so that those which were adjacent tend to be so again when they're next used.
 inline fn Stock.detach_next(edit self, edit region: Region) -> Fragment {
   proved require if region.is_intact { @is_valid(region) and @occupied != 0 }
   claim if region.is_intact {
@@ -588,24 +588,24 @@ inline fn Stock.detach_next(edit self, edit region: Region) -> Fragment {
   level = @occupied.trailing_zeros()
   proof if region.is_intact { the_lowest_bit_is_set(@occupied) }
   check(level < max_height)
-  edit queue = @queues[level]
-  node = queue.head
+  edit list = @waiting[level]
+  node = list.head
   proof if region.is_intact {
     prove Int(node) == @ledger.head(level + 1) and region.has(Int(node))
     prove @ledger.is_held(region, Int(node)) and @ledger.holds_its_own(region, Int(node))
   }
 
-  child = region.child(node, queue.next_slot)
+  child = region.child(node, list.next_slot)
   if child != no_fragment {
-    queue.next_slot += 1
-    if level > 0 { region.prefetch(region.child(node, queue.next_slot)) }
+    list.next_slot += 1
+    if level > 0 { region.prefetch(region.child(node, list.next_slot)) }
     proof if region.is_intact { steps.splitting(@ledger, region, Int(node)) }
     @ledger = proof_only(@ledger.split(Int(node), Int(child)))
     return @detach_first_leaf(edit region, child, level)
   }
 
-  queue = Queue { head: region.slot(node, 0) }
-  if queue.head == no_fragment { @occupied &= ~(u32(1) << level) }
+  list = WaitingList { head: region.slot(node, 0) }
+  if list.head == no_fragment { @occupied &= ~(u32(1) << level) }
   proof if region.is_intact { steps.popping(@ledger, region, level + 1, Role {}) }
   @ledger = proof_only(@ledger.popped(level + 1, Role {}))
   node
@@ -668,15 +668,15 @@ pub fn Stock.discard_headless(edit self, edit region: Region, node: Fragment, he
   claim slot_accesses() <= 3
 
   check(1 <= height <= max_height)
-  edit queue = @queues[height - 1]
-  if queue.head == no_fragment {
+  edit list = @waiting[height - 1]
+  if list.head == no_fragment {
     region.set_slot(node, 0, no_fragment)
-    queue.head = node
+    list.head = node
     @occupied |= u32(1) << (height - 1)
   } else {
     // It goes second, because `next_slot` belongs to the present head.
-    region.set_slot(node, 0, region.slot(queue.head, 0))
-    region.set_slot(queue.head, 0, node)
+    region.set_slot(node, 0, region.slot(list.head, 0))
+    region.set_slot(list.head, 0, node)
   }
 
   proof if region.is_intact {

@@ -892,7 +892,7 @@ inline fn Tree.cut_after(
     layouts.slots_are_children(@layout, region, height, cut.index())
   }
 
-  stock.discard_children(edit region, node, height, first: slot + 1, end: end)
+  stock.cut_off_children(edit region, node, height, first: slot + 1, end: end)
   @layout = proof_only(cut.rest())
   proof if region.is_intact {
     prove cut.kept(@depth) == 1

@@ -11,11 +11,12 @@ import ../region { Region, empty_slot }
 import ./counting { count_grows, how_many, is_distinct }
 import ./layout { suits_consecutive }
 
-// Chain 0 is the free list, and chains 1 to 16 are the queues of those heights. The shelves follow.
+// Chain 0 is the free list, and chains 1 to 16 are the waiting lists of those heights. The shelves
+// follow.
 pub const first_shelf = 17
 pub const chain_count = 81
 
-// What leads the stock to a fragment. If nothing does, it's in an array or is being worked on.
+// What leads the stock to a fragment. If nothing does, it's in use or is being worked on.
 pub type Hold = nothing | unused | parent | chain | shelved_tree
 
 pub spec data Role {
@@ -65,7 +66,7 @@ pub spec fn Ledger.has(self, fragment: Int) -> Bool {
   @role(fragment).hold != :nothing or @role(fragment).height > 0
 }
 
-// Whether it's the root of a waiting tree that's being worked on, and so is in no queue.
+// Whether it's the root of a waiting tree that's being worked on, and so is in no waiting list.
 pub spec fn Ledger.is_loose(self, fragment: Int) -> Bool {
   @role(fragment).hold == :nothing and @role(fragment).height > 0
 }
@@ -299,7 +300,7 @@ pub spec fn Ledger.freed(self, twig: Int) -> Ledger {
   })
 }
 
-// The first twig in the queue moves to the free list.
+// The first waiting twig moves to the free list.
 pub spec fn Ledger.released_twig(self) -> Ledger {
   twig = @head(1)
   @popped(1, Role { ..@role(twig), hold: :nothing }).freed(twig).joined(0, twig)

@@ -373,7 +373,7 @@ pub proof fn moving(ledger: Ledger, before: Region, region: Region, node: Int, t
   }
 }
 
-// Every waiting fragment lies under one that's in a queue, or is loose.
+// Every waiting fragment lies under one that's in a waiting list, or is loose.
 proof fn waits_under_a_root(ledger: Ledger, region: Region, fragment: Int) {
   require ledger.describes(region), region.has(fragment), ledger.has(fragment)
   require every one in 0..region.count() { not ledger.is_loose(one) }
@@ -387,7 +387,7 @@ proof fn waits_under_a_root(ledger: Ledger, region: Region, fragment: Int) {
   }
 }
 
-// With nothing in the queues, all of the stock is free.
+// With nothing in the waiting lists, all of the stock is free.
 pub proof fn nothing_waits(ledger: Ledger, region: Region) {
   require ledger.describes(region), every one in 0..region.count() { not ledger.is_loose(one) }
   require every chain in 1..first_shelf { ledger.chain(chain).is_empty() }

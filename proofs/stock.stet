@@ -26,9 +26,9 @@ pub spec fn Stock.agrees(self, region: Region) -> Bool {
     and @room + 1 == next_slot(@ledger, 0)
     and @occupied < 1 << max_height
     and (every level in 0..max_height {
-      Int(@queues[level].head) == @ledger.head(level + 1)
-        and @queues[level].next_slot == next_slot(@ledger, level + 1)
-        and has_bit(@occupied, level) == (@queues[level].head != no_fragment)
+      Int(@waiting[level].head) == @ledger.head(level + 1)
+        and @waiting[level].next_slot == next_slot(@ledger, level + 1)
+        and has_bit(@occupied, level) == (@waiting[level].head != no_fragment)
     })
     and every cost in 0..max_shelved + 1 {
       Int(@shelves[cost]) == @ledger.head(first_shelf + cost)
@@ -123,7 +123,7 @@ pub spec fn Stock.has_accepted(
     and every one in 0..region.count() { @has(one) == (before.has(one) or one == root) }
 }
 
-// It has queued the nodes on the way down from a loose root, and `node` is loose in its place.
+// The nodes on the way down from a loose root are now waiting, and `node` is loose in its place.
 spec fn Stock.has_descended(
   self,
   before: Stock,
@@ -212,7 +212,7 @@ inline fn Stock.give_back_twig(edit self, region: Region, twig: Fragment) {
   @ledger = proof_only(@ledger.without_twig(Int(twig)))
 }
 
-// Writing to an array does the stock no harm.
+// Writing to an array or a queue does the stock no harm.
 pub proof fn stays_valid(stock: Stock, before: Region, region: Region) {
   require stock.is_valid(before), region.is_cut_like(before)
   require every one in 0..region.count() {
