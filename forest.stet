@@ -11,9 +11,12 @@ import ./checks { check, checked_size, corrupted }
 import ./geometry as shape { Geometry }
 import ./proofs/layout as layouts { Layout }
 import ./proofs/window as windows { Bundle, Stage, Window, leaves_of, spanned, spare_level }
-import ./region { Fragment, Region, copy_bytes, empty_slot, no_fragment, slot_accesses }
-import ./stock { Height, Stock, is_not_empty, max_height, stays_valid, surplus_is_free }
-import ./tree { Span, height_of }
+import ./region {
+  Fragment, Height, Region, copy_bytes, empty_slot, height_of, max_height, no_fragment,
+  slot_accesses,
+}
+import ./runs { Span, adjacent_leaves }
+import ./stock { Stock, is_not_empty, stays_valid, surplus_is_free }
 
 // A queue has at most one spare for each level.
 const max_spares = max_height + 1
@@ -153,8 +156,7 @@ pub type Cursor { pub readonly at: Size, pub readonly end: Size, twig: Fragment 
 
 pub fn Cursor.new(start: Size, end: Size) -> Cursor { Cursor { at: start, end } }
 
-// Returns where the next run lies. Leaves that are adjacent in the region make one run if they have
-// the same twig, up to `run_limit` of them.
+// Returns where the next run lies.
 pub inline fn Cursor.advance(edit self, forest: Forest, region: Region) -> Span {
   require @at < @end
 
@@ -174,9 +176,8 @@ pub inline fn Cursor.advance(edit self, forest: Forest, region: Region) -> Span 
   offset = forest.offset_at(geometry, @at)
   spec window = forest.window(geometry)
   prove if is_ready { window.covers(0, leaf) }
-  var count = 1
-  first = if forest.depth == 0 {
-    forest.node(region, 0, leaf)
+  (first, count) = if forest.depth == 0 {
+    (forest.node(region, 0, leaf), 1)
   } else {
     slot = geometry.slot_toward(leaf, 1)
     proof if is_ready { windows.following(window, region, 0, leaf) }
@@ -185,10 +186,9 @@ pub inline fn Cursor.advance(edit self, forest: Forest, region: Region) -> Span 
     }
 
     prove if is_ready { Int(@twig) == window.node(1, leaf / geometry.fanout()) }
-    limit = min(geometry.run_limit(slot), forest.leaf_at(geometry, @end - 1) + 1 - leaf)
-    count = count_adjacent(region, @twig, slot, limit)
-    proof if is_ready { windows.siblings(window, region, 0, leaf, count) }
-    region.slot(@twig, slot)
+    found = adjacent_leaves(region, @twig, slot, forest.leaf_at(geometry, @end - 1) + 1 - leaf)
+    proof if is_ready { windows.siblings(window, region, 0, leaf, found.1) }
+    found
   }
 
   start = region.address(first) + offset
@@ -198,37 +198,6 @@ pub inline fn Cursor.advance(edit self, forest: Forest, region: Region) -> Span 
   @at += size
   region.check_range(start, size)
   Span { start, end: start + size }
-}
-
-// How many of a twig's leaves are adjacent in the region, from this slot on, up to a limit.
-inline fn count_adjacent(region: Region, twig: Fragment, slot: Size, limit: Int) -> Size {
-  spec fits = region.has(Int(twig)) and slot + max(limit, 1) <= region.geometry.fanout()
-
-  require limit <= 1 << 30, slot <= 1 << 30
-
-  claim 1 <= result <= max(limit, 1)
-  claim if fits {
-    every other in slot..slot + result {
-      region.word(Int(twig), other) == region.word(Int(twig), slot) + other - slot
-    }
-  }
-
-  claim before corrupted() { not fits }
-
-  first = Int(region.slot(twig, slot))
-  var count = 1
-  while count < limit and Int(region.slot(twig, slot + count)) == first + count {
-    invariant 1 <= count <= max(limit, 1)
-
-    // The leaves so far are adjacent.
-    invariant if fits {
-      every other in slot..slot + count { region.word(Int(twig), other) == first + other - slot }
-    }
-
-    count += 1
-  }
-
-  count
 }
 
 // Adds bytes at the back. The stock has to hold the difference between the two costs.

@@ -11,9 +11,6 @@ import ./checks { check, corrupted }
 // An index fragment is a row of slots, each of which holds a fragment's number in four bytes.
 pub const slot_size = 4
 
-// A run is measured leaf by leaf before it's handed over, even if only its start will be used.
-const max_run_leaves = 64
-
 // A power of two lets an array be indexed by shifts. The lower limit gives an index fragment four
 // slots, and the upper one keeps the address of any fragment within an Int.
 pub type FragmentSize = Int where 16 <= it <= 1 << 30 and it.is_power_of_two()
@@ -106,9 +103,6 @@ internal fn Geometry.distance_above(self, left: Size, right: Size, height: Size)
 
 // How many bytes lie under a full twig, which is an index fragment that points to leaves.
 internal fn Geometry.twig_reach(self) -> Int { 1 << (@shift + @fanout_shift()) }
-
-// The most leaves that a run may cover, if it starts at this slot of a twig.
-internal fn Geometry.run_limit(self, slot: Size) -> Int { min(@fanout() - slot, max_run_leaves) }
 
 // Where a byte lies within its fragment.
 internal fn Geometry.offset(self, at: Size) -> Size { at & (@fragment_size() - 1) }

@@ -3,7 +3,7 @@
 part proofs/region
 
 import ./checks { check, checked_size, corrupted }
-import ./geometry { Geometry, slot_size }
+import ./geometry as shape { Geometry, slot_size }
 
 pub type Fragment = distinct u32
 
@@ -17,6 +17,24 @@ pub const no_fragment = Fragment(0xffff_ffff)
 
 // Every other u32 can be a fragment's number.
 pub const max_fragments = 0xffff_ffff
+
+// A region has fewer than 4^16 fragments, and an index fragment has at least four slots.
+pub const max_height = 16
+
+pub type Height = u8 where it <= max_height
+
+// The depth of an array or a queue of this size, which has to fit in a region.
+pub inline fn height_of(geometry: Geometry, size: Size) -> Height {
+  spec fits = geometry.leaves(size) <= empty_slot
+
+  claim result == geometry.depth(size)
+  claim before corrupted() { not fits }
+
+  depth = geometry.depth(size)
+  proof if fits and size > 0 { shape.depth_is_small(geometry, geometry.leaves(size), depth) }
+  check(depth <= max_height)
+  u8(depth)
+}
 
 // The usual size of a cache line. Bytes are zeroed a line at a time, or a fragment at a time if
 // that's smaller.

@@ -18,15 +18,10 @@ import ./checks { check, checked_size, corrupted }
 import ./geometry { tree_size }
 import ./proofs/layout as layouts { Layout, suits_consecutive }
 import ./proofs/ledger as steps { Ledger, Role, chain_count, first_shelf }
-import ./region { Fragment, Region, empty_slot, no_fragment, slot_accesses }
-
-// A region has fewer than 4^16 fragments, and an index fragment has at least four slots.
-pub const max_height = 16
+import ./region { Fragment, Region, empty_slot, max_height, no_fragment, slot_accesses }
 
 // The highest cost of a tree that's shelved, which leaves a bit for each shelf in a u64.
 pub const max_shelved = 63
-
-pub type Height = u8 where it <= max_height
 
 // The waiting index fragments of one height, where a leaf's height is 0. Only the head has been
 // partly taken apart, and its remaining children start at `next_slot`. The others' start at slot 1.

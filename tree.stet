@@ -11,10 +11,11 @@ import ./proofs/counting { how_many, is_distinct }
 import ./proofs/layout as layouts { Layout, consecutive, level_limit }
 import ./proofs/ledger { Ledger, Role, first_shelf }
 import ./region {
-  Fragment, Region, copy_bytes, empty_slot, line_of, line_size, no_fragment, other_pages_stay,
-  page_lies_within, slot_accesses,
+  Fragment, Height, Region, copy_bytes, empty_slot, height_of, line_of, line_size, no_fragment,
+  other_pages_stay, page_lies_within, slot_accesses,
 }
-import ./stock { Height, Stock, adopting, is_whole, max_height, max_shelved, stays_valid }
+import ./runs { Span, adjacent_leaves }
+import ./stock { Stock, adopting, is_whole, max_shelved, stays_valid }
 
 // Every Array holds one of these, so it's kept to six bytes.
 pub type Tree {
@@ -122,19 +123,6 @@ inline fn contiguous_tree(edit region: Region, first_leaf: Fragment, size: Size)
   }
 
   Tree { anchor: first_leaf, depth, layout: proof_only(layout) }
-}
-
-// The depth of an array of this size, which has to fit in a region.
-pub inline fn height_of(geometry: Geometry, size: Size) -> Height {
-  spec fits = geometry.leaves(size) <= empty_slot
-
-  claim result == geometry.depth(size)
-  claim before corrupted() { not fits }
-
-  depth = geometry.depth(size)
-  proof if fits and size > 0 { shape.depth_is_small(geometry, geometry.leaves(size), depth) }
-  check(depth <= max_height)
-  u8(depth)
 }
 
 // Builds an index over consecutive leaves, in the fragments that follow them.
@@ -954,9 +942,6 @@ pub inline fn Tree.discard(self, edit region: Region, edit stock: Stock, cost: S
   }
 }
 
-// A stretch of the region's bytes.
-pub data Span { start: Int, end: Int }
-
 // How many bytes ahead of itself a walk prefetches, and the most that it prefetches of one leaf.
 const lookahead = 1024
 const prefetched_per_leaf = 256
@@ -973,8 +958,7 @@ pub type Walk {
 
 pub fn Tree.walk(self, start: Size, end: Size) -> Walk { Walk { tree: self, at: start, end } }
 
-// Returns where the next run lies. Leaves that are adjacent in the region make one run if they have
-// the same twig, up to `run_limit` of them. A contiguous tree is one run, however long.
+// Returns where the next run lies, or none at the end. A contiguous tree is one run, however long.
 pub inline fn Walk.next(edit self, region: Region) -> Span? {
   spec is_ready = (old self).is_in(region)
 
@@ -1016,20 +1000,8 @@ pub inline fn Walk.next(edit self, region: Region) -> Span? {
     }
 
     @prefetch_ahead(region, slot)
-    first = region.slot(@twig, slot)
-    limit = min(geometry.run_limit(slot), geometry.leaf_count(@end) - leaf)
-    var count = 1
-    while count < limit and Int(region.slot(@twig, slot + count)) == Int(first) + count {
-      invariant 1 <= count <= limit
-      invariant if is_ready {
-        every other in leaf..leaf + count {
-          @tree.layout.node(0, other) == Int(first) + other - leaf
-        }
-      }
-
-      count += 1
-    }
-
+    (found, count) = adjacent_leaves(region, @twig, slot, geometry.leaf_count(@end) - leaf)
+    first = found
     run_end = min(@end, (leaf + count) << geometry.shift)
     proof if is_ready {
       ending_a_run(geometry, @at, count, run_end)
