@@ -388,7 +388,7 @@ pub fn Pool.edit_runs<E>(
     }
 
     spec was = @region
-    spec count = span.end - span.start
+    spec count = span.size()
     proof if is_sound {
       layouts.reading_a_run(array.tree.layout, @region, walk.at - count, count, span.start)
     }

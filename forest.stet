@@ -105,17 +105,16 @@ pub fn Forest.read(self, region: Region, at: Size, edit out: [u8]) {
   claim before corrupted() { not fits }
 
   var cursor = Cursor(at, at + out.size)
-  while cursor.at < cursor.end {
+  while cursor.next(self, region) is some(span) {
     invariant if fits {
       cursor.is_in(self, region) and @has_bytes(region, at, out[..cursor.at - at])
     }
 
     decreases cursor.end - cursor.at
 
-    done = cursor.at - at
-    span = cursor.advance(self, region)
+    done = cursor.at - span.size() - at
     proof if fits {
-      reading_a_run(self, region, at + done, span.end - span.start, span.start)
+      reading_a_run(self, region, at + done, span.size(), span.start)
     }
 
     copy_bytes(edit out[done..cursor.at - at], region.bytes[span.start..span.end])
@@ -132,7 +131,7 @@ pub fn Forest.write(self, edit region: Region, at: Size, bytes: [u8]) {
   claim before corrupted() { not fits }
 
   var cursor = Cursor(at, at + bytes.size)
-  while cursor.at < cursor.end {
+  while cursor.next(self, region) is some(span) {
     invariant at <= cursor.at <= cursor.end == at + bytes.size
     invariant if fits {
       cursor.is_in(self, region) and @has_written(region, old region, at, bytes[..cursor.at - at])
@@ -140,36 +139,44 @@ pub fn Forest.write(self, edit region: Region, at: Size, bytes: [u8]) {
 
     decreases cursor.end - cursor.at
 
-    done = cursor.at - at
-    span = cursor.advance(self, region)
+    done = cursor.at - span.size() - at
     spec was = region
     copy_bytes(edit region.bytes[span.start..span.end], bytes[done..cursor.at - at])
     proof if fits {
-      writing_a_run(self, was, region, at + done, span.end - span.start, span.start)
+      writing_a_run(self, was, region, at + done, span.size(), span.start)
       index_stays(self, was, region, at + done, cursor.at)
     }
   }
 }
 
-// A walk over part of a queue. It only goes back to a root when it leaves a twig.
+// A walk over part of a queue. It only goes back to a root when it leaves a twig. An array's `Walk`
+// holds its tree, but a forest is too large to copy for each read or write.
 pub type Cursor { pub readonly at: Size, pub readonly end: Size, twig: Fragment = no_fragment }
 
 pub fn Cursor.new(start: Size, end: Size) -> Cursor { Cursor { at: start, end } }
 
-// Returns where the next run lies.
-pub inline fn Cursor.advance(edit self, forest: Forest, region: Region) -> Span {
-  require @at < @end
-
+// Returns where the next run lies, or none at the end.
+pub inline fn Cursor.next(edit self, forest: Forest, region: Region) -> Span? {
   spec is_ready = (old self).is_in(forest, region)
 
-  claim old @at < @at <= @end == old @end and result.end - result.start == @at - old @at
-  claim 0 <= result.start <= result.end <= region.bytes.size
-  claim @at == @end or forest.starts_a_leaf(region.geometry, @at)
-  claim if is_ready {
-    @is_in(forest, region) and forest.is_run(region, old @at, @at - old @at, result.start)
+  claim (result is none) == (old @at >= @end) and @end == old @end
+  claim if result is some(span) {
+    old @at < @at <= @end
+      and span.size() == @at - old @at
+      and (@at == @end or forest.starts_a_leaf(region.geometry, @at))
+  } else {
+    @at == old @at
+  }
+
+  claim if result is some(span) { 0 <= span.start <= span.end <= region.bytes.size }
+  claim if is_ready { @is_in(forest, region) }
+  claim if is_ready and result is some(span) {
+    forest.is_run(region, old @at, @at - old @at, span.start)
   }
 
   claim before corrupted() { not is_ready }
+
+  if @at >= @end { return none }
 
   geometry = region.geometry
   leaf = forest.leaf_at(geometry, @at)

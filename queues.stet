@@ -336,11 +336,9 @@ pub QueueRuns is Iterator {
     claim slot_accesses() <= 65 + @forest.depth
     claim before Region.slots_address(_, _, _, slots) { slots == 1 }
 
-    if @cursor.at >= @cursor.end { return none }
-
-    span = @cursor.advance(@forest, @region)
+    span = try @cursor.next(@forest, @region)
     proof if is_ready {
-      forests.reading_a_run(@forest, @region, old @cursor.at, span.end - span.start, span.start)
+      forests.reading_a_run(@forest, @region, old @cursor.at, span.size(), span.start)
     }
 
     @region.bytes[span.start..span.end]

@@ -10,6 +10,8 @@ const max_run_leaves = 64
 // A stretch of the region's bytes.
 pub data Span { start: Int, end: Int }
 
+pub inline fn Span.size(self) -> Int { @end - @start }
+
 // Returns the leaf in one of a twig's slots, and how many leaves its run covers. That's at least
 // one, and otherwise no more than are wanted.
 pub inline fn adjacent_leaves(

@@ -965,7 +965,7 @@ pub inline fn Walk.next(edit self, region: Region) -> Span? {
   claim (result is none) == (old @at >= @end)
   claim if result is some(span) {
     old @at < @at <= @end
-      and span.end - span.start == @at - old @at
+      and span.size() == @at - old @at
       and (@at == @end or @at % region.geometry.fragment_size() == 0)
   } else {
     @at == old @at
