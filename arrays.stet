@@ -152,6 +152,8 @@ inline fn Pool.shorten(edit self, edit array: Array, length: Size) {
   proof if is_sound { measuring(self, array, length) }
   @region.is_intact = proof_only(is_sound)
   if length < array.size {
+    // A cut frees one fragment if it empties the array, and otherwise one for each surviving index
+    // fragment that loses exactly one child. The two lengths decide that, so it can be measured.
     free_before = @stock.free
     array.tree.shrink(edit @region, edit @stock, array.size, length)
     @refund(@geometry().extra_cost(length, array.size), released: @stock.free - free_before)
@@ -202,7 +204,7 @@ pub fn Pool.free(edit self, take array: Array) {
   @region.is_intact = proof_only(is_sound)
   Array { size, tree, mark: _ } = take array
   cost = @cost(size)
-  @refund(cost, released: min(cost, 1))
+  @refund(cost)
   tree.discard(edit @region, edit @stock, cost)
   proof if is_sound {
     sparing(old self, self, (old self).scene(old array), empty_scene(@region, @stock))

@@ -40,7 +40,8 @@ pub unique type Pool {
   // How many of those await release. This falls at a steady rate, wherever the fragments lie. The
   // stock works in batches, so it may be ahead of this count, but it's never behind.
   awaiting: Size = 0,
-  // The least that `available` has been. A request counts against these last of all.
+  // The least that `available` has been. That many count as never used, and so can't await release.
+  // releases.stet says how the three counts fit together.
   never_needed: Size,
 }
 

@@ -69,25 +69,13 @@ pub fn Pool.append(edit self, edit queue: Queue, bytes: [u8]) fails OutOfFragmen
   claim terminates
 
   proof if is_sound { measuring_a_queue(self, queue) }
-  length = checked_size(queue.size + bytes.size)
-  proof forests.comparing_sizes(@geometry(), queue.size, length)
-  @charge(@queue_cost(length) - @queue_cost(queue.size))
-  @region.is_intact = proof_only(is_sound)
-  if bytes.size > 0 {
-    queue.forest.append(edit @region, edit @stock, queue.size, bytes)
-    queue.size = length
-  }
-
-  spec changed = self
-  @catch_up(releases_per_call)
-  proof if is_sound {
-    moving_on(old self, changed, self, old queue, queue, 0, bytes)
-  }
+  check(queue.size + bytes.size <= Size.largest())
+  @move_on(edit queue, queue.size, bytes)
 }
 
 // Drops this many of the oldest bytes. The fragments that it saves are available at once, though
 // later calls do most of the work.
-pub fn Pool.drop_front(edit self, edit queue: Queue, count: Int) {
+pub inline fn Pool.drop_front(edit self, edit queue: Queue, count: Int) {
   require @owns_queue(queue), 0 <= count <= queue.size
 
   spec is_sound = (old self).is_valid() and (old self).holds_queue(old queue)
@@ -106,25 +94,8 @@ pub fn Pool.drop_front(edit self, edit queue: Queue, count: Int) {
     not is_sound or slots <= (old self).geometry().most_slots(count)
   }
 
-  proof if is_sound { measuring_a_queue(self, queue) }
-  @region.is_intact = proof_only(is_sound)
-  if count > 0 {
-    length = queue.size - count
-    proof forests.comparing_sizes(@geometry(), length, queue.size)
-    saved = @queue_cost(queue.size) - @queue_cost(length)
-    @refund(saved, released: min(saved, 1))
-    queue.forest.shrink(edit @region, edit @stock, queue.size, length)
-    queue.size = length
-  }
-
-  proof if is_sound { queue_is_as_calculated(self, queue) }
-  prove slot_accesses() <= 102 + 341 * (old queue).depth()
-  prove if is_sound { @left_to_dismantle() <= @awaiting + (old queue).depth() + 2 }
-  spec changed = self
-  @catch_up(releases_per_call)
-  proof if is_sound {
-    moving_on(old self, changed, self, old queue, queue, count, [])
-  }
+  // A shorter queue never costs more, so this can't be refused.
+  @move_on(edit queue, queue.size - count, []) catch _ { corrupted() }
 }
 
 // Makes all of a queue's fragments available at once, in the same way.
@@ -193,28 +164,69 @@ pub fn Pool.append_to_log(edit self, edit log: Queue, bytes: [u8], limit: Size) 
 
   newest = bytes.last_items(limit)
   kept = min(log.size, limit - newest.size)
-  length = kept + newest.size
-  lost = log.size + bytes.size - length
-  proof if is_sound { measuring_a_queue(self, log) }
-  proof forests.comparing_sizes(@geometry(), min(length, log.size), max(length, log.size))
+  lost = log.size - kept + bytes.size - newest.size
+  @move_on(edit log, kept, newest)
+  lost
+}
+
+// Keeps this many of a queue's newest bytes, and adds some more. Every change of a queue's length
+// goes through here.
+inline fn Pool.move_on(edit self, edit queue: Queue, kept: Size, added: [u8]) fails OutOfFragments {
+  require kept <= queue.size, kept + added.size <= 1 << 56
+
+  spec dropped = old queue.size - kept
+  spec extra = (old self).queue_cost(kept + added.size) - (old self).queue_cost(old queue.size)
+  spec is_sound = (old self).is_valid() and (old self).holds_queue(old queue)
+
+  claim fails == (extra > old @available)
+  claim if added.size <= dropped { succeeds }
+  claim if fails { identical(self, old self) and identical(queue, old queue) }
+  claim if fails OutOfFragments { needed, available } {
+    needed == extra and available == @available
+  }
+
+  claim if succeeds {
+    queue.size == kept + added.size
+      and @available == old @available - extra
+      and @has_released_some(old self)
+  }
+
+  claim if succeeds and is_sound { @has_moved_on(old self, old queue, queue, dropped, added) }
+  claim before corrupted() { not is_sound }
+  claim if is_sound and added.is_empty() { slot_accesses() <= 500 + 405 * (old queue).depth() }
+
+  length = kept + added.size
+  proof if is_sound { measuring_a_queue(self, queue) }
+  proof forests.comparing_sizes(@geometry(), min(length, queue.size), max(length, queue.size))
 
   // The drop and the addition count as one request. Counted apart, the fragments that are only
   // replaced would be left awaiting release, and could pile up faster than they're released.
-  (old_cost, cost) = (@queue_cost(log.size), @queue_cost(length))
-  if cost >= old_cost { @charge(cost - old_cost) } else { @refund(old_cost - cost, released: 1) }
+  if length > queue.size {
+    @charge(@queue_cost(length) - @queue_cost(queue.size))
+  } else if length < queue.size {
+    @refund(@queue_cost(queue.size) - @queue_cost(length))
+  }
+
   @region.is_intact = proof_only(is_sound)
 
   // Dropping comes first, since the new bytes may need the fragments of the old.
-  if kept < log.size { log.forest.shrink(edit @region, edit @stock, log.size, kept) }
-  if newest.size > 0 { log.forest.append(edit @region, edit @stock, kept, newest) }
-  log.size = length
+  if kept < queue.size {
+    queue.forest.shrink(edit @region, edit @stock, queue.size, kept)
+  }
+
+  if added.size > 0 { queue.forest.append(edit @region, edit @stock, kept, added) }
+  queue.size = length
+  proof if is_sound and added.is_empty() {
+    queue_is_as_calculated(self, queue)
+    prove slot_accesses() <= 102 + 341 * (old queue).depth()
+    prove @left_to_dismantle() <= @awaiting + (old queue).depth() + 2
+  }
+
   spec changed = self
   @catch_up(releases_per_call)
   proof if is_sound {
-    moving_on(old self, changed, self, old log, log, old_size - kept, newest)
+    moving_on(old self, changed, self, old queue, queue, dropped, added)
   }
-
-  lost
 }
 
 pub inline fn Pool.queue_get(self, queue: Queue, at: Int) -> u8 {

@@ -1,4 +1,15 @@
 // The pool's counts of the fragments that are available and that await release.
+//
+// How much the stock has really dismantled depends on where the fragments lie, and the count that
+// callers see mustn't. So the pool keeps its own, as if the available fragments were in three
+// piles, which a request uses up in this order:
+//
+// 1. Those that were given back and have been released, which are all that the others leave.
+// 2. `awaiting`: those that were given back and await release.
+// 3. `never_needed`: those that no request has needed yet.
+//
+// The stock may hand out its fragments in another order. `catch_up` then has it dismantle enough
+// that no more than `awaiting` are really waiting.
 
 part of fragments
 
@@ -9,19 +20,27 @@ pub const releases_per_call = 4
 // How many of the available fragments were freed or cut off, and haven't been released yet.
 pub fn Pool.awaiting_release(self) -> Size { @awaiting }
 
+// Counts fragments as taken, or else refuses the request. It has to come before any other change,
+// so that a refusal changes nothing.
 fn Pool.charge(edit self, needed: Size) fails OutOfFragments {
   if needed > @available { fail OutOfFragments { needed, available: @available } }
   @available -= needed
+
+  // The piles that are used last keep as much as they can. So `awaiting` falls only when no
+  // released fragments are left, and `never_needed` only when none await release either.
   @never_needed = min(@never_needed, @available)
   @awaiting = min(@awaiting, @available - @never_needed)
 }
 
-// Makes fragments available again. Those that weren't released at once await release.
-fn Pool.refund(edit self, count: Size, released: Int) {
+// Makes fragments available again. They await release, apart from any that count as released at
+// once. That's ordinarily one, as discarding a tree frees its first leaf. A caller may pass the
+// number that the stock really freed, but only if that doesn't depend on where anything lies. It
+// does for a short array that's freed, and for a queue.
+fn Pool.refund(edit self, count: Size, released: Int = 1) {
   require -(1 << 56) <= released <= 1 << 56
 
   @available = checked_size(@available + count)
-  @awaiting = checked_size(@awaiting + count - released)
+  @awaiting = checked_size(@awaiting + count - min(released, count))
 }
 
 // Releases up to `limit` waiting fragments. No request depends on this, but a program can call it
