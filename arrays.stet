@@ -34,13 +34,7 @@ pub fn Pool.allocate(edit self, length: Size) -> Array fails OutOfFragments {
   }
 
   claim if succeeds and (old self).is_valid() {
-    every other: Array {
-      if (old self).holds(other) { @keeps(old self, other) and @are_apart(other, result) }
-    }
-  }
-
-  claim if succeeds and (old self).is_valid() {
-    @keeps_queues(old self, no_fragments(), result.fragments())
+    @keeps_others(old self, no_fragments(), result.fragments())
   }
 
   claim if (old self).is_valid() { @has_dismantled_little(old self, releases_per_call) }
@@ -67,7 +61,7 @@ pub fn Pool.allocate(edit self, length: Size) -> Array fails OutOfFragments {
   @catch_up(releases_per_call)
   proof if @region.is_intact {
     shape_is_as_calculated(self, array)
-    sparing_all(old self, changed, self, no_fragments(), array.fragments())
+    sparing(old self, changed, self, no_fragments(), array.fragments())
   }
 
   array
@@ -176,15 +170,7 @@ pub fn Pool.free(edit self, take array: Array) {
 
   claim @available == old @available + old_cost and @has_released_some(old self)
   claim if is_sound {
-    @is_valid() and every other: Array {
-      if (old self).holds(other) and (old self).are_apart(other, old array) {
-        @keeps(old self, other)
-      }
-    }
-  }
-
-  claim if is_sound {
-    @keeps_queues(old self, (old array).fragments(), no_fragments())
+    @is_valid() and @keeps_others(old self, (old array).fragments(), no_fragments())
   }
 
   claim never allocates
@@ -206,14 +192,10 @@ pub fn Pool.free(edit self, take array: Array) {
   cost = @cost(size)
   @refund(cost)
   tree.discard(edit @region, edit @stock, cost)
-  proof if is_sound {
-    sparing(old self, self, (old self).scene(old array), empty_scene(@region, @stock))
-  }
-
   spec changed = self
   @catch_up(releases_per_call)
   proof if is_sound {
-    sparing_all(old self, changed, self, (old array).fragments(), no_fragments())
+    sparing(old self, changed, self, (old array).fragments(), no_fragments())
   }
 }
 

@@ -5,7 +5,7 @@ pub module
 
 must only panic explicitly
 
-part arrays, queues, releases, terms, proofs/pool, proofs/queues
+part arrays, queues, releases, terms, proofs/arrays, proofs/pool, proofs/queues
 
 import ./checks { check, checked_size, corrupted }
 import ./forest as forests { Cursor, Forest }

@@ -9,7 +9,9 @@ spec fn are_arrays_sound(pool: Pool, arrays: [Array]) -> Bool {
   pool.is_valid()
     and (every i in 0..arrays.size { pool.holds(arrays[i]) })
     and every i in 0..arrays.size {
-      every j in 0..arrays.size { i == j or pool.are_apart(arrays[i], arrays[j]) }
+      every j in 0..arrays.size {
+        i == j or pool.share_none(arrays[i].fragments(), arrays[j].fragments())
+      }
     }
 }
 

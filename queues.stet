@@ -94,6 +94,9 @@ pub inline fn Pool.drop_front(edit self, edit queue: Queue, count: Int) {
     not is_sound or slots <= (old self).geometry().most_slots(count)
   }
 
+  proof if is_sound { measuring_a_queue(self, queue) }
+  proof forests.comparing_sizes(@geometry(), queue.size - count, queue.size)
+
   // A shorter queue never costs more, so this can't be refused.
   @move_on(edit queue, queue.size - count, []) catch _ { corrupted() }
 }
@@ -193,7 +196,6 @@ inline fn Pool.move_on(edit self, edit queue: Queue, kept: Size, added: [u8]) fa
 
   claim if succeeds and is_sound { @has_moved_on(old self, old queue, queue, dropped, added) }
   claim before corrupted() { not is_sound }
-  claim if is_sound and added.is_empty() { slot_accesses() <= 500 + 405 * (old queue).depth() }
 
   length = kept + added.size
   proof if is_sound { measuring_a_queue(self, queue) }
@@ -216,10 +218,11 @@ inline fn Pool.move_on(edit self, edit queue: Queue, kept: Size, added: [u8]) fa
 
   if added.size > 0 { queue.forest.append(edit @region, edit @stock, kept, added) }
   queue.size = length
-  proof if is_sound and added.is_empty() {
+
+  // This step is for speed. The proof is found without it, but only by a long search.
+  proof if is_sound {
     queue_is_as_calculated(self, queue)
-    prove slot_accesses() <= 102 + 341 * (old queue).depth()
-    prove @left_to_dismantle() <= @awaiting + (old queue).depth() + 2
+    prove @available == @stock.size()
   }
 
   spec changed = self

@@ -49,12 +49,9 @@ pub inline fn Pool.release(edit self, limit: Size) {
   claim @available == old @available
     and @awaiting_release() == max((old self).awaiting_release() - limit, 0)
   claim if (old self).is_valid() {
-    @is_valid() and every array: Array {
-      if (old self).holds(array) { @keeps(old self, array) }
-    }
+    @is_valid() and @keeps_others(old self, no_fragments(), no_fragments())
   }
 
-  claim if (old self).is_valid() { @keeps_queues(old self, no_fragments(), no_fragments()) }
   claim never allocates
   claim before corrupted() { not (old self).is_valid() }
   claim never panics except [corrupted]
@@ -65,9 +62,6 @@ pub inline fn Pool.release(edit self, limit: Size) {
 
   @region.is_intact = proof_only(@is_valid())
   @catch_up(limit)
-  proof if @region.is_intact {
-    sparing_all(old self, old self, self, no_fragments(), no_fragments())
-  }
 }
 
 // Counts this many more fragments as released, and has the stock release any that it's behind by.
@@ -75,9 +69,7 @@ inline fn Pool.catch_up(edit self, limit: Size) {
   proved require if @region.is_intact { @is_counted() }
   claim @available == old @available and @awaiting == max(old @awaiting - limit, 0)
   claim if @region.is_intact {
-    @is_valid() and @region.count() == (old @region).count() and every array: Array {
-      if (old self).holds(array) { @keeps(old self, array) }
-    }
+    @is_valid() and @keeps_others(old self, no_fragments(), no_fragments())
   }
 
   claim if @region.is_intact { @is_rearranged(old self) }
@@ -92,5 +84,7 @@ inline fn Pool.catch_up(edit self, limit: Size) {
     @stock.release(edit @region, @available - @awaiting - @stock.free)
   }
 
-  proof if @region.is_intact { rearranging(old self, self) }
+  proof if @region.is_intact {
+    sparing(old self, old self, self, no_fragments(), no_fragments())
+  }
 }

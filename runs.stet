@@ -8,7 +8,7 @@ import ./region { Fragment, Region }
 const max_run_leaves = 64
 
 // A stretch of the region's bytes.
-pub data Span { start: Int, end: Int }
+pub data Span { start: Size, end: Size }
 
 pub inline fn Span.size(self) -> Int { @end - @start }
 

@@ -28,7 +28,7 @@ pub spec fn Pool.has_released_some(self, before: Pool) -> Bool {
 pub spec fn Pool.holds(self, array: Array) -> Bool {
   @owns(array)
     and array.tree.is_valid(@region, array.size)
-    and every one in 0..@region.count() { not @stock.has(one) or not array.tree.layout.has(one) }
+    and every one in 0..@region.count() { not @stock.has(one) or not array.fragments().has(one) }
 }
 
 // The queue's trees and spares are in the region, and none of its fragments is available.
@@ -41,6 +41,7 @@ pub spec fn Pool.holds_queue(self, queue: Queue) -> Bool {
 pub spec fn Array.fragments(self) -> Layout { @tree.layout }
 pub spec fn Queue.fragments(self) -> Layout { @forest.layout }
 
+// What an array or a queue has before it's made, and after it's freed.
 pub spec fn no_fragments() -> Layout {
   claim every one: Int { not result.has(one) }
 
@@ -49,11 +50,6 @@ pub spec fn no_fragments() -> Layout {
 
 pub spec fn Pool.share_none(self, one: Layout, other: Layout) -> Bool {
   one.is_apart_from(other, @region.count())
-}
-
-// Two arrays share no fragment.
-pub spec fn Pool.are_apart(self, one: Array, other: Array) -> Bool {
-  one.tree.layout.is_apart_from(other.tree.layout, @region.count())
 }
 
 // What `get` would return.
@@ -99,18 +95,15 @@ pub spec fn Pool.keeps_queue(self, before: Pool, queue: Queue) -> Bool {
     and every at in 0..queue.size { @queue_byte(queue, at) == before.queue_byte(queue, at) }
 }
 
-// One array or queue has gone from the fragments in `was` to those in `now`. No other queue has
-// changed, or shares any of those.
-pub spec fn Pool.keeps_queues(self, before: Pool, was: Layout, now: Layout) -> Bool {
-  opaque
-  @region.count() == before.region.count() and every other: Queue {
-    if before.holds_queue(other) and before.share_none(other.fragments(), was) {
-      @keeps_queue(before, other) and @share_none(other.fragments(), now)
-    }
-  }
+// This is how every call says that nothing else changed. One array or queue has gone from the
+// fragments in `was` to those in `now`. Each of the others has the same bytes, and shares none of
+// those fragments. The region has as many as it had.
+pub spec fn Pool.keeps_others(self, before: Pool, was: Layout, now: Layout) -> Bool {
+  @region.count() == before.region.count()
+    and @keeps_arrays(before, was, now)
+    and @keeps_queues(before, was, now)
 }
 
-// The same, of the other arrays.
 pub spec fn Pool.keeps_arrays(self, before: Pool, was: Layout, now: Layout) -> Bool {
   opaque
   every other: Array {
@@ -120,23 +113,24 @@ pub spec fn Pool.keeps_arrays(self, before: Pool, was: Layout, now: Layout) -> B
   }
 }
 
-pub spec fn Pool.keeps_others(self, before: Pool, was: Layout, now: Layout) -> Bool {
-  @keeps_arrays(before, was, now) and @keeps_queues(before, was, now)
+pub spec fn Pool.keeps_queues(self, before: Pool, was: Layout, now: Layout) -> Bool {
+  opaque
+  every other: Queue {
+    if before.holds_queue(other) and before.share_none(other.fragments(), was) {
+      @keeps_queue(before, other) and @share_none(other.fragments(), now)
+    }
+  }
 }
 
 // Nothing that a caller can see has changed, apart from these bytes of one array.
 pub spec fn Pool.has_rewritten(self, before: Pool, array: Array, start: Int, end: Int) -> Bool {
   @is_valid()
     and @holds(array)
-    and @region.count() == before.region.count()
     and @available == before.available
     and @awaiting_release() == before.awaiting_release()
     and @has_same_bytes(array, before, array, 0, start)
     and @has_same_bytes(array, before, array, end, array.size)
-    and @keeps_queues(before, array.fragments(), array.fragments())
-    and every other: Array {
-      if before.holds(other) and before.are_apart(other, array) { @keeps(before, other) }
-    }
+    and @keeps_others(before, array.fragments(), array.fragments())
 }
 
 // Nothing that a caller can see has changed, apart from these bytes of one queue.
@@ -166,12 +160,7 @@ pub spec fn Pool.has_resized(self, before: Pool, was: Array, array: Array) -> Bo
       @address(array, at) == before.address(was, at)
     })
     and (every at in was.size..array.size { @byte(array, at) == 0 })
-    and @keeps_queues(before, was.fragments(), array.fragments())
-    and every other: Array {
-      if before.holds(other) and before.are_apart(other, was) {
-        @keeps(before, other) and @are_apart(other, array)
-      }
-    }
+    and @keeps_others(before, was.fragments(), array.fragments())
 }
 
 // A queue has lost its oldest bytes, kept the rest where they were, and gained these at its back.

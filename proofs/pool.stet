@@ -1,8 +1,6 @@
-// Why what's proved of a tree and the stock holds for a pool and all of its arrays.
+// What the proofs about arrays and about queues share.
 
 part of fragments
-
-spec fn Pool.scene(self, array: Array) -> Scene { array.tree.scene(@region, @stock) }
 
 // It's valid, except that it may be behind with its releases.
 spec fn Pool.is_counted(self) -> Bool {
@@ -10,57 +8,6 @@ spec fn Pool.is_counted(self) -> Bool {
     and @stock.is_valid(@region)
     and @available == @stock.size()
     and @awaiting <= @available - @never_needed
-}
-
-// Another array is safe from whatever a tree and the stock do between them.
-proof fn sparing(before: Pool, after: Pool, start: Scene, end: Scene) {
-  require identical(start.region, before.region), identical(start.stock, before.stock)
-  require identical(end.region, after.region), identical(end.stock, after.stock)
-  require end.follows(start), after.mark == before.mark
-
-  claim every other: Array {
-    if before.holds(other)
-        and other.tree.layout.is_apart_from(start.layout, before.region.count()) {
-      after.holds(other)
-        and after.has_same_bytes(other, before, other, 0, other.size)
-        and other.tree.layout.is_apart_from(end.layout, before.region.count())
-    }
-  } by {
-    if before.holds(other)
-        and other.tree.layout.is_apart_from(start.layout, before.region.count()) {
-      tree.bystanding(other.tree, other.size, start.region, end.region)
-    }
-  }
-}
-
-// Any array that a pool holds really has the cost and the depth that were calculated for its size.
-pub proof fn shape_is_as_calculated(pool: Pool, array: Array) {
-  require pool.holds(array)
-
-  claim array.depth() == pool.geometry().depth(array.size)
-  claim array.tree.layout.size() == pool.cost(array.size)
-
-  geometry = pool.geometry()
-  leaves = geometry.leaves(array.size)
-  layouts.size_is_the_cost(array.tree.layout, geometry, leaves)
-  if array.size > 0 {
-    shape.depth_never_falls(geometry, leaves, array.depth(), leaves, geometry.depth(array.size))
-    shape.depth_never_falls(geometry, leaves, geometry.depth(array.size), leaves, array.depth())
-  }
-}
-
-// Some of an array's bytes have changed, and nothing else has.
-proof fn rewriting(before: Pool, after: Pool, array: Array, start: Int, end: Int) {
-  require before.is_valid(), before.holds(array), 0 <= start <= end <= array.size
-  require array.tree.layout.is_rewritten(after.region, before.region, start, end)
-  require after.has_same_state(before)
-
-  claim after.has_rewritten(before, array, start, end)
-
-  tree.rewriting(before.scene(array), after.region, start, end)
-  tree.padding_fits(before.geometry(), array.size)
-  sparing(before, after, before.scene(array), after.scene(array))
-  sparing_all(before, after, after, array.fragments(), array.fragments())
 }
 
 spec fn Pool.has_same_state(self, other: Pool) -> Bool {
@@ -72,106 +19,43 @@ spec fn Pool.has_same_state(self, other: Pool) -> Bool {
     and @never_needed == other.never_needed
 }
 
-// A new tree has taken its cost from the stock.
-proof fn built_array(before: Pool, after: Pool, array: Array) {
-  spec start = empty_scene(before.region, before.stock)
-
-  require before.is_valid(), array.tree.is_new(start, after.region, after.stock, array.size)
-  require after.mark == before.mark, after.owns(array)
-
-  claim after.holds(array) and after.stock.size() == before.available - before.cost(array.size)
-  claim every other: Array {
-    if before.holds(other) { after.keeps(before, other) and after.are_apart(other, array) }
+// Only the stock's fragments and one array's or queue's have changed, or have changed hands.
+spec fn Pool.has_touched_just(self, before: Pool, was: Layout, now: Layout) -> Bool {
+  @mark == before.mark and @region.is_cut_like(before.region) and every one in 0..@region.count() {
+    before.stock.has(one)
+      or was.has(one)
+      or (not @stock.has(one) and not now.has(one) and @region.page(one) == before.region.page(one))
   }
-
-  layouts.nothing_is_laid_out(before.region)
-  shape_is_as_calculated(after, array)
-  sparing(before, after, start, after.scene(array))
 }
 
-// An array and the stock have as many fragments between them as the pool reckons.
-proof fn measuring(pool: Pool, array: Array, length: Size) {
-  require pool.is_valid(), pool.holds(array)
-
-  claim pool.scene(array).total() == pool.available + pool.cost(array.size) <= pool.region.count()
-  claim pool.geometry().leaves(length) <= pool.cost(length)
-  claim pool.stock.surplus(pool.region) <= pool.stock.free
-
-  surplus_is_free(pool.stock, pool.region)
-  shape_is_as_calculated(pool, array)
-  tree.counting_both(pool.scene(array))
+// Only the stock's have.
+spec fn Pool.is_rearranged(self, before: Pool) -> Bool {
+  opaque
+  @mark == before.mark and @stock.is_rearranged(before.stock, @region, before.region)
 }
 
-// What the stock does with its own fragments leaves every array alone.
-proof fn rearranging(before: Pool, after: Pool) {
-  require before.is_counted(), after.stock.is_rearranged(before.stock, after.region, before.region)
-  require after.mark == before.mark
+// Such a change leaves the others alone, and so does catching up with releases afterward.
+proof fn sparing(before: Pool, changed: Pool, after: Pool, was: Layout, now: Layout) {
+  spec count = before.region.count()
 
-  claim every array: Array {
-    if before.holds(array) { after.keeps(before, array) }
-  }
+  require changed.has_touched_just(before, was, now), after.is_rearranged(changed)
 
-  layouts.nothing_is_laid_out(before.region)
-  sparing(
-    before,
-    after,
-    empty_scene(before.region, before.stock),
-    empty_scene(after.region, after.stock),
-  )
-}
+  claim after.keeps_others(before, was, now)
 
-// A visitor has changed one more run of a range.
-proof fn editing(
-  before: Pool,
-  was: Region,
-  after: Pool,
-  array: Array,
-  start: Int,
-  end: Int,
-  at: Int,
-  count: Int,
-  address: Int,
-) {
-  spec layout = array.tree.layout
-
-  require before.is_valid(),
-    before.holds(array),
-    after.has_same_state(before),
-    0 <= start <= at,
-    at + count <= end <= array.size
-  require layout.is_rewritten(was, before.region, start, end),
-    layout.is_run(was, at, count, address)
-  require after.region.differs_between(was, address, address + count)
-
-  claim layout.is_rewritten(after.region, before.region, start, end)
-    and after.has_rewritten(before, array, start, end)
-
-  layouts.writing_a_run(layout, was, after.region, at, count, address)
-  rewriting(before, after, array, start, end)
-}
-
-// A tree has grown or shrunk, and then the pool has caught up with its releases.
-proof fn resizing(before: Pool, changed: Pool, after: Pool, was: Array, array: Array) {
-  spec start = before.scene(was)
-
-  require changed.holds(array), changed.scene(array).follows(start), changed.mark == before.mark
-  require changed.scene(array).has_same_bytes(start, min(array.size, was.size))
-  require before.holds(was), changed.scene(array).has_same_leaves(start)
-  require array.tree.has_zeros(changed.region, was.size, array.size)
-  require after.is_valid(), after.region.count() == changed.region.count()
-  require after.geometry() == before.geometry(), after.is_rearranged(changed)
-  require every other: Array {
-    if changed.holds(other) { after.keeps(changed, other) }
-  }
-
-  claim after.has_resized(before, was, array)
-
-  sparing(before, changed, start, changed.scene(array))
-  sparing_all(before, changed, after, was.fragments(), array.fragments())
-  prove after.keeps(changed, array)
+  prove after.has_touched_just(before, was, now)
   prove every other: Array {
-    if before.holds(other) and before.are_apart(other, was) {
-      after.keeps(before, other) and after.are_apart(other, array)
+    if before.holds(other) and other.fragments().is_apart_from(was, count) {
+      after.keeps(before, other) and other.fragments().is_apart_from(now, count)
     }
+  } by {
+    tree.bystanding(other.tree, other.size, before.region, after.region)
+  }
+
+  prove every other: Queue {
+    if before.holds_queue(other) and other.fragments().is_apart_from(was, count) {
+      after.keeps_queue(before, other) and other.fragments().is_apart_from(now, count)
+    }
+  } by {
+    forests.bystanding(other.forest, other.size, before.region, after.region)
   }
 }

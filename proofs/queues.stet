@@ -4,47 +4,6 @@ part of fragments
 
 spec fn Pool.stage(self, queue: Queue) -> Stage { queue.forest.stage(@region, @stock) }
 
-// Only the stock's fragments and one array's or queue's have changed, or have changed hands.
-spec fn Pool.has_touched_just(self, before: Pool, was: Layout, now: Layout) -> Bool {
-  @mark == before.mark and @region.is_cut_like(before.region) and every one in 0..@region.count() {
-    before.stock.has(one)
-      or was.has(one)
-      or (not @stock.has(one) and not now.has(one) and @region.page(one) == before.region.page(one))
-  }
-}
-
-// Only the stock's have.
-spec fn Pool.is_rearranged(self, before: Pool) -> Bool {
-  opaque
-  @mark == before.mark and @stock.is_rearranged(before.stock, @region, before.region)
-}
-
-// Such a change leaves the others alone, and so does catching up with releases afterward.
-proof fn sparing_all(before: Pool, changed: Pool, after: Pool, was: Layout, now: Layout) {
-  spec count = before.region.count()
-
-  require changed.has_touched_just(before, was, now), after.is_rearranged(changed)
-
-  claim after.keeps_arrays(before, was, now) and after.keeps_queues(before, was, now)
-
-  prove after.has_touched_just(before, was, now)
-  prove every other: Array {
-    if before.holds(other) and other.fragments().is_apart_from(was, count) {
-      after.keeps(before, other) and other.fragments().is_apart_from(now, count)
-    }
-  } by {
-    tree.bystanding(other.tree, other.size, before.region, after.region)
-  }
-
-  prove every other: Queue {
-    if before.holds_queue(other) and other.fragments().is_apart_from(was, count) {
-      after.keeps_queue(before, other) and other.fragments().is_apart_from(now, count)
-    }
-  } by {
-    forests.bystanding(other.forest, other.size, before.region, after.region)
-  }
-}
-
 // Any queue that a pool holds really has the cost and the depth that were calculated for its size.
 pub proof fn queue_is_as_calculated(pool: Pool, queue: Queue) {
   require pool.holds_queue(queue)
@@ -89,7 +48,7 @@ proof fn moving_on(
 
   claim after.has_moved_on(before, was, queue, dropped, added)
 
-  sparing_all(before, changed, after, was.fragments(), queue.fragments())
+  sparing(before, changed, after, was.fragments(), queue.fragments())
   forests.bystanding(queue.forest, queue.size, changed.region, after.region)
 }
 
@@ -101,5 +60,5 @@ proof fn rewriting_a_queue(before: Pool, after: Pool, queue: Queue, start: Int, 
   claim after.has_rewritten_queue(before, queue, start, end)
 
   forests.rewriting(queue.forest, queue.size, before.stock, before.region, after.region, start, end)
-  sparing_all(before, after, after, queue.fragments(), queue.fragments())
+  sparing(before, after, after, queue.fragments(), queue.fragments())
 }
