@@ -6,7 +6,7 @@ mkdir -p tmp
 program=tmp/readme.stet
 trap 'rm -f "$program"' EXIT
 
-for heading in '# fragments' '## Queues' '## Lengths and limits'; do
+for heading in '## Getting started' '## Queues and logs' '## Mistakes to avoid'; do
   sed -n "/^$heading\$/,/^\`\`\`\$/p" README.md |
     sed '1,/^```stet$/d; $d; s|local/fragments|fragments|' > "$program"
   expected=$(sed -n 's|.*Console\.print.*  // ||p' "$program")
